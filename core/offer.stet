@@ -1,0 +1,74 @@
+// What each end tells the other through the meeting server. On the wire, an offer is:
+//
+//   8 bytes   the ticket
+//   4 bytes   the keepalive interval, in milliseconds
+//   1 byte    1 if there's a public endpoint, and 0 if its bytes and the stride are only padding
+//   1 byte    the stride
+//   19 bytes  the public endpoint
+//   the rest  19 bytes for each socket
+
+must not panic
+
+import addr { Endpoint }
+import ./packet { endpoint_bytes, endpoint_size, read_endpoint }
+import ./prediction { Public }
+import ./routes { Side }
+
+// With this many, an offer's packet is still under the 508 bytes that any IPv4 host accepts.
+pub const max_sockets = 16
+
+const sockets_offset = 14 + endpoint_size
+
+pub type Sockets = List<Endpoint> where 1 <= it.size <= max_sockets
+pub type KeepaliveMs = u32 where it >= 1
+
+// The ticket is a random number that's drawn for one session.
+pub data Offer { ticket: u64, keepalive_ms: KeepaliveMs, sockets: Sockets, public: Public? }
+
+// The chooser makes the final choice, and the follower accepts it.
+pub type Role = chooser | follower
+
+// The higher ticket chooses, and the technician wins a tie.
+pub fn settle_role(side: Side, my_ticket: u64, their_ticket: u64) -> Role {
+  wins = my_ticket > their_ticket or (my_ticket == their_ticket and side is :technician)
+  if wins { :chooser } else { :follower }
+}
+
+pub proof fn exactly_one_end_chooses(side: Side, a: u64, b: u64) {
+  claim settle_role(side, a, b) != settle_role(side.other(), b, a)
+}
+
+pub fn write_offer(edit out: List<u8>, offer: Offer) {
+  out.put_be64(offer.ticket)
+  out.put_be32(offer.keepalive_ms)
+  if offer.public is some(public) {
+    out.extend([1, u8.wrap(public.stride)])
+    out.extend(endpoint_bytes(public.endpoint))
+  } else {
+    out.extend([u8(0); 2 + endpoint_size])
+  }
+
+  for socket in offer.sockets { out.extend(endpoint_bytes(socket)) }
+}
+
+pub fn read_offer(bytes: [u8]) -> Offer? {
+  if bytes.size < sockets_offset { return none }
+  public: Public? = match bytes[12] {
+    0 => none
+    1 => Public { endpoint: try read_endpoint(bytes, 14), stride: i8.wrap(bytes[13]) }
+    else => return none
+  }
+
+  var sockets = List<Endpoint>()
+  for at in sockets_offset..bytes.size by endpoint_size {
+    sockets.push(try read_endpoint(bytes, at))
+  }
+
+  if not 1 <= sockets.size <= max_sockets { return none }
+  Offer {
+    ticket: bytes.load_be64(0),
+    keepalive_ms: try KeepaliveMs.of(bytes.load_be32(8)),
+    sockets,
+    public,
+  }
+}
