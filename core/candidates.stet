@@ -1,0 +1,71 @@
+// Turns two offers into the direct routes that are worth testing.
+
+import addr { Endpoint }
+import ./offer { Offer, Role }
+import ./routes { Route, is_same_family }
+
+// Returns the routes in order of priority: socket to socket, then the peer's public address, and
+// then its predicted ports, nearest first. Both ends list them in the same order, so that the two
+// gateways open for a pair at about the same time.
+//
+// `primary` is the socket that the mirrors saw. `drift` is how many ports other devices may take
+// from a sequential gateway without spoiling the prediction.
+pub fn direct_routes(
+  role: Role,
+  mine: Offer,
+  theirs: Offer,
+  primary: Endpoint,
+  drift: u8,
+) -> List<Route> {
+  var routes = socket_routes(role, mine.sockets, theirs.sockets)
+  public = theirs.public else return routes
+  if not is_same_family(primary, public.endpoint) { return routes }
+  routes.push_unique(Route { local: primary, remote: public.endpoint })
+  if public.stride == 0 { return routes }
+
+  // The peer's probes of the routes so far use up its ports, just as other devices do. It has at
+  // most one such route more than this end does.
+  max_shift = Int(drift) + routes.size + 1
+  is_mutual = mine.public is some(own) and own.stride != 0
+  (step, count) = sweep(role, is_mutual, max_shift)
+  for n in 1..=count {
+    routes.push(Route { local: primary, remote: public.ahead(u32(n * step)) })
+  }
+
+  routes
+}
+
+// Two ends that compare the sockets in this order test the same pair at the same position.
+fn socket_routes(role: Role, mine: [Endpoint], theirs: [Endpoint]) -> List<Route> {
+  var routes = List<Route>()
+  for a in if role is :chooser { mine } else { theirs } {
+    for b in if role is :chooser { theirs } else { mine } {
+      route = if role is :chooser {
+        Route { local: a, remote: b }
+      } else {
+        Route { local: b, remote: a }
+      }
+
+      if is_same_family(a, b) { routes.push(route) }
+    }
+  }
+
+  routes
+}
+
+// Returns how many ports apart the predictions are, and how many to make.
+//
+// If only the peer's gateway is sequential, one of its next `max_shift` ports faces this end.
+//
+// If both are, each probe leaves from a new port, and two probes have to aim at each other. Say
+// that the chooser's ports have shifted by c and the follower's by f. If both ends stepped by 1,
+// they would miss by c + f forever. So the follower steps by 2. Its probe j leaves from f + j and
+// aims at 2j, and the chooser's probe i leaves from c + i and aims at i. Those two meet when
+// j = c + f and i = c + 2f.
+fn sweep(role: Role, is_mutual: Bool, max_shift: Int) -> (Int, Int) {
+  if not is_mutual { return (1, max_shift) }
+  match role {
+    :chooser => (1, 3 * max_shift)
+    :follower => (2, 2 * max_shift)
+  }
+}
