@@ -1,0 +1,97 @@
+// Decides which route to probe, and when: the direct ones in rounds, and then the relay.
+
+import ./options { Options }
+import ./pacer { Pacer }
+import ./routes { Route }
+
+// One probe in this many is kept for the relay.
+const relay_share = 8
+
+pub type Checklist {
+  options: Options,
+  direct: List<Route>,
+  relay: Route?,
+  pub readonly pacer: Pacer,
+  direct_limit: Int,  // How many direct probes there will be, unless the time runs out.
+  direct_end: MonotonicTime,
+  next_at: MonotonicTime,
+  // When to stop trying, if no path has been agreed.
+  pub readonly deadline: MonotonicTime,
+}
+
+pub fn Checklist.new(
+  now: MonotonicTime,
+  options: Options,
+  take direct: List<Route>,
+  relay: Route?,
+) -> Checklist {
+  claim result.pacer.budget == options.probe_budget and result.pacer.pace == options.pace
+  claim result.pacer.sent == 0
+
+  budget = Int(options.probe_budget)
+  reserved = if relay is none { 0 } else { budget.ceil_div(relay_share) }
+  direct_limit = Int(min(i128(direct.size) * i128(options.rounds), i128(budget - reserved)))
+  Checklist {
+    options,
+    direct,
+    relay,
+    pacer: Pacer.new(options.probe_budget, options.pace),
+    direct_limit,
+    direct_end: if direct_limit == 0 { now } else { now + options.direct_timeout },
+    next_at: now,
+    deadline: now + options.direct_timeout + options.reply_timeout + options.peer_timeout,
+  }
+}
+
+// Returns the route to probe now, if it's time for one.
+pub fn Checklist.next_probe(edit self, now: MonotonicTime) -> Route? {
+  claim @pacer.budget == old @pacer.budget and @pacer.pace == old @pacer.pace
+  claim if result is none {
+    @pacer == old @pacer
+  } else {
+    @pacer.sent == old @pacer.sent + 1 and @pacer.sent <= @pacer.budget and @pacer.last_sent == now
+  }
+
+  claim if result is not none and old @pacer.last_sent is some(last) { now - last >= @pacer.pace }
+
+  if now < @next_at { return none }
+  if @pacer.sent < @direct_limit and now < @direct_end {
+    @probe_direct(now)
+  } else {
+    @probe_relay(now)
+  }
+}
+
+fn Checklist.probe_direct(edit self, now: MonotonicTime) -> Route? {
+  position = Int(@pacer.sent) % @direct.size
+  if not @pacer.spend(now) { return none }
+  if @pacer.sent == @direct_limit { @direct_end = now }
+  ends_round = position == @direct.size - 1
+  @next_at = now + if ends_round { max(@options.pace, @options.retry) } else { @options.pace }
+  @direct[position]
+}
+
+fn Checklist.probe_relay(edit self, now: MonotonicTime) -> Route? {
+  if @relay is none or not @pacer.spend(now) {
+    @next_at = MonotonicTime.distant_future()
+    return none
+  }
+
+  // The peer may come to the relay much later, so a small budget is spread over the time left.
+  spread = (@deadline - now) / (Int(@pacer.budget) - Int(@pacer.sent) + 1)
+  @next_at = now + max(spread, max(@options.pace, @options.retry))
+  @relay
+}
+
+// Call this once the relay is known to work.
+pub fn Checklist.skip_relay(edit self) {
+  claim @pacer == old @pacer
+
+  @relay = none
+}
+
+// When `next_probe` should next be called.
+pub fn Checklist.wake_at(self) -> MonotonicTime { @next_at }
+
+// When the last direct probe counts as lost.
+pub fn Checklist.give_up_at(self) -> MonotonicTime { @direct_end + @options.reply_timeout }

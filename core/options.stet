@@ -1,0 +1,29 @@
+// The settings of one end. The two ends' settings don't have to match.
+
+pub type Interval = Duration where it > 0s
+
+// An offer carries it as a 32-bit count of milliseconds.
+pub type Keepalive = Duration where 1ms <= it <= 4_294_967_295ms
+
+pub data Options {
+  // The most probes that this end sends. An eighth of them are kept for the relay, if there is one.
+  probe_budget: u32 = 600,
+  // The least time between two probes.
+  pace: Interval = 10ms,
+  // How many times each direct route is probed.
+  rounds: u8 = 4,
+  // How many ports other devices may take from a sequential gateway without spoiling a prediction.
+  drift: u8 = 16,
+  // The pause between rounds, and before any other unanswered message is repeated.
+  retry: Interval = 250ms,
+  // How long to wait for a silent mirror, and for a reply to the last direct probe.
+  reply_timeout: Interval = 1.5s,
+  // How long to wait for the peer to come to the meeting server and make its offer.
+  meeting_timeout: Interval = 2m,
+  // How long after the swap direct probes may still be sent.
+  direct_timeout: Interval = 10s,
+  // How much longer it may take to agree on a path, and how long a keepalive may go unanswered.
+  peer_timeout: Interval = 15s,
+  // The longest that this end's gateway may be left idle. The shorter of the two ends' is used.
+  keepalive: Keepalive = 15s,
+}

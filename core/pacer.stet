@@ -1,0 +1,35 @@
+// Every probe needs this module's permission, so it alone decides how many go out and how fast.
+
+must not panic
+
+pub type Pacer {
+  pub readonly budget: u32,
+  pub readonly pace: Duration,
+  pub readonly sent: u32 = 0,
+  pub readonly last_sent: MonotonicTime? = none,
+}
+  claim @sent <= @budget
+  claim every method {
+    @budget == old @budget and @pace == old @pace and @sent >= old @sent
+  }
+
+pub fn Pacer.new(budget: u32, pace: Duration) -> Pacer {
+  claim result.budget == budget and result.pace == pace and result.sent == 0
+
+  Pacer { budget, pace }
+}
+
+// Returns whether a probe may go out now, and counts it if so. Idle time earns no credit, so a
+// caller that wakes late doesn't send a burst.
+pub fn Pacer.spend(edit self, now: MonotonicTime) -> Bool {
+  spec is_rested = if old @last_sent is some(last) { now - last >= old @pace } else { true }
+
+  claim result == (old @sent < @budget and is_rested)
+  claim if result { @sent == old @sent + 1 and @last_sent == now } else { self == old self }
+
+  if @sent >= @budget { return false }
+  if @last_sent is some(last) and now - last < @pace { return false }
+  @sent += 1
+  @last_sent = now
+  true
+}
