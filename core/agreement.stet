@@ -1,0 +1,126 @@
+// Decides when a pair is verified, and brings both ends to the same one. It has no clock, so its
+// rules hold however signals are lost, repeated or delayed. They're proved in proved.stet.
+//
+// The chooser picks the first direct pair that it knows to be verified, and never changes its mind.
+// It picks the relay only when it has given up on direct pairs and the follower has conceded, since
+// the follower might otherwise hold a verified pair that the chooser hasn't heard about.
+
+must not panic
+
+import addr { Endpoint }
+import ./offer { Role }
+import ./routes { Pair, Route }
+import ./signal { Signal }
+
+pub type Agreement {
+  pub readonly role: Role,
+  pub readonly relay: Endpoint?,
+  // The first pair of each kind that was verified.
+  pub readonly direct: Pair? = none,
+  pub readonly relayed: Pair? = none,
+  pub readonly has_given_up: Bool = false,
+  pub readonly peer_has_conceded: Bool = false,
+  pub readonly choice: Pair? = none,
+  // Whether this end knows that both ends hold the choice.
+  pub readonly is_committed: Bool = false,
+}
+  claim every method { old @choice is none or @choice == old @choice }
+  claim every method { @is_committed or not old @is_committed }
+
+pub fn Agreement.new(role: Role, relay: Endpoint?) -> Agreement { Agreement { role, relay } }
+
+pub fn Agreement.committed_pair(self) -> Pair? {
+  if @is_committed { @choice } else { none }
+}
+
+// Whether more probes could still change anything.
+pub fn Agreement.is_searching(self) -> Bool { @direct is none and @choice is none }
+
+// Takes an authentic signal and the route that it arrived on, and returns the answer to send.
+pub fn Agreement.hear(edit self, signal: Signal, arrival: Route) -> Signal? {
+  // An answer is never a probe, so the budget can't be spent from here.
+  claim if result is some(answer) { answer is :about(_, _) and answer.route() == arrival }
+
+  (verb, pair) = match signal {
+    :probe(far) => return if @is_committed {
+      none
+    } else {
+      :about(:reply, Pair { near: arrival, far })
+    }
+    :about(said, theirs) => (said, theirs.flipped())
+  }
+
+  // If it came some other way, this pair has been shown to work in one direction only.
+  if pair.near != arrival { return none }
+
+  match verb {
+    :reply | :report => @verify(pair)
+    :concede => {
+      @peer_has_conceded = true
+      @verify(pair)
+    }
+    :choose => if @role is :follower {
+      if @choice is none { @choice = pair }
+      if @confirm(pair) { return :about(:accept, pair) }
+    }
+    :ping => if @confirm(pair) { return :about(:pong, pair) }
+    :accept | :pong => _ = @confirm(pair)
+  }
+
+  none
+}
+
+// Returns whether an authentic payload came over the chosen pair. Only a committed end sends one,
+// so it also stands in for an acceptance that it overtook.
+pub fn Agreement.hear_payload(edit self, arrival: Route) -> Bool {
+  @choice is some(pair) and pair.near == arrival and @confirm(pair)
+}
+
+// Call this when the last direct probe has gone unanswered for too long.
+pub fn Agreement.give_up(edit self) {
+  @has_given_up = true
+  @choose_if_ready()
+}
+
+// Returns the signal to send, and to repeat for as long as it stays the same.
+pub fn Agreement.announcement(self) -> Signal? {
+  claim result is not some(:probe(_))
+
+  if @is_committed { return none }
+  if @choice is some(pair) { return :about(:choose, pair) }
+  if @direct is some(pair) { return :about(:report, pair) }
+  pair = try @relayed
+  :about(if @role is :follower and @has_given_up { :concede } else { :report }, pair)
+}
+
+fn Agreement.verify(edit self, pair: Pair) {
+  if @choice is not none { return }
+  if pair.goes_through(@relay) {
+    if @relayed is none { @relayed = pair }
+  } else if @direct is none and not @may_have_conceded() {
+    @direct = pair
+  }
+
+  @choose_if_ready()
+}
+
+// A concession can't be taken back, since the chooser may already have acted on it.
+fn Agreement.may_have_conceded(self) -> Bool {
+  @role is :follower and @has_given_up and @relayed is not none
+}
+
+fn Agreement.choose_if_ready(edit self) {
+  if @role is :follower or @choice is not none { return }
+  if @direct is not none {
+    @choice = @direct
+  } else if @has_given_up and @peer_has_conceded {
+    @choice = @relayed
+  }
+}
+
+// Commits, if the pair that the peer is using is this end's choice.
+fn Agreement.confirm(edit self, pair: Pair) -> Bool {
+  if @choice != pair { return false }
+  @is_committed = true
+  true
+}

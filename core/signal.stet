@@ -1,0 +1,62 @@
+// What the two ends say to each other over the pairs that they test. On the wire, a signal is one
+// byte that's 0 for a probe or else its verb's position plus 1, and then two routes.
+
+must not panic
+
+import ./packet { endpoint_bytes, endpoint_size, read_endpoint }
+import ./routes { Pair, Route }
+
+const route_size = 2 * endpoint_size
+const signal_size = 1 + 2 * route_size
+
+// - `reply`: your probe arrived.
+// - `report`: I've verified this pair.
+// - `concede`: I've verified this relayed pair, and I will never verify a direct one.
+// - `choose`, `accept`: the chooser's final choice, and the follower's acknowledgment.
+// - `ping`, `pong`: a keepalive, and its answer.
+pub type Verb = reply | report | concede | choose | accept | ping | pong
+
+// A signal is sent on the route that it names, which for a pair is `near`. So an end that's sent
+// its own route back knows that a packet crossed on it, and needs no table of the probes it has
+// sent.
+pub type Signal = probe(Route) | about(Verb, Pair)
+
+pub fn Signal.route(self) -> Route {
+  match self {
+    :probe(route) => route
+    :about(_, pair) => pair.near
+  }
+}
+
+pub fn write_signal(edit out: List<u8>, signal: Signal) {
+  match signal {
+    // The padding makes a probe as large as its reply, so replaying one amplifies nothing.
+    :probe(route) => {
+      out.push(0)
+      write_route(edit out, route)
+      out.extend([u8(0); route_size])
+    }
+    :about(verb, pair) => {
+      out.push(u8(Int(verb) + 1))
+      write_route(edit out, pair.near)
+      write_route(edit out, pair.far)
+    }
+  }
+}
+
+pub fn read_signal(bytes: [u8]) -> Signal? {
+  if bytes.size != signal_size { return none }
+  near = try read_route(bytes[1..])
+  if bytes[0] == 0 { return :probe(near) }
+  verb = try Verb.all.get(bytes[0] - 1)
+  :about(verb, Pair { near, far: try read_route(bytes[1 + route_size..]) })
+}
+
+fn write_route(edit out: List<u8>, route: Route) {
+  out.extend(endpoint_bytes(route.local))
+  out.extend(endpoint_bytes(route.remote))
+}
+
+fn read_route(bytes: [u8]) -> Route? {
+  Route { local: try read_endpoint(bytes, 0), remote: try read_endpoint(bytes, endpoint_size) }
+}
