@@ -1,0 +1,129 @@
+// This file is only here for its proofs. It runs the two ends' real Agreements against a network
+// that may lose, repeat, delay and misroute anything, but can't forge a signal.
+
+import addr { Endpoint }
+import ./core/agreement { Agreement }
+import ./core/routes { Pair, Route }
+import ./core/signal { Signal }
+
+// `heard` has an entry for each signal that reached this end: the route that it arrived on, and the
+// one that it was sent on.
+pub data End { agreement: Agreement, sent: List<Signal> = [], heard: List<Pair> = [] }
+
+// `deliver` takes any signal that the peer has ever sent, by its position, and any route.
+pub type Event =
+  | probe(Route)
+  | announce
+  | give_up
+  | ping
+  | deliver(Size, Route)
+  | deliver_payload(Route)
+
+pub type Step = at_chooser(Event) | at_follower(Event)
+
+pub fn run(relay: Endpoint?, steps: [Step]) -> (End, End) {
+  // An end only holds a choice that packets have crossed in both directions.
+  claim has_crossed(result.0.agreement.choice, result.0, result.1)
+  claim has_crossed(result.1.agreement.choice, result.1, result.0)
+
+  // Once either end has committed to a pair, the other holds the same one.
+  claim if result.0.agreement.is_committed or result.1.agreement.is_committed {
+    hold_same_pair(result.0.agreement, result.1.agreement)
+  }
+
+  // If the relay was chosen, neither end has verified a direct pair.
+  claim if is_on_relay(result.0.agreement, relay) or is_on_relay(result.1.agreement, relay) {
+    result.0.agreement.direct is none and result.1.agreement.direct is none
+  }
+
+  var chooser = End { agreement: Agreement.new(:chooser, relay) }
+  var follower = End { agreement: Agreement.new(:follower, relay) }
+  for step in steps {
+    invariant chooser.agreement.role is :chooser and chooser.agreement.relay == relay
+    invariant is_sound(chooser, follower) and is_sound(follower, chooser)
+
+    match step {
+      :at_chooser(event) => apply(edit chooser, follower, event)
+      :at_follower(event) => apply(edit follower, chooser, event)
+    }
+  }
+
+  (chooser, follower)
+}
+
+// Does what a Session does with its Agreement.
+fn apply(edit end: End, peer: End, event: Event) {
+  proved require is_sound(end, peer) and is_sound(peer, end)
+  claim is_sound(end, peer) and is_sound(peer, end)
+
+  match event {
+    :probe(route) => end.sent.push(:probe(route))
+    :announce => if end.agreement.announcement() is some(signal) { end.sent.push(signal) }
+    :give_up => end.agreement.give_up()
+    :ping => if end.agreement.committed_pair() is some(pair) { end.sent.push(:about(:ping, pair)) }
+    :deliver(position, arrival) => if peer.sent.get(position) is some(signal) {
+      end.heard.push(Pair { near: arrival, far: signal.route() })
+      if end.agreement.hear(signal, arrival) is some(answer) { end.sent.push(answer) }
+    }
+    :deliver_payload(arrival) => if peer.agreement.is_committed {
+      _ = end.agreement.hear_payload(arrival)
+    }
+  }
+}
+
+spec fn has_crossed(held: Pair?, end: End, peer: End) -> Bool {
+  pair = held else return true
+  end.heard.has(pair) and peer.heard.has(Pair { near: pair.far, far: pair.near })
+}
+
+spec fn hold_same_pair(a: Agreement, b: Agreement) -> Bool {
+  a.choice is some(ours)
+    and b.choice is some(theirs)
+    and ours.near == theirs.far
+    and ours.far == theirs.near
+}
+
+spec fn is_on_relay(agreement: Agreement, relay: Endpoint?) -> Bool {
+  agreement.choice is some(pair)
+    and relay is some(server)
+    and (pair.near.remote == server or pair.far.remote == server)
+}
+
+spec fn is_bound_by_concession(agreement: Agreement) -> Bool {
+  agreement.role is :follower
+    and agreement.has_given_up
+    and agreement.relayed is not none
+    and agreement.direct is none
+}
+
+// What each signal tells the peer is true when it's sent, and stays true.
+spec fn is_truthful(signal: Signal, end: End, peer: End) -> Bool {
+  :about(verb, pair) = signal else return true
+  match verb {
+    :reply => end.heard.has(pair)
+    :report => has_crossed(pair, end, peer)
+    :concede => has_crossed(pair, end, peer) and is_bound_by_concession(end.agreement)
+    :choose => end.agreement.choice == pair
+    :accept | :ping | :pong => end.agreement.choice == pair and end.agreement.is_committed
+  }
+}
+
+// What holds of one end after every step.
+spec fn is_sound(end: End, peer: End) -> Bool {
+  mine = end.agreement
+  theirs = peer.agreement
+  mine.role != theirs.role
+    and mine.relay == theirs.relay
+    and has_crossed(mine.direct, end, peer)
+    and has_crossed(mine.relayed, end, peer)
+    and has_crossed(mine.choice, end, peer)
+    and (every signal in end.sent { is_truthful(signal, end, peer) })
+    and not (mine.direct is some(pair) and pair.goes_through(mine.relay))
+    and (not mine.peer_has_conceded or is_bound_by_concession(theirs))
+    and (not mine.is_committed or hold_same_pair(mine, theirs))
+    and match mine.role {
+      :chooser =>
+        not is_on_relay(mine, mine.relay) or (mine.direct is none and mine.peer_has_conceded)
+      :follower => mine.choice is none or mine.is_committed
+    }
+}
