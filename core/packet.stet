@@ -7,7 +7,8 @@
 //   the body
 //   8 bytes   a SipHash-2-4 tag of everything but the first byte
 //
-// `locate` and `located` have no tag, since they're exchanged with a server, which has no secret.
+// A `locate` has no tag, since a mirror has no secret. Its body is an endpoint that the mirror
+// fills in.
 
 must not panic
 
@@ -30,7 +31,6 @@ pub type Service = mirror | meeting | relay
 // A kind's position is its number on the wire.
 pub table Kind | service: Service {
   locate       | :mirror
-  located      | :mirror
   hello        | :meeting
   offer        | :meeting
   signal       | :relay

@@ -12,7 +12,7 @@ const hello = Header { kind: :hello, side: :customer, room: 0x0102_0304_0506_070
 
 test "the frame, worked by hand" {
   packet = sealed(hello, "hi", [7; 16])
-  expect packet[..13] == [0xd1, 2, 1, 1, 2, 3, 4, 5, 6, 7, 8, 'h', 'i']
+  expect packet[..13] == [0xd1, 1, 1, 1, 2, 3, 4, 5, 6, 7, 8, 'h', 'i']
   expect packet.size == 21
 }
 
