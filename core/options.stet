@@ -1,10 +1,18 @@
-// The settings of one end. The two ends' settings don't have to match.
+// The settings of one end.
+
+import addr { Endpoint }
+import ./prediction { mirror_count }
+
+// Both ends have to name the same meeting server and relay. All five endpoints should differ, since
+// a sequential gateway only shows its stride when it's sent to a new one.
+pub data Servers { meeting: Endpoint, mirrors: [Endpoint; mirror_count], relay: Endpoint? }
 
 pub type Interval = Duration where it > 0s
 
 // An offer carries it as a 32-bit count of milliseconds.
 pub type Keepalive = Duration where 1ms <= it <= 4_294_967_295ms
 
+// The two ends' options don't have to match.
 pub data Options {
   // The most probes that this end sends. An eighth of them are kept for the relay, if there is one.
   probe_budget: u32 = 600,
