@@ -1,7 +1,10 @@
 // The settings of one end.
 
 import addr { Endpoint }
+import ./offer { Sockets }
+import ./packet { Key }
 import ./prediction { mirror_count }
+import ./routes { Side }
 
 // Both ends have to name the same meeting server and relay. All five endpoints should differ, since
 // a sequential gateway only shows its stride when it's sent to a new one.
@@ -34,4 +37,16 @@ pub data Options {
   peer_timeout: Interval = 15s,
   // The longest that this end's gateway may be left idle. The shorter of the two ends' is used.
   keepalive: Keepalive = 15s,
+}
+
+pub data Setup {
+  side: Side,
+  // Both ends know this, and nobody else does. Use a new one for each attempt to connect.
+  secret: Key,
+  // A fresh random number.
+  ticket: u64,
+  // The addresses that this end's UDP sockets are bound to, best first.
+  sockets: Sockets,
+  servers: Servers,
+  options: Options = Options {},
 }

@@ -1,0 +1,133 @@
+// Finds the peer at the meeting server, gathers this end's addresses, and swaps offers.
+//
+// An end repeats `hello` until it has the peer's offer, and answers each `hello` with its own. It
+// doesn't ask the mirrors until it has heard from the peer, since a customer may wait for minutes,
+// and other devices would have used up the predicted ports by then.
+
+import addr { Endpoint }
+import ./channel { Channel }
+import ./offer { Offer, read_offer, write_offer }
+import ./options { Setup }
+import ./outbox { Outbox }
+import ./packet { Header, endpoint_size, header_size }
+import ./prediction { measure, mirror_count }
+import ./routes { Route }
+
+// `gathering` holds the time at which to stop waiting for the mirrors.
+type Stage = waiting | gathering(MonotonicTime) | offering(Offer)
+
+pub type Rendezvous {
+  pub readonly setup: Setup,
+  // The socket that talks to the servers.
+  pub readonly primary: Endpoint,
+  // When to stop, if the offers haven't been swapped.
+  pub readonly deadline: MonotonicTime,
+  channel: Channel,
+  stage: Stage = :waiting,
+  seen: [Endpoint?; mirror_count] = [none; mirror_count],
+  theirs: Offer? = none,
+  next_retry: MonotonicTime,
+}
+  claim every method { @setup == old @setup }
+
+pub fn Rendezvous.new(now: MonotonicTime, take setup: Setup, primary: Endpoint) -> Rendezvous {
+  channel = Channel { side: setup.side, room: packet.room_of(setup.secret), key: setup.secret }
+  deadline = now + setup.options.meeting_timeout
+  Rendezvous { setup, primary, deadline, channel, next_retry: now }
+}
+
+// Returns this end's offer and the peer's, once it has both.
+pub fn Rendezvous.offers(self) -> (Offer, Offer)? {
+  :offering(mine) = @stage else return none
+  (mine, try @theirs)
+}
+
+pub fn Rendezvous.wake_at(self) -> MonotonicTime {
+  next = min(@next_retry, @deadline)
+  if @stage is :gathering(until) { min(next, until) } else { next }
+}
+
+pub fn Rendezvous.tick(edit self, now: MonotonicTime, edit outbox: Outbox) {
+  if @stage is :gathering(until) and (now >= until or @seen.all(seen => seen is not none)) {
+    @stage = :offering(@make_offer())
+    @send_offer(edit outbox)
+  }
+
+  if now < @next_retry { return }
+  @next_retry = now + @setup.options.retry
+  if @theirs is none {
+    @channel.send(:hello, @meeting_route(), edit outbox, (edit _) => {})
+  }
+
+  if @stage is :gathering(_) { @ask_mirrors(edit outbox) }
+}
+
+// Call `tick` after this.
+pub fn Rendezvous.receive(
+  edit self,
+  now: MonotonicTime,
+  from: Endpoint,
+  header: Header,
+  bytes: [u8],
+  edit outbox: Outbox,
+) {
+  if header.kind is :locate { return @hear_mirror(from, header, bytes) }
+  body = @channel.open(header, bytes) else return
+  if header.kind is :hello {
+    @send_offer(edit outbox)
+  } else if @theirs is none {
+    @theirs = read_offer(body)
+  }
+
+  if @stage is :waiting {
+    @stage = :gathering(now + @setup.options.reply_timeout)
+    @next_retry = now
+  }
+}
+
+// The first requests leave together, so that other devices seldom take a port between them.
+fn Rendezvous.ask_mirrors(self, edit outbox: Outbox) {
+  for i, mirror in @setup.servers.mirrors {
+    if @seen[i] is not none { continue }
+    outbox.add(Route { local: @primary, remote: mirror }, (edit out) => {
+      packet.write_header(edit out, Header {
+        kind: :locate,
+        side: @channel.side,
+        room: @channel.room,
+      })
+
+      out.extend([u8(0); endpoint_size])
+    })
+  }
+}
+
+// A false answer can only send the peer's probes to the wrong place, and then they verify nothing.
+fn Rendezvous.hear_mirror(edit self, from: Endpoint, header: Header, bytes: [u8]) {
+  if @stage is not :gathering(_) or header.room != @channel.room or header.side != @channel.side {
+    return
+  }
+
+  for i in 0..mirror_count {
+    if @setup.servers.mirrors[i] == from and @seen[i] is none {
+      @seen[i] = packet.read_endpoint(bytes, header_size)
+    }
+  }
+}
+
+fn Rendezvous.make_offer(self) -> Offer {
+  Offer {
+    ticket: @setup.ticket,
+    keepalive_ms: u32(@setup.options.keepalive.ms()),
+    sockets: @setup.sockets,
+    public: measure(@seen),
+  }
+}
+
+fn Rendezvous.send_offer(self, edit outbox: Outbox) {
+  :offering(mine) = @stage else return
+  @channel.send(:offer, @meeting_route(), edit outbox, (edit out) => write_offer(edit out, mine))
+}
+
+fn Rendezvous.meeting_route(self) -> Route {
+  Route { local: @primary, remote: @setup.servers.meeting }
+}
