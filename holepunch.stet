@@ -1,10 +1,136 @@
-// Connects a support technician to a customer through their home gateways.
+// Connects a support technician to a customer through their home gateways, and through a relay if
+// no direct path works.
+//
+// A Session does no input or output, and reads no clock. Its owner calls `tick` at `wake_at` and
+// `receive` for each packet, and sends whatever they put in the Outbox. demo/main.stet has that
+// loop.
 
 pub module
 
+must only panic explicitly
+
+import addr { Endpoint }
+import ./core/link { Link }
+import ./core/offer
 import ./core/options
-import ./core/routes
+import ./core/outbox
+import ./core/packet
+import ./core/rendezvous { Rendezvous }
+import ./core/routes { is_same_family }
+
+pub type Sockets = offer.Sockets
+
+pub type Keepalive = options.Keepalive
+
+pub type Interval = options.Interval
 
 pub type Side = routes.Side
 pub type Route = routes.Route
+pub type Pair = routes.Pair
+pub type Role = offer.Role
 pub type Servers = options.Servers
+pub type Options = options.Options
+pub type Setup = options.Setup
+pub type Outbox = outbox.Outbox
+
+// `pair.near` is this end's route. The peer's Path has the same pair, flipped.
+pub data Path { pair: Pair, is_relayed: Bool }
+
+pub type Failure = peer_never_came | no_path
+
+Failure is Shown {
+  fn text(self) -> Text {
+    match self {
+      :peer_never_came => "the peer's offer didn't arrive within meeting_timeout"
+      :no_path => "no path was agreed, either direct or through a relay"
+    }
+  }
+}
+
+pub type Status = meeting | checking | connected(Path) | failed(Failure)
+
+pub data ServersUnreachable {}
+
+ServersUnreachable is Shown {
+  fn text(self) -> Text {
+    "the servers and one of the sockets have to use the same version of IP"
+  }
+}
+
+// One end of one attempt to connect.
+pub type Session { rendezvous: Rendezvous, link: Link? = none, failure: Failure? = none }
+  claim if @link is some(link) { link.options == @rendezvous.setup.options }
+
+pub fn Session.new(now: MonotonicTime, take setup: Setup) -> Session fails ServersUnreachable {
+  primary = setup.sockets.first_where(socket => can_reach(socket, setup.servers))
+    else fail ServersUnreachable {}
+  Session { rendezvous: Rendezvous(now, setup, primary) }
+}
+
+fn can_reach(socket: Endpoint, servers: Servers) -> Bool {
+  is_same_family(socket, servers.meeting)
+    and servers.mirrors.all(mirror => is_same_family(socket, mirror))
+    and is_same_family(socket, servers.relay else socket)
+}
+
+pub fn Session.status(self) -> Status {
+  if @failure is some(failure) { return :failed(failure) }
+  link = @link else return :meeting
+  pair = link.agreement.committed_pair() else return :checking
+  :connected(Path { pair, is_relayed: pair.goes_through(link.agreement.relay) })
+}
+
+// Whether this end makes the final choice. That's settled once the offers have been swapped.
+pub fn Session.role(self) -> Role? { @link?.agreement.role }
+
+pub fn Session.probes_sent(self) -> Size {
+  claim result <= @rendezvous.setup.options.probe_budget
+
+  if @link is some(link) { link.transmitter.probes_sent } else { 0 }
+}
+
+// When to call `tick` next. Ask again after each `tick` or `receive`.
+pub fn Session.wake_at(self) -> MonotonicTime {
+  if @failure is not none { return MonotonicTime.distant_future() }
+  if @link is some(link) { link.wake_at() } else { @rendezvous.wake_at() }
+}
+
+// Does whatever is due. It's safe to call this early or late.
+pub fn Session.tick(edit self, now: MonotonicTime, edit outbox: Outbox) {
+  if @failure is not none { return }
+  if @link is none { @meet(now, edit outbox) }
+  edit link = @link else return
+  if now >= link.deadline() { @failure = :no_path } else { link.tick(now, edit outbox) }
+}
+
+fn Session.meet(edit self, now: MonotonicTime, edit outbox: Outbox) {
+  @rendezvous.tick(now, edit outbox)
+  if @rendezvous.offers() is some((mine, theirs)) {
+    @link = Link(now, @rendezvous.setup, @rendezvous.primary, mine, theirs)
+  } else if now >= @rendezvous.deadline {
+    @failure = :peer_never_came
+  }
+}
+
+// Takes a packet that came from `arrival.remote` to the socket `arrival.local`. One that isn't for
+// this session is ignored.
+pub fn Session.receive(
+  edit self,
+  now: MonotonicTime,
+  arrival: Route,
+  bytes: [u8],
+  edit outbox: Outbox,
+) {
+  if @failure is not none { return }
+  header = packet.read_header(bytes) else return
+  match header.kind {
+    :locate | :hello | :offer =>
+      @rendezvous.receive(now, arrival.remote, header, bytes, edit outbox)
+    :signal => if edit @link is some(link) {
+      link.receive_signal(arrival, header, bytes, edit outbox)
+    }
+    :payload => return
+  }
+
+  @tick(now, edit outbox)
+}

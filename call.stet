@@ -1,0 +1,76 @@
+// Runs a technician's Session and a customer's over a simulated Network, and records the traffic.
+
+pub module
+
+import arrays
+import random
+import ./holepunch { Options, Outbox, Route, Session, Setup, Side, Status }
+import ./network { Delivery, Network, Scenario, servers }
+
+pub data Sent { at: MonotonicTime, side: Side, route: Route, bytes: List<u8> }
+
+pub type Call {
+  pub network: Network,
+  pub sessions: [Session; 2],
+  pub readonly sent: List<Sent> = [],
+  pub readonly delivered: List<Delivery> = [],
+  outbox: Outbox = Outbox(),
+}
+
+// Starts both ends. `adjust` may change each one's Setup first.
+pub fn Call.new(scenario: Scenario, adjust: fn(edit Setup)) -> Call
+    fails holepunch.ServersUnreachable {
+  network = Network(scenario)
+  var rng = random.stream(scenario.seed, 1), secret = [u8(0); 16]
+  secret.copy_from(rng.bytes(16))
+  sessions = arrays.map([Side.technician, :customer], side => {
+    var setup = Setup { side, secret, ticket: rng.next(), sockets: network.sockets(side), servers }
+    adjust(edit setup)
+    Session(network.now, setup)
+  })
+
+  Call { network, sessions }
+}
+
+pub fn Call.status(self, side: Side) -> Status { @sessions[Int(side)].status() }
+
+// Runs until each end has connected or failed.
+pub fn Call.connect(edit self) {
+  while @sessions.any(session => session.status() is :meeting | :checking) {
+    @step(MonotonicTime.distant_future())
+  }
+}
+
+pub fn Call.run_for(edit self, length: Duration) {
+  finish = @network.now + length
+  while @network.now < finish { @step(finish) }
+}
+
+// Handles the next packet or timer, unless `limit` comes first.
+fn Call.step(edit self, limit: MonotonicTime) {
+  wake = min(limit, min(@sessions[0].wake_at(), @sessions[1].wake_at()))
+  if @network.next_delivery(wake) is some(delivery) {
+    @sessions[Int(delivery.side)].receive(
+      @network.now,
+      delivery.route,
+      delivery.bytes,
+      edit @outbox,
+    )
+    @flush(delivery.side)
+    @delivered.push(delivery)
+    return
+  }
+
+  for side in Side.all {
+    if @sessions[Int(side)].wake_at() > @network.now { continue }
+    @sessions[Int(side)].tick(@network.now, edit @outbox)
+    @flush(side)
+  }
+}
+
+fn Call.flush(edit self, side: Side) {
+  @outbox.drain((route, bytes) => {
+    @sent.push(Sent { at: @network.now, side, route, bytes })
+    @network.send(side, route, bytes)
+  })
+}

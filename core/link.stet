@@ -1,0 +1,111 @@
+// Everything after the swap: sends the checklist's probes and the agreement's signals on time.
+
+import addr { Endpoint }
+import ./agreement { Agreement }
+import ./candidates { direct_routes }
+import ./channel { Channel }
+import ./checklist { Checklist }
+import ./offer { Offer, settle_role }
+import ./options { Options, Setup }
+import ./outbox { Outbox }
+import ./packet { Header, link_key, room_of }
+import ./routes { Route }
+import ./signal { Signal, read_signal, write_signal }
+
+// Every signal leaves through here, so the count is of the probes that were really written.
+pub type Transmitter { channel: Channel, pub readonly probes_sent: Size = 0 }
+
+fn Transmitter.send(edit self, signal: Signal, edit outbox: Outbox) {
+  claim @probes_sent == old @probes_sent + if signal is :probe(_) { 1 } else { 0 }
+
+  if signal is :probe(_) { @probes_sent += 1 }
+  @channel.send(:signal, signal.route(), edit outbox, (edit out) => write_signal(edit out, signal))
+}
+
+pub type Link {
+  pub readonly options: Options,
+  pub readonly transmitter: Transmitter,
+  pub readonly agreement: Agreement,
+  checklist: Checklist,
+  announced: Signal? = none,
+  next_repeat: MonotonicTime,
+}
+  // No probe gets around the pacer, and so the budget holds.
+  claim @transmitter.probes_sent == @checklist.pacer.sent
+  claim @checklist.pacer.budget == @options.probe_budget and @checklist.pacer.pace == @options.pace
+  claim every method { @options == old @options }
+
+pub fn Link.new(
+  now: MonotonicTime,
+  setup: Setup,
+  primary: Endpoint,
+  mine: Offer,
+  theirs: Offer,
+) -> Link {
+  claim result.options == setup.options
+
+  role = settle_role(setup.side, mine.ticket, theirs.ticket)
+  direct = direct_routes(role, mine, theirs, primary, setup.options.drift)
+  relay = setup.servers.relay.map(remote => Route { local: primary, remote })
+  key = match setup.side {
+    :technician => link_key(setup.secret, mine.ticket, theirs.ticket)
+    :customer => link_key(setup.secret, theirs.ticket, mine.ticket)
+  }
+
+  Link {
+    options: setup.options,
+    transmitter: Transmitter {
+      channel: Channel { side: setup.side, room: room_of(setup.secret), key },
+    },
+    agreement: Agreement(role, setup.servers.relay),
+    checklist: Checklist(now, setup.options, direct, relay),
+    next_repeat: now,
+  }
+}
+
+// When to fail, unless something arrives first.
+pub fn Link.deadline(self) -> MonotonicTime {
+  if @agreement.is_committed { MonotonicTime.distant_future() } else { @checklist.deadline }
+}
+
+pub fn Link.wake_at(self) -> MonotonicTime {
+  var wake = @deadline()
+  if @announced is not none { wake = min(wake, @next_repeat) }
+  if @agreement.is_searching() {
+    wake = min(wake, @checklist.wake_at())
+    if not @agreement.has_given_up { wake = min(wake, @checklist.give_up_at()) }
+  }
+
+  wake
+}
+
+pub fn Link.tick(edit self, now: MonotonicTime, edit outbox: Outbox) {
+  if @agreement.is_searching() { @search(now, edit outbox) }
+
+  announcement = @agreement.announcement()
+  if announcement is some(signal) and (announcement != @announced or now >= @next_repeat) {
+    @transmitter.send(signal, edit outbox)
+    @next_repeat = now + @options.retry
+  }
+
+  @announced = announcement
+}
+
+fn Link.search(edit self, now: MonotonicTime, edit outbox: Outbox) {
+  if now >= @checklist.give_up_at() { @agreement.give_up() }
+  if @agreement.relayed is not none { @checklist.skip_relay() }
+  if @checklist.next_probe(now) is some(route) { @transmitter.send(:probe(route), edit outbox) }
+}
+
+// Call `tick` after this.
+pub fn Link.receive_signal(
+  edit self,
+  arrival: Route,
+  header: Header,
+  bytes: [u8],
+  edit outbox: Outbox,
+) {
+  body = @transmitter.channel.open(header, bytes) else return
+  signal = read_signal(body) else return
+  if @agreement.hear(signal, arrival) is some(answer) { @transmitter.send(answer, edit outbox) }
+}

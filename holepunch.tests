@@ -1,0 +1,90 @@
+import ./call { Call }
+import ./core/samples { at, time }
+import ./gateway { Behavior, Filter, Mapping }
+import ./network { Scenario, servers }
+
+const scattered = Behavior { mapping: :random }
+
+fn connected(scenario: Scenario) -> Call {
+  var call = Call(scenario, (edit _) => {})
+  call.connect()
+  call
+}
+
+type Outcome = direct | relayed | failed
+
+fn Call.outcome(self) -> Outcome {
+  :connected(ours) = @status(:technician) else return :failed
+  :connected(theirs) = @status(:customer) else return :failed
+  expect ours.pair.near == theirs.pair.far and ours.pair.far == theirs.pair.near
+  expect ours.is_relayed == (ours.pair.near.remote == servers.relay)
+  if ours.is_relayed { :relayed } else { :direct }
+}
+
+// Random ports can't be predicted, so the other end has to stay put and admit any of them.
+fn lets_in(host: Behavior, visitor: Behavior) -> Bool {
+  visitor.mapping is not :random or (host.mapping is :stable and host.filter is :address)
+}
+
+test "every two kinds of gateway connect, and directly wherever that's possible" {
+  mappings = [Mapping.stable, :sequential(1), :sequential(-2), :random]
+  technician = Behavior { mapping: mappings[each(0..4)], filter: each(Filter.all) }
+  customer = Behavior { mapping: mappings[each(0..4)], filter: each(Filter.all) }
+  is_possible = lets_in(technician, customer) and lets_in(customer, technician)
+  for seed in 0..4 {
+    call = connected(Scenario { technician, customer, seed: u64(seed) })
+    expect call.outcome() == if is_possible { Outcome.direct } else { :relayed }
+    expect call.sessions[0].role() != call.sessions[1].role()
+  }
+}
+
+test "two sequential gateways are punched while other devices use them" (seed: u64) {
+  busy = Behavior { mapping: :sequential(1), background_flows: 10 }
+  expect connected(Scenario { technician: busy, customer: busy, seed }).outcome() == :direct
+}
+
+test "ends in one home, or with IPv6, go from socket to socket" {
+  is_same_home = each(true, false)
+  call = connected(Scenario {
+    technician: scattered,
+    customer: scattered,
+    is_same_home,
+    has_ipv6: not is_same_home,
+  })
+
+  :connected(path) = call.status(:technician) else panic("not connected")
+  expect path.pair.near.remote == path.pair.far.local
+}
+
+test "with no relay, hostile gateways end in a failure" {
+  var call =
+    Call(Scenario { technician: scattered }, (edit setup) => { setup.servers.relay = none })
+  call.connect()
+  expect call.status(each(Side.all)) == :failed(:no_path)
+}
+
+test "with the mirrors down, the relay still connects" {
+  var call = Call(Scenario {}, (edit _) => {})
+  for mirror in servers.mirrors { _ = call.network.running.swap_remove(mirror) }
+  call.connect()
+  expect call.outcome() == :relayed
+}
+
+test "ends with different secrets never meet" {
+  var call = Call(Scenario {}, (edit setup) => { setup.secret[0] = u8(Int(setup.side)) })
+  call.connect()
+  expect call.status(each(Side.all)) == :failed(:peer_never_came)
+  expect call.network.elapsed() == 2m
+}
+
+test "a setup with no socket that can reach the servers is refused" {
+  setup = Setup {
+    side: :customer,
+    secret: [0; 16],
+    ticket: 0,
+    sockets: [at("[2001:db8::1]:1")],
+    servers,
+  }
+
+  expect Session(time(0s), setup) fails ServersUnreachable {}
+}
