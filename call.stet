@@ -4,7 +4,7 @@ pub module
 
 import arrays
 import random
-import ./holepunch { Options, Outbox, Route, Session, Setup, Side, Status }
+import ./holepunch { NotConnected, Outbox, Route, ServersUnreachable, Session, Setup, Side, Status }
 import ./network { Delivery, Network, Scenario, servers }
 
 pub data Sent { at: MonotonicTime, side: Side, route: Route, bytes: List<u8> }
@@ -14,12 +14,13 @@ pub type Call {
   pub sessions: [Session; 2],
   pub readonly sent: List<Sent> = [],
   pub readonly delivered: List<Delivery> = [],
+  // Each payload that has arrived, with the side that received it.
+  pub readonly payloads: List<(Side, List<u8>)> = [],
   outbox: Outbox = Outbox(),
 }
 
 // Starts both ends. `adjust` may change each one's Setup first.
-pub fn Call.new(scenario: Scenario, adjust: fn(edit Setup)) -> Call
-    fails holepunch.ServersUnreachable {
+pub fn Call.new(scenario: Scenario, adjust: fn(edit Setup)) -> Call fails ServersUnreachable {
   network = Network(scenario)
   var rng = random.stream(scenario.seed, 1), secret = [u8(0); 16]
   secret.copy_from(rng.bytes(16))
@@ -33,6 +34,11 @@ pub fn Call.new(scenario: Scenario, adjust: fn(edit Setup)) -> Call
 }
 
 pub fn Call.status(self, side: Side) -> Status { @sessions[Int(side)].status() }
+
+pub fn Call.send(edit self, side: Side, payload: [u8]) fails NotConnected {
+  @sessions[Int(side)].send(payload, edit @outbox)
+  @flush(side)
+}
 
 // Runs until each end has connected or failed.
 pub fn Call.connect(edit self) {
@@ -50,12 +56,12 @@ pub fn Call.run_for(edit self, length: Duration) {
 fn Call.step(edit self, limit: MonotonicTime) {
   wake = min(limit, min(@sessions[0].wake_at(), @sessions[1].wake_at()))
   if @network.next_delivery(wake) is some(delivery) {
-    @sessions[Int(delivery.side)].receive(
-      @network.now,
-      delivery.route,
-      delivery.bytes,
-      edit @outbox,
-    )
+    edit session = @sessions[Int(delivery.side)]
+    if session.receive(@network.now, delivery.route, delivery.bytes, edit @outbox)
+        is some(payload) {
+      @payloads.push((delivery.side, copy payload))
+    }
+
     @flush(delivery.side)
     @delivered.push(delivery)
     return

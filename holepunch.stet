@@ -18,31 +18,33 @@ import ./core/packet
 import ./core/rendezvous { Rendezvous }
 import ./core/routes { is_same_family }
 
-pub type Sockets = offer.Sockets
-
-pub type Keepalive = options.Keepalive
-
-pub type Interval = options.Interval
-
 pub type Side = routes.Side
 pub type Route = routes.Route
 pub type Pair = routes.Pair
 pub type Role = offer.Role
+pub type Sockets = offer.Sockets
 pub type Servers = options.Servers
+pub type Interval = options.Interval
+pub type Keepalive = options.Keepalive
 pub type Options = options.Options
 pub type Setup = options.Setup
 pub type Outbox = outbox.Outbox
 
-// `pair.near` is this end's route. The peer's Path has the same pair, flipped.
-pub data Path { pair: Pair, is_relayed: Bool }
+// How many bytes `send` adds to a payload.
+pub const overhead = packet.header_size + packet.tag_size
 
-pub type Failure = peer_never_came | no_path
+// `pair.near` is this end's route. The peer's Path has the same pair, flipped, and the same
+// `keepalive`, which is how often `tick` pings the peer to hold the gateways open.
+pub data Path { pair: Pair, is_relayed: Bool, keepalive: Duration }
+
+pub type Failure = peer_never_came | no_path | path_lost
 
 Failure is Shown {
   fn text(self) -> Text {
     match self {
       :peer_never_came => "the peer's offer didn't arrive within meeting_timeout"
       :no_path => "no path was agreed, either direct or through a relay"
+      :path_lost => "the peer didn't answer a keepalive within peer_timeout"
     }
   }
 }
@@ -55,6 +57,12 @@ ServersUnreachable is Shown {
   fn text(self) -> Text {
     "the servers and one of the sockets have to use the same version of IP"
   }
+}
+
+pub data NotConnected {}
+
+NotConnected is Shown {
+  fn text(self) -> Text { "the session has no path" }
 }
 
 // One end of one attempt to connect.
@@ -77,7 +85,8 @@ pub fn Session.status(self) -> Status {
   if @failure is some(failure) { return :failed(failure) }
   link = @link else return :meeting
   pair = link.agreement.committed_pair() else return :checking
-  :connected(Path { pair, is_relayed: pair.goes_through(link.agreement.relay) })
+  is_relayed = pair.goes_through(link.agreement.relay)
+  :connected(Path { pair, is_relayed, keepalive: link.heartbeat.interval })
 }
 
 // Whether this end makes the final choice. That's settled once the offers have been swapped.
@@ -100,7 +109,8 @@ pub fn Session.tick(edit self, now: MonotonicTime, edit outbox: Outbox) {
   if @failure is not none { return }
   if @link is none { @meet(now, edit outbox) }
   edit link = @link else return
-  if now >= link.deadline() { @failure = :no_path } else { link.tick(now, edit outbox) }
+  if now < link.deadline() { return link.tick(now, edit outbox) }
+  @failure = if link.agreement.is_committed { :path_lost } else { :no_path }
 }
 
 fn Session.meet(edit self, now: MonotonicTime, edit outbox: Outbox) {
@@ -112,25 +122,37 @@ fn Session.meet(edit self, now: MonotonicTime, edit outbox: Outbox) {
   }
 }
 
-// Takes a packet that came from `arrival.remote` to the socket `arrival.local`. One that isn't for
-// this session is ignored.
+// Takes a packet that came from `arrival.remote` to the socket `arrival.local`, and returns its
+// payload if it has one. A packet that isn't for this session is ignored.
 pub fn Session.receive(
   edit self,
   now: MonotonicTime,
   arrival: Route,
   bytes: [u8],
   edit outbox: Outbox,
-) {
-  if @failure is not none { return }
-  header = packet.read_header(bytes) else return
+) -> [u8]? {
+  from bytes
+
+  if @failure is not none { return none }
+  header = try packet.read_header(bytes)
   match header.kind {
     :locate | :hello | :offer =>
       @rendezvous.receive(now, arrival.remote, header, bytes, edit outbox)
     :signal => if edit @link is some(link) {
       link.receive_signal(arrival, header, bytes, edit outbox)
     }
-    :payload => return
+    :payload => if edit @link is some(link) { return link.receive_payload(arrival, header, bytes) }
   }
 
   @tick(now, edit outbox)
+  none
+}
+
+// Sends a payload over the path. As with any datagram, it may be lost, repeated or reordered. It's
+// authenticated, but not encrypted.
+pub fn Session.send(self, payload: [u8], edit outbox: Outbox) fails NotConnected {
+  claim fails == (@status() is not :connected(_))
+
+  link = @link else fail NotConnected {}
+  if @failure is not none or not link.send_payload(payload, edit outbox) { fail NotConnected {} }
 }

@@ -1,7 +1,7 @@
 import ./call { Call }
 import ./core/samples { at, time }
 import ./gateway { Behavior, Filter, Mapping }
-import ./network { Scenario, servers }
+import ./network { Scenario, Weather, servers }
 
 const scattered = Behavior { mapping: :random }
 
@@ -87,4 +87,49 @@ test "a setup with no socket that can reach the servers is refused" {
   }
 
   expect Session(time(0s), setup) fails ServersUnreachable {}
+}
+
+test "payloads cross in both directions, even after an idle hour" {
+  technician = each(Behavior { mapping: :sequential(1) }, scattered)
+  var call = connected(Scenario { technician, customer: Behavior { mapping: :sequential(1) } })
+  call.run_for(1h)
+  call.send(:technician, "hello")
+  call.send(:customer, "")
+  call.run_for(1s)
+  expect call.payloads == [(:customer, copy "hello".bytes), (:technician, [])]
+  expect call.sent.any(sent => sent.bytes.size == 5 + overhead)
+}
+
+test "both ends ping at the shorter of their intervals" {
+  hasty = Behavior { idle_timeout: 5s }
+  var call = Call(Scenario { customer: hasty }, (edit setup) => {
+    if setup.side is :customer { setup.options.keepalive = 4s }
+  })
+
+  call.connect()
+  call.run_for(1s)
+  already_sent = call.sent.size
+  call.run_for(40s)
+  expect call.status(each(Side.all)) is :connected(Path { keepalive: 4s, .. })
+  expect call.sent.size - already_sent == 40  // Ten pings and ten pongs from each end.
+}
+
+test "a path survives a short outage, and is reported lost after a long one" {
+  var call = connected(Scenario {})
+  call.run_for(14s)
+  call.network.weather = Weather { loss: 1.0 }
+  call.run_for(10s)
+  call.network.weather = Weather {}
+  call.run_for(1m)
+  expect call.outcome() == :direct
+
+  call.network.weather = Weather { loss: 1.0 }
+  call.run_for(30s)
+  expect call.status(each(Side.all)) == :failed(:path_lost)
+  expect call.send(:customer, "hello") fails NotConnected {}
+}
+
+test "nothing can be sent before there's a path" {
+  var call = Call(Scenario {}, (edit _) => {})
+  expect call.send(:customer, "hello") fails NotConnected {}
 }

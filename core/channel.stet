@@ -25,6 +25,8 @@ pub inline fn Channel.send(
 // Returns the body of a packet that the peer sealed. Both ends have the same key, so it's the side
 // that stops an end's own packets from being played back to it.
 pub fn Channel.open(self, header: Header, bytes: [u8]) -> [u8]? {
+  from bytes
+
   if header.side == @side or header.room != @room { return none }
   packet.open(bytes, @key)
 }

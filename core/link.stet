@@ -1,10 +1,12 @@
-// Everything after the swap: sends the checklist's probes and the agreement's signals on time.
+// Everything after the swap: sends the checklist's probes and the agreement's signals on time, and
+// then keeps the chosen path open and carries payloads over it.
 
 import addr { Endpoint }
 import ./agreement { Agreement }
 import ./candidates { direct_routes }
 import ./channel { Channel }
 import ./checklist { Checklist }
+import ./heartbeat { Heartbeat }
 import ./offer { Offer, settle_role }
 import ./options { Options, Setup }
 import ./outbox { Outbox }
@@ -26,6 +28,7 @@ pub type Link {
   pub readonly options: Options,
   pub readonly transmitter: Transmitter,
   pub readonly agreement: Agreement,
+  pub readonly heartbeat: Heartbeat,
   checklist: Checklist,
   announced: Signal? = none,
   next_repeat: MonotonicTime,
@@ -58,6 +61,7 @@ pub fn Link.new(
       channel: Channel { side: setup.side, room: room_of(setup.secret), key },
     },
     agreement: Agreement(role, setup.servers.relay),
+    heartbeat: Heartbeat(1ms * min(mine.keepalive_ms, theirs.keepalive_ms)),
     checklist: Checklist(now, setup.options, direct, relay),
     next_repeat: now,
   }
@@ -65,11 +69,14 @@ pub fn Link.new(
 
 // When to fail, unless something arrives first.
 pub fn Link.deadline(self) -> MonotonicTime {
-  if @agreement.is_committed { MonotonicTime.distant_future() } else { @checklist.deadline }
+  if not @agreement.is_committed { return @checklist.deadline }
+  since = @heartbeat.unanswered_since else return MonotonicTime.distant_future()
+  since + @options.peer_timeout
 }
 
 pub fn Link.wake_at(self) -> MonotonicTime {
   var wake = @deadline()
+  if @agreement.is_committed { return min(wake, @heartbeat.next_ping) }
   if @announced is not none { wake = min(wake, @next_repeat) }
   if @agreement.is_searching() {
     wake = min(wake, @checklist.wake_at())
@@ -80,6 +87,14 @@ pub fn Link.wake_at(self) -> MonotonicTime {
 }
 
 pub fn Link.tick(edit self, now: MonotonicTime, edit outbox: Outbox) {
+  if @agreement.committed_pair() is some(pair) {
+    if @heartbeat.should_ping(now, @options.retry) {
+      @transmitter.send(:about(:ping, pair), edit outbox)
+    }
+
+    return
+  }
+
   if @agreement.is_searching() { @search(now, edit outbox) }
 
   announcement = @agreement.announcement()
@@ -108,4 +123,19 @@ pub fn Link.receive_signal(
   body = @transmitter.channel.open(header, bytes) else return
   signal = read_signal(body) else return
   if @agreement.hear(signal, arrival) is some(answer) { @transmitter.send(answer, edit outbox) }
+  if signal is :about(:pong, _) and @agreement.committed_pair()?.near == arrival {
+    @heartbeat.hear_pong()
+  }
+}
+
+// Returns false if this end hasn't committed to a path.
+pub fn Link.send_payload(self, payload: [u8], edit outbox: Outbox) -> Bool {
+  pair = @agreement.committed_pair() else return false
+  @transmitter.channel.send(:payload, pair.near, edit outbox, (edit out) => out.extend(payload))
+  true
+}
+
+pub fn Link.receive_payload(edit self, arrival: Route, header: Header, bytes: [u8]) -> [u8]? {
+  payload = try @transmitter.channel.open(header, bytes)
+  if @agreement.hear_payload(arrival) { payload } else { none }
 }

@@ -88,6 +88,8 @@ pub fn seal(edit out: List<u8>, start: Size, key: Key) {
 
 // Returns a packet's body, if its tag is right.
 pub fn open(packet: [u8], key: Key) -> [u8]? {
+  from packet
+
   if packet.size < header_size + tag_size { return none }
   end = packet.size - tag_size
   if siphash(key, packet[1..end]) != packet.load_be64(end) { return none }
