@@ -70,6 +70,8 @@ pub type Session { rendezvous: Rendezvous, link: Link? = none, failure: Failure?
   claim if @link is some(link) { link.options == @rendezvous.setup.options }
 
 pub fn Session.new(now: MonotonicTime, take setup: Setup) -> Session fails ServersUnreachable {
+  claim never panics
+
   primary = setup.sockets.first_where(socket => can_reach(socket, setup.servers))
     else fail ServersUnreachable {}
   Session { rendezvous: Rendezvous(now, setup, primary) }
@@ -106,6 +108,8 @@ pub fn Session.wake_at(self) -> MonotonicTime {
 
 // Does whatever is due. It's safe to call this early or late.
 pub fn Session.tick(edit self, now: MonotonicTime, edit outbox: Outbox) {
+  claim never panics
+
   if @failure is not none { return }
   if @link is none { @meet(now, edit outbox) }
   edit link = @link else return
@@ -132,6 +136,7 @@ pub fn Session.receive(
   edit outbox: Outbox,
 ) -> [u8]? {
   from bytes
+  claim never panics
 
   if @failure is not none { return none }
   header = try packet.read_header(bytes)
@@ -151,6 +156,7 @@ pub fn Session.receive(
 // Sends a payload over the path. As with any datagram, it may be lost, repeated or reordered. It's
 // authenticated, but not encrypted.
 pub fn Session.send(self, payload: [u8], edit outbox: Outbox) fails NotConnected {
+  claim never panics
   claim fails == (@status() is not :connected(_))
 
   link = @link else fail NotConnected {}

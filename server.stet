@@ -7,7 +7,7 @@
 
 pub module
 
-must only panic explicitly
+must not panic
 
 import addr { Endpoint }
 import ./core/packet { Header, endpoint_bytes, endpoint_size, header_size }

@@ -25,7 +25,7 @@ pub fn direct_routes(
 
   // The peer's probes of the routes so far use up its ports, just as other devices do. It has at
   // most one such route more than this end does.
-  max_shift = Int(drift) + routes.size + 1
+  max_shift = u16(Int(drift) + routes.size + 1)
   is_mutual = mine.public is some(own) and own.stride != 0
   (step, count) = sweep(role, is_mutual, max_shift)
   for n in 1..=count {
@@ -37,9 +37,16 @@ pub fn direct_routes(
 
 // Two ends that compare the sockets in this order test the same pair at the same position.
 fn socket_routes(role: Role, mine: [Endpoint], theirs: [Endpoint]) -> List<Route> {
+  claim result.size <= mine.size * theirs.size
+
+  (choosers, followers) = if role is :chooser { (mine, theirs) } else { (theirs, mine) }
   var routes = List<Route>()
-  for a in if role is :chooser { mine } else { theirs } {
-    for b in if role is :chooser { theirs } else { mine } {
+  for i, a in choosers {
+    invariant routes.size <= i * followers.size
+
+    for j, b in followers {
+      invariant routes.size <= i * followers.size + j
+
       route = if role is :chooser {
         Route { local: a, remote: b }
       } else {
@@ -62,10 +69,10 @@ fn socket_routes(role: Role, mine: [Endpoint], theirs: [Endpoint]) -> List<Route
 // they would miss by c + f forever. So the follower steps by 2. Its probe j leaves from f + j and
 // aims at 2j, and the chooser's probe i leaves from c + i and aims at i. Those two meet when
 // j = c + f and i = c + 2f.
-fn sweep(role: Role, is_mutual: Bool, max_shift: Int) -> (Int, Int) {
-  if not is_mutual { return (1, max_shift) }
+fn sweep(role: Role, is_mutual: Bool, max_shift: u16) -> (Int, Int) {
+  if not is_mutual { return (1, Int(max_shift)) }
   match role {
-    :chooser => (1, 3 * max_shift)
-    :follower => (2, 2 * max_shift)
+    :chooser => (1, 3 * Int(max_shift))
+    :follower => (2, 2 * Int(max_shift))
   }
 }

@@ -6,20 +6,10 @@ import ./routes { Route, Side }
 
 pub data Channel { side: Side, room: u64, key: Key }
 
-// Sends a sealed packet, whose body is what `write_body` appends.
-pub inline fn Channel.send(
-  self,
-  kind: Kind,
-  route: Route,
-  edit outbox: Outbox,
-  write_body: fn(edit List<u8>),
-) {
-  outbox.add(route, (edit out) => {
-    start = out.size
-    packet.write_header(edit out, Header { kind, side: @side, room: @room })
-    write_body(edit out)
-    packet.seal(edit out, start, @key)
-  })
+pub fn Channel.header(self, kind: Kind) -> Header { Header { kind, side: @side, room: @room } }
+
+pub fn Channel.send(self, kind: Kind, route: Route, body: [u8], edit outbox: Outbox) {
+  outbox.add(route, @header(kind), body, @key)
 }
 
 // Returns the body of a packet that the peer sealed. Both ends have the same key, so it's the side

@@ -18,6 +18,7 @@ pub type Checklist {
   // When to stop trying, if no path has been agreed.
   pub readonly deadline: MonotonicTime,
 }
+  claim @direct_limit <= 0 or @direct.size > 0
 
 pub fn Checklist.new(
   now: MonotonicTime,
@@ -63,6 +64,8 @@ pub fn Checklist.next_probe(edit self, now: MonotonicTime) -> Route? {
 }
 
 fn Checklist.probe_direct(edit self, now: MonotonicTime) -> Route? {
+  require @direct.size > 0
+
   position = Int(@pacer.sent) % @direct.size
   if not @pacer.spend(now) { return none }
   if @pacer.sent == @direct_limit { @direct_end = now }

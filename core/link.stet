@@ -12,7 +12,7 @@ import ./options { Options, Setup }
 import ./outbox { Outbox }
 import ./packet { Header, link_key, room_of }
 import ./routes { Route }
-import ./signal { Signal, read_signal, write_signal }
+import ./signal { Signal, read_signal, signal_bytes }
 
 // Every signal leaves through here, so the count is of the probes that were really written.
 pub type Transmitter { channel: Channel, pub readonly probes_sent: Size = 0 }
@@ -21,7 +21,7 @@ fn Transmitter.send(edit self, signal: Signal, edit outbox: Outbox) {
   claim @probes_sent == old @probes_sent + if signal is :probe(_) { 1 } else { 0 }
 
   if signal is :probe(_) { @probes_sent += 1 }
-  @channel.send(:signal, signal.route(), edit outbox, (edit out) => write_signal(edit out, signal))
+  @channel.send(:signal, signal.route(), signal_bytes(signal), edit outbox)
 }
 
 pub type Link {
@@ -131,7 +131,7 @@ pub fn Link.receive_signal(
 // Returns false if this end hasn't committed to a path.
 pub fn Link.send_payload(self, payload: [u8], edit outbox: Outbox) -> Bool {
   pair = @agreement.committed_pair() else return false
-  @transmitter.channel.send(:payload, pair.near, edit outbox, (edit out) => out.extend(payload))
+  @transmitter.channel.send(:payload, pair.near, payload, edit outbox)
   true
 }
 

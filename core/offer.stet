@@ -38,7 +38,8 @@ pub proof fn exactly_one_end_chooses(side: Side, a: u64, b: u64) {
   claim settle_role(side, a, b) != settle_role(side.other(), b, a)
 }
 
-pub fn write_offer(edit out: List<u8>, offer: Offer) {
+pub fn offer_bytes(offer: Offer) -> List<u8> {
+  var out = List<u8>()
   out.put_be64(offer.ticket)
   out.put_be32(offer.keepalive_ms)
   if offer.public is some(public) {
@@ -49,6 +50,7 @@ pub fn write_offer(edit out: List<u8>, offer: Offer) {
   }
 
   for socket in offer.sockets { out.extend(endpoint_bytes(socket)) }
+  out
 }
 
 pub fn read_offer(bytes: [u8]) -> Offer? {

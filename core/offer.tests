@@ -1,16 +1,10 @@
 import ./samples { at }
 
-fn encoded(offer: Offer) -> List<u8> {
-  var out = List<u8>()
-  write_offer(edit out, offer)
-  out
-}
-
-test "an offer reads back" (offer: Offer) { expect read_offer(encoded(offer)) == offer }
+test "an offer reads back" (offer: Offer) { expect read_offer(offer_bytes(offer)) == offer }
 
 test "an offer with no sockets, too many, part of one or no keepalive is refused" {
   sockets = List.filled(max_sockets, at("192.168.1.2:5000"))
-  var bytes = encoded(Offer { ticket: 7, keepalive_ms: 1, sockets, public: none })
+  var bytes = offer_bytes(Offer { ticket: 7, keepalive_ms: 1, sockets, public: none })
   expect read_offer(bytes) is not none
   expect read_offer(bytes[..sockets_offset]) is none
   expect read_offer(bytes[..bytes.size - 1]) is none

@@ -1,5 +1,6 @@
 // Holds the packets that are waiting for the caller to send them.
 
+import ./packet { Header, Key }
 import ./routes { Route }
 
 type Entry { route: Route, size: Size }
@@ -9,12 +10,13 @@ pub type Outbox { bytes: List<u8> = [], entries: List<Entry> = [] }
 
 pub fn Outbox.new() -> Outbox { Outbox {} }
 
-// Adds the packet that `write` appends to the buffer.
-pub inline fn Outbox.add(edit self, route: Route, write: fn(edit List<u8>)) {
+// Adds a packet, which is sealed if there's a key.
+internal fn Outbox.add(edit self, route: Route, header: Header, body: [u8], key: Key?) {
   start = @bytes.size
-  write(edit @bytes)
-  size = Size.of(@bytes.size - start) else panic("a writer only appends")
-  @entries.push(Entry { route, size })
+  packet.write_header(edit @bytes, header)
+  @bytes.extend(body)
+  if key is some(secret) { packet.seal(edit @bytes, start, secret) }
+  @entries.push(Entry { route, size: @bytes.size - start })
 }
 
 // Calls `send` with each packet, oldest first, and empties the outbox. If `send` fails, the
@@ -23,9 +25,9 @@ pub inline fn Outbox.add(edit self, route: Route, write: fn(edit List<u8>)) {
 pub fn Outbox.drain<E>(edit self, send: fn(Route, [u8]) fails E) fails E {
   var rest = @bytes[..]
   for entry in @entries {
-    packet = rest.first_items(entry.size)
-    rest = rest[packet.size..]
-    send(entry.route, packet) catch problem {
+    bytes = rest.first_items(entry.size)
+    rest = rest[bytes.size..]
+    send(entry.route, bytes) catch problem {
       @clear()
       fail problem
     }

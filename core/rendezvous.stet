@@ -6,7 +6,7 @@
 
 import addr { Endpoint }
 import ./channel { Channel }
-import ./offer { Offer, read_offer, write_offer }
+import ./offer { Offer, offer_bytes, read_offer }
 import ./options { Setup }
 import ./outbox { Outbox }
 import ./packet { Header, endpoint_size, header_size }
@@ -55,9 +55,7 @@ pub fn Rendezvous.tick(edit self, now: MonotonicTime, edit outbox: Outbox) {
 
   if now < @next_retry { return }
   @next_retry = now + @setup.options.retry
-  if @theirs is none {
-    @channel.send(:hello, @meeting_route(), edit outbox, (edit _) => {})
-  }
+  if @theirs is none { @channel.send(:hello, @meeting_route(), [], edit outbox) }
 
   if @stage is :gathering(_) { @ask_mirrors(edit outbox) }
 }
@@ -89,23 +87,14 @@ pub fn Rendezvous.receive(
 fn Rendezvous.ask_mirrors(self, edit outbox: Outbox) {
   for i, mirror in @setup.servers.mirrors {
     if @seen[i] is not none { continue }
-    outbox.add(Route { local: @primary, remote: mirror }, (edit out) => {
-      packet.write_header(edit out, Header {
-        kind: :locate,
-        side: @channel.side,
-        room: @channel.room,
-      })
-
-      out.extend([u8(0); endpoint_size])
-    })
+    route = Route { local: @primary, remote: mirror }
+    outbox.add(route, @channel.header(:locate), [u8(0); endpoint_size], none)
   }
 }
 
 // A false answer can only send the peer's probes to the wrong place, and then they verify nothing.
 fn Rendezvous.hear_mirror(edit self, from: Endpoint, header: Header, bytes: [u8]) {
-  if @stage is not :gathering(_) or header.room != @channel.room or header.side != @channel.side {
-    return
-  }
+  if @stage is not :gathering(_) or header != @channel.header(:locate) { return }
 
   for i in 0..mirror_count {
     if @setup.servers.mirrors[i] == from and @seen[i] is none {
@@ -125,7 +114,7 @@ fn Rendezvous.make_offer(self) -> Offer {
 
 fn Rendezvous.send_offer(self, edit outbox: Outbox) {
   :offering(mine) = @stage else return
-  @channel.send(:offer, @meeting_route(), edit outbox, (edit out) => write_offer(edit out, mine))
+  @channel.send(:offer, @meeting_route(), offer_bytes(mine), edit outbox)
 }
 
 fn Rendezvous.meeting_route(self) -> Route {

@@ -28,20 +28,16 @@ pub fn Signal.route(self) -> Route {
   }
 }
 
-pub fn write_signal(edit out: List<u8>, signal: Signal) {
-  match signal {
-    // The padding makes a probe as large as its reply, so replaying one amplifies nothing.
-    :probe(route) => {
-      out.push(0)
-      write_route(edit out, route)
-      out.extend([u8(0); route_size])
-    }
-    :about(verb, pair) => {
-      out.push(u8(Int(verb) + 1))
-      write_route(edit out, pair.near)
-      write_route(edit out, pair.far)
-    }
+// A probe is padded to the size of its reply, so replaying one amplifies nothing.
+pub fn signal_bytes(signal: Signal) -> [u8; signal_size] {
+  var bytes = [u8(0); signal_size]
+  write_route(edit bytes[1..1 + route_size], signal.route())
+  if signal is :about(verb, pair) {
+    bytes[0] = u8(Int(verb) + 1)
+    write_route(edit bytes[1 + route_size..], pair.far)
   }
+
+  bytes
 }
 
 pub fn read_signal(bytes: [u8]) -> Signal? {
@@ -52,9 +48,11 @@ pub fn read_signal(bytes: [u8]) -> Signal? {
   :about(verb, Pair { near, far: try read_route(bytes[1 + route_size..]) })
 }
 
-fn write_route(edit out: List<u8>, route: Route) {
-  out.extend(endpoint_bytes(route.local))
-  out.extend(endpoint_bytes(route.remote))
+fn write_route(edit bytes: [u8], route: Route) {
+  require bytes.size == route_size
+
+  bytes[..endpoint_size].copy_from(endpoint_bytes(route.local))
+  bytes[endpoint_size..].copy_from(endpoint_bytes(route.remote))
 }
 
 fn read_route(bytes: [u8]) -> Route? {

@@ -1,6 +1,5 @@
 test "a signal reads back, and all signals are one size" (signal: Signal) {
-  var bytes = List<u8>()
-  write_signal(edit bytes, signal)
+  var bytes = signal_bytes(signal)
   expect bytes.size == 77
   expect read_signal(bytes) == signal
   expect read_signal(bytes[..76]) is none
