@@ -52,7 +52,7 @@ fn literal(text: Str) -> Endpoint { addr.parse_endpoint(text) else panic("a malf
 
 // A packet that has reached an end on `route`. `sent_on` is the route that its sender used, which a
 // real socket couldn't tell you.
-pub data Delivery { side: Side, route: Route, bytes: List<u8>, sent_on: Route }
+pub data Delivery { at: MonotonicTime, side: Side, route: Route, bytes: List<u8>, sent_on: Route }
 
 data InFlight {
   arrives: MonotonicTime,
@@ -135,7 +135,7 @@ pub fn Network.next_delivery(edit self, limit: MonotonicTime) -> Delivery? {
       @cross_internet(packet)
     } else if @admitted(packet) is some(local) and owner(local.address) is some(side) {
       route = Route { local, remote: packet.from }
-      return Delivery { side, route, bytes: packet.bytes, sent_on: packet.sent_on }
+      return Delivery { at: @now, side, route, bytes: packet.bytes, sent_on: packet.sent_on }
     }
   }
 

@@ -1,0 +1,172 @@
+// Checks the rules on whole calls, from the recorded traffic alone. It reads packets by their
+// offsets, and uses none of the package's own decoders.
+
+import addr { Endpoint }
+import ../call { Call }
+import ../gateway { Behavior, Filter }
+import ../holepunch { Options, Pair, Side }
+import ../network { Scenario, Weather, servers }
+
+const probe: u8 = 0
+const reply: u8 = 1
+const concede: u8 = 3
+const choose: u8 = 4
+
+fn is_signal(bytes: [u8], verb: u8) -> Bool { bytes[1] == 3 and bytes[11] == verb }
+
+fn first_sent(call: Call, side: Side, verb: u8) -> MonotonicTime? {
+  call.sent.first_where(sent => sent.side == side and is_signal(sent.bytes, verb))?.at
+}
+
+fn crossed_by(call: Call, time: MonotonicTime, receiver: Side, pair: Pair) -> Bool {
+  call.delivered.any(got => {
+    got.at <= time and got.side == receiver and got.route == pair.near and got.sent_on == pair.far
+  })
+}
+
+// Whether a direct probe got its reply, on the route that it left by, before this time.
+fn verified_direct_before(call: Call, time: MonotonicTime, side: Side) -> Bool {
+  call.delivered.any(got => {
+    got.at < time
+      and got.side == side
+      and is_signal(got.bytes, reply)
+      and got.route.remote != servers.relay
+      and call.delivered.any(asked => asked.route == got.sent_on and asked.sent_on == got.route)
+  })
+}
+
+fn audit_probes(call: Call, side: Side, options: Options) {
+  probes = call.sent.filter(sent => sent.side == side and is_signal(sent.bytes, probe))
+  expect probes.size <= options.probe_budget
+  expect probes.size == call.sessions[Int(side)].probes_sent()
+  for i in 1..probes.size { expect probes[i].at - probes[i - 1].at >= options.pace }
+}
+
+fn audit_path(call: Call, side: Side) {
+  :connected(path) = call.status(side) else return
+  mirrored = Pair { near: path.pair.far, far: path.pair.near }
+  if call.status(side.other()) is :connected(theirs) { expect theirs.pair == mirrored }
+
+  chooser: Side = if first_sent(call, :technician, choose) is none {
+    :customer
+  } else {
+    :technician
+  }
+
+  expect first_sent(call, chooser.other(), choose) is none
+  chosen_at = first_sent(call, chooser, choose) else panic("nobody chose")
+  expect crossed_by(call, chosen_at, side, path.pair)
+    and crossed_by(call, chosen_at, side.other(), mirrored)
+
+  if path.pair.near.remote != servers.relay { return }
+  conceded_at = first_sent(call, chooser.other(), concede) else panic("nobody conceded")
+  expect not verified_direct_before(call, chosen_at, chooser)
+  expect not verified_direct_before(call, conceded_at, chooser.other())
+}
+
+// Returns whether both ends connected.
+fn connect_and_audit(edit call: Call, options: Options) -> Bool {
+  call.connect()
+  for side in Side.all {
+    audit_probes(call, side, options)
+    audit_path(call, side)
+  }
+
+  Side.all.all(side => call.status(side) is :connected(_))
+}
+
+type Ports = stable | next | every_third_down | scattered
+data Home { ports: Ports, filter: Filter, is_busy: Bool }
+
+fn Home.behavior(self) -> Behavior {
+  Behavior {
+    mapping: match @ports {
+      :stable => :stable
+      :next => :sequential(1)
+      :every_third_down => :sequential(-3)
+      :scattered => :random
+    },
+    filter: @filter,
+    background_flows: if @is_busy { 20 } else { 0 },
+  }
+}
+
+fn scenario(homes: (Home, Home), weather: Weather, seed: u64) -> Scenario {
+  Scenario { technician: homes.0.behavior(), customer: homes.1.behavior(), weather, seed }
+}
+
+type Percent = u8 where it <= 100
+
+test "the rules hold in any weather, on any budget" (
+  homes: (Home, Home),
+  loss: Percent,
+  jitter_ms: u8,
+  budget: u8,
+  seed: u64,
+) {
+  weather = Weather { loss: F64(loss) / 100.0, duplication: 0.2, jitter: 10ms * jitter_ms }
+  options = Options { probe_budget: budget }
+  var call = Call(scenario(homes, weather, seed), (edit setup) => { setup.options = options })
+  _ = connect_and_audit(edit call, options)
+}
+
+// With so little patience, direct replies race against the relay.
+test "the rules hold when replies come after an end has given up" {
+  options = Options { rounds: 1, reply_timeout: 150ms, retry: 20ms }
+  weather = Weather { loss: 0.3, jitter: 120ms }
+  var relayed = 0
+  for seed in 0..200 {
+    var call =
+      Call(Scenario { weather, seed: u64(seed) }, (edit setup) => { setup.options = options })
+    expect connect_and_audit(edit call, options)
+    if call.status(:customer) is :connected(path) and path.is_relayed { relayed += 1 }
+  }
+
+  expect 20 <= relayed <= 180
+}
+
+test "any two homes connect through a tenth of their packets being lost" (
+  homes: (Home, Home),
+  seed: u64,
+) {
+  weather = Weather { loss: 0.1, duplication: 0.1, jitter: 50ms }
+  var call = Call(scenario(homes, weather, seed), (edit _) => {})
+  expect connect_and_audit(edit call, Options {})
+}
+
+test "one probe each is enough for the relay, and none is enough for nothing" {
+  options = Options { probe_budget: each(0, 1) }
+  var call = Call(Scenario {}, (edit setup) => { setup.options = options })
+  expect connect_and_audit(edit call, options) == (options.probe_budget == 1)
+}
+
+test "an end with a small budget still meets a slow peer at the relay" {
+  slow = each(Side.all)
+  sequential = Behavior { mapping: :sequential(1) }
+  var call = Call(Scenario { technician: sequential, customer: sequential }, (edit setup) => {
+    setup.options = if setup.side == slow {
+      Options { pace: 1s }
+    } else {
+      Options { probe_budget: 2 }
+    }
+  })
+
+  call.connect()
+  for side in Side.all {
+    expect call.status(side) is :connected(path) and path.is_relayed
+  }
+}
+
+test "the most sockets, with the widest sweep, stay within the budget" {
+  options = Options { probe_budget: each(600, 5000), drift: 255, pace: 1ms }
+  sequential = Behavior { mapping: :sequential(1) }
+  var call = Call(Scenario { technician: sequential, customer: sequential }, (edit setup) => {
+    first = setup.sockets[0]
+    setup.sockets = List.filled_by(16, i => Endpoint { ..first, port: u16(5000 + i) })
+    setup.options = options
+  })
+
+  expect connect_and_audit(edit call, options)
+  expect call.status(:customer) is :connected(path)
+    and path.is_relayed == (options.probe_budget == 600)
+}
