@@ -25,6 +25,7 @@ pub type Agreement {
   pub readonly is_committed: Bool = false,
 }
   claim every method { old @choice is none or @choice == old @choice }
+  claim every method { old @direct is none or @direct == old @direct }
   claim every method { @is_committed or not old @is_committed }
 
 pub fn Agreement.new(role: Role, relay: Endpoint?) -> Agreement { Agreement { role, relay } }
@@ -40,6 +41,13 @@ pub fn Agreement.is_searching(self) -> Bool { @direct is none and @choice is non
 pub fn Agreement.hear(edit self, signal: Signal, arrival: Route) -> Signal? {
   // An answer is never a probe, so the budget can't be spent from here.
   claim if result is some(answer) { answer is :about(_, _) and answer.route() == arrival }
+
+  // A direct reply that comes in time is never overlooked, and a chooser acts on it at once.
+  claim if is_direct_reply(signal, arrival, old @relay)
+      and old @choice is none
+      and not old @has_given_up {
+    @direct is not none and (@role is :follower or @choice == @direct)
+  }
 
   (verb, pair) = match signal {
     :probe(far) => return if @is_committed {
@@ -123,4 +131,11 @@ fn Agreement.confirm(edit self, pair: Pair) -> Bool {
   if @choice != pair { return false }
   @is_committed = true
   true
+}
+
+spec fn is_direct_reply(signal: Signal, arrival: Route, relay: Endpoint?) -> Bool {
+  signal is :about(:reply, pair)
+    and pair.far == arrival
+    and relay != arrival.remote
+    and relay != pair.near.remote
 }
