@@ -12,3 +12,14 @@
 4. I never send more probes than my budget, or send them faster than my pace.
 5. If direct attempts fail and the relay works, we still get connected.
 6. No packet can crash my program, and nobody without our secret can pose as my peer.
+
+## Other rules
+- The end with the higher ticket makes the final choice, and the technician wins a tie.
+- The first direct pair to be verified is chosen, without waiting for one of higher priority.
+- If a verified direct path dies before the ends commit, they fail with `no_path`, and don't fall back on the relay. A path that's lost later isn't replaced either: start a new Session.
+- Only the first socket with the servers' version of IP is punched or relayed. The others are tested from socket to socket.
+- A stride of more than 64 ports is taken to be random.
+- If no mirror answers, an end offers only its sockets, and can still be relayed.
+- Probes of many sockets can use up the direct share of the budget before any predicted port is reached, and the call is then relayed.
+- A server holds a seat for the first address that uses it, until that address has been quiet for `seat_timeout`. A full server frees abandoned rooms once in each `seat_timeout`.
+- If sending fails partway through `drain`, the outbox's remaining packets are dropped.
