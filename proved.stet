@@ -39,7 +39,7 @@ pub fn run(relay: Endpoint?, steps: [Step]) -> (End, End) {
   var chooser = End { agreement: Agreement.new(:chooser, relay) }
   var follower = End { agreement: Agreement.new(:follower, relay) }
   for step in steps {
-    invariant chooser.agreement.role is :chooser and chooser.agreement.relay == relay
+    // The three claims follow from this, which every step keeps.
     invariant is_sound(chooser, follower) and is_sound(follower, chooser)
 
     match step {

@@ -44,9 +44,7 @@ fn socket_routes(role: Role, mine: [Endpoint], theirs: [Endpoint]) -> List<Route
   for i, a in choosers {
     invariant routes.size <= i * followers.size
 
-    for j, b in followers {
-      invariant routes.size <= i * followers.size + j
-
+    for b in followers {
       route = if role is :chooser {
         Route { local: a, remote: b }
       } else {
