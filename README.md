@@ -49,7 +49,7 @@ The first three are proved of the two ends' agreement logic (proved.stet), howev
 - Once either end commits to a pair, the other holds the same one, and neither changes its choice.
 - The relay is never chosen while either end holds a verified direct pair. A direct reply that comes before an end has given up or chosen always verifies one.
 - A Session never writes more probes than its budget, and each needs a permit that comes at least `pace` after the last.
-- Exactly one of the two ends gets the final choice.
+- For any two tickets, the rule that settles roles gives the final choice to exactly one end.
 - No packet, time or setting makes a Session's `new`, `tick`, `receive` or `send` panic, or a Server. A Server never holds more than `max_rooms`.
 
 ## What's only tested

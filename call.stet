@@ -2,7 +2,6 @@
 
 pub module
 
-import arrays
 import random
 import ./holepunch { NotConnected, Outbox, Route, ServersUnreachable, Session, Setup, Side, Status }
 import ./network { Delivery, Network, Scenario, servers }
@@ -24,12 +23,12 @@ pub fn Call.new(scenario: Scenario, adjust: fn(edit Setup)) -> Call fails Server
   network = Network(scenario)
   var rng = random.stream(scenario.seed, 1), secret = [u8(0); 16]
   secret.copy_from(rng.bytes(16))
-  sessions = arrays.map([Side.technician, :customer], side => {
-    var setup = Setup { side, secret, ticket: rng.next(), sockets: network.sockets(side), servers }
-    adjust(edit setup)
-    Session(network.now, setup)
+  var setups = Side.all.map(side => {
+    Setup { side, secret, ticket: rng.next(), sockets: network.sockets(side), servers }
   })
 
+  for edit setup in setups { adjust(edit setup) }
+  sessions = [Session(network.now, setups[0]), Session(network.now, setups[1])]
   Call { network, sessions }
 }
 

@@ -1,4 +1,3 @@
-import arrays
 import ../gateway { Behavior, Gateway, Mapping }
 import ./prediction { Public, measure }
 import ./samples { at, time }
@@ -41,7 +40,11 @@ type Home { gateway: Gateway, socket: Endpoint, offer: Offer }
 fn Home.new(number: u8, mapping: Mapping, drift: Int) -> Home {
   socket = at("10.0.{number}.2:1")
   var gateway = Gateway.new(at("203.0.113.{number}:1").address, Behavior { mapping }, number)
-  seen = arrays.map([1, 2, 3], i => gateway.send(time(0s), socket, at("198.51.100.{i}:1")))
+  var seen: [Endpoint?; 3] = [none; 3]
+  for i in 0..3 {
+    seen[i] = gateway.send(time(0s), socket, at("198.51.100.{i + 1}:1"))
+  }
+
   for i in 0..drift {
     _ = gateway.send(time(0s), at("10.0.0.9:{i}"), at("198.51.100.9:1"))
   }
