@@ -15,6 +15,8 @@
 
 ## Other rules
 - The end with the higher ticket makes the final choice, and the technician wins a tie.
+- Each end tells the other how long it may search: `direct_timeout`, or less if its budget or rounds must run out sooner, plus the longest of `reply_timeout`, `pace` and `retry`. An end fails with `no_path` only when the longer of the two searches and then its own `peer_timeout` have passed, so a patient peer can keep it waiting for longer than its own options would.
+- To meet at the relay, each end needs a budget of at least one probe, a `peer_timeout` of a few round trips, and a `pace`, `retry` and `keepalive` that are shorter than its gateway's idle timeout. An end with few probes left doesn't start on the relay until they can last, one in each `keepalive`, to the end of the longer search.
 - The first direct pair to be verified is chosen, without waiting for one of higher priority.
 - If a verified direct path dies before the ends commit, they fail with `no_path`, and don't fall back on the relay. A path that's lost later isn't replaced either: start a new Session.
 - Only the first socket with the servers' version of IP is punched or relayed. The others are tested from socket to socket.

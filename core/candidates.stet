@@ -1,8 +1,12 @@
 // Turns two offers into the direct routes that are worth testing.
 
 import addr { Endpoint }
-import ./offer { Offer, Role }
+import ./offer { Offer, Role, max_sockets }
 import ./routes { Route, is_same_family }
+
+// Every two sockets and the public address, and then the widest sweep.
+const max_fixed_routes = max_sockets * max_sockets + 1
+pub const max_routes = max_fixed_routes + 3 * (255 + max_fixed_routes + 1)
 
 // Returns the routes in order of priority: socket to socket, then the peer's public address, and
 // then its predicted ports, nearest first. Both ends list them in the same order, so that the two
@@ -17,6 +21,8 @@ pub fn direct_routes(
   primary: Endpoint,
   drift: u8,
 ) -> List<Route> {
+  claim result.size <= max_routes
+
   var routes = socket_routes(role, mine.sockets, theirs.sockets)
   public = theirs.public else return routes
   if not is_same_family(primary, public.endpoint) { return routes }

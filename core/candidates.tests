@@ -3,7 +3,13 @@ import ./prediction { Public, measure }
 import ./samples { at, time }
 
 fn offer_of(sockets: [Str], public: Public?) -> Offer {
-  Offer { ticket: 0, keepalive_ms: 1, sockets: sockets.map(socket => at(socket)), public }
+  Offer {
+    ticket: 0,
+    keepalive_ms: 1,
+    search_time: 1s,
+    sockets: sockets.map(socket => at(socket)),
+    public,
+  }
 }
 
 test "sockets come first, then the public address, then predictions" {
@@ -49,7 +55,14 @@ fn Home.new(number: u8, mapping: Mapping, drift: Int) -> Home {
     _ = gateway.send(time(0s), at("10.0.0.9:{i}"), at("198.51.100.9:1"))
   }
 
-  offer = Offer { ticket: 0, keepalive_ms: 1, sockets: [socket], public: measure(seen) }
+  offer = Offer {
+    ticket: 0,
+    keepalive_ms: 1,
+    search_time: 1s,
+    sockets: [socket],
+    public: measure(seen),
+  }
+
   Home { gateway, socket, offer }
 }
 

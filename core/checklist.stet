@@ -15,6 +15,8 @@ pub type Checklist {
   direct_limit: Int,  // How many direct probes there will be, unless the time runs out.
   direct_end: MonotonicTime,
   next_at: MonotonicTime,
+  // By this time, both ends have given up on direct routes and come to the relay.
+  search_end: MonotonicTime,
   // When to stop trying, if no path has been agreed.
   pub readonly deadline: MonotonicTime,
 }
@@ -23,6 +25,7 @@ pub type Checklist {
 pub fn Checklist.new(
   now: MonotonicTime,
   options: Options,
+  peer_search_time: Duration,
   take direct: List<Route>,
   relay: Route?,
 ) -> Checklist {
@@ -32,6 +35,8 @@ pub fn Checklist.new(
   budget = Int(options.probe_budget)
   reserved = if relay is none { 0 } else { budget.ceil_div(relay_share) }
   direct_limit = Int(min(i128(direct.size) * i128(options.rounds), i128(budget - reserved)))
+  search_end = now + max(options.search_time(), peer_search_time)
+  latest_give_up = now + options.direct_timeout + options.reply_timeout
   Checklist {
     options,
     direct,
@@ -40,7 +45,8 @@ pub fn Checklist.new(
     direct_limit,
     direct_end: if direct_limit == 0 { now } else { now + options.direct_timeout },
     next_at: now,
-    deadline: now + options.direct_timeout + options.reply_timeout + options.peer_timeout,
+    search_end,
+    deadline: max(search_end, latest_give_up) + options.peer_timeout,
   }
 }
 
@@ -75,14 +81,23 @@ fn Checklist.probe_direct(edit self, now: MonotonicTime) -> Route? {
 }
 
 fn Checklist.probe_relay(edit self, now: MonotonicTime) -> Route? {
+  // The probes that are left have to hold the gateway open until the peer comes. If it closed, it
+  // might reopen on another port, and the relay would still be keeping this end's seat for the old.
+  earliest = @search_end - @options.keepalive * (Int(@pacer.budget) - Int(@pacer.sent))
+  if now < earliest {
+    @next_at = earliest
+    return none
+  }
+
   if @relay is none or not @pacer.spend(now) {
     @next_at = MonotonicTime.distant_future()
     return none
   }
 
-  // The peer may come to the relay much later, so a small budget is spread over the time left.
+  // The peer may come to the relay much later, so a small budget is spread over the time left,
+  // though never so thinly that the gateway closes in between.
   spread = (@deadline - now) / (Int(@pacer.budget) - Int(@pacer.sent) + 1)
-  @next_at = now + max(spread, max(@options.pace, @options.retry))
+  @next_at = now + max(min(spread, @options.keepalive), max(@options.pace, @options.retry))
   @relay
 }
 

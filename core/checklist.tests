@@ -8,7 +8,13 @@ const relay_port = 9999
 
 fn checklist(options: Options, count: Size, has_relay: Bool) -> Checklist {
   relay = if has_relay { some(route(relay_port)) } else { none }
-  Checklist.new(time(0s), options, List.filled_by(count, i => route(i + 1)), relay)
+  Checklist.new(
+    time(0s),
+    options,
+    options.search_time(),
+    List.filled_by(count, i => route(i + 1)),
+    relay,
+  )
 }
 
 // Returns each probe's time in milliseconds, and its port.

@@ -62,7 +62,7 @@ pub fn Link.new(
     },
     agreement: Agreement(role, setup.servers.relay),
     heartbeat: Heartbeat(1ms * min(mine.keepalive_ms, theirs.keepalive_ms)),
-    checklist: Checklist(now, setup.options, direct, relay),
+    checklist: Checklist(now, setup.options, theirs.search_time, direct, relay),
     next_repeat: now,
   }
 }

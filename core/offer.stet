@@ -2,6 +2,7 @@
 //
 //   8 bytes   the ticket
 //   4 bytes   the keepalive interval, in milliseconds
+//   8 bytes   the search time, in microseconds
 //   1 byte    1 if there's a public endpoint, and 0 if its bytes and the stride are only padding
 //   1 byte    the stride
 //   19 bytes  the public endpoint
@@ -17,13 +18,20 @@ import ./routes { Side }
 // With this many, an offer's packet is still under the 508 bytes that any IPv4 host accepts.
 pub const max_sockets = 16
 
-const sockets_offset = 14 + endpoint_size
+const sockets_offset = 22 + endpoint_size
 
 pub type Sockets = List<Endpoint> where 1 <= it.size <= max_sockets
 pub type KeepaliveMs = u32 where it >= 1
 
-// The ticket is a random number that's drawn for one session.
-pub data Offer { ticket: u64, keepalive_ms: KeepaliveMs, sockets: Sockets, public: Public? }
+// The ticket is a random number that's drawn for one session. `search_time` is the sender's
+// `Options.search_time`.
+pub data Offer {
+  ticket: u64,
+  keepalive_ms: KeepaliveMs,
+  search_time: Duration,
+  sockets: Sockets,
+  public: Public?,
+}
 
 // The chooser makes the final choice, and the follower accepts it.
 pub type Role = chooser | follower
@@ -42,6 +50,7 @@ pub fn offer_bytes(offer: Offer) -> List<u8> {
   var out = List<u8>()
   out.put_be64(offer.ticket)
   out.put_be32(offer.keepalive_ms)
+  out.put_be64(u64.wrap(offer.search_time.micros()))
   if offer.public is some(public) {
     out.extend([1, u8.wrap(public.stride)])
     out.extend(endpoint_bytes(public.endpoint))
@@ -55,9 +64,9 @@ pub fn offer_bytes(offer: Offer) -> List<u8> {
 
 pub fn read_offer(bytes: [u8]) -> Offer? {
   if bytes.size < sockets_offset { return none }
-  public: Public? = match bytes[12] {
+  public: Public? = match bytes[20] {
     0 => none
-    1 => Public { endpoint: try read_endpoint(bytes, 14), stride: i8.wrap(bytes[13]) }
+    1 => Public { endpoint: try read_endpoint(bytes, 22), stride: i8.wrap(bytes[21]) }
     else => return none
   }
 
@@ -70,6 +79,7 @@ pub fn read_offer(bytes: [u8]) -> Offer? {
   Offer {
     ticket: bytes.load_be64(0),
     keepalive_ms: try KeepaliveMs.of(bytes.load_be32(8)),
+    search_time: 1us * Int.wrap(bytes.load_be64(12)),
     sockets,
     public,
   }

@@ -1,6 +1,7 @@
 // The settings of one end.
 
 import addr { Endpoint }
+import ./candidates { max_routes }
 import ./offer { Sockets }
 import ./packet { Key }
 import ./prediction { mirror_count }
@@ -33,10 +34,19 @@ pub data Options {
   meeting_timeout: Interval = 2m,
   // How long after the swap direct probes may still be sent.
   direct_timeout: Interval = 10s,
-  // How much longer it may take to agree on a path, and how long a keepalive may go unanswered.
+  // How long it may take to agree on a path once the slower end has finished its search, and how
+  // long a keepalive may go unanswered.
   peer_timeout: Interval = 15s,
   // The longest that this end's gateway may be left idle. The shorter of the two ends' is used.
   keepalive: Keepalive = 15s,
+}
+
+// The longest that an end may take, from the swap, to give up on direct routes and probe the relay.
+// A small budget or few rounds can end the direct probes long before `direct_timeout` does.
+pub fn Options.search_time(self) -> Duration {
+  longest_pause = max(@pace, @retry)
+  most_probes = min(Int(@probe_budget), Int(@rounds) * max_routes)
+  min(@direct_timeout, longest_pause * most_probes) + max(@reply_timeout, longest_pause)
 }
 
 pub data Setup {

@@ -107,6 +107,7 @@ fn Rendezvous.make_offer(self) -> Offer {
   Offer {
     ticket: @setup.ticket,
     keepalive_ms: u32(@setup.options.keepalive.ms()),
+    search_time: @setup.options.search_time(),
     sockets: @setup.sockets,
     public: measure(@seen),
   }

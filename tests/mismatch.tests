@@ -1,0 +1,102 @@
+// The two ends' options don't have to match, and a relay that works still has to connect them.
+
+import ../call { Call }
+import ../gateway { Behavior }
+import ../holepunch { Options, Side }
+import ../network { Scenario, Weather, servers }
+
+const scattered = Behavior { mapping: :random }
+
+// A call that has no direct path, in which the technician's options are the first.
+fn hopeless_call(options: [Options; 2], chooser: Side, weather: Weather = Weather {}) -> Call {
+  Call(Scenario { technician: scattered, customer: scattered, weather }, (edit setup) => {
+    setup.options = options[Int(setup.side)]
+    setup.ticket = if setup.side == chooser { 1 } else { 0 }
+  })
+}
+
+fn is_relayed(take call: Call) -> Bool {
+  call.connect()
+  Side.all.all(side => call.status(side) is :connected(path) and path.is_relayed)
+}
+
+const persistent = Options { rounds: 255, direct_timeout: 30s }
+
+test "an end waits at the relay for a peer that probes for longer" {
+  weather = Weather { loss: each(0.0, 0.1) }
+  expect is_relayed(hopeless_call([persistent, Options {}], each(Side.all), weather))
+}
+
+test "an end waits at the relay for a peer that's slow in any other way" {
+  slow = each(Options { reply_timeout: 1m }, Options { pace: 28s }, Options { retry: 28s })
+  expect is_relayed(hopeless_call([slow, each(slow, Options {})], each(Side.all)))
+}
+
+test "an end's only relay probe is kept until its gateway will stay open for the peer" {
+  late = Options { rounds: 255, direct_timeout: 1m }
+  expect is_relayed(hopeless_call([late, Options { probe_budget: each(1, 2, 8) }], each(Side.all)))
+}
+
+test "an end with few probes doesn't let its gateway close and lose its seat at the relay" {
+  late = Options { probe_budget: 1, retry: 20s, reply_timeout: 90s, keepalive: 29s }
+  sparing = Options { probe_budget: 20, rounds: 255, keepalive: 29s }
+  expect is_relayed(hopeless_call([late, sparing], each(Side.all)))
+}
+
+test "a peer that's limited only by its rounds doesn't hold up the relay" {
+  unlimited = Options { direct_timeout: 100_000h, probe_budget: u32.max_value() }
+  var call = hopeless_call([unlimited, Options {}], :customer)
+  call.run_for(500ms)
+  call.network.weather = Weather { loss: 1.0 }
+  call.run_for(5s)
+  call.network.weather = Weather {}
+  call.run_for(15s)
+  expect call.status(each(Side.all)) is :connected(_)
+}
+
+test "with the relay down, each end fails peer_timeout after the longer search" {
+  var call = hopeless_call([persistent, Options { peer_timeout: 5s }], each(Side.all))
+  _ = call.network.running.swap_remove(servers.relay else panic("there's a relay"))
+  call.run_for(36.5s)
+  expect call.status(:customer) == :checking
+  call.run_for(1s)
+  expect call.status(:customer) == :failed(:no_path)
+  call.run_for(9s)
+  expect call.status(:technician) == :checking
+  call.run_for(1s)
+  expect call.status(:technician) == :failed(:no_path)
+}
+
+type Level = low | usual | high
+
+fn Level.pick<T: Copy + Owned>(self, choices: [T; 3]) -> T { choices[Int(self)] }
+
+data Levels {
+  budget: Level,
+  pace: Level,
+  rounds: Level,
+  retry: Level,
+  reply: Level,
+  direct: Level,
+  peer: Level,
+  keepalive: Level,
+}
+
+// These stay within what NOTES.md asks of each end: a probe to spend, no pause as long as the
+// gateway's idle timeout of 30s, and a `peer_timeout` of a few round trips.
+fn Levels.options(self) -> Options {
+  Options {
+    probe_budget: @budget.pick<u32>([1, 20, 600]),
+    pace: @pace.pick([1ms, 10ms, 20s]),
+    rounds: @rounds.pick<u8>([0, 4, 255]),
+    retry: @retry.pick([100ms, 250ms, 20s]),
+    reply_timeout: @reply.pick([1ms, 1.5s, 90s]),
+    direct_timeout: @direct.pick([1ms, 10s, 3m]),
+    peer_timeout: @peer.pick([1s, 15s, 2m]),
+    keepalive: @keepalive.pick([1s, 15s, 29s]),
+  }
+}
+
+test "any two sets of options meet at the relay" (first: Levels, second: Levels, chooser: Side) {
+  expect is_relayed(hopeless_call([first.options(), second.options()], chooser))
+}
