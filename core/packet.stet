@@ -57,6 +57,9 @@ pub fn link_key(secret: Key, technician_ticket: u64, customer_ticket: u64) -> Ke
 }
 
 pub fn write_header(edit out: List<u8>, header: Header) {
+  claim out.size == old out.size + header_size and out[..old out.size] == old out
+  claim read_header(out[old out.size..]) == header
+
   out.extend([from_an_end, u8(Int(header.kind)), u8(Int(header.side))])
   out.put_be64(header.room)
 }
@@ -82,6 +85,8 @@ pub fn mark_as_passed_on(edit packet: [u8]) -> Bool {
 // Appends the tag of the packet that begins at `start` and runs to the end of `out`.
 pub fn seal(edit out: List<u8>, start: Size, key: Key) {
   require start < out.size
+  claim out.size == old out.size + tag_size and out[..old out.size] == old out
+  claim has_right_tag(out[start..], key)
 
   out.put_be64(siphash(key, out[start + 1..]))
 }
@@ -89,6 +94,9 @@ pub fn seal(edit out: List<u8>, start: Size, key: Key) {
 // Returns a packet's body, if its tag is right.
 pub fn open(packet: [u8], key: Key) -> [u8]? {
   from packet
+  claim (result is not none)
+    == (packet.size >= header_size + tag_size and has_right_tag(packet, key))
+  claim if result is some(body) { body == packet[header_size..packet.size - tag_size] }
 
   if packet.size < header_size + tag_size { return none }
   end = packet.size - tag_size
@@ -96,9 +104,17 @@ pub fn open(packet: [u8], key: Key) -> [u8]? {
   packet[header_size..end]
 }
 
+// The tag covers the whole packet, apart from the byte that a server changes.
+pub spec fn has_right_tag(packet: [u8], key: Key) -> Bool {
+  end = packet.size - tag_size
+  1 <= end <= 1 << 48 and packet.load_be64(end) == siphash(key, packet[1..end])
+}
+
 // An endpoint is its IP version, 16 bytes of address and a port. An IPv4 address is padded with
 // zeros in front, so that every field of a packet has a fixed offset.
 pub fn endpoint_bytes(endpoint: Endpoint) -> [u8; endpoint_size] {
+  claim read_endpoint(result, 0) == endpoint
+
   var bytes = [u8(0); endpoint_size]
   match endpoint.address {
     :v4(number) => {

@@ -30,6 +30,8 @@ pub fn Signal.route(self) -> Route {
 
 // A probe is padded to the size of its reply, so replaying one amplifies nothing.
 pub fn signal_bytes(signal: Signal) -> [u8; signal_size] {
+  claim read_signal(result) == signal
+
   var bytes = [u8(0); signal_size]
   write_route(edit bytes[1..1 + route_size], signal.route())
   if signal is :about(verb, pair) {
@@ -50,6 +52,7 @@ pub fn read_signal(bytes: [u8]) -> Signal? {
 
 fn write_route(edit bytes: [u8], route: Route) {
   require bytes.size == route_size
+  claim read_route(bytes) == route
 
   bytes[..endpoint_size].copy_from(endpoint_bytes(route.local))
   bytes[endpoint_size..].copy_from(endpoint_bytes(route.remote))
