@@ -13,7 +13,8 @@ import addr { Endpoint }
 import ./core/link { Link }
 import ./core/offer
 import ./core/options
-import ./core/outbox
+import ./core/outbox { probe_count }
+import ./core/pacer { Pacer, is_paced }
 import ./core/packet
 import ./core/rendezvous { Rendezvous }
 import ./core/routes { is_same_family }
@@ -66,8 +67,19 @@ NotConnected is Shown {
 }
 
 // One end of one attempt to connect.
-pub type Session { rendezvous: Rendezvous, link: Link? = none, failure: Failure? = none }
+pub type Session {
+  internal readonly rendezvous: Rendezvous,
+  internal readonly link: Link? = none,
+  failure: Failure? = none,
+}
   claim if @link is some(link) { link.options == @rendezvous.setup.options }
+  claim every method { @rendezvous.setup == old @rendezvous.setup }
+
+// Until there's a link, none of the budget has been spent.
+internal spec fn pacer_of(session: Session) -> Pacer {
+  options = session.rendezvous.setup.options
+  session.link?.checklist.pacer else Pacer.new(options.probe_budget, options.pace)
+}
 
 pub fn Session.new(now: MonotonicTime, take setup: Setup) -> Session fails ServersUnreachable {
   claim never panics
@@ -109,6 +121,12 @@ pub fn Session.wake_at(self) -> MonotonicTime {
 // Does whatever is due. It's safe to call this early or late.
 pub fn Session.tick(edit self, now: MonotonicTime, edit outbox: Outbox) {
   claim never panics
+  claim is_paced(
+    pacer_of(old self),
+    pacer_of(self),
+    now,
+    probe_count(outbox) - probe_count(old outbox),
+  )
 
   if @failure is not none { return }
   if @link is none { @meet(now, edit outbox) }
@@ -137,6 +155,12 @@ pub fn Session.receive(
 ) -> [u8]? {
   from bytes
   claim never panics
+  claim is_paced(
+    pacer_of(old self),
+    pacer_of(self),
+    now,
+    probe_count(outbox) - probe_count(old outbox),
+  )
 
   if @failure is not none { return none }
   header = try packet.read_header(bytes)
@@ -158,6 +182,7 @@ pub fn Session.receive(
 pub fn Session.send(self, payload: [u8], edit outbox: Outbox) fails NotConnected {
   claim never panics
   claim fails == (@status() is not :connected(_))
+  claim probe_count(outbox) == probe_count(old outbox)
 
   link = @link else fail NotConnected {}
   if @failure is not none or not link.send_payload(payload, edit outbox) { fail NotConnected {} }

@@ -3,8 +3,50 @@
 
 import addr { Endpoint }
 import ./core/agreement { Agreement }
+import ./core/outbox { probe_count }
 import ./core/routes { Pair, Route }
 import ./core/signal { Signal }
+import ./holepunch { Outbox, Session, Setup, pacer_of }
+
+// Anything that a Session's owner can ask of it.
+pub type Request = tick | receive(Route, List<u8>) | send(List<u8>)
+
+fn perform(edit session: Session, now: MonotonicTime, request: Request, edit outbox: Outbox) {
+  match request {
+    :tick => session.tick(now, edit outbox)
+    :receive(arrival, bytes) => _ = session.receive(now, arrival, bytes, edit outbox)
+    :send(payload) => session.send(payload, edit outbox) catch _ {}
+  }
+}
+
+// Runs one Session through its whole life, and returns the time of each probe in its outboxes. The
+// packets may be forged, and the clock may jump either way.
+pub fn probe_times(
+  start: MonotonicTime,
+  setup: Setup,
+  requests: [(MonotonicTime, Request)],
+) -> ProofOnly<List<MonotonicTime>> {
+  claim if succeeds { result.size <= setup.options.probe_budget }
+  claim if succeeds { are_apart(result, setup.options.pace) }
+
+  var session = Session(start, setup)
+  spec var times: List<MonotonicTime> = []
+  for (now, request) in requests {
+    invariant session.rendezvous.setup == setup
+    invariant times.size == pacer_of(session).sent and times.last() == pacer_of(session).last_sent
+    invariant are_apart(times, setup.options.pace)
+
+    var outbox = Outbox()
+    perform(edit session, now, request, edit outbox)
+    spec times += range_list(0, probe_count(outbox)).map(_ => now)
+  }
+
+  proof_only(times)
+}
+
+spec fn are_apart(times: [MonotonicTime], gap: Duration) -> Bool {
+  every i in 1..times.size { times[i] - times[i - 1] >= gap }
+}
 
 // `heard` has an entry for each signal that reached this end: the route that it arrived on, and the
 // one that it was sent on.

@@ -1,14 +1,19 @@
 // Writes one end's sealed packets, and opens its peer's.
 
-import ./outbox { Outbox }
+import ./outbox { Outbox, Written, written }
 import ./packet { Header, Key, Kind, has_right_tag, header_size, tag_size }
 import ./routes { Route, Side }
+import ./signal { read_signal }
 
 pub data Channel { side: Side, room: u64, key: Key }
 
 pub fn Channel.header(self, kind: Kind) -> Header { Header { kind, side: @side, room: @room } }
 
 pub fn Channel.send(self, kind: Kind, route: Route, body: [u8], edit outbox: Outbox) {
+  claim written(outbox)
+    == written(old outbox)
+      + [Written { route, kind, signal: if kind is :signal { read_signal(body) } else { none } }]
+
   outbox.add(route, @header(kind), body, @key)
 }
 

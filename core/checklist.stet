@@ -30,7 +30,7 @@ pub fn Checklist.new(
   relay: Route?,
 ) -> Checklist {
   claim result.pacer.budget == options.probe_budget and result.pacer.pace == options.pace
-  claim result.pacer.sent == 0
+  claim result.pacer.sent == 0 and result.pacer.last_sent is none
 
   budget = Int(options.probe_budget)
   reserved = if relay is none { 0 } else { budget.ceil_div(relay_share) }

@@ -9,7 +9,8 @@ import ./checklist { Checklist }
 import ./heartbeat { Heartbeat }
 import ./offer { Offer, settle_role }
 import ./options { Options, Setup }
-import ./outbox { Outbox }
+import ./outbox { Outbox, Written, probe_count, written }
+import ./pacer { is_paced }
 import ./packet { Header, link_key, room_of }
 import ./routes { Route }
 import ./signal { Signal, read_signal, signal_bytes }
@@ -18,6 +19,9 @@ import ./signal { Signal, read_signal, signal_bytes }
 pub type Transmitter { channel: Channel, pub readonly probes_sent: Size = 0 }
 
 fn Transmitter.send(edit self, signal: Signal, edit outbox: Outbox) {
+  claim written(outbox)
+    == written(old outbox) + [Written { route: signal.route(), kind: :signal, signal }]
+  claim @channel == old @channel
   claim @probes_sent == old @probes_sent + if signal is :probe(_) { 1 } else { 0 }
 
   if signal is :probe(_) { @probes_sent += 1 }
@@ -29,7 +33,7 @@ pub type Link {
   pub readonly transmitter: Transmitter,
   pub readonly agreement: Agreement,
   pub readonly heartbeat: Heartbeat,
-  checklist: Checklist,
+  pub readonly checklist: Checklist,
   announced: Signal? = none,
   next_repeat: MonotonicTime,
 }
@@ -46,6 +50,7 @@ pub fn Link.new(
   theirs: Offer,
 ) -> Link {
   claim result.options == setup.options
+  claim result.transmitter.probes_sent == 0 and result.checklist.pacer.last_sent is none
 
   role = settle_role(setup.side, mine.ticket, theirs.ticket)
   direct = direct_routes(role, mine, theirs, primary, setup.options.drift)
@@ -87,6 +92,13 @@ pub fn Link.wake_at(self) -> MonotonicTime {
 }
 
 pub fn Link.tick(edit self, now: MonotonicTime, edit outbox: Outbox) {
+  claim is_paced(
+    old @checklist.pacer,
+    @checklist.pacer,
+    now,
+    probe_count(outbox) - probe_count(old outbox),
+  )
+
   if @agreement.committed_pair() is some(pair) {
     if @heartbeat.should_ping(now, @options.retry) {
       @transmitter.send(:about(:ping, pair), edit outbox)
@@ -120,6 +132,8 @@ pub fn Link.receive_signal(
   bytes: [u8],
   edit outbox: Outbox,
 ) {
+  claim @checklist == old @checklist and probe_count(outbox) == probe_count(old outbox)
+
   body = @transmitter.channel.open(header, bytes) else return
   signal = read_signal(body) else return
   if @agreement.hear(signal, arrival) is some(answer) { @transmitter.send(answer, edit outbox) }

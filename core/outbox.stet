@@ -1,32 +1,87 @@
 // Holds the packets that are waiting for the caller to send them.
 
-import ./packet { Header, Key }
+import ./packet { Header, Key, Kind, header_size, tag_size }
 import ./routes { Route }
+import ./signal { Signal, read_signal }
 
-type Entry { route: Route, size: Size }
+type Entry { route: Route, start: Size, end: Size }
 
 // The packets share one buffer, so an outbox that's reused soon stops allocating.
 pub type Outbox { bytes: List<u8> = [], entries: List<Entry> = [] }
+  claim every entry in @entries { entry.start <= entry.end <= @bytes.size }
 
-pub fn Outbox.new() -> Outbox { Outbox {} }
+// A waiting packet, as the peer would read it. Claims about what an end sends are made of these, so
+// they're about the bytes that `drain` hands over, and not about anything that the sender counts.
+pub spec data Written { route: Route, kind: Kind?, signal: Signal? }
+
+pub spec fn written(outbox: Outbox) -> [Written] {
+  opaque
+
+  outbox.entries.map(entry => read_back(entry, outbox.bytes))
+}
+
+pub spec fn probe_count(outbox: Outbox) -> Int {
+  written(outbox).count(one => one.signal is some(:probe(_)))
+}
+
+spec fn read_back(entry: Entry, buffer: [u8]) -> Written {
+  opaque
+
+  if not entry.start <= entry.end <= buffer.size <= 1 << 48 {
+    return Written { route: entry.route, kind: none, signal: none }
+  }
+
+  bytes = buffer[entry.start..entry.end]
+  kind = packet.read_header(bytes)?.kind
+  is_signal = kind == :signal and bytes.size >= header_size + tag_size
+  Written {
+    route: entry.route,
+    kind,
+    signal: if is_signal { read_signal(bytes[header_size..bytes.size - tag_size]) } else { none },
+  }
+}
+
+pub fn Outbox.new() -> Outbox {
+  claim written(result) == []
+
+  Outbox {}
+}
 
 // Adds a packet, which is sealed if there's a key.
 internal fn Outbox.add(edit self, route: Route, header: Header, body: [u8], key: Key?) {
+  proved require key is not none or header.kind is :locate
+  claim written(self)
+    == written(old self) + [
+      Written {
+        route,
+        kind: header.kind,
+        signal: if header.kind is :signal { read_signal(body) } else { none },
+      },
+    ]
+
   start = @bytes.size
   packet.write_header(edit @bytes, header)
   @bytes.extend(body)
   if key is some(secret) { packet.seal(edit @bytes, start, secret) }
-  @entries.push(Entry { route, size: @bytes.size - start })
+  prove @bytes[..start] == old @bytes
+  prove every entry in @entries {
+    @bytes[entry.start..entry.end] == (old @bytes)[entry.start..entry.end]
+  }
+
+  prove every entry in @entries { read_back(entry, @bytes) == read_back(entry, old @bytes) }
+  prove packet.read_header(@bytes[start..]) == header
+  prove @bytes[start..][header_size..header_size + body.size] == body
+  @entries.push(Entry { route, start, end: @bytes.size })
 }
 
 // Calls `send` with each packet, oldest first, and empties the outbox. If `send` fails, the
 // remaining packets are dropped as a network might drop them, since a probe that went out twice
 // would break the budget.
 pub fn Outbox.drain<E>(edit self, send: fn(Route, [u8]) fails E) fails E {
-  var rest = @bytes[..]
+  claim written(self) == []
+
   for entry in @entries {
-    bytes = rest.first_items(entry.size)
-    rest = rest[bytes.size..]
+    bytes = @bytes.slice(entry.start, entry.end) else panic("an entry is inside the buffer")
     send(entry.route, bytes) catch problem {
       @clear()
       fail problem

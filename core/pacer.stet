@@ -33,3 +33,12 @@ pub fn Pacer.spend(edit self, now: MonotonicTime) -> Bool {
   @last_sent = now
   true
 }
+
+// Whether a call that wrote this many probes had a permit for each.
+pub spec fn is_paced(before: Pacer, after: Pacer, now: MonotonicTime, probes: Int) -> Bool {
+  if probes == 0 { return after == before }
+  probes == 1
+    and after.sent == before.sent + 1
+    and after.last_sent == now
+    and not (before.last_sent is some(last) and now - last < before.pace)
+}
