@@ -10,10 +10,10 @@ pub module
 must only panic explicitly
 
 import addr { Endpoint }
-import ./core/link { Link }
+import ./core/link { Link, is_patient }
 import ./core/offer
 import ./core/options
-import ./core/outbox { probe_count }
+import ./core/outbox { probe_count, probes }
 import ./core/pacer { Pacer, is_paced }
 import ./core/packet
 import ./core/rendezvous { Rendezvous }
@@ -73,6 +73,7 @@ pub type Session {
   failure: Failure? = none,
 }
   claim if @link is some(link) { link.options == @rendezvous.setup.options }
+  claim if @link is some(link) { link.agreement.relay == @rendezvous.setup.servers.relay }
   claim every method { @rendezvous.setup == old @rendezvous.setup }
 
 // Until there's a link, none of the budget has been spent.
@@ -127,6 +128,7 @@ pub fn Session.tick(edit self, now: MonotonicTime, edit outbox: Outbox) {
     now,
     probe_count(outbox) - probe_count(old outbox),
   )
+  claim is_patient(old @link, @link, now, old outbox, outbox)
 
   if @failure is not none { return }
   if @link is none { @meet(now, edit outbox) }
@@ -161,6 +163,7 @@ pub fn Session.receive(
     now,
     probe_count(outbox) - probe_count(old outbox),
   )
+  claim is_patient(old @link, @link, now, old outbox, outbox)
 
   if @failure is not none { return none }
   header = try packet.read_header(bytes)
@@ -182,7 +185,7 @@ pub fn Session.receive(
 pub fn Session.send(self, payload: [u8], edit outbox: Outbox) fails NotConnected {
   claim never panics
   claim fails == (@status() is not :connected(_))
-  claim probe_count(outbox) == probe_count(old outbox)
+  claim probes(outbox) == probes(old outbox)
 
   link = @link else fail NotConnected {}
   if @failure is not none or not link.send_payload(payload, edit outbox) { fail NotConnected {} }

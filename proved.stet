@@ -3,7 +3,7 @@
 
 import addr { Endpoint }
 import ./core/agreement { Agreement }
-import ./core/outbox { probe_count }
+import ./core/outbox { direct_probe_count, probe_count }
 import ./core/routes { Pair, Route }
 import ./core/signal { Signal }
 import ./holepunch { Outbox, Session, Setup, pacer_of }
@@ -46,6 +46,53 @@ pub fn probe_times(
 
 spec fn are_apart(times: [MonotonicTime], gap: Duration) -> Bool {
   every i in 1..times.size { times[i] - times[i - 1] >= gap }
+}
+
+pub type Pause = Duration where it >= 0s
+
+// Runs one Session, with a pause before each request. If it has given up on direct pairs, every
+// direct probe that it wrote has had `reply_timeout` to be answered. That holds wherever the run
+// stops, so it doesn't write one after giving up either.
+pub fn waits_for_replies(
+  start: MonotonicTime,
+  setup: Setup,
+  requests: [(Pause, Request)],
+) -> ProofOnly<Bool> {
+  claim if succeeds { result }
+
+  var session = Session(start, setup), now = start
+  spec var last_direct: MonotonicTime? = none
+  for (pause, request) in requests {
+    invariant session.rendezvous.setup == setup
+    invariant if last_direct is some(at) {
+      at <= now and session.link is some(link) and at <= link.checklist.direct_end
+    }
+
+    invariant if session.link is some(link) and link.agreement.has_given_up {
+      link.checklist.direct_end + setup.options.reply_timeout <= now
+    }
+
+    now += pause
+    var outbox = Outbox()
+    perform(edit session, now, request, edit outbox)
+    spec last_direct = if direct_probe_count(outbox, setup.servers.relay) > 0 {
+      some(now)
+    } else {
+      last_direct
+    }
+  }
+
+  proof_only(
+    if has_given_up(session) and last_direct is some(at) {
+      at + setup.options.reply_timeout <= now
+    } else {
+      true
+    }
+  )
+}
+
+spec fn has_given_up(session: Session) -> Bool {
+  session.link is some(link) and link.agreement.has_given_up
 }
 
 // `heard` has an entry for each signal that reached this end: the route that it arrived on, and the

@@ -8,12 +8,13 @@ import ./routes { Route }
 const relay_share = 8
 
 pub type Checklist {
-  options: Options,
+  pub readonly options: Options,
   direct: List<Route>,
-  relay: Route?,
+  pub readonly relay: Route?,
   pub readonly pacer: Pacer,
   direct_limit: Int,  // How many direct probes there will be, unless the time runs out.
-  direct_end: MonotonicTime,
+  // When the last direct probe was sent, or until then, the latest that it could be.
+  pub readonly direct_end: MonotonicTime,
   next_at: MonotonicTime,
   // By this time, both ends have given up on direct routes and come to the relay.
   search_end: MonotonicTime,
@@ -21,6 +22,9 @@ pub type Checklist {
   pub readonly deadline: MonotonicTime,
 }
   claim @direct_limit <= 0 or @direct.size > 0
+  claim every method {
+    @options == old @options and (@relay == old @relay or @relay is none)
+  }
 
 pub fn Checklist.new(
   now: MonotonicTime,
@@ -31,6 +35,7 @@ pub fn Checklist.new(
 ) -> Checklist {
   claim result.pacer.budget == options.probe_budget and result.pacer.pace == options.pace
   claim result.pacer.sent == 0 and result.pacer.last_sent is none
+  claim result.options == options and result.relay == relay
 
   budget = Int(options.probe_budget)
   reserved = if relay is none { 0 } else { budget.ceil_div(relay_share) }
@@ -60,6 +65,10 @@ pub fn Checklist.next_probe(edit self, now: MonotonicTime) -> Route? {
   }
 
   claim if result is not none and old @pacer.last_sent is some(last) { now - last >= @pacer.pace }
+
+  // Every direct probe is sent by `direct_end`, which only ever moves back to the last one.
+  claim @direct_end == old @direct_end or @direct_end == now < old @direct_end
+  claim if result is not none and result != @relay { now < old @direct_end }
 
   if now < @next_at { return none }
   if @pacer.sent < @direct_limit and now < @direct_end {

@@ -9,7 +9,7 @@ import ./checklist { Checklist }
 import ./heartbeat { Heartbeat }
 import ./offer { Offer, settle_role }
 import ./options { Options, Setup }
-import ./outbox { Outbox, Written, probe_count, written }
+import ./outbox { Outbox, Written, direct_probe_count, probe_count, probes, written }
 import ./pacer { is_paced }
 import ./packet { Header, link_key, room_of }
 import ./routes { Route }
@@ -40,7 +40,11 @@ pub type Link {
   // No probe gets around the pacer, and so the budget holds.
   claim @transmitter.probes_sent == @checklist.pacer.sent
   claim @checklist.pacer.budget == @options.probe_budget and @checklist.pacer.pace == @options.pace
-  claim every method { @options == old @options }
+  claim @checklist.options == @options
+  claim if @checklist.relay is some(route) { @agreement.relay == route.remote }
+  claim every method {
+    @options == old @options and @agreement.relay == old @agreement.relay
+  }
 
 pub fn Link.new(
   now: MonotonicTime,
@@ -50,6 +54,8 @@ pub fn Link.new(
   theirs: Offer,
 ) -> Link {
   claim result.options == setup.options
+  claim result.agreement
+    == Agreement(settle_role(setup.side, mine.ticket, theirs.ticket), setup.servers.relay)
   claim result.transmitter.probes_sent == 0 and result.checklist.pacer.last_sent is none
 
   role = settle_role(setup.side, mine.ticket, theirs.ticket)
@@ -98,6 +104,7 @@ pub fn Link.tick(edit self, now: MonotonicTime, edit outbox: Outbox) {
     now,
     probe_count(outbox) - probe_count(old outbox),
   )
+  claim is_patient(old self, self, now, old outbox, outbox)
 
   if @agreement.committed_pair() is some(pair) {
     if @heartbeat.should_ping(now, @options.retry) {
@@ -132,7 +139,8 @@ pub fn Link.receive_signal(
   bytes: [u8],
   edit outbox: Outbox,
 ) {
-  claim @checklist == old @checklist and probe_count(outbox) == probe_count(old outbox)
+  claim @checklist == old @checklist and probes(outbox) == probes(old outbox)
+  claim @agreement.has_given_up == old @agreement.has_given_up
 
   body = @transmitter.channel.open(header, bytes) else return
   signal = read_signal(body) else return
@@ -152,4 +160,23 @@ pub fn Link.send_payload(self, payload: [u8], edit outbox: Outbox) -> Bool {
 pub fn Link.receive_payload(edit self, arrival: Route, header: Header, bytes: [u8]) -> [u8]? {
   payload = try @transmitter.channel.open(header, bytes)
   if @agreement.hear_payload(arrival) { payload } else { none }
+}
+
+// Whether a call wrote direct probes only until `direct_end`, and gave up on them no sooner than
+// `reply_timeout` after that. proved.stet shows that no probe is then given less time.
+pub spec fn is_patient(
+  before: Link?,
+  after: Link?,
+  now: MonotonicTime,
+  from: Outbox,
+  to: Outbox,
+) -> Bool {
+  link = after else return before is none and probes(to) == probes(from)
+  end = link.checklist.direct_end
+  old_end = before?.checklist.direct_end else end
+  relay = link.agreement.relay
+  had_given_up = before is some(earlier) and earlier.agreement.has_given_up
+  (direct_probe_count(to, relay) == direct_probe_count(from, relay) or now <= end)
+    and (had_given_up or not link.agreement.has_given_up or end + link.options.reply_timeout <= now)
+    and (end == old_end or now == end < old_end)
 }

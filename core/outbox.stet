@@ -1,5 +1,6 @@
 // Holds the packets that are waiting for the caller to send them.
 
+import addr { Endpoint }
 import ./packet { Header, Key, Kind, header_size, tag_size }
 import ./routes { Route }
 import ./signal { Signal, read_signal }
@@ -20,8 +21,14 @@ pub spec fn written(outbox: Outbox) -> [Written] {
   outbox.entries.map(entry => read_back(entry, outbox.bytes))
 }
 
-pub spec fn probe_count(outbox: Outbox) -> Int {
-  written(outbox).count(one => one.signal is some(:probe(_)))
+pub spec fn probes(outbox: Outbox) -> [Written] {
+  written(outbox).filter(one => one.signal is some(:probe(_)))
+}
+
+pub spec fn probe_count(outbox: Outbox) -> Int { probes(outbox).size }
+
+pub spec fn direct_probe_count(outbox: Outbox, relay: Endpoint?) -> Int {
+  probes(outbox).count(probe => relay != probe.route.remote)
 }
 
 spec fn read_back(entry: Entry, buffer: [u8]) -> Written {

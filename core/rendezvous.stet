@@ -8,7 +8,7 @@ import addr { Endpoint }
 import ./channel { Channel }
 import ./offer { Offer, offer_bytes, read_offer }
 import ./options { Setup }
-import ./outbox { Outbox, probe_count }
+import ./outbox { Outbox, probes }
 import ./packet { Header, endpoint_size, header_size }
 import ./prediction { measure, mirror_count }
 import ./routes { Route }
@@ -48,7 +48,7 @@ pub fn Rendezvous.wake_at(self) -> MonotonicTime {
 }
 
 pub fn Rendezvous.tick(edit self, now: MonotonicTime, edit outbox: Outbox) {
-  claim probe_count(outbox) == probe_count(old outbox)
+  claim probes(outbox) == probes(old outbox)
 
   if @stage is :gathering(until) and (now >= until or @seen.all(seen => seen is not none)) {
     @stage = :offering(@make_offer())
@@ -71,7 +71,7 @@ pub fn Rendezvous.receive(
   bytes: [u8],
   edit outbox: Outbox,
 ) {
-  claim probe_count(outbox) == probe_count(old outbox)
+  claim probes(outbox) == probes(old outbox)
 
   if header.kind is :locate { return @hear_mirror(from, header, bytes) }
   body = @channel.open(header, bytes) else return
@@ -90,7 +90,7 @@ pub fn Rendezvous.receive(
 // The first requests leave together, so that other devices seldom take a port between them.
 fn Rendezvous.ask_mirrors(self, edit outbox: Outbox) {
   for i, mirror in @setup.servers.mirrors {
-    invariant probe_count(outbox) == probe_count(old outbox)
+    invariant probes(outbox) == probes(old outbox)
 
     if @seen[i] is not none { continue }
     route = Route { local: @primary, remote: mirror }

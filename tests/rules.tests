@@ -42,7 +42,16 @@ fn audit_probes(call: Call, side: Side, options: Options) {
   for i in 1..probes.size { expect probes[i].at - probes[i - 1].at >= options.pace }
 }
 
-fn audit_path(call: Call, side: Side) {
+// An end that settles for the relay has waited for the reply to each of its direct probes.
+fn audit_patience(call: Call, side: Side, settled_at: MonotonicTime, options: Options) {
+  for sent in call.sent {
+    if sent.side == side and is_signal(sent.bytes, probe) and sent.route.remote != servers.relay {
+      expect settled_at - sent.at >= options.reply_timeout
+    }
+  }
+}
+
+fn audit_path(call: Call, side: Side, options: Options) {
   :connected(path) = call.status(side) else return
   mirrored = Pair { near: path.pair.far, far: path.pair.near }
   if call.status(side.other()) is :connected(theirs) { expect theirs.pair == mirrored }
@@ -62,6 +71,8 @@ fn audit_path(call: Call, side: Side) {
   conceded_at = first_sent(call, chooser.other(), concede) else panic("nobody conceded")
   expect not verified_direct_before(call, chosen_at, chooser)
   expect not verified_direct_before(call, conceded_at, chooser.other())
+  audit_patience(call, chooser, chosen_at, options)
+  audit_patience(call, chooser.other(), conceded_at, options)
 }
 
 // Returns whether both ends connected.
@@ -69,7 +80,7 @@ fn connect_and_audit(edit call: Call, options: Options) -> Bool {
   call.connect()
   for side in Side.all {
     audit_probes(call, side, options)
-    audit_path(call, side)
+    audit_path(call, side, options)
   }
 
   Side.all.all(side => call.status(side) is :connected(_))
