@@ -10,8 +10,9 @@ pub module
 must only panic explicitly
 
 import addr { Endpoint }
-import ./core/link { Link, is_patient }
-import ./core/offer
+import ./core/conduct { Reaction, behaves }
+import ./core/link { Link, is_patient, react_to_payload, react_to_signal }
+import ./core/offer { settle_role }
 import ./core/options
 import ./core/outbox { probe_count, probes }
 import ./core/pacer { Pacer, is_paced }
@@ -74,6 +75,11 @@ pub type Session {
 }
   claim if @link is some(link) { link.options == @rendezvous.setup.options }
   claim if @link is some(link) { link.agreement.relay == @rendezvous.setup.servers.relay }
+  claim if @link is some(link) {
+    @rendezvous.theirs is some(theirs)
+      and link.agreement.role
+        == settle_role(@rendezvous.setup.side, @rendezvous.setup.ticket, theirs.ticket)
+  }
   claim every method { @rendezvous.setup == old @rendezvous.setup }
 
 // Until there's a link, none of the budget has been spent.
@@ -129,6 +135,7 @@ pub fn Session.tick(edit self, now: MonotonicTime, edit outbox: Outbox) {
     probe_count(outbox) - probe_count(old outbox),
   )
   claim is_patient(old @link, @link, now, old outbox, outbox)
+  claim behaves(Reaction { agreement: old @link?.agreement }, @link?.agreement, old outbox, outbox)
 
   if @failure is not none { return }
   if @link is none { @meet(now, edit outbox) }
@@ -164,6 +171,7 @@ pub fn Session.receive(
     probe_count(outbox) - probe_count(old outbox),
   )
   claim is_patient(old @link, @link, now, old outbox, outbox)
+  claim behaves(react(old self, arrival, bytes), @link?.agreement, old outbox, outbox)
 
   if @failure is not none { return none }
   header = try packet.read_header(bytes)
@@ -186,7 +194,21 @@ pub fn Session.send(self, payload: [u8], edit outbox: Outbox) fails NotConnected
   claim never panics
   claim fails == (@status() is not :connected(_))
   claim probes(outbox) == probes(old outbox)
+  claim behaves(Reaction { agreement: @link?.agreement }, @link?.agreement, old outbox, outbox)
 
   link = @link else fail NotConnected {}
   if @failure is not none or not link.send_payload(payload, edit outbox) { fail NotConnected {} }
+}
+
+// What a packet does to a Session's Agreement, before the tick that follows it.
+internal spec fn react(session: Session, arrival: Route, bytes: [u8]) -> Reaction {
+  ignored = Reaction { agreement: session.link?.agreement }
+  if session.failure is not none or bytes.size > 1 << 48 { return ignored }
+  link = session.link else return ignored
+  header = packet.read_header(bytes) else return ignored
+  match header.kind {
+    :locate | :hello | :offer => ignored
+    :signal => react_to_signal(link, arrival, header, bytes)
+    :payload => react_to_payload(link, arrival, header, bytes)
+  }
 }

@@ -6,6 +6,7 @@ import ./agreement { Agreement }
 import ./candidates { direct_routes }
 import ./channel { Channel }
 import ./checklist { Checklist }
+import ./conduct { Reaction, after_payload, after_signal, behaves }
 import ./heartbeat { Heartbeat }
 import ./offer { Offer, settle_role }
 import ./options { Options, Setup }
@@ -43,7 +44,10 @@ pub type Link {
   claim @checklist.options == @options
   claim if @checklist.relay is some(route) { @agreement.relay == route.remote }
   claim every method {
-    @options == old @options and @agreement.relay == old @agreement.relay
+    @options == old @options and @transmitter.channel == old @transmitter.channel
+  }
+  claim every method {
+    @agreement.role == old @agreement.role and @agreement.relay == old @agreement.relay
   }
 
 pub fn Link.new(
@@ -105,6 +109,7 @@ pub fn Link.tick(edit self, now: MonotonicTime, edit outbox: Outbox) {
     probe_count(outbox) - probe_count(old outbox),
   )
   claim is_patient(old self, self, now, old outbox, outbox)
+  claim behaves(Reaction { agreement: old @agreement }, @agreement, old outbox, outbox)
 
   if @agreement.committed_pair() is some(pair) {
     if @heartbeat.should_ping(now, @options.retry) {
@@ -142,6 +147,18 @@ pub fn Link.receive_signal(
   claim @checklist == old @checklist and probes(outbox) == probes(old outbox)
   claim @agreement.has_given_up == old @agreement.has_given_up
 
+  // The Agreement hears just what the peer sealed, with the route that it really arrived on.
+  spec reaction = react_to_signal(old self, arrival, header, bytes)
+
+  claim @agreement == reaction.agreement
+  claim written(outbox)
+    == written(old outbox)
+      + if reaction.answer is some(answer) {
+        [Written { route: arrival, kind: :signal, signal: answer }]
+      } else {
+        []
+      }
+
   body = @transmitter.channel.open(header, bytes) else return
   signal = read_signal(body) else return
   if @agreement.hear(signal, arrival) is some(answer) { @transmitter.send(answer, edit outbox) }
@@ -152,14 +169,39 @@ pub fn Link.receive_signal(
 
 // Returns false if this end hasn't committed to a path.
 pub fn Link.send_payload(self, payload: [u8], edit outbox: Outbox) -> Bool {
+  claim behaves(Reaction { agreement: @agreement }, @agreement, old outbox, outbox)
+
   pair = @agreement.committed_pair() else return false
   @transmitter.channel.send(:payload, pair.near, payload, edit outbox)
   true
 }
 
 pub fn Link.receive_payload(edit self, arrival: Route, header: Header, bytes: [u8]) -> [u8]? {
+  claim @agreement == react_to_payload(old self, arrival, header, bytes).agreement
+
   payload = try @transmitter.channel.open(header, bytes)
   if @agreement.hear_payload(arrival) { payload } else { none }
+}
+
+// The body of a packet, if the peer sealed it.
+pub spec fn unsealed(link: Link, header: Header, bytes: [u8]) -> [u8]? {
+  if bytes.size <= 1 << 48 { link.transmitter.channel.open(header, bytes) } else { none }
+}
+
+pub spec fn signal_in(link: Link, header: Header, bytes: [u8]) -> Signal? {
+  opaque
+
+  read_signal(try unsealed(link, header, bytes))
+}
+
+pub spec fn react_to_signal(link: Link, arrival: Route, header: Header, bytes: [u8]) -> Reaction {
+  signal = signal_in(link, header, bytes) else return Reaction { agreement: link.agreement }
+  after_signal(link.agreement, signal, arrival)
+}
+
+pub spec fn react_to_payload(link: Link, arrival: Route, header: Header, bytes: [u8]) -> Reaction {
+  if unsealed(link, header, bytes) is none { return Reaction { agreement: link.agreement } }
+  after_payload(link.agreement, arrival)
 }
 
 // Whether a call wrote direct probes only until `direct_end`, and gave up on them no sooner than

@@ -6,6 +6,7 @@
 
 import addr { Endpoint }
 import ./channel { Channel }
+import ./conduct { only_meets }
 import ./offer { Offer, offer_bytes, read_offer }
 import ./options { Setup }
 import ./outbox { Outbox, probes }
@@ -25,10 +26,12 @@ pub type Rendezvous {
   channel: Channel,
   stage: Stage = :waiting,
   seen: [Endpoint?; mirror_count] = [none; mirror_count],
-  theirs: Offer? = none,
+  pub readonly theirs: Offer? = none,
   next_retry: MonotonicTime,
 }
+  claim if @stage is :offering(mine) { mine.ticket == @setup.ticket }
   claim every method { @setup == old @setup }
+  claim every method { old @theirs is none or @theirs == old @theirs }
 
 pub fn Rendezvous.new(now: MonotonicTime, take setup: Setup, primary: Endpoint) -> Rendezvous {
   channel = Channel { side: setup.side, room: packet.room_of(setup.secret), key: setup.secret }
@@ -48,7 +51,7 @@ pub fn Rendezvous.wake_at(self) -> MonotonicTime {
 }
 
 pub fn Rendezvous.tick(edit self, now: MonotonicTime, edit outbox: Outbox) {
-  claim probes(outbox) == probes(old outbox)
+  claim probes(outbox) == probes(old outbox) and only_meets(old outbox, outbox)
 
   if @stage is :gathering(until) and (now >= until or @seen.all(seen => seen is not none)) {
     @stage = :offering(@make_offer())
@@ -71,7 +74,7 @@ pub fn Rendezvous.receive(
   bytes: [u8],
   edit outbox: Outbox,
 ) {
-  claim probes(outbox) == probes(old outbox)
+  claim probes(outbox) == probes(old outbox) and only_meets(old outbox, outbox)
 
   if header.kind is :locate { return @hear_mirror(from, header, bytes) }
   body = @channel.open(header, bytes) else return
@@ -90,7 +93,7 @@ pub fn Rendezvous.receive(
 // The first requests leave together, so that other devices seldom take a port between them.
 fn Rendezvous.ask_mirrors(self, edit outbox: Outbox) {
   for i, mirror in @setup.servers.mirrors {
-    invariant probes(outbox) == probes(old outbox)
+    invariant probes(outbox) == probes(old outbox) and only_meets(old outbox, outbox)
 
     if @seen[i] is not none { continue }
     route = Route { local: @primary, remote: mirror }
