@@ -1,12 +1,14 @@
-// This file is only here for its proofs. It runs the two ends' real Agreements against a network
-// that may lose, repeat, delay and misroute anything, but can't forge a signal.
+// This file is only here for its proofs. Each runs real Sessions through any calls that their
+// owners could make, and speaks of the packets that they write.
 
-import addr { Endpoint }
 import ./core/agreement { Agreement }
-import ./core/outbox { direct_probe_count, probe_count }
-import ./core/routes { Pair, Route }
-import ./core/signal { Signal }
-import ./holepunch { Outbox, Session, Setup, pacer_of }
+import ./core/conduct { Reaction }
+import ./core/link { signal_in, unsealed }
+import ./core/offer { settle_role }
+import ./core/outbox { Written, direct_probe_count, probe_count, written }
+import ./core/packet { read_header }
+import ./holepunch { Outbox, Pair, Route, Session, Setup, Side, pacer_of, react }
+import ./laws/soundness { View, a_payload_is_sound, are_sound, hearing_is_sound, ticking_is_sound }
 
 // Anything that a Session's owner can ask of it.
 pub type Request = tick | receive(Route, List<u8>) | send(List<u8>)
@@ -95,124 +97,204 @@ spec fn has_given_up(session: Session) -> Bool {
   session.link is some(link) and link.agreement.has_given_up
 }
 
-// `heard` has an entry for each signal that reached this end: the route that it arrived on, and the
-// one that it was sent on.
-pub data End { agreement: Agreement, sent: List<Signal> = [], heard: List<Pair> = [] }
+// The outbox is never drained, so it has every packet that this end has sent. `heard` has an entry
+// for each signal that reached this end: the route that it arrived on, and the one it was sent on.
+pub data End {
+  session: Session,
+  outbox: Outbox = Outbox(),
+  heard: ProofOnly<List<Pair>> = proof_only([]),
+}
 
-// `deliver` takes any signal that the peer has ever sent, by its position, and any route.
-pub type Event =
-  | probe(Route)
-  | announce
-  | give_up
-  | ping
-  | deliver(Size, Route)
-  | deliver_payload(Route)
+// `is_genuine` is whether the run got by without a forgery, as `is_from_peer` and `knows_ticket`
+// define one.
+pub data Run { technician: End, customer: End, is_genuine: ProofOnly<Bool> }
 
-pub type Step = at_chooser(Event) | at_follower(Event)
+// If the request brings one of the peer's packets, `sent_on` is the route that the peer wrote it
+// to.
+pub data Step { side: Side, now: MonotonicTime, request: Request, sent_on: Route }
 
-pub fn run(relay: Endpoint?, steps: [Step]) -> (End, End) {
-  // An end only holds a choice that packets have crossed in both directions.
-  claim has_crossed(result.0.agreement.choice, result.0, result.1)
-  claim has_crossed(result.1.agreement.choice, result.1, result.0)
-
-  // Once either end has committed to a pair, the other holds the same one.
-  claim if result.0.agreement.is_committed or result.1.agreement.is_committed {
-    hold_same_pair(result.0.agreement, result.1.agreement)
+// Runs both Sessions of a call, with any options. Each may be handed any bytes, on any route and at
+// any time, so packets may be lost, repeated, delayed, altered and misrouted.
+pub fn run(start: MonotonicTime, first: Setup, second: Setup, steps: [Step]) -> Run {
+  require first.side is :technician and second.side is :customer
+  require first.servers.relay == second.servers.relay
+  claim if succeeds and result.is_genuine {
+    keeps_rules(result.technician, result.customer)
+      and keeps_rules(result.customer, result.technician)
   }
 
-  // If the relay was chosen, neither end has verified a direct pair.
-  claim if is_on_relay(result.0.agreement, relay) or is_on_relay(result.1.agreement, relay) {
-    result.0.agreement.direct is none and result.1.agreement.direct is none
-  }
-
-  var chooser = End { agreement: Agreement.new(:chooser, relay) }
-  var follower = End { agreement: Agreement.new(:follower, relay) }
+  var technician = End { session: Session(start, first) }
+  var customer = End { session: Session(start, second) }
+  spec var is_genuine = true
   for step in steps {
-    // The three claims follow from this, which every step keeps.
-    invariant is_sound(chooser, follower) and is_sound(follower, chooser)
+    invariant technician.session.rendezvous.setup == first
+    invariant customer.session.rendezvous.setup == second
+    invariant if is_genuine { is_in_step(technician, customer) }
 
-    match step {
-      :at_chooser(event) => apply(edit chooser, follower, event)
-      :at_follower(event) => apply(edit follower, chooser, event)
+    if step.side is :technician {
+      spec is_genuine = is_genuine and is_from_peer(step, technician, customer)
+      apply(edit technician, customer, step)
+    } else {
+      spec is_genuine = is_genuine and is_from_peer(step, customer, technician)
+      apply(edit customer, technician, step)
+    }
+
+    spec is_genuine =
+      is_genuine and knows_ticket(technician, customer) and knows_ticket(customer, technician)
+  }
+
+  prove if is_genuine { keeps_rules(technician, customer) } by {
+    rules_follow(technician, customer)
+  }
+
+  prove if is_genuine { keeps_rules(customer, technician) } by {
+    rules_follow(customer, technician)
+  }
+
+  Run { technician, customer, is_genuine: proof_only(is_genuine) }
+}
+
+spec fn keeps_rules(end: End, peer: End) -> Bool {
+  opaque
+
+  link = end.session.link else return end.session.status() is not :connected(_)
+  pair = link.agreement.choice else return end.session.status() is not :connected(_)
+  flipped = Pair { near: pair.far, far: pair.near }
+  other = peer.session.link else return false
+  relay = end.session.rendezvous.setup.servers.relay
+  is_relayed = relay == pair.near.remote or relay == pair.far.remote
+
+  // An end only holds a choice that packets have crossed in both directions.
+  has_crossed = end.heard.has(pair) and peer.heard.has(flipped)
+
+  // Once an end has committed to a pair, the other holds the same one.
+  is_shared = not link.agreement.is_committed or other.agreement.choice == flipped
+
+  // If the relay was chosen, each end has given up on direct pairs without verifying one.
+  is_last_resort =
+    not is_relayed or (found_nothing(link.agreement) and found_nothing(other.agreement))
+
+  // The path that the owner is given is that choice, once it's committed.
+  is_reported = if end.session.status() is :connected(path) {
+    link.agreement.is_committed and path.pair == pair and path.is_relayed == is_relayed
+  } else {
+    true
+  }
+
+  has_crossed and is_shared and is_last_resort and is_reported
+}
+
+spec fn found_nothing(agreement: Agreement) -> Bool {
+  agreement.has_given_up and agreement.direct is none
+}
+
+// The proof assumes that a signal or a payload with the right tag is one that the peer has sent.
+spec fn is_from_peer(step: Step, end: End, peer: End) -> Bool {
+  packet = taken(step, end) else return true
+  written(peer.outbox).has(packet)
+}
+
+// It also assumes that an offer with the right tag has the peer's ticket, and not an old one.
+spec fn knows_ticket(end: End, peer: End) -> Bool {
+  offer = end.session.rendezvous.theirs else return true
+  offer.ticket == peer.session.rendezvous.setup.ticket
+}
+
+// The signal or the payload that a step brings, if its tag is right.
+spec fn taken(step: Step, end: End) -> Written? {
+  :receive(_, bytes) = step.request else return none
+  if bytes.size > 1 << 48 or end.session.status() is :failed(_) { return none }
+  link = try end.session.link
+  header = try read_header(bytes)
+  match header.kind {
+    :locate | :hello | :offer => none
+    :signal => Written {
+      route: step.sent_on,
+      kind: :signal,
+      signal: try signal_in(link, header, bytes),
+    }
+    :payload => if unsealed(link, header, bytes) is none {
+      none
+    } else {
+      Written { route: step.sent_on, kind: :payload, signal: none }
+    }
+  }
+}
+
+fn apply(edit end: End, peer: End, step: Step) {
+  claim end.session.rendezvous.setup == old end.session.rendezvous.setup
+  claim if is_in_step(old end, peer)
+      and is_from_peer(step, old end, peer)
+      and knows_ticket(end, peer) {
+    is_in_step(end, peer)
+  }
+
+  spec before = view(end, peer)
+  spec other = view(peer, end)
+  spec packet = taken(step, end)
+  spec reaction = reaction_to(step.request, end.session)
+  spec is_fair = is_in_step(end, peer) and is_from_peer(step, end, peer)
+  if step.request is :receive(arrival, _) {
+    end.heard = proof_only(
+      if packet?.signal is none {
+        end.heard
+      } else {
+        end.heard + [Pair { near: arrival, far: step.sent_on }]
+      }
+    )
+  }
+
+  perform(edit end.session, step.now, step.request, edit end.outbox)
+
+  spec reacted = View {
+    agreement: reaction.agreement else before.agreement,
+    sent: before.sent
+      + if reaction.answer is some(answer) {
+        [Written { route: answer.route(), kind: :signal, signal: answer }]
+      } else {
+        []
+      },
+    heard: end.heard,
+  }
+
+  prove if is_fair { are_sound(reacted, other) } by {
+    if packet is some(got) and step.request is :receive(arrival, _) {
+      if got.kind == :signal {
+        hearing_is_sound(before, other, got, arrival, reacted)
+      } else {
+        a_payload_is_sound(before, other, got, arrival, reacted)
+      }
     }
   }
 
-  (chooser, follower)
-}
-
-// Does what a Session does with its Agreement.
-fn apply(edit end: End, peer: End, event: Event) {
-  proved require is_sound(end, peer) and is_sound(peer, end)
-  claim is_sound(end, peer) and is_sound(peer, end)
-
-  match event {
-    :probe(route) => end.sent.push(:probe(route))
-    :announce => if end.agreement.announcement() is some(signal) { end.sent.push(signal) }
-    :give_up => end.agreement.give_up()
-    :ping => if end.agreement.committed_pair() is some(pair) { end.sent.push(:about(:ping, pair)) }
-    :deliver(position, arrival) => if peer.sent.get(position) is some(signal) {
-      end.heard.push(Pair { near: arrival, far: signal.route() })
-      if end.agreement.hear(signal, arrival) is some(answer) { end.sent.push(answer) }
-    }
-    :deliver_payload(arrival) => if peer.agreement.is_committed {
-      _ = end.agreement.hear_payload(arrival)
-    }
+  prove if is_fair and knows_ticket(end, peer) { are_sound(view(end, peer), other) } by {
+    ticking_is_sound(reacted, other, view(end, peer))
   }
 }
 
-spec fn has_crossed(held: Pair?, end: End, peer: End) -> Bool {
-  pair = held else return true
-  end.heard.has(pair) and peer.heard.has(Pair { near: pair.far, far: pair.near })
+spec fn reaction_to(request: Request, session: Session) -> Reaction {
+  :receive(arrival, bytes) = request else return Reaction { agreement: session.link?.agreement }
+  react(session, arrival, bytes)
 }
 
-spec fn hold_same_pair(a: Agreement, b: Agreement) -> Bool {
-  a.choice is some(ours)
-    and b.choice is some(theirs)
-    and ours.near == theirs.far
-    and ours.far == theirs.near
-}
-
-spec fn is_on_relay(agreement: Agreement, relay: Endpoint?) -> Bool {
-  agreement.choice is some(pair)
-    and relay is some(server)
-    and (pair.near.remote == server or pair.far.remote == server)
-}
-
-spec fn is_bound_by_concession(agreement: Agreement) -> Bool {
-  agreement.role is :follower
-    and agreement.has_given_up
-    and agreement.relayed is not none
-    and agreement.direct is none
-}
-
-// What each signal tells the peer is true when it's sent, and stays true.
-spec fn is_truthful(signal: Signal, end: End, peer: End) -> Bool {
-  :about(verb, pair) = signal else return true
-  match verb {
-    :reply => end.heard.has(pair)
-    :report => has_crossed(pair, end, peer)
-    :concede => has_crossed(pair, end, peer) and is_bound_by_concession(end.agreement)
-    :choose => end.agreement.choice == pair
-    :accept | :ping | :pong => end.agreement.choice == pair and end.agreement.is_committed
+// An end that has no Agreement yet is like one that has just made it.
+spec fn view(end: End, peer: End) -> View {
+  setup = end.session.rendezvous.setup
+  role = settle_role(setup.side, setup.ticket, peer.session.rendezvous.setup.ticket)
+  View {
+    agreement: end.session.link?.agreement else Agreement(role, setup.servers.relay),
+    sent: written(end.outbox),
+    heard: end.heard,
   }
 }
 
-// What holds of one end after every step.
-spec fn is_sound(end: End, peer: End) -> Bool {
-  mine = end.agreement
-  theirs = peer.agreement
-  mine.role != theirs.role
-    and mine.relay == theirs.relay
-    and has_crossed(mine.direct, end, peer)
-    and has_crossed(mine.relayed, end, peer)
-    and has_crossed(mine.choice, end, peer)
-    and (every signal in end.sent { is_truthful(signal, end, peer) })
-    and not (mine.direct is some(pair) and pair.goes_through(mine.relay))
-    and (not mine.peer_has_conceded or is_bound_by_concession(theirs))
-    and (not mine.is_committed or hold_same_pair(mine, theirs))
-    and match mine.role {
-      :chooser =>
-        not is_on_relay(mine, mine.relay) or (mine.direct is none and mine.peer_has_conceded)
-      :follower => mine.choice is none or mine.is_committed
-    }
+spec fn is_in_step(end: End, peer: End) -> Bool {
+  are_sound(view(end, peer), view(peer, end))
+    and (end.session.link is not none or end.heard.is_empty())
+    and (peer.session.link is not none or peer.heard.is_empty())
+}
+
+proof fn rules_follow(end: End, peer: End) {
+  require is_in_step(end, peer) or is_in_step(peer, end)
+  claim keeps_rules(end, peer)
 }

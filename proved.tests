@@ -1,18 +1,35 @@
-import ./core/samples { at }
+import ./call { Call }
+import ./gateway { Behavior }
+import ./network { Scenario }
 
-// The claims would also hold of a network in which nothing could ever be agreed.
-test "the proof's network can reach an agreement" {
-  route = Route { local: at("10.0.0.1:1"), remote: at("10.0.0.2:2") }
-  back = Route { local: route.remote, remote: route.local }
-  (chooser, follower) = run(none, [
-    :at_chooser(:probe(route)),
-    :at_follower(:deliver(0, back)),
-    :at_chooser(:deliver(0, route)),
-    :at_chooser(:announce),
-    :at_follower(:deliver(1, back)),
-    :at_chooser(:deliver(1, route)),
-  ])
+// The claims would also hold of a run in which nothing could ever be agreed. So this replays what
+// each end received in a simulated call, with a tick every 10 ms.
+test "the proof's run can reach an agreement, direct or relayed" {
+  gateway = each(Behavior {}, Behavior { mapping: :random })
+  var setups = List<Setup>()
+  var call = Call(Scenario { technician: gateway, customer: gateway }, (edit setup) => {
+    setups.push(setup)
+  })
 
-  expect chooser.agreement.committed_pair() == Pair { near: route, far: back }
-  expect follower.agreement.committed_pair() == Pair { near: back, far: route }
+  start = call.network.now
+  call.connect()
+  var steps = List<Step>(), now = start
+  for got in call.delivered {
+    while now < got.at {
+      for side in Side.all {
+        steps.push(Step { side, now, request: :tick, sent_on: got.sent_on })
+      }
+
+      now += 10ms
+    }
+
+    request: Request = :receive(got.route, got.bytes)
+    steps.push(Step { side: got.side, now: got.at, request, sent_on: got.sent_on })
+  }
+
+  ends = run(start, setups[0], setups[1], steps)
+  expect ends.technician.session.status() == call.status(:technician)
+  expect ends.customer.session.status() == call.status(:customer)
+  expect call.status(:customer) is :connected(path)
+    and path.is_relayed == (gateway.mapping is :random)
 }
