@@ -80,6 +80,14 @@ pub type Session {
       and link.agreement.role
         == settle_role(@rendezvous.setup.side, @rendezvous.setup.ticket, theirs.ticket)
   }
+  // A path is never swapped for another, and a failure is final.
+  claim every method {
+    match (old self).status() {
+      :meeting | :checking => true
+      :connected(_) => @status() == (old self).status() or @status() == :failed(:path_lost)
+      :failed(_) => @status() == (old self).status()
+    }
+  }
   claim every method { @rendezvous.setup == old @rendezvous.setup }
 
 // Until there's a link, none of the budget has been spent.
@@ -137,6 +145,12 @@ pub fn Session.tick(edit self, now: MonotonicTime, edit outbox: Outbox) {
   claim is_patient(old @link, @link, now, old outbox, outbox)
   claim behaves(Reaction { agreement: old @link?.agreement }, @link?.agreement, old outbox, outbox)
 
+  // A path is lost exactly when a ping has gone unanswered for `peer_timeout`.
+  claim if (old self).status() is :connected(_) {
+    (@status() == :failed(:path_lost)) == (now >= lost_at(old self))
+      and lost_at(self) <= lost_at(old self)
+  }
+
   if @failure is not none { return }
   if @link is none { @meet(now, edit outbox) }
   edit link = @link else return
@@ -145,6 +159,8 @@ pub fn Session.tick(edit self, now: MonotonicTime, edit outbox: Outbox) {
 }
 
 fn Session.meet(edit self, now: MonotonicTime, edit outbox: Outbox) {
+  proved require @link is none and @failure is none
+
   @rendezvous.tick(now, edit outbox)
   if @rendezvous.offers() is some((mine, theirs)) {
     @link = Link(now, @rendezvous.setup, @rendezvous.primary, mine, theirs)
@@ -172,6 +188,11 @@ pub fn Session.receive(
   )
   claim is_patient(old @link, @link, now, old outbox, outbox)
   claim behaves(react(old self, arrival, bytes), @link?.agreement, old outbox, outbox)
+
+  // Nothing that comes by another route can make a dead path seem alive.
+  claim if (old self).status() is :connected(path) and arrival != path.pair.near {
+    lost_at(self) <= lost_at(old self)
+  }
 
   if @failure is not none { return none }
   header = try packet.read_header(bytes)
@@ -211,4 +232,10 @@ internal spec fn react(session: Session, arrival: Route, bytes: [u8]) -> Reactio
     :signal => react_to_signal(link, arrival, header, bytes)
     :payload => react_to_payload(link, arrival, header, bytes)
   }
+}
+
+// When the path will count as lost, unless a pong comes first.
+spec fn lost_at(session: Session) -> MonotonicTime {
+  since = session.link?.heartbeat.unanswered_since else return MonotonicTime.distant_future()
+  since + session.rendezvous.setup.options.peer_timeout
 }

@@ -159,6 +159,15 @@ pub fn Link.receive_signal(
         []
       }
 
+  // A pong that came any other way says nothing about the chosen path.
+  spec is_pong = signal_in(old self, header, bytes) is some(:about(:pong, _))
+
+  claim if is_pong and @agreement.committed_pair()?.near == arrival {
+    @heartbeat.unanswered_since is none
+  } else {
+    @heartbeat == old @heartbeat
+  }
+
   body = @transmitter.channel.open(header, bytes) else return
   signal = read_signal(body) else return
   if @agreement.hear(signal, arrival) is some(answer) { @transmitter.send(answer, edit outbox) }

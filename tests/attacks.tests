@@ -3,7 +3,7 @@
 import ../call { Call }
 import ../core/samples { at }
 import ../holepunch { Outbox, Route, Side }
-import ../network { Scenario }
+import ../network { Scenario, Weather }
 
 fn finished_call() -> Call {
   var call = Call(Scenario {}, (edit _) => {})
@@ -63,6 +63,22 @@ test "an old call can't be replayed to a new session with the same secret" {
   }
 
   expect call.status(:customer) == :checking
+}
+
+test "a pong that comes by another route doesn't keep a dead path alive" {
+  var call = finished_call()
+  pong = copy (call.delivered.first_where(
+    got => got.side is :customer and got.bytes[1] == 3 and got.bytes[11] == 7
+  ) else panic("a pong arrived"))
+  elsewhere = at("192.0.2.1:1")
+  route = each(Route { ..pong.route, remote: elsewhere }, Route { ..pong.route, local: elsewhere })
+  call.network.weather = Weather { loss: 1.0 }
+  for _ in 0..30 {
+    call.run_for(1s)
+    _ = is_heeded(edit call, route, pong.bytes)
+  }
+
+  expect call.status(:customer) == :failed(:path_lost)
 }
 
 test "junk after a real header is ignored" (pick: u8, junk: List<u8>) {
