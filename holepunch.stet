@@ -11,7 +11,7 @@ must only panic explicitly
 
 import addr { Endpoint }
 import ./core/conduct { Reaction, behaves }
-import ./core/link { Link, is_patient, react_to_payload, react_to_signal }
+import ./core/link { Link, call_key, is_patient, react_to_payload, react_to_signal }
 import ./core/offer { settle_role }
 import ./core/options
 import ./core/outbox { probe_count, probes }
@@ -79,6 +79,8 @@ pub type Session {
     @rendezvous.theirs is some(theirs)
       and link.agreement.role
         == settle_role(@rendezvous.setup.side, @rendezvous.setup.ticket, theirs.ticket)
+      and link.transmitter.channel.side == @rendezvous.setup.side
+      and link.transmitter.channel.key == call_key(@rendezvous.setup, theirs.ticket)
   }
   // A path is never swapped for another, and a failure is final.
   claim every method {
@@ -189,6 +191,26 @@ pub fn Session.receive(
   claim is_patient(old @link, @link, now, old outbox, outbox)
   claim behaves(react(old self, arrival, bytes), @link?.agreement, old outbox, outbox)
 
+  // A payload is the body of a packet that the peer sealed, and it came over the agreed path.
+  claim if result is some(payload) {
+    is_authentic(old self, bytes)
+      and payload == bytes[packet.header_size..bytes.size - packet.tag_size]
+      and @status() is :connected(path)
+      and path.pair.near == arrival
+  }
+
+  // A packet that the peer didn't seal isn't taken for its offer, a signal or a sign of life.
+  claim if not is_authentic(old self, bytes) {
+    @rendezvous.theirs == old @rendezvous.theirs
+      and behaves(
+        Reaction { agreement: old @link?.agreement },
+        @link?.agreement,
+        old outbox,
+        outbox,
+      )
+      and ((old self).status() is not :connected(_) or lost_at(self) <= lost_at(old self))
+  }
+
   // Nothing that comes by another route can make a dead path seem alive.
   claim if (old self).status() is :connected(path) and arrival != path.pair.near {
     lost_at(self) <= lost_at(old self)
@@ -238,4 +260,18 @@ internal spec fn react(session: Session, arrival: Route, bytes: [u8]) -> Reactio
 spec fn lost_at(session: Session) -> MonotonicTime {
   since = session.link?.heartbeat.unanswered_since else return MonotonicTime.distant_future()
   since + session.rendezvous.setup.options.peer_timeout
+}
+
+// Whether a packet names the other side, and has the tag that the secret and the tickets give it.
+spec fn is_authentic(session: Session, bytes: [u8]) -> Bool {
+  setup = session.rendezvous.setup
+  if bytes.size > 1 << 48 { return false }
+  header = packet.read_header(bytes) else return false
+  peer = setup.side.other()
+  match header.kind {
+    :locate => false
+    :hello | :offer => packet.is_sealed_by(peer, setup.secret, header, bytes)
+    :signal | :payload => session.rendezvous.theirs is some(offer)
+      and packet.is_sealed_by(peer, call_key(setup, offer.ticket), header, bytes)
+  }
 }

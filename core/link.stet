@@ -12,12 +12,12 @@ import ./offer { Offer, settle_role }
 import ./options { Options, Setup }
 import ./outbox { Outbox, Written, direct_probe_count, probe_count, probes, written }
 import ./pacer { is_paced }
-import ./packet { Header, link_key, room_of }
+import ./packet { Header, Key, link_key, room_of }
 import ./routes { Route }
 import ./signal { Signal, read_signal, signal_bytes }
 
 // Every signal leaves through here, so the count is of the probes that were really written.
-pub type Transmitter { channel: Channel, pub readonly probes_sent: Size = 0 }
+pub type Transmitter { pub readonly channel: Channel, pub readonly probes_sent: Size = 0 }
 
 fn Transmitter.send(edit self, signal: Signal, edit outbox: Outbox) {
   claim written(outbox)
@@ -58,6 +58,11 @@ pub fn Link.new(
   theirs: Offer,
 ) -> Link {
   claim result.options == setup.options
+  claim result.transmitter.channel.side == setup.side
+  claim if mine.ticket == setup.ticket {
+    result.transmitter.channel.key == call_key(setup, theirs.ticket)
+  }
+
   claim result.agreement
     == Agreement(settle_role(setup.side, mine.ticket, theirs.ticket), setup.servers.relay)
   claim result.transmitter.probes_sent == 0 and result.checklist.pacer.last_sent is none
@@ -190,6 +195,14 @@ pub fn Link.receive_payload(edit self, arrival: Route, header: Header, bytes: [u
 
   payload = try @transmitter.channel.open(header, bytes)
   if @agreement.hear_payload(arrival) { payload } else { none }
+}
+
+// The key depends on the secret and on both tickets, and is the same at both ends.
+pub spec fn call_key(setup: Setup, their_ticket: u64) -> Key {
+  match setup.side {
+    :technician => link_key(setup.secret, setup.ticket, their_ticket)
+    :customer => link_key(setup.secret, their_ticket, setup.ticket)
+  }
 }
 
 // The body of a packet, if the peer sealed it.

@@ -110,6 +110,10 @@ pub spec fn has_right_tag(packet: [u8], key: Key) -> Bool {
   1 <= end <= 1 << 48 and packet.load_be64(end) == siphash(key, packet[1..end])
 }
 
+pub spec fn is_sealed_by(side: Side, key: Key, header: Header, packet: [u8]) -> Bool {
+  header.side == side and has_right_tag(packet, key)
+}
+
 // An endpoint is its IP version, 16 bytes of address and a port. An IPv4 address is padded with
 // zeros in front, so that every field of a packet has a fixed offset.
 pub fn endpoint_bytes(endpoint: Endpoint) -> [u8; endpoint_size] {

@@ -10,7 +10,7 @@ import ./conduct { only_meets }
 import ./offer { Offer, offer_bytes, read_offer }
 import ./options { Setup }
 import ./outbox { Outbox, probes }
-import ./packet { Header, endpoint_size, header_size }
+import ./packet { Header, endpoint_size, header_size, is_sealed_by }
 import ./prediction { measure, mirror_count }
 import ./routes { Route }
 
@@ -29,6 +29,7 @@ pub type Rendezvous {
   pub readonly theirs: Offer? = none,
   next_retry: MonotonicTime,
 }
+  claim @channel.side == @setup.side and @channel.key == @setup.secret
   claim if @stage is :offering(mine) { mine.ticket == @setup.ticket }
   claim every method { @setup == old @setup }
   claim every method { old @theirs is none or @theirs == old @theirs }
@@ -75,6 +76,13 @@ pub fn Rendezvous.receive(
   edit outbox: Outbox,
 ) {
   claim probes(outbox) == probes(old outbox) and only_meets(old outbox, outbox)
+
+  // Without the secret, a packet can at most pass for a mirror's answer.
+  claim if header.kind is :locate {
+    self == Rendezvous { ..old self, seen: @seen } and identical(outbox, old outbox)
+  } else if not is_sealed_by(@setup.side.other(), @setup.secret, header, bytes) {
+    identical(self, old self) and identical(outbox, old outbox)
+  }
 
   if header.kind is :locate { return @hear_mirror(from, header, bytes) }
   body = @channel.open(header, bytes) else return
