@@ -89,6 +89,18 @@ test "a setup with no socket that can reach the servers is refused" {
   expect Session(time(0s), setup) fails ServersUnreachable {}
 }
 
+test "a setup is refused if any one server can't be reached" {
+  far = at("[2001:db8::9]:3478")
+  var mixed = servers
+  match each(0..3) {
+    0 => mixed.meeting = far
+    1 => mixed.mirrors[2] = far
+    else => mixed.relay = far
+  }
+
+  expect Call(Scenario {}, (edit setup) => { setup.servers = mixed }) fails ServersUnreachable {}
+}
+
 test "payloads cross in both directions, even after an idle hour" {
   technician = each(Behavior { mapping: :sequential(1) }, scattered)
   var call = connected(Scenario { technician, customer: Behavior { mapping: :sequential(1) } })

@@ -70,3 +70,17 @@ test "junk is dropped" (service: Service, junk: List<u8>) {
   var server = Server(service), bytes = concat([[u8(0)], junk])
   expect server.receive(time(0s), ann, edit bytes) == :not_for_this_server
 }
+
+test "freeing abandoned rooms spares an end that's still waiting for its peer" {
+  var server = Server(:relay)
+  _ = server.relay(0s, stranger, :technician, room: 2)
+  _ = server.relay(119s, ann, :technician)
+  expect server.relay(2m, bo, :customer) == :send_to(ann)
+  expect server.rooms.size == 1
+}
+
+test "a mirror answers only a request of the right size" {
+  var mirror = Server(:mirror), bytes = packet_of(:locate, :customer, 1)
+  if each(true, false) { bytes.push(0) } else { _ = bytes.pop() }
+  expect mirror.receive(time(0s), ann, edit bytes) == :not_for_this_server
+}

@@ -57,6 +57,7 @@ test "ends that verify different pairs both commit to the chooser's" {
   probe(edit follower, edit chooser, wireless.flipped())
   probe(edit chooser, edit follower, wired)
   expect chooser.committed_pair() is none
+  expect not chooser.is_searching() and not follower.is_searching()
   settle(edit chooser, edit follower)
   expect chooser.committed_pair() == wired and follower.committed_pair() == wired.flipped()
 }

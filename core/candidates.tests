@@ -84,3 +84,9 @@ test "two probes aim at each other, for every drift that's allowed" {
     }
   }
 }
+
+test "a public address of another version of IP isn't probed" {
+  theirs = offer_of(["[2001:db8::2]:2"], Public { endpoint: at("[2001:db8::2]:2"), stride: 1 })
+  expect direct_routes(:chooser, offer_of(["10.0.0.2:1"], none), theirs, at("10.0.0.2:1"), 9)
+    .is_empty()
+}

@@ -69,3 +69,8 @@ test "no pattern of calls beats the budget or the pace" (
   expect sent_ms.size <= budget
   for i in 1..sent_ms.size { expect sent_ms[i] - sent_ms[i - 1] >= 10 }
 }
+
+test "a small budget doesn't shorten the time that a late caller has" {
+  list = checklist(Options { probe_budget: each(2, 600) }, 1, true)
+  expect list.deadline == time(26.5s)
+}

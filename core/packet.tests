@@ -56,3 +56,20 @@ test "an endpoint reads back" (endpoint: Endpoint) {
   expect read_endpoint(endpoint_bytes(endpoint), 0) == endpoint
   expect read_endpoint(endpoint_bytes(endpoint), 1) is none
 }
+
+test "the room shows no part of the secret, and the link key has two different halves" {
+  secret: Key = [1, 2, 3, 4, 5, 6, 7, 8, 9, 10, 11, 12, 13, 14, 15, 16]
+  key = link_key(secret, 1, 2)
+  words = [
+    secret.load_be64(0),
+    secret.load_be64(8),
+    key.load_be64(0),
+    key.load_be64(8),
+    room_of(secret),
+  ]
+  expect Set.of(words).size == 5
+
+  var other = copy secret
+  other[each(0..16)] ^= 1
+  expect room_of(other) != room_of(secret)
+}

@@ -1,6 +1,7 @@
 import ../gateway { Behavior }
 import ../network { Network, Scenario, Weather, servers }
 import ./routes { Side }
+import ./samples { at }
 
 fn end_at(net: Network, side: Side, secret: u8 = 7) -> Rendezvous {
   sockets = net.sockets(side)
@@ -72,4 +73,23 @@ test "someone who knows the room but not the secret isn't taken for the peer" {
   ends[1].channel.room = ends[0].channel.room
   run(edit net, edit ends, 4s)
   expect ends.all(end => end.stage is :waiting)
+}
+
+test "only a mirror's first answer, in this end's room, is believed" {
+  net = Network(Scenario {})
+  var end = end_at(net, :technician)
+  end.stage = :gathering(net.now + 1s)
+  ours = end.channel.header(:locate)
+  answers = [
+    (servers.meeting, ours, at("192.0.2.1:1")),
+    (servers.mirrors[0], Header { ..ours, room: ours.room ^ 1 }, at("192.0.2.1:2")),
+    (servers.mirrors[0], ours, at("203.0.113.1:3")),
+    (servers.mirrors[0], ours, at("192.0.2.1:4")),
+  ]
+
+  for (from, header, seen) in answers {
+    end.hear_mirror(from, header, concat([[u8(0); header_size], packet.endpoint_bytes(seen)]))
+  }
+
+  expect end.seen == [at("203.0.113.1:3"), none, none]
 }

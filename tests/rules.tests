@@ -181,3 +181,12 @@ test "the most sockets, with the widest sweep, stay within the budget" {
   expect call.status(:customer) is :connected(path)
     and path.is_relayed == (options.probe_budget == 600)
 }
+
+test "the relay isn't probed again once it's known to work" {
+  scattered = Behavior { mapping: :random }
+  var call = Call(Scenario { technician: scattered, customer: scattered }, (edit _) => {})
+  expect connect_and_audit(edit call, Options {})
+  probes =
+    call.sent.count(sent => sent.route.remote == servers.relay and is_signal(sent.bytes, probe))
+  expect probes == 2
+}
