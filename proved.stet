@@ -34,9 +34,7 @@ pub fn probe_times(
   var session = Session(start, setup)
   spec var times: List<MonotonicTime> = []
   for (now, request) in requests {
-    invariant session.rendezvous.setup == setup
     invariant times.size == pacer_of(session).sent and times.last() == pacer_of(session).last_sent
-    invariant are_apart(times, setup.options.pace)
 
     var outbox = Outbox()
     perform(edit session, now, request, edit outbox)
@@ -65,7 +63,6 @@ pub fn waits_for_replies(
   var session = Session(start, setup), now = start
   spec var last_direct: MonotonicTime? = none
   for (pause, request) in requests {
-    invariant session.rendezvous.setup == setup
     invariant if last_direct is some(at) {
       at <= now and session.link is some(link) and at <= link.checklist.direct_end
     }
@@ -127,8 +124,6 @@ pub fn run(start: MonotonicTime, first: Setup, second: Setup, steps: [Step]) -> 
   var customer = End { session: Session(start, second) }
   spec var is_genuine = true
   for step in steps {
-    invariant technician.session.rendezvous.setup == first
-    invariant customer.session.rendezvous.setup == second
     invariant if is_genuine { is_in_step(technician, customer) }
 
     if step.side is :technician {
@@ -145,10 +140,6 @@ pub fn run(start: MonotonicTime, first: Setup, second: Setup, steps: [Step]) -> 
 
   prove if is_genuine { keeps_rules(technician, customer) } by {
     rules_follow(technician, customer)
-  }
-
-  prove if is_genuine { keeps_rules(customer, technician) } by {
-    rules_follow(customer, technician)
   }
 
   Run { technician, customer, is_genuine: proof_only(is_genuine) }

@@ -31,6 +31,7 @@ pub spec fn direct_probe_count(outbox: Outbox, relay: Endpoint?) -> Int {
   probes(outbox).count(probe => relay != probe.route.remote)
 }
 
+// No real buffer has more than 2^48 bytes, but a spec has to say so before it calls a decoder.
 spec fn read_back(entry: Entry, buffer: [u8]) -> Written {
   opaque
 
@@ -70,11 +71,8 @@ internal fn Outbox.add(edit self, route: Route, header: Header, body: [u8], key:
   packet.write_header(edit @bytes, header)
   @bytes.extend(body)
   if key is some(secret) { packet.seal(edit @bytes, start, secret) }
-  prove @bytes[..start] == old @bytes
-  prove every entry in @entries {
-    @bytes[entry.start..entry.end] == (old @bytes)[entry.start..entry.end]
-  }
 
+  // The earlier packets read as they did, and the new one has this header and body.
   prove every entry in @entries { read_back(entry, @bytes) == read_back(entry, old @bytes) }
   prove packet.read_header(@bytes[start..]) == header
   prove @bytes[start..][header_size..header_size + body.size] == body

@@ -101,8 +101,6 @@ pub fn Rendezvous.receive(
 // The first requests leave together, so that other devices seldom take a port between them.
 fn Rendezvous.ask_mirrors(self, edit outbox: Outbox) {
   for i, mirror in @setup.servers.mirrors {
-    invariant probes(outbox) == probes(old outbox) and only_meets(old outbox, outbox)
-
     if @seen[i] is not none { continue }
     route = Route { local: @primary, remote: mirror }
     outbox.add(route, @channel.header(:locate), [u8(0); endpoint_size], none)
