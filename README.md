@@ -32,7 +32,7 @@ To drive the ends yourself, start from demo/main.stet, which `stet run demo/main
 | `send(payload, edit outbox)` | Sends a datagram over the path. |
 | `outbox.drain((route, bytes) => …)` | Hands you each packet to send from `route.local` to `route.remote`. |
 
-Use a new secret for each attempt. core/options.stet lists the probe budget (600), the pace (10 ms), the keepalive (15 s) and the timeouts. Payloads are authenticated but not encrypted, and can be replayed, so run a secure protocol over the path.
+Use a new secret for each attempt. core/options.stet lists the probe budget (600), the pace (10 ms), the keepalive (15 s) and the timeouts. The two ends' options needn't match, and each waits at the relay for the slower one. Payloads are authenticated but not encrypted, and can be replayed, so run a secure protocol over the path.
 
 `holepunch/server` has the services to run on the open internet: a meeting server, three mirrors that tell an end its public address, and a relay. They serve anyone who asks.
 
@@ -44,16 +44,34 @@ Use a new secret for each attempt. core/options.stet lists the probe budget (600
 | Any, if the ends share a home or both have IPv6 | Direct |
 
 ## What's proved
-The first three are proved of the two ends' agreement logic (proved.stet), however signals are lost, repeated, delayed or misrouted. They assume that signals aren't forged and that both ends name the same relay. The code that encodes those signals and connects that logic to a Session is only tested.
+The proofs are of real Sessions, from the bytes that `receive` is given to the bytes that wait in the Outbox. proved.stet runs them through any calls that their owners could make.
+
+**Of two Sessions,** with any options, however packets are lost, repeated, delayed, altered or misrouted:
 - A pair is chosen only after packets have crossed it in both directions.
-- Once either end commits to a pair, the other holds the same one, and neither changes its choice.
-- The relay is never chosen while either end holds a verified direct pair. A direct reply that comes before an end has given up or chosen always verifies one.
-- A Session never writes more probes than its budget, and each needs a permit that comes at least `pace` after the last.
-- For any two tickets, the rule that settles roles gives the final choice to exactly one end.
-- No packet, time or setting makes a Session's `new`, `tick`, `receive` or `send` panic, or a Server. A Server never holds more than `max_rooms`.
+- Once either end commits to a pair, the other holds the same one. That's the pair that `status()` reports.
+- The relay is chosen only once both ends have given up on direct pairs, and never while either holds a verified one. A direct reply that comes before an end has given up, chosen or failed always verifies one.
+
+These three assume that the ends take opposite sides and name the same relay, that a signal or a payload with the right tag is one that the peer sent in this call, and that an offer with the right tag has the peer's ticket. That exactly one end makes the final choice is then proved too.
+
+**Of one Session,** whatever packets it's given:
+- It never writes more probes than its budget, and each is written at least `pace` after the last, by the times that it's given.
+- If its clock doesn't go backward, it gives up on direct pairs only when each direct probe has had `reply_timeout` to be answered.
+- It never swaps its path for another, and a failure is final.
+- A packet without the peer's side and the right tag is never taken for an offer, a signal or a payload. A payload is returned only if it came over the agreed path.
+- Once a ping has gone unanswered for `peer_timeout`, the next `tick` reports the path lost. A pong that comes by any other route doesn't put that off. That pings are sent on time, and start that clock, is only tested.
+- No packet, time or setting makes `new`, `tick`, `receive` or `send` panic.
+
+No packet makes a Server panic, and it never holds more than `max_rooms`.
+
+**Where the proofs stop.** They don't show that a tag is hard to forge, which rests on SipHash and on a secret that's new for each attempt. A mirror's answer has no tag. Someone who can record a pong and forge the peer's address can replay it, and make a dead path seem alive. That `drain` hands over each waiting packet just once is only tested.
 
 ## What's only tested
-That the ends do connect, and directly where the table says so; the order of probes and the port prediction; keepalives and timeouts; the packet formats; the refusal of altered packets and of those from an old session; the servers' forwarding; and the simulator. tests/rules.tests also checks the first four proved rules on whole generated calls, from their recorded traffic.
+- That the ends do connect, and directly where the table says so. tests/mismatch.tests tries the relay with different options at the two ends.
+- That `wake_at` is never too late, the order of probes, the port prediction, and when an end fails with `no_path` or `peer_never_came`.
+- The format of an offer, how the room and the keys are derived, and the refusal of packets from an old session.
+- The servers' forwarding, and the simulator.
+
+tests/rules.tests also checks the rules of agreement, the budget, the pace and the wait for replies on whole generated calls, from their recorded traffic and without the package's decoders.
 
 ## Speed
 bench/main.stet measured these on one core. A whole simulated call takes 7 to 63 µs of processor time. Sending and receiving a 1,200-byte payload takes 1.4 µs, and relaying a packet among 100,000 rooms takes 27 ns. With a tenth of all packets lost, 2,000 of 2,000 calls between busy sequential gateways found a direct path, in a simulated second on average. With three tenths lost, 93% did, and the rest were relayed.
