@@ -1,9 +1,10 @@
 // Gateways whose ports can be predicted get a direct path, and not only when all else is ideal.
 
+import addr { Endpoint }
 import ../call { Call }
-import ../gateway { Behavior }
+import ../gateway { Behavior, Filter }
 import ../holepunch { Side }
-import ../network { Scenario }
+import ../network { Scenario, Weather }
 
 fn is_direct(take call: Call) -> Bool {
   call.connect()
@@ -16,4 +17,43 @@ test "two busy sequential gateways that check only the address are punched" {
     scenario = Scenario { technician: busy, customer: busy, seed: u64(seed) }
     expect is_direct(Call(scenario, (edit _) => {}))
   }
+}
+
+// A stride of 0 stands for a stable port.
+type Stride = i16 where -64 <= it <= 64
+
+// Within these limits, other devices take fewer ports during a search than the default `drift`.
+type Flows = u16 where it <= 10
+type LatencyMs = u8 where it <= 40
+type SocketCount = u8 where 1 <= it <= 3
+
+data Home { stride: Stride, filter: Filter, flows: Flows, sockets: SocketCount }
+
+fn Home.behavior(self) -> Behavior {
+  Behavior {
+    mapping: if @stride == 0 { :stable } else { :sequential(@stride) },
+    filter: @filter,
+    background_flows: @flows,
+  }
+}
+
+data Predictable { homes: [Home; 2], latency_ms: LatencyMs, seed: u64 }
+
+fn Predictable.call(self) -> Call {
+  scenario = Scenario {
+    technician: @homes[0].behavior(),
+    customer: @homes[1].behavior(),
+    weather: Weather { latency: 1ms * @latency_ms },
+    seed: @seed,
+  }
+
+  Call(scenario, (edit setup) => {
+    first = setup.sockets[0]
+    count = @homes[Int(setup.side)].sockets
+    setup.sockets = List.filled_by(count, i => Endpoint { ..first, port: u16(5000 + i) })
+  })
+}
+
+test "any two gateways that are stable or sequential are punched" (case: Predictable) {
+  expect is_direct(case.call())
 }
