@@ -22,6 +22,7 @@
 - The first direct pair to be verified is chosen, without waiting for one of higher priority.
 - If a verified direct path dies before the ends commit, they fail with `no_path`, and don't fall back on the relay. A path that's lost later isn't replaced either: start a new Session.
 - Only the first socket with the servers' version of IP is punched or relayed. The others are tested from socket to socket.
+- Between two sequential gateways, a probe from the peer's public address is answered only on a route that this end has probed too.
 - A stride of more than 64 ports is taken to be random.
 - If no mirror answers, an end offers only its sockets, and can still be relayed.
 - Probes of many sockets can use up the direct share of the budget before any predicted port is reached, and the call is then relayed.

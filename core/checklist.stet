@@ -110,6 +110,11 @@ fn Checklist.probe_relay(edit self, now: MonotonicTime) -> Route? {
   @relay
 }
 
+// Whether this is a direct route, and its first turn has come.
+pub fn Checklist.has_reached(self, route: Route) -> Bool {
+  @direct.first_items(@pacer.sent).has(route)
+}
+
 // Call this once the relay is known to work.
 pub fn Checklist.skip_relay(edit self) {
   claim @pacer == old @pacer

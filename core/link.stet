@@ -3,7 +3,7 @@
 
 import addr { Endpoint }
 import ./agreement { Agreement }
-import ./candidates { direct_routes }
+import ./candidates { direct_routes, mutual_sweep }
 import ./channel { Channel }
 import ./checklist { Checklist }
 import ./conduct { Reaction, after_payload, after_signal, behaves }
@@ -35,6 +35,7 @@ pub type Link {
   pub readonly agreement: Agreement,
   pub readonly heartbeat: Heartbeat,
   pub readonly checklist: Checklist,
+  mutual_sweep: Route?,
   announced: Signal? = none,
   next_repeat: MonotonicTime,
 }
@@ -83,6 +84,7 @@ pub fn Link.new(
     agreement: Agreement(role, setup.servers.relay),
     heartbeat: Heartbeat(1ms * min(mine.keepalive_ms, theirs.keepalive_ms)),
     checklist: Checklist(now, setup.options, theirs.search_time, direct, relay),
+    mutual_sweep: mutual_sweep(mine, theirs, primary),
     next_repeat: now,
   }
 }
@@ -175,10 +177,22 @@ pub fn Link.receive_signal(
 
   body = @transmitter.channel.open(header, bytes) else return
   signal = read_signal(body) else return
+  if @is_stray_probe(signal, arrival) { return }
   if @agreement.hear(signal, arrival) is some(answer) { @transmitter.send(answer, edit outbox) }
   if signal is :about(:pong, _) and @agreement.committed_pair()?.near == arrival {
     @heartbeat.hear_pong()
   }
+}
+
+// A gateway that checks only the address also lets in the probes of a sweep that missed. If it's
+// sequential, a reply to one would leave from a new port. That would verify nothing, and would move
+// this end's ports away as fast as the peer's sweep gains on them.
+fn Link.is_stray_probe(self, signal: Signal, arrival: Route) -> Bool {
+  signal is :probe(_)
+    and @mutual_sweep is some(sweep)
+    and arrival.local == sweep.local
+    and arrival.remote.address == sweep.remote.address
+    and not @checklist.has_reached(arrival)
 }
 
 // Returns false if this end hasn't committed to a path.
@@ -218,6 +232,7 @@ pub spec fn signal_in(link: Link, header: Header, bytes: [u8]) -> Signal? {
 
 pub spec fn react_to_signal(link: Link, arrival: Route, header: Header, bytes: [u8]) -> Reaction {
   signal = signal_in(link, header, bytes) else return Reaction { agreement: link.agreement }
+  if link.is_stray_probe(signal, arrival) { return Reaction { agreement: link.agreement } }
   after_signal(link.agreement, signal, arrival)
 }
 
