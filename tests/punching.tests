@@ -4,7 +4,7 @@ import addr { Endpoint }
 import ../call { Call }
 import ../gateway { Behavior, Filter }
 import ../holepunch { Side }
-import ../network { Scenario, Weather }
+import ../network { Scenario, Weather, servers }
 
 fn is_direct(take call: Call) -> Bool {
   call.connect()
@@ -17,6 +17,12 @@ test "two busy sequential gateways that check only the address are punched" {
     scenario = Scenario { technician: busy, customer: busy, seed: u64(seed) }
     expect is_direct(Call(scenario, (edit _) => {}))
   }
+}
+
+test "a sequential gateway is punched while the middle mirror is down" {
+  var call = Call(Scenario { customer: Behavior { mapping: :sequential(1) } }, (edit _) => {})
+  _ = call.network.running.swap_remove(servers.mirrors[1])
+  expect is_direct(call)
 }
 
 // A stride of 0 stands for a stable port.
