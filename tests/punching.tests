@@ -3,7 +3,7 @@
 import addr { Endpoint }
 import ../call { Call }
 import ../gateway { Behavior, Filter }
-import ../holepunch { Side }
+import ../holepunch { Options, Side }
 import ../network { Scenario, Weather, servers }
 
 fn is_direct(take call: Call) -> Bool {
@@ -45,7 +45,7 @@ fn Home.behavior(self) -> Behavior {
 
 data Predictable { homes: [Home; 2], latency_ms: LatencyMs, seed: u64 }
 
-fn Predictable.call(self) -> Call {
+fn Predictable.call(self, options: Options = Options {}) -> Call {
   scenario = Scenario {
     technician: @homes[0].behavior(),
     customer: @homes[1].behavior(),
@@ -54,6 +54,7 @@ fn Predictable.call(self) -> Call {
   }
 
   Call(scenario, (edit setup) => {
+    setup.options = options
     first = setup.sockets[0]
     count = @homes[Int(setup.side)].sockets
     setup.sockets = List.filled_by(count, i => Endpoint { ..first, port: u16(5000 + i) })
@@ -62,4 +63,11 @@ fn Predictable.call(self) -> Call {
 
 test "any two gateways that are stable or sequential are punched" (case: Predictable) {
   expect is_direct(case.call())
+}
+
+test "any two mirrors are enough to punch them" (case: Predictable) {
+  // Other devices take more ports while the ends wait for the third.
+  var call = case.call(Options { drift: 48 })
+  _ = call.network.running.swap_remove(servers.mirrors[each(0..3)])
+  expect is_direct(call)
 }
