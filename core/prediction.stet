@@ -25,7 +25,11 @@ pub fn measure(seen: [Endpoint?; mirror_count]) -> Public? {
   stride = match (gap(seen[0], seen[1]), gap(seen[1], seen[2])) {
     (some(a), some(b)) => common_stride(a, b)
     (some(only), none) | (none, some(only)) => common_stride(only, only)
-    (none, none) => 0
+    // The request to the middle mirror took a port too, though it wasn't answered.
+    (none, none) => match gap(seen[0], seen[2]) {
+      some(both) => common_stride(both / 2, both - both / 2)
+      none => 0
+    }
   }
 
   Public { endpoint, stride }

@@ -23,7 +23,11 @@ test stride_of {
   5000, 5001, 40000 => 0
   5000, 5003, 0     => 3
   0, 5000, 5003     => 3
-  5000, 0, 5002     => 0
+  5000, 0, 5002     => 1
+  5000, 0, 4997     => -1
+  5000, 0, 5000     => 0
+  5000, 0, 5130     => 0
+  5000, 0, 0        => 0
   0, 0, 0           => none
 }
 
