@@ -67,6 +67,12 @@ test "with the relay down, each end fails peer_timeout after the longer search" 
   expect call.status(:technician) == :failed(:no_path)
 }
 
+test "an end that waits long for a silent mirror still gets its offer through" {
+  var call = hopeless_call([Options { reply_timeout: 1m }, Options {}], each(Side.all))
+  _ = call.network.running.swap_remove(servers.mirrors[0])
+  expect is_relayed(call)
+}
+
 type Level = low | usual | high
 
 fn Level.pick<T: Copy + Owned>(self, choices: [T; 3]) -> T { choices[Int(self)] }
