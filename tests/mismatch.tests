@@ -106,3 +106,17 @@ fn Levels.options(self) -> Options {
 test "any two sets of options meet at the relay" (first: Levels, second: Levels, chooser: Side) {
   expect is_relayed(hopeless_call([first.options(), second.options()], chooser))
 }
+
+test "they meet there whichever mirrors are down" (
+  first: Levels,
+  second: Levels,
+  chooser: Side,
+  is_down: [Bool; 3],
+) {
+  var call = hopeless_call([first.options(), second.options()], chooser)
+  for i, mirror in servers.mirrors {
+    if is_down[i] { _ = call.network.running.swap_remove(mirror) }
+  }
+
+  expect is_relayed(call)
+}
