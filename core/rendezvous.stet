@@ -1,8 +1,9 @@
 // Finds the peer at the meeting server, gathers this end's addresses, and swaps offers.
 //
-// An end repeats `hello` until it has the peer's offer, and answers each `hello` with its own. It
-// doesn't ask the mirrors until it has heard from the peer, since a customer may wait for minutes,
-// and other devices would have used up the predicted ports by then.
+// An end repeats `hello` until it has both offers, which keeps its gateway open to the meeting
+// server, and answers each `hello` with its own offer. It doesn't ask the mirrors until it has
+// heard from the peer, since a customer may wait for minutes, and other devices would have used up
+// the predicted ports by then.
 
 import addr { Endpoint }
 import ./channel { Channel }
@@ -61,7 +62,7 @@ pub fn Rendezvous.tick(edit self, now: MonotonicTime, edit outbox: Outbox) {
 
   if now < @next_retry { return }
   @next_retry = now + @setup.options.retry
-  if @theirs is none { @channel.send(:hello, @meeting_route(), [], edit outbox) }
+  if @offers() is none { @channel.send(:hello, @meeting_route(), [], edit outbox) }
 
   if @stage is :gathering(_) { @ask_mirrors(edit outbox) }
 }
