@@ -73,6 +73,13 @@ test "an end that waits long for a silent mirror still gets its offer through" {
   expect is_relayed(call)
 }
 
+test "an offer that comes within meeting_timeout counts, though a mirror is still awaited" {
+  waiting = Options { meeting_timeout: 4s, reply_timeout: 5s }
+  var call = hopeless_call([waiting, Options {}], each(Side.all))
+  _ = call.network.running.swap_remove(servers.mirrors[0])
+  expect is_relayed(call)
+}
+
 type Level = low | usual | high
 
 fn Level.pick<T: Copy + Owned>(self, choices: [T; 3]) -> T { choices[Int(self)] }
