@@ -82,6 +82,8 @@ pub type Session {
       and link.transmitter.channel.side == @rendezvous.setup.side
       and link.transmitter.channel.key == call_key(@rendezvous.setup, theirs.ticket)
   }
+  // A peer whose offer has come is never reported absent.
+  claim if @failure == :peer_never_came { @rendezvous.theirs is none }
   // A path is never swapped for another, and a failure is final.
   claim every method {
     match (old self).status() {
