@@ -168,7 +168,7 @@ fn Session.meet(edit self, now: MonotonicTime, edit outbox: Outbox) {
   @rendezvous.tick(now, edit outbox)
   if @rendezvous.offers() is some((mine, theirs)) {
     @link = Link(now, @rendezvous.setup, @rendezvous.primary, mine, theirs)
-  } else if now >= @rendezvous.deadline {
+  } else if @rendezvous.is_overdue(now) {
     @failure = :peer_never_came
   }
 }

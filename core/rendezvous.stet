@@ -22,8 +22,7 @@ pub type Rendezvous {
   pub readonly setup: Setup,
   // The socket that talks to the servers.
   pub readonly primary: Endpoint,
-  // When to stop, if the offers haven't been swapped.
-  pub readonly deadline: MonotonicTime,
+  offer_due: MonotonicTime,
   channel: Channel,
   stage: Stage = :waiting,
   seen: [Endpoint?; mirror_count] = [none; mirror_count],
@@ -37,8 +36,8 @@ pub type Rendezvous {
 
 pub fn Rendezvous.new(now: MonotonicTime, take setup: Setup, primary: Endpoint) -> Rendezvous {
   channel = Channel { side: setup.side, room: packet.room_of(setup.secret), key: setup.secret }
-  deadline = now + setup.options.meeting_timeout
-  Rendezvous { setup, primary, deadline, channel, next_retry: now }
+  offer_due = now + setup.options.meeting_timeout
+  Rendezvous { setup, primary, offer_due, channel, next_retry: now }
 }
 
 // Returns this end's offer and the peer's, once it has both.
@@ -47,8 +46,14 @@ pub fn Rendezvous.offers(self) -> (Offer, Offer)? {
   (mine, try @theirs)
 }
 
+// Whether the peer's offer is too late. Once it has come, this end's own takes at most
+// `reply_timeout`.
+pub fn Rendezvous.is_overdue(self, now: MonotonicTime) -> Bool {
+  @theirs is none and now >= @offer_due
+}
+
 pub fn Rendezvous.wake_at(self) -> MonotonicTime {
-  next = min(@next_retry, @deadline)
+  next = if @theirs is none { min(@next_retry, @offer_due) } else { @next_retry }
   if @stage is :gathering(until) { min(next, until) } else { next }
 }
 
