@@ -54,6 +54,13 @@ test "a peer that's limited only by its rounds doesn't hold up the relay" {
   expect call.status(each(Side.all)) is :connected(_)
 }
 
+test "a peer that might have searched for a day, but took a minute, is met after a minute" {
+  tireless = Options { rounds: 255, direct_timeout: 100_000h, probe_budget: u32.max_value() }
+  var call = hopeless_call([tireless, Options {}], each(Side.all))
+  call.run_for(70s)
+  expect call.status(each(Side.all)) is :connected(_)
+}
+
 test "with the relay down, each end fails peer_timeout after the longer search" {
   var call = hopeless_call([persistent, Options { peer_timeout: 5s }], each(Side.all))
   _ = call.network.running.swap_remove(servers.relay else panic("there's a relay"))
