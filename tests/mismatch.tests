@@ -121,6 +121,26 @@ test "any two sets of options meet at the relay" (first: Levels, second: Levels,
   expect is_relayed(hopeless_call([first.options(), second.options()], chooser))
 }
 
+// When an end had waited out its last packet to anyone but the relay, by the recorded traffic.
+fn search_ended(call: Call, side: Side, options: Options) -> MonotonicTime {
+  last = call.sent.last_where(sent => sent.side == side and sent.route.remote != servers.relay)
+    else panic("each end greets its peer")
+  last.at + max(options.pace, options.retry) + options.reply_timeout
+}
+
+test "they meet there within a second of when both have really stopped searching" (
+  first: Levels,
+  second: Levels,
+  chooser: Side,
+) {
+  var call = hopeless_call([first.options(), second.options()], chooser)
+  call.connect()
+  technician = search_ended(call, :technician, first.options())
+  customer = search_ended(call, :customer, second.options())
+  expect call.network.now - max(technician, customer) <= 1s
+  expect is_relayed(call)
+}
+
 test "they meet there whichever mirrors are down" (
   first: Levels,
   second: Levels,
