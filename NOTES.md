@@ -2,7 +2,7 @@
 
 ## Open questions about the spec
 - **When is a direct path "available"?** No end can know of a packet that's still on its way. Here a direct path is available once either end has verified it. An end that has waited out its last probe and told its peer so counts any later reply as lost.
-- **What's a probe?** Here it's a packet that tests a pair, whether direct or through the relay, and each end has its own budget. Replies, and the messages that gather addresses, settle the choice or keep the path open, aren't probes.
+- **What's a probe?** Here it's a packet that tests a pair, whether direct or through the relay, and each end has its own budget. Replies, and the messages that gather addresses, hold a seat at the relay, settle the choice or keep the path open, aren't probes.
 - **What if the last acknowledgment never arrives?** No protocol can make both ends commit at once. One end may commit while the other times out, and the first then finds the path dead by its keepalives.
 - **Does a replay count as posing as my peer?** Here it doesn't. Someone who can record packets and forge the peer's address can repeat a payload, or repeat a pong and so make a dead path seem alive. Stopping that would take a counter in each packet.
 - **Whose timeouts apply when the two ends' differ?** Here the more patient end's, so that neither end's direct search is cut short. The cost is that a peer can keep me waiting for longer than my own options would.
@@ -18,7 +18,7 @@
 ## Other rules
 - The end with the higher ticket makes the final choice, and the technician wins a tie.
 - Each end tells the other how long it may search: `direct_timeout`, or less if its budget or rounds must run out sooner, plus the longest of `reply_timeout`, `pace` and `retry`. An end fails with `no_path` only when the longer of the two searches and then its own `peer_timeout` have passed, and never before its own three timeouts (`direct_timeout`, `reply_timeout` and `peer_timeout`) have run out in turn.
-- To meet at the relay, each end needs a budget of at least one probe, a `peer_timeout` of a few round trips, and a `pace`, `retry` and `keepalive` that are shorter than its gateway's idle timeout. An end with few probes left doesn't start on the relay until they can last, one in each `keepalive`, to the end of the longer search.
+- To meet at the relay, each end needs a budget of at least one probe, a `peer_timeout` of a few round trips, and a `pace`, `retry` and `keepalive` that are shorter than its gateway's idle timeout. An end goes to the relay as soon as its direct probes end. If its budget runs out there, it holds its seat with a packet that's never answered, one in each `keepalive`.
 - The first direct pair to be verified is chosen, without waiting for one of higher priority.
 - If a verified direct path dies before the ends commit, they fail with `no_path`, and don't fall back on the relay. A path that's lost later isn't replaced either: start a new Session.
 - Only the first socket with the servers' version of IP is punched or relayed. The others are tested from socket to socket.

@@ -55,6 +55,7 @@ pub fn Agreement.hear(edit self, signal: Signal, arrival: Route) -> Signal? {
     } else {
       :about(:reply, Pair { near: arrival, far })
     }
+    :hold(_) => return none
     :about(said, theirs) => (said, theirs.flipped())
   }
 

@@ -16,8 +16,6 @@ pub type Checklist {
   // When the last direct probe was sent, or until then, the latest that it could be.
   pub readonly direct_end: MonotonicTime,
   next_at: MonotonicTime,
-  // By this time, both ends have given up on direct routes and come to the relay.
-  search_end: MonotonicTime,
   // When to stop trying, if no path has been agreed.
   pub readonly deadline: MonotonicTime,
 }
@@ -40,6 +38,8 @@ pub fn Checklist.new(
   budget = Int(options.probe_budget)
   reserved = if relay is none { 0 } else { budget.ceil_div(relay_share) }
   direct_limit = Int(min(i128(direct.size) * i128(options.rounds), i128(budget - reserved)))
+
+  // By this time, both ends have given up on direct routes and come to the relay.
   search_end = now + max(options.search_time(), peer_search_time)
   latest_give_up = now + options.direct_timeout + options.reply_timeout
   Checklist {
@@ -50,7 +50,6 @@ pub fn Checklist.new(
     direct_limit,
     direct_end: if direct_limit == 0 { now } else { now + options.direct_timeout },
     next_at: now,
-    search_end,
     deadline: max(search_end, latest_give_up) + options.peer_timeout,
   }
 }
@@ -90,24 +89,32 @@ fn Checklist.probe_direct(edit self, now: MonotonicTime) -> Route? {
 }
 
 fn Checklist.probe_relay(edit self, now: MonotonicTime) -> Route? {
-  // The probes that are left have to hold the gateway open until the peer comes. If it closed, it
-  // might reopen on another port, and the relay would still be keeping this end's seat for the old.
-  earliest = @search_end - @options.keepalive * (Int(@pacer.budget) - Int(@pacer.sent))
-  if now < earliest {
-    @next_at = earliest
-    return none
-  }
-
-  if @relay is none or not @pacer.spend(now) {
+  if @relay is none {
     @next_at = MonotonicTime.distant_future()
     return none
   }
 
-  // The peer may come to the relay much later, so a small budget is spread over the time left,
-  // though never so thinly that the gateway closes in between.
-  spread = (@deadline - now) / (Int(@pacer.budget) - Int(@pacer.sent) + 1)
-  @next_at = now + max(min(spread, @options.keepalive), max(@options.pace, @options.retry))
+  if not @pacer.spend(now) { return none }
+  @next_at = now + @relay_pause(now)
   @relay
+}
+
+// Returns the route to the relay, if it's time to send something there and no probe is left. If the
+// gateway closed before the peer came, the peer's probes couldn't get in.
+pub fn Checklist.next_hold(edit self, now: MonotonicTime) -> Route? {
+  claim @pacer == old @pacer and @direct_end == old @direct_end
+  claim result is none or result == @relay
+
+  if now < @next_at or @pacer.sent < @pacer.budget { return none }
+  @next_at = now + @relay_pause(now)
+  @relay
+}
+
+// The peer may come to the relay much later, so a small budget is spread over the time left, though
+// never so thinly that the gateway closes in between.
+fn Checklist.relay_pause(self, now: MonotonicTime) -> Duration {
+  spread = (@deadline - now) / (Int(@pacer.budget) - Int(@pacer.sent) + 1)
+  max(min(spread, @options.keepalive), max(@options.pace, @options.retry))
 }
 
 // Whether this is a direct route, and its first turn has come.
@@ -122,7 +129,7 @@ pub fn Checklist.skip_relay(edit self) {
   @relay = none
 }
 
-// When `next_probe` should next be called.
+// When `next_probe` and `next_hold` should next be called.
 pub fn Checklist.wake_at(self) -> MonotonicTime { @next_at }
 
 // When the last direct probe counts as lost.

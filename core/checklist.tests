@@ -23,6 +23,7 @@ fn Checklist.run(edit self) -> List<(Int, u16)> {
   while @wake_at() < @deadline {
     now = @wake_at()
     if @next_probe(now) is some(probed) { probes.push(((now - time(0s)).ms(), probed.remote.port)) }
+    _ = @next_hold(now)
   }
 
   probes
@@ -54,6 +55,19 @@ test "with no direct route, the relay is probed at once, until it's known to wor
   expect list.next_probe(time(0s)) == route(relay_port)
   list.skip_relay()
   expect list.run().is_empty()
+}
+
+test "an end that has no probe left holds its seat once in each keepalive" {
+  var list = checklist(Options { probe_budget: 2, keepalive: 1s }, 0, true)
+  for second in 0..5 {
+    now = time(1s * second)
+    expect list.wake_at() == now
+    expect (list.next_probe(now) is not none) == (second < 2)
+    expect (list.next_hold(now) == route(relay_port)) == (second >= 2)
+  }
+
+  list.skip_relay()
+  expect list.next_hold(time(5s)) is none
 }
 
 test "no pattern of calls beats the budget or the pace" (

@@ -141,6 +141,7 @@ fn Link.search(edit self, now: MonotonicTime, edit outbox: Outbox) {
   if now >= @checklist.give_up_at() { @agreement.give_up() }
   if @agreement.relayed is not none { @checklist.skip_relay() }
   if @checklist.next_probe(now) is some(route) { @transmitter.send(:probe(route), edit outbox) }
+  if @checklist.next_hold(now) is some(route) { @transmitter.send(:hold(route), edit outbox) }
 }
 
 // Call `tick` after this.

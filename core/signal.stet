@@ -1,5 +1,6 @@
 // What the two ends say to each other over the pairs that they test. On the wire, a signal is one
-// byte that's 0 for a probe or else its verb's position plus 1, and then two routes.
+// byte that's 0 for a probe, 255 for a hold or else its verb's position plus 1, and then two
+// routes.
 
 must not panic
 
@@ -8,6 +9,7 @@ import ./routes { Pair, Route }
 
 const route_size = 2 * endpoint_size
 const signal_size = 1 + 2 * route_size
+const hold_code: u8 = 255
 
 // - `reply`: your probe arrived.
 // - `report`: I've verified this pair.
@@ -19,11 +21,13 @@ pub type Verb = reply | report | concede | choose | accept | ping | pong
 // A signal is sent on the route that it names, which for a pair is `near`. So an end that's sent
 // its own route back knows that a packet crossed on it, and needs no table of the probes it has
 // sent.
-pub type Signal = probe(Route) | about(Verb, Pair)
+//
+// A `hold` only keeps its sender's seat at the relay. It's never answered, so it tests no pair.
+pub type Signal = probe(Route) | hold(Route) | about(Verb, Pair)
 
 pub fn Signal.route(self) -> Route {
   match self {
-    :probe(route) => route
+    :probe(route) | :hold(route) => route
     :about(_, pair) => pair.near
   }
 }
@@ -34,6 +38,7 @@ pub fn signal_bytes(signal: Signal) -> [u8; signal_size] {
 
   var bytes = [u8(0); signal_size]
   write_route(edit bytes[1..1 + route_size], signal.route())
+  if signal is :hold(_) { bytes[0] = hold_code }
   if signal is :about(verb, pair) {
     bytes[0] = u8(Int(verb) + 1)
     write_route(edit bytes[1 + route_size..], pair.far)
@@ -46,6 +51,7 @@ pub fn read_signal(bytes: [u8]) -> Signal? {
   if bytes.size != signal_size { return none }
   near = try read_route(bytes[1..])
   if bytes[0] == 0 { return :probe(near) }
+  if bytes[0] == hold_code { return :hold(near) }
   verb = try Verb.all.get(bytes[0] - 1)
   :about(verb, Pair { near, far: try read_route(bytes[1 + route_size..]) })
 }

@@ -32,7 +32,7 @@ test "an end waits at the relay for a peer that's slow in any other way" {
   expect is_relayed(hopeless_call([slow, each(slow, Options {})], each(Side.all)))
 }
 
-test "an end's only relay probe is kept until its gateway will stay open for the peer" {
+test "an end with only one relay probe is still there for a late peer" {
   late = Options { rounds: 255, direct_timeout: 1m }
   expect is_relayed(hopeless_call([late, Options { probe_budget: each(1, 2, 8) }], each(Side.all)))
 }
