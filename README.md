@@ -58,7 +58,7 @@ These three assume that the ends take opposite sides and name the same relay, th
 - If its clock doesn't go backward, it gives up on direct pairs only when each direct probe has had `reply_timeout` to be answered.
 - It never swaps its path for another, and a failure is final.
 - A packet without the peer's side and the right tag is never taken for an offer, a signal or a payload. A payload is returned only if it came over the agreed path.
-- Once a ping has gone unanswered for `peer_timeout`, the next `tick` reports the path lost. A pong that comes by any other route doesn't put that off. That pings are sent on time, and start that clock, is only tested.
+- Once a ping has gone unanswered for `peer_timeout`, the next `tick` reports the path lost. Only a pong on the chosen route puts that off. That pings are sent on time, and start that clock, is only tested.
 - No packet, time or setting makes `new`, `tick`, `receive` or `send` panic.
 
 No packet makes a Server panic, and it never holds more than `max_rooms`.

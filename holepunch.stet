@@ -11,7 +11,7 @@ must only panic explicitly
 
 import addr { Endpoint }
 import ./core/conduct { Reaction, behaves }
-import ./core/link { Link, call_key, is_patient, react_to_payload, react_to_signal }
+import ./core/link { Link, call_key, is_patient, react_to_payload, react_to_signal, signal_in }
 import ./core/offer { settle_role }
 import ./core/options
 import ./core/outbox { probe_count, probes }
@@ -213,9 +213,9 @@ pub fn Session.receive(
       and ((old self).status() is not :connected(_) or lost_at(self) <= lost_at(old self))
   }
 
-  // Nothing that comes by another route can make a dead path seem alive.
-  claim if (old self).status() is :connected(path) and arrival != path.pair.near {
-    lost_at(self) <= lost_at(old self)
+  // Only a pong on the chosen route shows that the path still works in both directions.
+  claim if (old self).status() is :connected(path) {
+    lost_at(self) <= lost_at(old self) or (arrival == path.pair.near and is_pong(old self, bytes))
   }
 
   if @failure is not none { return none }
@@ -262,6 +262,14 @@ internal spec fn react(session: Session, arrival: Route, bytes: [u8]) -> Reactio
 spec fn lost_at(session: Session) -> MonotonicTime {
   since = session.link?.heartbeat.unanswered_since else return MonotonicTime.distant_future()
   since + session.rendezvous.setup.options.peer_timeout
+}
+
+spec fn is_pong(session: Session, bytes: [u8]) -> Bool {
+  bytes.size <= 1 << 48
+    and session.link is some(link)
+    and packet.read_header(bytes) is some(header)
+    and header.kind is :signal
+    and signal_in(link, header, bytes) is some(:about(:pong, _))
 }
 
 // Whether a packet names the other side, and has the tag that the secret and the tickets give it.

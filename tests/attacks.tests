@@ -81,6 +81,21 @@ test "a pong that comes by another route doesn't keep a dead path alive" {
   expect call.status(:customer) == :failed(:path_lost)
 }
 
+test "nothing else that comes by the chosen route keeps a dead path alive" {
+  var call = finished_call()
+  others = call.delivered.filter(got => {
+    got.side is :customer and not (got.bytes[1] == 3 and got.bytes[11] == 7)
+  })
+
+  call.network.weather = Weather { loss: 1.0 }
+  for _ in 0..30 {
+    call.run_for(1s)
+    for got in others { _ = is_heeded(edit call, got.route, got.bytes) }
+  }
+
+  expect call.status(:customer) == :failed(:path_lost)
+}
+
 test "junk after a real header is ignored" (pick: u8, junk: List<u8>) {
   var call = finished_call()
   real = copy call.delivered[Int(pick) % call.delivered.size]
