@@ -14,7 +14,7 @@ import ./core/conduct { Reaction, behaves }
 import ./core/link { Link, call_key, is_patient, react_to_payload, react_to_signal, signal_in }
 import ./core/offer { settle_role }
 import ./core/options
-import ./core/outbox { probe_count, probes }
+import ./core/outbox { Written, probe_count, probes, written }
 import ./core/pacer { Pacer, is_paced }
 import ./core/packet
 import ./core/rendezvous { Rendezvous }
@@ -238,6 +238,11 @@ pub fn Session.receive(
 pub fn Session.send(self, payload: [u8], edit outbox: Outbox) fails NotConnected {
   claim never panics
   claim fails == (@status() is not :connected(_))
+  claim if @status() is :connected(path) {
+    written(outbox)
+      == written(old outbox) + [Written { route: path.pair.near, kind: :payload, signal: none }]
+  }
+
   claim probes(outbox) == probes(old outbox)
   claim behaves(Reaction { agreement: @link?.agreement }, @link?.agreement, old outbox, outbox)
 

@@ -1,3 +1,4 @@
+import random
 import ./call { Call }
 import ./core/samples { at, time }
 import ./gateway { Behavior, Filter, Mapping }
@@ -110,6 +111,20 @@ test "payloads cross in both directions, even after an idle hour" {
   call.run_for(1s)
   expect call.payloads == [(:customer, copy "hello".bytes), (:technician, [])]
   expect call.sent.any(sent => sent.bytes.size == 5 + overhead)
+}
+
+test "a payload of any size arrives as it was sent" (
+  size: u16,
+  sender: Side,
+  is_relayed: Bool,
+  seed: u64,
+) {
+  var rng = random.new(seed)
+  var call = connected(Scenario { technician: if is_relayed { scattered } else { Behavior {} } })
+  payload = rng.bytes(size)
+  call.send(sender, payload)
+  call.run_for(1s)
+  expect call.payloads == [(sender.other(), payload)]
 }
 
 test "both ends ping at the shorter of their intervals" {
