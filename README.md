@@ -43,6 +43,8 @@ Use a new secret for each attempt. core/options.stet lists the probe budget (600
 | Random, and anything else | Relayed |
 | Any, if the ends share a home or both have IPv6 | Direct |
 
+A sequential gateway needs answers from two mirrors, and other devices mustn't take more than `drift` of its ports during the search. Any direct path may lose to the relay if a round trip takes longer than `reply_timeout`.
+
 ## What's proved
 The proofs are of real Sessions, from the bytes that `receive` is given to the bytes that wait in the Outbox. proved.stet runs them through any calls that their owners could make.
 
@@ -56,7 +58,8 @@ These three assume that the ends take opposite sides and name the same relay, th
 **Of one Session,** whatever packets it's given:
 - It never writes more probes than its budget, and each is written at least `pace` after the last, by the times that it's given.
 - If its clock doesn't go backward, it gives up on direct pairs only when each direct probe has had `reply_timeout` to be answered.
-- It never swaps its path for another, and a failure is final.
+- It never swaps its path for another, and a failure is final. It never reports `peer_never_came` while it holds the peer's offer.
+- While it's connected, `send` writes exactly one payload packet, on the agreed path. That the peer reads the same bytes from it is only tested.
 - A packet without the peer's side and the right tag is never taken for an offer, a signal or a payload. A payload is returned only if it came over the agreed path.
 - Once a ping has gone unanswered for `peer_timeout`, the next `tick` reports the path lost. Only a pong on the chosen route puts that off. That pings are sent on time, and start that clock, is only tested.
 - No packet, time or setting makes `new`, `tick`, `receive` or `send` panic.
@@ -66,12 +69,12 @@ No packet makes a Server panic, and it never holds more than `max_rooms`.
 **Where the proofs stop.** They don't show that a tag is hard to forge, which rests on SipHash and on a secret that's new for each attempt. A mirror's answer has no tag. Someone who can record a pong and forge the peer's address can replay it, and make a dead path seem alive. That `drain` hands over each waiting packet just once is only tested.
 
 ## What's only tested
-- That the ends do connect, and directly where the table says so. tests/mismatch.tests tries the relay with different options at the two ends.
-- That `wake_at` is never too late, the order of probes, the port prediction, and when an end fails with `no_path` or `peer_never_came`.
+- That the ends do connect, and directly where the table says so. tests/punching.tests tries generated gateways, and tests/mismatch.tests tries the relay with different options at the two ends, and how soon it connects. Both also take mirrors down.
+- That `wake_at` is never too late, the order of probes, the port prediction, that both ends report the same keepalive, and how long an end waits before it fails with `no_path` or `peer_never_came`.
 - The format of an offer, how the room and the keys are derived, and the refusal of packets from an old session.
 - The servers' forwarding, and the simulator.
 
 tests/rules.tests also checks the rules of agreement, the budget, the pace and the wait for replies on whole generated calls, from their recorded traffic and without the package's decoders.
 
 ## Speed
-bench/main.stet measured these on one core. A whole simulated call takes 7 to 63 µs of processor time. Sending and receiving a 1,200-byte payload takes 1.4 µs, and relaying a packet among 100,000 rooms takes 27 ns. With a tenth of all packets lost, 2,000 of 2,000 calls between busy sequential gateways found a direct path, in a simulated second on average. With three tenths lost, 93% did, and the rest were relayed.
+bench/main.stet measured these on one core. A whole simulated call takes 7 to 63 µs of processor time. Sending and receiving a 1,200-byte payload takes 1.4 µs, and relaying a packet among 100,000 rooms takes 27 ns. With a tenth of all packets lost, 2,000 of 2,000 calls between busy sequential gateways found a direct path, in a simulated second on average. With three tenths lost, 95% did, and the rest were relayed.

@@ -43,8 +43,9 @@ pub data Header { kind: Kind, side: Side, room: u64 }
 // value is never some packet's tag.
 pub fn room_of(secret: Key) -> u64 { siphash(secret, "room") }
 
-// Returns the key for everything after the swap. Each end's ticket is fresh, so a packet that was
-// recorded in another session is useless even if the secret was used again.
+// Returns the key for everything after the swap. Each end's ticket is fresh, so a signal or a
+// payload from another session is refused even if the secret was used again. An old offer isn't,
+// and would stop the ends from connecting.
 pub fn link_key(secret: Key, technician_ticket: u64, customer_ticket: u64) -> Key {
   var label = [u8(0); 17], key = [u8(0); 16]
   label.store_be64(1, technician_ticket)

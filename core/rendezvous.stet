@@ -113,7 +113,7 @@ fn Rendezvous.ask_mirrors(self, edit outbox: Outbox) {
   }
 }
 
-// A false answer can only send the peer's probes to the wrong place, and then they verify nothing.
+// A false answer can misdirect the search and so cost a direct path, but can't verify a pair.
 fn Rendezvous.hear_mirror(edit self, from: Endpoint, header: Header, bytes: [u8]) {
   if @stage is not :gathering(_) or header != @channel.header(:locate) { return }
 
