@@ -1,9 +1,9 @@
 // Which pongs keep a path alive. Packets are read by their offsets, and not by the package's
 // decoders.
 
-import ../call { Call }
+import ../call { Call, Sent }
 import ../gateway { Behavior }
-import ../holepunch { Options, Outbox, Side }
+import ../holepunch { Options, Outbox, Pair, Route, Session, Side }
 import ../network { Delivery, Scenario, Weather }
 
 fn is_ping(bytes: [u8]) -> Bool { bytes[1] == 3 and bytes[11] == 6 }
@@ -137,5 +137,178 @@ test "a payload that comes twice is returned twice" {
   for _ in 0..2 {
     payload = call.sessions[1].receive(call.network.now, packet.route, packet.bytes, edit outbox)
     expect payload == "reboot".bytes
+  }
+}
+
+// The rule for pongs, with no packets in it. A ping is known by its position in `pings`.
+type Model {
+  options: Options,
+  pings: List<MonotonicTime>,
+  // The pings from here on were sent since the last pong that counted.
+  first_open: Size,
+  lost_at: MonotonicTime? = none,
+}
+
+fn Model.run_until(edit self, finish: MonotonicTime) {
+  while @lost_at is none {
+    since = @pings.get(@first_open)
+    pause = if since is none { @options.keepalive } else { min(@options.keepalive, @options.retry) }
+    next_ping = @pings[@pings.size - 1] + pause
+    if since is some(at) and at + @options.peer_timeout <= min(next_ping, finish) {
+      @lost_at = at + @options.peer_timeout
+    } else if next_ping <= finish {
+      @pings.push(next_ping)
+    } else {
+      return
+    }
+  }
+}
+
+fn Model.hear_answer(edit self, ping: Size) {
+  if ping >= @first_open { @first_open = @pings.size }
+}
+
+// One end of an idle call. It hears only what a test hands it, and its peer only answers.
+type Watched {
+  side: Side,
+  session: Session,
+  peer: Session,
+  pair: Pair,
+  now: MonotonicTime,
+  pings: List<Sent>,
+  received: List<(Route, List<u8>)>,
+  lost_at: MonotonicTime? = none,
+}
+
+type Seconds = u8 where 1 <= it <= 20
+
+data Setting { side: Side, is_relayed: Bool, keepalive: Seconds, retry: Seconds, timeout: Seconds }
+
+fn Setting.options(self) -> Options {
+  Options { keepalive: 1s * @keepalive, retry: 250ms * @retry, peer_timeout: 1s * @timeout }
+}
+
+// Every ping so far has been answered.
+fn Watched.new(setting: Setting) -> Watched {
+  side = setting.side
+  var call = connected_call(setting.is_relayed, setting.options())
+  call.run_for(20.5s)
+  :connected(path) = call.status(side) else panic("an idle path stays up")
+  Watched {
+    side,
+    session: call.sessions[Int(side)],
+    peer: call.sessions[Int(side.other())],
+    pair: path.pair,
+    now: call.network.now,
+    pings: call.sent.filter(sent => sent.side == side and is_ping(sent.bytes)),
+    received: call.delivered.filter(got => got.side == side).map(got => (got.route, got.bytes)),
+  }
+}
+
+fn Watched.record(edit self, take outbox: Outbox) {
+  outbox.drain((route, bytes) => {
+    if is_ping(bytes) { @pings.push(Sent { at: @now, side: @side, route, bytes }) }
+  })
+
+  if @lost_at is none and @session.status() == :failed(:path_lost) { @lost_at = @now }
+}
+
+fn Watched.run_until(edit self, finish: MonotonicTime) {
+  while @session.wake_at() <= finish {
+    var outbox = Outbox()
+    @now = @session.wake_at()
+    @session.tick(@now, edit outbox)
+    @record(outbox)
+  }
+
+  @now = finish
+}
+
+fn Watched.hand_over(edit self, route: Route, bytes: [u8]) {
+  var outbox = Outbox()
+  _ = @session.receive(@now, route, bytes, edit outbox)
+  @received.push((route, copy bytes))
+  @record(outbox)
+}
+
+// A copy of the peer does the answering, so that the peer itself never loses the path.
+fn Watched.hear_answer(edit self, ping: Size) {
+  var peer = copy @peer, outbox = Outbox(), pongs = List<List<u8>>()
+  _ = peer.receive(@now, @pair.far, @pings[ping].bytes, edit outbox)
+  outbox.drain((_, bytes) => {
+    if is_pong(bytes) { pongs.push(bytes) }
+  })
+
+  expect pongs.size == 1 and pongs[0].size <= @pings[ping].bytes.size
+  @hand_over(@pair.near, pongs[0])
+}
+
+// A ping or a packet is picked by counting back from the latest.
+type Step = wait(u8) | answer(u8) | replay(u8)
+
+fn counted_back(count: Size, back: u8) -> Size { count - 1 - Int(back) % count }
+
+fn Watched.take_step(edit self, step: Step) {
+  match step {
+    :wait(eighths) => @run_until(@now + 125ms * eighths)
+    :answer(back) => @hear_answer(counted_back(@pings.size, back))
+    :replay(back) => {
+      (route, bytes) = copy @received[counted_back(@received.size, back)]
+      @hand_over(route, bytes)
+    }
+  }
+}
+
+test "a pong counts just when it answers a ping since the last one that counted" (
+  setting: Setting,
+  steps: List<Step>,
+) {
+  var end = Watched(setting)
+  pings = end.pings.map(ping => ping.at)
+  var model = Model { options: setting.options(), pings, first_open: pings.size }
+  for step in steps + [:wait(255), :replay(0), :wait(255)] {
+    end.take_step(step)
+    if step is :answer(back) { model.hear_answer(counted_back(model.pings.size, back)) }
+    model.run_until(end.now)
+    expect end.pings.map(ping => ping.at) == model.pings
+    expect end.lost_at == model.lost_at
+  }
+}
+
+test "no replay, at any time, changes when a path is reported lost" (
+  setting: Setting,
+  steps: List<(Step, u8)>,
+) {
+  var left_alone = Watched(setting), attacked = Watched(setting)
+  for (step, back) in steps + List.filled(40, (Step.wait(8), u8(0))) {
+    if step is not :replay(_) { left_alone.take_step(step) }
+    attacked.take_step(step)
+    attacked.take_step(:replay(back))
+  }
+
+  expect left_alone.lost_at is not none and attacked.lost_at == left_alone.lost_at
+}
+
+// Each ping has a delay of its own, so the answers may come in any order.
+test "a path on which each ping is answered within peer_timeout is never lost" (
+  setting: Setting,
+  first_delay: u8,
+  more_delays: List<u8>,
+) {
+  delays = [first_delay] + more_delays
+  longest = setting.options().peer_timeout - 1us
+  var end = Watched(setting)
+  var due = List<(MonotonicTime, Size)>(), next_ping = end.pings.size
+  finish = end.now + 2m
+  while end.now < finish {
+    end.run_until(min(end.session.wake_at(), due.first()?.0 else finish))
+    expect end.lost_at is none
+    for ping in next_ping..end.pings.size {
+      due.push((end.now + longest - longest * delays[ping % delays.size] / 255, ping))
+    }
+
+    next_ping = end.pings.size
+    due.sort()
+    if due.first() is some((at, _)) and at <= end.now { end.hear_answer(due.remove(0).1) }
   }
 }
