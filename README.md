@@ -66,7 +66,7 @@ These three assume that the ends take opposite sides and name the same relay, th
 
 No packet makes a Server panic, and it never holds more than `max_rooms`.
 
-**Where the proofs stop.** They don't show that a tag is hard to forge, which rests on SipHash and on a secret that's new for each attempt. A mirror's answer has no tag. Someone who can record a pong and forge the peer's address can replay it, and make a dead path seem alive. That `drain` hands over each waiting packet just once is only tested.
+**Where the proofs stop.** They don't show that a tag is hard to forge, which rests on SipHash and on a secret that's new for each attempt. A mirror's answer has no tag. That `drain` hands over each waiting packet just once is only tested.
 
 ## What's only tested
 - That the ends do connect, and directly where the table says so. tests/punching.tests tries generated gateways, and tests/mismatch.tests tries the relay with different options at the two ends, and how soon it connects. Both also take mirrors down.

@@ -274,7 +274,7 @@ spec fn is_pong(session: Session, bytes: [u8]) -> Bool {
     and session.link is some(link)
     and packet.read_header(bytes) is some(header)
     and header.kind is :signal
-    and signal_in(link, header, bytes) is some(:about(:pong, _))
+    and signal_in(link, header, bytes) is some(:about(:pong(_), _))
 }
 
 // Whether a packet names the other side, and has the tag that the secret and the tickets give it.

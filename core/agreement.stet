@@ -72,8 +72,8 @@ pub fn Agreement.hear(edit self, signal: Signal, arrival: Route) -> Signal? {
       if @choice is none { @choice = pair }
       if @confirm(pair) { return :about(:accept, pair) }
     }
-    :ping => if @confirm(pair) { return :about(:pong, pair) }
-    :accept | :pong => _ = @confirm(pair)
+    :ping(stamp) => if @confirm(pair) { return :about(:pong(stamp), pair) }
+    :accept | :pong(_) => _ = @confirm(pair)
   }
 
   none

@@ -59,7 +59,7 @@ pub spec fn may_send(sender: Agreement?, packet: Written) -> Bool {
   packet.route == signal.route() and match signal {
     :probe(_) => true
     :hold(route) => agreement.relay == route.remote
-    :about(:ping, pair) => chosen == pair
+    :about(:ping(_), pair) => chosen == pair
     :about(_, _) => agreement.announcement() == signal
   }
 }

@@ -82,7 +82,7 @@ pub fn Link.new(
       channel: Channel { side: setup.side, room: room_of(setup.secret), key },
     },
     agreement: Agreement(role, setup.servers.relay),
-    heartbeat: Heartbeat(1ms * min(mine.keepalive_ms, theirs.keepalive_ms)),
+    heartbeat: Heartbeat(now, 1ms * min(mine.keepalive_ms, theirs.keepalive_ms)),
     checklist: Checklist(now, setup.options, theirs.search_time, direct, relay),
     mutual_sweep: mutual_sweep(mine, theirs, primary),
     next_repeat: now,
@@ -119,8 +119,8 @@ pub fn Link.tick(edit self, now: MonotonicTime, edit outbox: Outbox) {
   claim behaves(Reaction { agreement: old @agreement }, @agreement, old outbox, outbox)
 
   if @agreement.committed_pair() is some(pair) {
-    if @heartbeat.should_ping(now, @options.retry) {
-      @transmitter.send(:about(:ping, pair), edit outbox)
+    if @heartbeat.ping_if_due(now, @options.retry) is some(stamp) {
+      @transmitter.send(:about(:ping(stamp), pair), edit outbox)
     }
 
     return
@@ -167,10 +167,11 @@ pub fn Link.receive_signal(
         []
       }
 
-  // A pong that came any other way says nothing about the chosen path.
-  spec is_pong = signal_in(old self, header, bytes) is some(:about(:pong, _))
+  // A pong that came any other way, or answers an older ping, says nothing about the chosen path.
+  spec is_awaited = signal_in(old self, header, bytes) is some(:about(:pong(echo), _))
+    and (old @heartbeat).awaited_stamp() == echo
 
-  claim if is_pong and @agreement.committed_pair()?.near == arrival {
+  claim if is_awaited and @agreement.committed_pair()?.near == arrival {
     @heartbeat.unanswered_since is none
   } else {
     @heartbeat == old @heartbeat
@@ -180,8 +181,8 @@ pub fn Link.receive_signal(
   signal = read_signal(body) else return
   if @is_stray_probe(signal, arrival) { return }
   if @agreement.hear(signal, arrival) is some(answer) { @transmitter.send(answer, edit outbox) }
-  if signal is :about(:pong, _) and @agreement.committed_pair()?.near == arrival {
-    @heartbeat.hear_pong()
+  if signal is :about(:pong(stamp), _) and @agreement.committed_pair()?.near == arrival {
+    @heartbeat.hear_pong(stamp)
   }
 }
 

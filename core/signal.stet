@@ -1,6 +1,6 @@
 // What the two ends say to each other over the pairs that they test. On the wire, a signal is one
-// byte that's 0 for a probe, 255 for a hold or else its verb's position plus 1, and then two
-// routes.
+// byte that's 0 for a probe, 255 for a hold or else its verb's code, then two routes, and then a
+// stamp in microseconds. Whatever a signal doesn't have is zeros.
 
 must not panic
 
@@ -8,15 +8,31 @@ import ./packet { endpoint_bytes, endpoint_size, read_endpoint }
 import ./routes { Pair, Route }
 
 const route_size = 2 * endpoint_size
-const signal_size = 1 + 2 * route_size
+const stamp_offset = 1 + 2 * route_size
+const signal_size = stamp_offset + 8
 const hold_code: u8 = 255
 
 // - `reply`: your probe arrived.
 // - `report`: I've verified this pair.
 // - `concede`: I've verified this relayed pair, and I will never verify a direct one.
 // - `choose`, `accept`: the chooser's final choice, and the follower's acknowledgment.
-// - `ping`, `pong`: a keepalive, and its answer.
-pub type Verb = reply | report | concede | choose | accept | ping | pong
+// - `ping`, `pong`: a keepalive, and its answer, which repeats the ping's stamp.
+pub type Verb = reply | report | concede | choose | accept | ping(Duration) | pong(Duration)
+
+table code_of(verb: Verb) -> u8 {
+  :reply   => 1
+  :report  => 2
+  :concede => 3
+  :choose  => 4
+  :accept  => 5
+  :ping(_) => 6
+  :pong(_) => 7
+}
+
+fn read_verb(code: u8, stamp: Duration) -> Verb? {
+  verbs = [Verb.reply, :report, :concede, :choose, :accept, :ping(stamp), :pong(stamp)]
+  verbs.first_where(verb => code_of(verb) == code)
+}
 
 // A signal is sent on the route that it names, which for a pair is `near`. So an end that's sent
 // its own route back knows that a packet crossed on it, and needs no table of the probes it has
@@ -32,7 +48,7 @@ pub fn Signal.route(self) -> Route {
   }
 }
 
-// A probe is padded to the size of its reply, so replaying one amplifies nothing.
+// Every signal is the same size as its answer, so replaying one amplifies nothing.
 pub fn signal_bytes(signal: Signal) -> [u8; signal_size] {
   claim read_signal(result) == signal
 
@@ -40,8 +56,11 @@ pub fn signal_bytes(signal: Signal) -> [u8; signal_size] {
   write_route(edit bytes[1..1 + route_size], signal.route())
   if signal is :hold(_) { bytes[0] = hold_code }
   if signal is :about(verb, pair) {
-    bytes[0] = u8(Int(verb) + 1)
-    write_route(edit bytes[1 + route_size..], pair.far)
+    bytes[0] = code_of(verb)
+    write_route(edit bytes[1 + route_size..stamp_offset], pair.far)
+    if verb is :ping(stamp) | :pong(stamp) {
+      bytes.store_be64(stamp_offset, u64.wrap(stamp.micros()))
+    }
   }
 
   bytes
@@ -52,7 +71,7 @@ pub fn read_signal(bytes: [u8]) -> Signal? {
   near = try read_route(bytes[1..])
   if bytes[0] == 0 { return :probe(near) }
   if bytes[0] == hold_code { return :hold(near) }
-  verb = try Verb.all.get(bytes[0] - 1)
+  verb = try read_verb(bytes[0], 1us * Int.wrap(bytes.load_be64(stamp_offset)))
   :about(verb, Pair { near, far: try read_route(bytes[1 + route_size..]) })
 }
 

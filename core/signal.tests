@@ -1,8 +1,8 @@
 test "a signal reads back, and all signals are one size" (signal: Signal) {
   var bytes = signal_bytes(signal)
-  expect bytes.size == 77
+  expect bytes.size == 85
   expect read_signal(bytes) == signal
-  expect read_signal(bytes[..76]) is none
+  expect read_signal(bytes[..84]) is none
   bytes[0] = 8
   expect read_signal(bytes) is none
 }

@@ -80,7 +80,7 @@ spec fn is_truthful(packet: Written, end: View, peer: View) -> Bool {
     :report => has_crossed(pair, end, peer)
     :concede => has_crossed(pair, end, peer) and is_bound_by_concession(end.agreement)
     :choose => end.agreement.choice == pair
-    :accept | :ping | :pong => end.agreement.choice == pair and end.agreement.is_committed
+    :accept | :ping(_) | :pong(_) => end.agreement.choice == pair and end.agreement.is_committed
   }
 }
 
