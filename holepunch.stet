@@ -11,10 +11,13 @@ must only panic explicitly
 
 import addr { Endpoint }
 import ./core/conduct { Reaction, behaves }
-import ./core/link { Link, call_key, is_patient, react_to_payload, react_to_signal, signal_in }
+import ./core/heartbeat { after_pong }
+import ./core/link {
+  Link, call_key, is_patient, keeps_beat, pong_on_path, react_to_payload, react_to_signal,
+}
 import ./core/offer { settle_role }
 import ./core/options
-import ./core/outbox { Written, probe_count, probes, written }
+import ./core/outbox { Written, ping_stamps, probe_count, probes, written }
 import ./core/pacer { Pacer, is_paced }
 import ./core/packet
 import ./core/rendezvous { Rendezvous }
@@ -148,6 +151,7 @@ pub fn Session.tick(edit self, now: MonotonicTime, edit outbox: Outbox) {
   )
   claim is_patient(old @link, @link, now, old outbox, outbox)
   claim behaves(Reaction { agreement: old @link?.agreement }, @link?.agreement, old outbox, outbox)
+  claim keeps_beat(old @link?.heartbeat, @link, now, old outbox, outbox)
 
   // A path is lost exactly when a ping has gone unanswered for `peer_timeout`.
   claim if (old self).status() is :connected(_) {
@@ -214,8 +218,11 @@ pub fn Session.receive(
   }
 
   // Only a pong on the chosen route shows that the path still works in both directions.
-  claim if (old self).status() is :connected(path) {
-    lost_at(self) <= lost_at(old self) or (arrival == path.pair.near and is_pong(old self, bytes))
+  spec heard = after_pong(old @link?.heartbeat, pong_in(old self, arrival, bytes))
+
+  claim keeps_beat(heard, @link, now, old outbox, outbox)
+  claim if @status() == :failed(:path_lost) and (old self).status() != @status() {
+    now >= lost_at(self)
   }
 
   if @failure is not none { return none }
@@ -243,7 +250,7 @@ pub fn Session.send(self, payload: [u8], edit outbox: Outbox) fails NotConnected
       == written(old outbox) + [Written { route: path.pair.near, kind: :payload, signal: none }]
   }
 
-  claim probes(outbox) == probes(old outbox)
+  claim probes(outbox) == probes(old outbox) and ping_stamps(outbox) == ping_stamps(old outbox)
   claim behaves(Reaction { agreement: @link?.agreement }, @link?.agreement, old outbox, outbox)
 
   link = @link else fail NotConnected {}
@@ -269,12 +276,12 @@ spec fn lost_at(session: Session) -> MonotonicTime {
   since + session.rendezvous.setup.options.peer_timeout
 }
 
-spec fn is_pong(session: Session, bytes: [u8]) -> Bool {
-  bytes.size <= 1 << 48
-    and session.link is some(link)
-    and packet.read_header(bytes) is some(header)
-    and header.kind is :signal
-    and signal_in(link, header, bytes) is some(:about(:pong(_), _))
+// A packet's stamp, if it's a pong that came over the session's path.
+internal spec fn pong_in(session: Session, arrival: Route, bytes: [u8]) -> Duration? {
+  if session.failure is not none or bytes.size > 1 << 48 { return none }
+  header = try packet.read_header(bytes)
+  if header.kind is not :signal { return none }
+  pong_on_path(try session.link, arrival, header, bytes)
 }
 
 // Whether a packet names the other side, and has the tag that the secret and the tickets give it.

@@ -3,11 +3,16 @@
 
 import ./core/agreement { Agreement }
 import ./core/conduct { Reaction }
+import ./core/heartbeat { after_pong }
 import ./core/link { signal_in, unsealed }
 import ./core/offer { settle_role }
-import ./core/outbox { Written, direct_probe_count, probe_count, written }
+import ./core/outbox { Written, direct_probe_count, ping_stamps, probe_count, written }
 import ./core/packet { read_header }
-import ./holepunch { Outbox, Pair, Route, Session, Setup, Side, pacer_of, react }
+import ./holepunch { Outbox, Pair, Route, Session, Setup, Side, pacer_of, pong_in, react }
+import ./laws/pings {
+  after_answer, after_writing, answering_keeps_track, is_waiting_for, no_pings, overdue_at,
+  writing_keeps_track,
+}
 import ./laws/soundness { View, a_payload_is_sound, are_sound, hearing_is_sound, ticking_is_sound }
 
 // Anything that a Session's owner can ask of it.
@@ -92,6 +97,58 @@ pub fn waits_for_replies(
 
 spec fn has_given_up(session: Session) -> Bool {
   session.link is some(link) and link.agreement.has_given_up
+}
+
+// Runs one Session through its whole life, and applies the rule for pongs to the packets that it
+// writes and is given. The clock may jump either way.
+pub fn counts_pongs(
+  start: MonotonicTime,
+  setup: Setup,
+  requests: [(MonotonicTime, Request)],
+) -> ProofOnly<Bool> {
+  claim if succeeds { result }
+
+  var session = Session(start, setup)
+  spec var pings = no_pings()
+  spec var is_right = true
+  for (now, request) in requests {
+    invariant is_right and is_waiting_for(session.link?.heartbeat, pings)
+
+    spec before = session
+    spec pong = if request is :receive(arrival, bytes) {
+      pong_in(session, arrival, bytes)
+    } else {
+      none
+    }
+
+    spec heard = after_answer(pings, pong)
+    proof answering_keeps_track(before.link?.heartbeat, pings, pong)
+    var outbox = Outbox()
+    perform(edit session, now, request, edit outbox)
+    spec pings = after_writing(heard, now, ping_stamps(outbox))
+    proof writing_keeps_track(
+      after_pong(before.link?.heartbeat, pong),
+      session.link?.heartbeat,
+      heard,
+      now,
+      ping_stamps(outbox),
+    )
+
+    // An answer to a closed ping, however often it's repeated, can't pass for one to an open ping.
+    spec is_unambiguous = every stamp in pings.open { not pings.closed.has(stamp) }
+
+    // The path is lost at the first tick that finds an open ping overdue, and never any sooner.
+    spec is_overdue = now >= overdue_at(heard, setup.options.peer_timeout)
+    spec is_timely = if session.status() == :failed(:path_lost) {
+      is_overdue
+    } else {
+      not is_overdue or request is not :tick
+    }
+
+    spec is_right = is_unambiguous and (before.status() is not :connected(_) or is_timely)
+  }
+
+  proof_only(is_right)
 }
 
 // The outbox is never drained, so it has every packet that this end has sent. `heard` has an entry

@@ -9,11 +9,14 @@ pub type Heartbeat {
   pub readonly started: MonotonicTime,
   // The first ping goes out at once, so that the interval is counted from a known time.
   pub readonly next_ping: MonotonicTime = MonotonicTime.distant_past(),
-  last_ping: MonotonicTime = MonotonicTime.distant_past(),
+  pub readonly last_ping: MonotonicTime = MonotonicTime.distant_past(),
   pub readonly unanswered_since: MonotonicTime? = none,
 }
+  claim @interval > 0s
 
 pub fn Heartbeat.new(now: MonotonicTime, interval: Duration) -> Heartbeat {
+  proved require interval > 0s
+
   Heartbeat { interval, started: now }
 }
 
@@ -31,7 +34,42 @@ pub fn Heartbeat.ping_if_due(edit self, now: MonotonicTime, retry: Duration) -> 
 pub fn Heartbeat.awaited_stamp(self) -> Duration? { (try @unanswered_since) - @started }
 
 pub fn Heartbeat.hear_pong(edit self, stamp: Duration) {
+  claim if old @unanswered_since is some(since) and stamp == since - @started {
+    self == Heartbeat { ..old self, unanswered_since: none, next_ping: @last_ping + @interval }
+  } else {
+    self == old self
+  }
+
   if @awaited_stamp() != stamp { return }
   @unanswered_since = none
   @next_ping = @last_ping + @interval
+}
+
+// An end's Heartbeat, if it has one yet, once it has taken a packet. `pong` is the packet's stamp,
+// if it's a pong that came on the chosen route.
+pub fn after_pong(before: Heartbeat?, pong: Duration?) -> Heartbeat? {
+  var heartbeat = try before
+  if pong is some(stamp) { heartbeat.hear_pong(stamp) }
+  heartbeat
+}
+
+// Whether a call that wrote pings with these stamps did no more than send one that was due.
+pub spec fn at_most_pings(
+  before: Heartbeat?,
+  after: Heartbeat?,
+  now: MonotonicTime,
+  stamps: [Duration],
+) -> Bool {
+  earlier = before else return stamps.is_empty() and after?.unanswered_since is none
+  later = after else return false
+  if stamps.is_empty() { return later == earlier }
+  since = earlier.unanswered_since else now
+  stamps == [since - earlier.started]
+    and earlier.next_ping <= now < later.next_ping
+    and later == Heartbeat {
+      ..earlier,
+      next_ping: later.next_ping,
+      last_ping: now,
+      unanswered_since: since,
+    }
 }

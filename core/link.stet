@@ -7,10 +7,10 @@ import ./candidates { direct_routes, mutual_sweep }
 import ./channel { Channel }
 import ./checklist { Checklist }
 import ./conduct { Reaction, after_payload, after_signal, behaves }
-import ./heartbeat { Heartbeat }
+import ./heartbeat { Heartbeat, after_pong, at_most_pings }
 import ./offer { Offer, settle_role }
 import ./options { Options, Setup }
-import ./outbox { Outbox, Written, direct_probe_count, probe_count, probes, written }
+import ./outbox { Outbox, Written, direct_probe_count, ping_stamps, probe_count, probes, written }
 import ./pacer { is_paced }
 import ./packet { Header, Key, link_key, room_of }
 import ./routes { Route }
@@ -43,6 +43,7 @@ pub type Link {
   claim @transmitter.probes_sent == @checklist.pacer.sent
   claim @checklist.pacer.budget == @options.probe_budget and @checklist.pacer.pace == @options.pace
   claim @checklist.options == @options
+  claim @agreement.is_committed or @heartbeat.unanswered_since is none
   claim if @checklist.relay is some(route) { @agreement.relay == route.remote }
   claim every method {
     @options == old @options and @transmitter.channel == old @transmitter.channel
@@ -66,6 +67,7 @@ pub fn Link.new(
 
   claim result.agreement
     == Agreement(settle_role(setup.side, mine.ticket, theirs.ticket), setup.servers.relay)
+  claim result.heartbeat.unanswered_since is none
   claim result.transmitter.probes_sent == 0 and result.checklist.pacer.last_sent is none
 
   role = settle_role(setup.side, mine.ticket, theirs.ticket)
@@ -117,6 +119,9 @@ pub fn Link.tick(edit self, now: MonotonicTime, edit outbox: Outbox) {
   )
   claim is_patient(old self, self, now, old outbox, outbox)
   claim behaves(Reaction { agreement: old @agreement }, @agreement, old outbox, outbox)
+  claim if now < MonotonicTime.distant_future() {
+    keeps_beat(old @heartbeat, self, now, old outbox, outbox)
+  }
 
   if @agreement.committed_pair() is some(pair) {
     if @heartbeat.ping_if_due(now, @options.retry) is some(stamp) {
@@ -167,18 +172,13 @@ pub fn Link.receive_signal(
         []
       }
 
-  // A pong that came any other way, or answers an older ping, says nothing about the chosen path.
-  spec is_awaited = signal_in(old self, header, bytes) is some(:about(:pong(echo), _))
-    and (old @heartbeat).awaited_stamp() == echo
-
-  claim if is_awaited and @agreement.committed_pair()?.near == arrival {
-    @heartbeat.unanswered_since is none
-  } else {
-    @heartbeat == old @heartbeat
-  }
+  // A pong that came any other way says nothing about the chosen path.
+  claim @heartbeat == after_pong(old @heartbeat, pong_on_path(old self, arrival, header, bytes))
+  claim ping_stamps(outbox) == ping_stamps(old outbox)
 
   body = @transmitter.channel.open(header, bytes) else return
   signal = read_signal(body) else return
+  prove signal_in(old self, header, bytes) == signal
   if @is_stray_probe(signal, arrival) { return }
   if @agreement.hear(signal, arrival) is some(answer) { @transmitter.send(answer, edit outbox) }
   if signal is :about(:pong(stamp), _) and @agreement.committed_pair()?.near == arrival {
@@ -232,6 +232,12 @@ pub spec fn signal_in(link: Link, header: Header, bytes: [u8]) -> Signal? {
   read_signal(try unsealed(link, header, bytes))
 }
 
+// The stamp of a pong that the peer sealed, if it came on the chosen route.
+pub spec fn pong_on_path(link: Link, arrival: Route, header: Header, bytes: [u8]) -> Duration? {
+  :about(:pong(stamp), _) = (try signal_in(link, header, bytes)) else return none
+  if link.agreement.committed_pair()?.near == arrival { stamp } else { none }
+}
+
 pub spec fn react_to_signal(link: Link, arrival: Route, header: Header, bytes: [u8]) -> Reaction {
   signal = signal_in(link, header, bytes) else return Reaction { agreement: link.agreement }
   if link.is_stray_probe(signal, arrival) { return Reaction { agreement: link.agreement } }
@@ -260,4 +266,19 @@ pub spec fn is_patient(
   (direct_probe_count(to, relay) == direct_probe_count(from, relay) or now <= end)
     and (had_given_up or not link.agreement.has_given_up or end + link.options.reply_timeout <= now)
     and (end == old_end or now == end < old_end)
+}
+
+// Whether a call that began with this Heartbeat changed it only by writing a ping.
+pub spec fn keeps_beat(
+  before: Heartbeat?,
+  after: Link?,
+  now: MonotonicTime,
+  from: Outbox,
+  to: Outbox,
+) -> Bool {
+  earlier = ping_stamps(from)
+  all = ping_stamps(to)
+  all.size >= earlier.size
+    and all[..earlier.size] == earlier
+    and at_most_pings(before, after?.heartbeat, now, all[earlier.size..])
 }

@@ -31,6 +31,12 @@ pub spec fn direct_probe_count(outbox: Outbox, relay: Endpoint?) -> Int {
   probes(outbox).count(probe => relay != probe.route.remote)
 }
 
+pub spec fn ping_stamps(outbox: Outbox) -> [Duration] {
+  written(outbox).filter_map(one => {
+    if one.signal is some(:about(:ping(stamp), _)) { some(stamp) } else { none }
+  })
+}
+
 // No real buffer has more than 2^48 bytes, but a spec has to say so before it calls a decoder.
 spec fn read_back(entry: Entry, buffer: [u8]) -> Written {
   opaque
