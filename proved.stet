@@ -13,7 +13,9 @@ import ./laws/pings {
   after_answer, after_writing, answering_keeps_track, is_waiting_for, no_pings, overdue_at,
   writing_keeps_track,
 }
-import ./laws/soundness { View, a_payload_is_sound, are_sound, hearing_is_sound, ticking_is_sound }
+import ./laws/soundness {
+  View, a_payload_is_sound, are_sound, has_pinged, hearing_is_sound, ticking_is_sound,
+}
 
 // Anything that a Session's owner can ask of it.
 pub type Request = tick | receive(Route, List<u8>) | send(List<u8>)
@@ -175,6 +177,8 @@ pub fn run(start: MonotonicTime, first: Setup, second: Setup, steps: [Step]) -> 
   claim if succeeds and result.is_genuine {
     keeps_rules(result.technician, result.customer)
       and keeps_rules(result.customer, result.technician)
+      and answers_real_pings(result.technician, result.customer)
+      and answers_real_pings(result.customer, result.technician)
   }
 
   var technician = End { session: Session(start, first) }
@@ -195,7 +199,9 @@ pub fn run(start: MonotonicTime, first: Setup, second: Setup, steps: [Step]) -> 
       is_genuine and knows_ticket(technician, customer) and knows_ticket(customer, technician)
   }
 
-  prove if is_genuine { keeps_rules(technician, customer) } by {
+  prove if is_genuine {
+    keeps_rules(technician, customer) and answers_real_pings(technician, customer)
+  } by {
     rules_follow(technician, customer)
   }
 
@@ -230,6 +236,15 @@ spec fn keeps_rules(end: End, peer: End) -> Bool {
   }
 
   has_crossed and is_shared and is_last_resort and is_reported
+}
+
+// Each pong that an end has written repeats the stamp of a ping that its peer has written.
+spec fn answers_real_pings(end: End, peer: End) -> Bool {
+  every packet in written(end.outbox) {
+    if packet.signal is some(:about(:pong(stamp), pair)) {
+      has_pinged(written(peer.outbox), pair, stamp)
+    }
+  }
 }
 
 spec fn found_nothing(agreement: Agreement) -> Bool {
@@ -344,5 +359,5 @@ spec fn is_in_step(end: End, peer: End) -> Bool {
 
 proof fn rules_follow(end: End, peer: End) {
   require is_in_step(end, peer) or is_in_step(peer, end)
-  claim keeps_rules(end, peer)
+  claim keeps_rules(end, peer) and answers_real_pings(end, peer)
 }

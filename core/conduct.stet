@@ -27,14 +27,21 @@ pub fn after_giving_up(take agreement: Agreement) -> Agreement {
 
 // Whether a call that began with this reaction did no more than give up, and write what it may.
 pub spec fn behaves(reaction: Reaction, after: Agreement?, from: Outbox, to: Outbox) -> Bool {
-  at_most_gives_up(reaction.agreement, after) and every packet in written(to) {
-    written(from).has(packet) or is_answer(packet, reaction.answer) or may_send(after, packet)
-  }
+  at_most_gives_up(reaction.agreement, after)
+    and loses_none(from, to)
+    and every packet in written(to) {
+      written(from).has(packet) or is_answer(packet, reaction.answer) or may_send(after, packet)
+    }
 }
 
 // Whether a call wrote no signal and no payload.
 pub spec fn only_meets(from: Outbox, to: Outbox) -> Bool {
-  every packet in written(to) { written(from).has(packet) or may_send(none, packet) }
+  loses_none(from, to)
+    and every packet in written(to) { written(from).has(packet) or may_send(none, packet) }
+}
+
+spec fn loses_none(from: Outbox, to: Outbox) -> Bool {
+  every packet in written(from) { written(to).has(packet) }
 }
 
 pub spec fn at_most_gives_up(before: Agreement?, after: Agreement?) -> Bool {

@@ -27,6 +27,7 @@ pub proof fn hearing_is_sound(end: View, peer: View, packet: Written, arrival: R
 pub spec fn hears(end: View, signal: Signal, arrival: Route, next: View) -> Bool {
   reaction = after_signal(end.agreement, signal, arrival)
   next.agreement == reaction.agreement
+    and (every packet in end.sent { next.sent.has(packet) })
     and every packet in next.sent { end.sent.has(packet) or is_answer(packet, reaction.answer) }
 }
 
@@ -46,6 +47,7 @@ pub proof fn a_payload_is_sound(
 pub proof fn ticking_is_sound(end: View, peer: View, next: View) {
   require are_sound(end, peer) and next.heard == end.heard
   require next.agreement == end.agreement or next.agreement == after_giving_up(end.agreement)
+  require every packet in end.sent { next.sent.has(packet) }
   require every packet in next.sent { end.sent.has(packet) or may_send(next.agreement, packet) }
   claim are_sound(next, peer)
 }
@@ -69,6 +71,12 @@ spec fn is_bound_by_concession(agreement: Agreement) -> Bool {
     and agreement.direct is none
 }
 
+// Whether these packets have the ping that a pong on this pair, with this stamp, would answer.
+pub spec fn has_pinged(sent: [Written], pair: Pair, stamp: Duration) -> Bool {
+  ping: Signal = :about(:ping(stamp), Pair { near: pair.far, far: pair.near })
+  any packet in sent { packet.signal == ping }
+}
+
 // What each packet tells the peer is true when it's sent, and stays true.
 spec fn is_truthful(packet: Written, end: View, peer: View) -> Bool {
   if packet.kind == :payload and not end.agreement.is_committed { return false }
@@ -80,7 +88,8 @@ spec fn is_truthful(packet: Written, end: View, peer: View) -> Bool {
     :report => has_crossed(pair, end, peer)
     :concede => has_crossed(pair, end, peer) and is_bound_by_concession(end.agreement)
     :choose => end.agreement.choice == pair
-    :accept | :ping(_) | :pong(_) => end.agreement.choice == pair and end.agreement.is_committed
+    :accept | :ping(_) => end.agreement.committed_pair() == pair
+    :pong(stamp) => end.agreement.committed_pair() == pair and has_pinged(peer.sent, pair, stamp)
   }
 }
 
