@@ -18,12 +18,13 @@
 6. No packet can crash my program, and nobody without our secret can pose as my peer. A payload can still be repeated: refusing repeats is the job of the secure protocol that runs over the path.
 7. Playing me packets again, on the routes that they first came by, never delays the report that my path is lost.
 8. A path on which each ping is answered within `peer_timeout` is never reported lost.
+9. Holding my seat at the relay never sends more than one packet in each `keepalive`, however often I call `tick`.
 
 ## Other rules
 - The end with the higher ticket makes the final choice, and the technician wins a tie.
 - Each end tells the other how long it may search: `direct_timeout`, or less if its budget or rounds must run out sooner, plus the longest of `reply_timeout`, `pace` and `retry`. An end fails with `no_path` only when the longer of the two searches and then its own `peer_timeout` have passed, and never before its own three timeouts (`direct_timeout`, `reply_timeout` and `peer_timeout`) have run out in turn.
 - To meet at the relay, each end needs a budget of at least one probe, a `peer_timeout` of a few round trips, and a `pace`, `retry` and `keepalive` that are shorter than its gateway's idle timeout. If a mirror is silent, its `reply_timeout` also has to fit within the peer's `meeting_timeout`.
-- An end goes to the relay as soon as its direct probes end. If its budget runs out there, it holds its seat with a packet that's never answered, one in each `keepalive`.
+- An end goes to the relay as soon as its direct probes end. If its budget runs out there, it holds its seat with a packet that's never answered, one in each `keepalive`, or in each `pace` or `retry` if that's longer. The first comes that long after the last probe, and they stop once a pair is verified.
 - The first direct pair to be verified is chosen, without waiting for one of higher priority.
 - A pong on the chosen route counts only if it answers one of the pings that this end has sent since the last pong that counted, or since it connected. The next ping then goes out one keepalive after the latest. Any other pong changes nothing.
 - A pong is never larger than its ping.

@@ -13,11 +13,12 @@ import addr { Endpoint }
 import ./core/conduct { Reaction, behaves }
 import ./core/heartbeat { after_pong }
 import ./core/link {
-  Link, call_key, is_patient, keeps_beat, pong_on_path, react_to_payload, react_to_signal,
+  Link, call_key, is_patient, is_sparing, keeps_beat, pong_on_path, react_to_payload,
+  react_to_signal,
 }
 import ./core/offer { settle_role }
 import ./core/options
-import ./core/outbox { Written, ping_stamps, probe_count, probes, written }
+import ./core/outbox { Written, adds_no_upkeep, hold_count, probe_count, probes, written }
 import ./core/pacer { Pacer, is_paced }
 import ./core/packet
 import ./core/rendezvous { Rendezvous }
@@ -150,6 +151,7 @@ pub fn Session.tick(edit self, now: MonotonicTime, edit outbox: Outbox) {
     probe_count(outbox) - probe_count(old outbox),
   )
   claim is_patient(old @link, @link, now, old outbox, outbox)
+  claim is_sparing(old @link, @link, now, hold_count(outbox) - hold_count(old outbox))
   claim behaves(Reaction { agreement: old @link?.agreement }, @link?.agreement, old outbox, outbox)
   claim keeps_beat(old @link?.heartbeat, @link, now, old outbox, outbox)
 
@@ -195,6 +197,7 @@ pub fn Session.receive(
     probe_count(outbox) - probe_count(old outbox),
   )
   claim is_patient(old @link, @link, now, old outbox, outbox)
+  claim is_sparing(old @link, @link, now, hold_count(outbox) - hold_count(old outbox))
   claim behaves(react(old self, arrival, bytes), @link?.agreement, old outbox, outbox)
 
   // A payload is the body of a packet that the peer sealed, and it came over the agreed path.
@@ -250,7 +253,7 @@ pub fn Session.send(self, payload: [u8], edit outbox: Outbox) fails NotConnected
       == written(old outbox) + [Written { route: path.pair.near, kind: :payload, signal: none }]
   }
 
-  claim probes(outbox) == probes(old outbox) and ping_stamps(outbox) == ping_stamps(old outbox)
+  claim probes(outbox) == probes(old outbox) and adds_no_upkeep(old outbox, outbox)
   claim behaves(Reaction { agreement: @link?.agreement }, @link?.agreement, old outbox, outbox)
 
   link = @link else fail NotConnected {}

@@ -2,13 +2,14 @@
 // owners could make, and speaks of the packets that they write.
 
 import ./core/agreement { Agreement }
+import ./core/checklist { hold_gap }
 import ./core/conduct { Reaction }
 import ./core/heartbeat { after_pong }
 import ./core/link { signal_in, unsealed }
 import ./core/offer { settle_role }
-import ./core/outbox { Written, direct_probe_count, ping_stamps, probe_count, written }
+import ./core/outbox { Written, direct_probe_count, hold_count, ping_stamps, probe_count, written }
 import ./core/packet { read_header }
-import ./holepunch { Outbox, Pair, Route, Session, Setup, Side, pacer_of, pong_in, react }
+import ./holepunch { Options, Outbox, Pair, Route, Session, Setup, Side, pacer_of, pong_in, react }
 import ./laws/pings {
   after_answer, after_writing, answering_keeps_track, is_waiting_for, no_pings, overdue_at,
   writing_keeps_track,
@@ -53,6 +54,57 @@ pub fn probe_times(
 
 spec fn are_apart(times: [MonotonicTime], gap: Duration) -> Bool {
   every i in 1..times.size { times[i] - times[i - 1] >= gap }
+}
+
+// Runs one Session through its whole life, as `probe_times` does. It writes a hold only while it
+// has found no way to its peer and has written its whole budget of probes. The hold comes at least
+// `keepalive`, `pace` and `retry` after the last probe and the last hold.
+pub fn holds_sparingly(
+  start: MonotonicTime,
+  setup: Setup,
+  requests: [(MonotonicTime, Request)],
+) -> ProofOnly<Bool> {
+  claim if succeeds { result }
+
+  var session = Session(start, setup)
+  spec options = setup.options
+  spec var probes = 0, is_right = true
+  spec var last_probe: MonotonicTime? = none
+  spec var last_hold: MonotonicTime? = none
+  for (now, request) in requests {
+    invariant is_right
+    invariant probes == pacer_of(session).sent and last_probe == pacer_of(session).last_sent
+    invariant if last_hold is some(at) {
+      session.link?.checklist is some(list)
+        and list.wake_at() >= min(at + hold_gap(options), list.deadline)
+    }
+
+    var outbox = Outbox()
+    perform(edit session, now, request, edit outbox)
+    spec probes += probe_count(outbox)
+    spec last_probe = if probe_count(outbox) > 0 { some(now) } else { last_probe }
+    spec is_right = hold_count(outbox) == 0
+      or (hold_count(outbox) == 1
+        and has_no_way_to_peer(session)
+        and probes == options.probe_budget
+        and has_rested(last_probe, now, options)
+        and has_rested(last_hold, now, options))
+    spec last_hold = if hold_count(outbox) > 0 { some(now) } else { last_hold }
+  }
+
+  proof_only(is_right)
+}
+
+spec fn has_no_way_to_peer(session: Session) -> Bool {
+  session.link?.agreement is some(agreement)
+    and agreement.direct is none
+    and agreement.relayed is none
+    and agreement.choice is none
+}
+
+spec fn has_rested(last: MonotonicTime?, now: MonotonicTime, options: Options) -> Bool {
+  at = last else return true
+  now - at >= options.keepalive and now - at >= options.pace and now - at >= options.retry
 }
 
 pub type Pause = Duration where it >= 0s

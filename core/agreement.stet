@@ -24,6 +24,7 @@ pub type Agreement {
   // Whether this end knows that both ends hold the choice.
   pub readonly is_committed: Bool = false,
 }
+  claim @choice is not none or not @is_committed
   claim every method { old @choice is none or @choice == old @choice }
   claim every method { old @direct is none or @direct == old @direct }
   claim every method { @is_committed or not old @is_committed }

@@ -20,9 +20,28 @@ pub type Checklist {
   pub readonly deadline: MonotonicTime,
 }
   claim @direct_limit <= 0 or @direct.size > 0
+  // If there's a relay, the budget's last probe goes there.
+  claim @relay is none or @direct_limit <= 0 or @direct_limit < @pacer.budget
   claim every method {
     @options == old @options and (@relay == old @relay or @relay is none)
   }
+  claim every pub method { @deadline == old @deadline and @next_at >= old @next_at }
+  claim every pub method {
+    if first_hold_waits(old self) { first_hold_waits(self) }
+  }
+
+// The least time from a probe or a hold to the next hold.
+pub spec fn hold_gap(options: Options) -> Duration {
+  max(options.keepalive, max(options.pace, options.retry))
+}
+
+// Whether the budget's last probe, if it has been sent, put off the first hold.
+pub spec fn first_hold_waits(list: Checklist) -> Bool {
+  last = list.pacer.last_sent else return true
+  list.relay is none
+    or list.pacer.sent < list.pacer.budget
+    or list.next_at >= min(last + hold_gap(list.options), list.deadline)
+}
 
 pub fn Checklist.new(
   now: MonotonicTime,
@@ -79,6 +98,7 @@ pub fn Checklist.next_probe(edit self, now: MonotonicTime) -> Route? {
 
 fn Checklist.probe_direct(edit self, now: MonotonicTime) -> Route? {
   require @direct.size > 0
+  proved require @pacer.sent < @direct_limit
 
   position = Int(@pacer.sent) % @direct.size
   if not @pacer.spend(now) { return none }
@@ -104,10 +124,21 @@ fn Checklist.probe_relay(edit self, now: MonotonicTime) -> Route? {
 pub fn Checklist.next_hold(edit self, now: MonotonicTime) -> Route? {
   claim @pacer == old @pacer and @direct_end == old @direct_end
   claim result is none or result == @relay
+  claim if result is not none and first_hold_waits(old self) { is_hold_due(old self, self, now) }
 
   if now < @next_at or @pacer.sent < @pacer.budget { return none }
   @next_at = now + @relay_pause(now)
   @relay
+}
+
+// Whether it was time for a hold, and the next has been put off. Nothing is sent from `deadline`
+// on.
+pub spec fn is_hold_due(before: Checklist?, after: Checklist, now: MonotonicTime) -> Bool {
+  gap = hold_gap(after.options)
+  after.pacer.sent == after.pacer.budget
+    and not (after.pacer.last_sent is some(last) and now < min(last + gap, after.deadline))
+    and not (before is some(earlier) and now < earlier.next_at)
+    and after.next_at >= min(now + gap, after.deadline)
 }
 
 // The peer may come to the relay much later, so a small budget is spread over the time left, though

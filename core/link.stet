@@ -5,12 +5,15 @@ import addr { Endpoint }
 import ./agreement { Agreement }
 import ./candidates { direct_routes, mutual_sweep }
 import ./channel { Channel }
-import ./checklist { Checklist }
+import ./checklist { Checklist, first_hold_waits, is_hold_due }
 import ./conduct { Reaction, after_payload, after_signal, behaves }
 import ./heartbeat { Heartbeat, after_pong, at_most_pings }
 import ./offer { Offer, settle_role }
 import ./options { Options, Setup }
-import ./outbox { Outbox, Written, direct_probe_count, ping_stamps, probe_count, probes, written }
+import ./outbox {
+  Outbox, Written, adds_no_upkeep, direct_probe_count, hold_count, ping_stamps, probe_count, probes,
+  written,
+}
 import ./pacer { is_paced }
 import ./packet { Header, Key, link_key, room_of }
 import ./routes { Route }
@@ -42,7 +45,7 @@ pub type Link {
   // No probe gets around the pacer, and so the budget holds.
   claim @transmitter.probes_sent == @checklist.pacer.sent
   claim @checklist.pacer.budget == @options.probe_budget and @checklist.pacer.pace == @options.pace
-  claim @checklist.options == @options
+  claim @checklist.options == @options and first_hold_waits(@checklist)
   claim @agreement.is_committed or @heartbeat.unanswered_since is none
   claim if @checklist.relay is some(route) { @agreement.relay == route.remote }
   claim every method {
@@ -119,8 +122,9 @@ pub fn Link.tick(edit self, now: MonotonicTime, edit outbox: Outbox) {
   )
   claim is_patient(old self, self, now, old outbox, outbox)
   claim behaves(Reaction { agreement: old @agreement }, @agreement, old outbox, outbox)
-  claim if now < MonotonicTime.distant_future() {
+  claim if now < (old self).deadline() {
     keeps_beat(old @heartbeat, self, now, old outbox, outbox)
+      and is_sparing(old self, self, now, hold_count(outbox) - hold_count(old outbox))
   }
 
   if @agreement.committed_pair() is some(pair) {
@@ -143,6 +147,12 @@ pub fn Link.tick(edit self, now: MonotonicTime, edit outbox: Outbox) {
 }
 
 fn Link.search(edit self, now: MonotonicTime, edit outbox: Outbox) {
+  proved require @agreement.is_searching()
+  claim is_patient(old self, self, now, old outbox, outbox)
+  claim if now < @checklist.deadline {
+    is_sparing(old self, self, now, hold_count(outbox) - hold_count(old outbox))
+  }
+
   if now >= @checklist.give_up_at() { @agreement.give_up() }
   if @agreement.relayed is not none { @checklist.skip_relay() }
   if @checklist.next_probe(now) is some(route) { @transmitter.send(:probe(route), edit outbox) }
@@ -174,7 +184,7 @@ pub fn Link.receive_signal(
 
   // A pong that came any other way says nothing about the chosen path.
   claim @heartbeat == after_pong(old @heartbeat, pong_on_path(old self, arrival, header, bytes))
-  claim ping_stamps(outbox) == ping_stamps(old outbox)
+  claim adds_no_upkeep(old outbox, outbox)
 
   body = @transmitter.channel.open(header, bytes) else return
   signal = read_signal(body) else return
@@ -266,6 +276,22 @@ pub spec fn is_patient(
   (direct_probe_count(to, relay) == direct_probe_count(from, relay) or now <= end)
     and (had_given_up or not link.agreement.has_given_up or end + link.options.reply_timeout <= now)
     and (end == old_end or now == end < old_end)
+}
+
+// Whether a call that wrote this many holds had a need and a turn for each. proved.stet shows that
+// they're then a keepalive apart.
+pub spec fn is_sparing(before: Link?, after: Link?, now: MonotonicTime, holds: Int) -> Bool {
+  link = after else return before is none and holds == 0
+  list = link.checklist
+  earlier = before?.checklist else list
+  list.deadline == earlier.deadline
+    and list.wake_at() >= earlier.wake_at()
+    and (holds == 0
+      or (holds == 1
+        and now < list.deadline
+        and is_hold_due(before?.checklist, list, now)
+        and link.agreement.is_searching()
+        and link.agreement.relayed is none))
 }
 
 // Whether a call that began with this Heartbeat changed it only by writing a ping.

@@ -31,10 +31,19 @@ pub spec fn direct_probe_count(outbox: Outbox, relay: Endpoint?) -> Int {
   probes(outbox).count(probe => relay != probe.route.remote)
 }
 
+pub spec fn hold_count(outbox: Outbox) -> Int {
+  written(outbox).count(one => one.signal is some(:hold(_)))
+}
+
 pub spec fn ping_stamps(outbox: Outbox) -> [Duration] {
   written(outbox).filter_map(one => {
     if one.signal is some(:about(:ping(stamp), _)) { some(stamp) } else { none }
   })
+}
+
+// Whether a call wrote no ping and no hold.
+pub spec fn adds_no_upkeep(from: Outbox, to: Outbox) -> Bool {
+  ping_stamps(to) == ping_stamps(from) and hold_count(to) == hold_count(from)
 }
 
 // No real buffer has more than 2^48 bytes, but a spec has to say so before it calls a decoder.

@@ -10,7 +10,7 @@ import ./channel { Channel }
 import ./conduct { only_meets }
 import ./offer { Offer, offer_bytes, read_offer }
 import ./options { Setup }
-import ./outbox { Outbox, ping_stamps, probes }
+import ./outbox { Outbox, adds_no_upkeep, probes }
 import ./packet { Header, endpoint_size, header_size, is_sealed_by }
 import ./prediction { measure, mirror_count }
 import ./routes { Route }
@@ -59,7 +59,7 @@ pub fn Rendezvous.wake_at(self) -> MonotonicTime {
 
 pub fn Rendezvous.tick(edit self, now: MonotonicTime, edit outbox: Outbox) {
   claim probes(outbox) == probes(old outbox) and only_meets(old outbox, outbox)
-  claim ping_stamps(outbox) == ping_stamps(old outbox)
+  claim adds_no_upkeep(old outbox, outbox)
 
   if @stage is :gathering(until) and (now >= until or @seen.all(seen => seen is not none)) {
     @stage = :offering(@make_offer())
@@ -83,7 +83,7 @@ pub fn Rendezvous.receive(
   edit outbox: Outbox,
 ) {
   claim probes(outbox) == probes(old outbox) and only_meets(old outbox, outbox)
-  claim ping_stamps(outbox) == ping_stamps(old outbox)
+  claim adds_no_upkeep(old outbox, outbox)
 
   // Without the secret, a packet can at most pass for a mirror's answer.
   claim if header.kind is :locate {
