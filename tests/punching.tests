@@ -71,3 +71,18 @@ test "any two mirrors are enough to punch them" (case: Predictable) {
   _ = call.network.running.swap_remove(servers.mirrors[each(0..3)])
   expect is_direct(call)
 }
+
+test "two sequential gateways are relayed from 12 sockets at each end" {
+  count = each(1..17)
+  sequential = Behavior { mapping: :sequential(1) }
+  var call = Call(
+    Scenario { technician: sequential, customer: sequential, seed: u64(each(0..4)) },
+    (edit setup) => {
+      first = setup.sockets[0]
+      setup.sockets = List.filled_by(count, i => Endpoint { ..first, port: u16(5000 + i) })
+    },
+  )
+
+  call.connect()
+  expect call.status(each(Side.all)) is :connected(path) and path.is_relayed == (count >= 12)
+}
