@@ -65,7 +65,7 @@ These four assume that the ends take opposite sides and name the same relay, tha
 - It never swaps its path for another, and a failure is final. It never reports `peer_never_came` while it holds the peer's offer.
 - While it's connected, `send` writes exactly one payload packet, on the agreed path. That the peer reads the same bytes from it is only tested.
 - A packet without the peer's side and the right tag is never taken for an offer, a signal or a payload. A payload is returned only if it came over the agreed path.
-- A pong counts exactly when it comes on the chosen route with the stamp of a ping that was written since the last pong that counted. No later ping has that stamp, so a copy of the pong never counts again. Any other packet does no more to the keepalive than a `tick` would.
+- A pong counts exactly when it comes on the chosen route with the stamp of a ping that was written since the last pong that counted. No later ping has that stamp, so a copy of the pong never counts again. Any other packet leaves the keepalive alone, except that `receive`, like `tick`, may write a ping that was already due.
 - The path is reported lost only when the first of those pings has waited `peer_timeout` with no pong that counted, and the next `tick` then reports it. That pings are sent on time, and that the peer answers them, is only tested.
 - No packet, time or setting makes `new`, `tick`, `receive` or `send` panic.
 
@@ -76,7 +76,7 @@ No packet makes a Server panic, and it never holds more than `max_rooms`.
 ## What's only tested
 - That the ends do connect, and directly where the table says so. tests/punching.tests tries generated gateways, and tests/mismatch.tests tries the relay with different options at the two ends, and how soon it connects. Both also take mirrors down.
 - That `wake_at` is never too late, the order of probes, the port prediction, that both ends report the same keepalive, and how long an end waits before it fails with `no_path` or `peer_never_came`.
-- That replays never change the moment at which a lost path is reported, and that a slow path stays up. tests/keepalive.tests tries both with generated waits, answers and replays, and compares each ping's time with a model.
+- That replays never change the moment at which a lost path is reported to an owner who ticks at `wake_at`, and that a slow path stays up. tests/keepalive.tests tries both with generated waits, answers and replays, and compares each ping's time with a model.
 - The format of an offer, how the room and the keys are derived, and the refusal of packets from an old session.
 - The servers' forwarding, and the simulator.
 
