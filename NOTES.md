@@ -4,19 +4,23 @@
 None.
 
 ## Rules that must always hold
+A call is a series of attempts. Rules 1 to 5 and 9 hold within each one.
 1. I'm never given a path until packets have crossed it in both directions.
 2. My peer and I never commit to different pairs, and neither of us changes our mind.
 3. We're never put on the relay while either of us has verified a direct path, or before each direct probe has had its `reply_timeout`.
-4. I never send more probes than my budget, or send them faster than my pace.
+4. I never send more probes than my budget, or send them faster than my pace. The pace also holds from one attempt to the next.
 5. If direct attempts fail and the relay works, we still get connected, even if our options differ. There's one exception of this kind: a verified direct path that dies before the ends commit doesn't fall back on the relay within that attempt, since a second choice could break rule 2.
 6. No packet can crash my program, and nobody without our secret can pose as my peer. A payload can still be repeated: refusing repeats is the job of the secure protocol that runs over the path.
 7. Playing me packets again, on the routes that they first came by, never delays the report that my path is lost.
 8. A path on which each ping is answered within `peer_timeout` is never reported lost.
 9. Holding my seat at the relay never sends more than one packet in each `keepalive`, however often I call `tick`.
+10. When my peer and I report paths with the same number, they're the same pair, and my number never goes back.
+11. No packet from an attempt that I've left, however late or often it comes, verifies a pair, is returned as a payload, or starts, ends or spoils a later attempt.
+12. Once I've hung up or failed for good, I never connect again, return a payload or send anything after my goodbyes.
 
 ## Other rules
 - A direct path is "available" once either end has verified it. An end that has waited out its last probe and told its peer so counts any later reply as lost.
-- A probe is a packet that tests a pair, whether direct or through the relay, and each end has its own budget. Replies, and the messages that gather addresses, hold a seat at the relay, settle the choice or keep the path open, aren't probes.
+- A probe is a packet that tests a pair, whether direct or through the relay, and each end has its own budget. Replies, and the messages that gather addresses, hold a seat at the relay, settle the choice, keep the path open or say goodbye, aren't probes.
 - If the last acknowledgment never arrives, one end may commit while the other times out. The first then finds the path dead by its keepalives.
 - Priority order is strict: predicted ports have no share of the budget kept for them.
 - The end with the higher ticket makes the final choice, and the technician wins a tie.
@@ -27,10 +31,15 @@ None.
 - A pong on the chosen route counts only if it answers one of the pings that this end has sent since the last pong that counted, or since it connected. The next ping then goes out one keepalive after the latest. Any other pong changes nothing.
 - A pong is never larger than its ping.
 - A pong that comes exactly `peer_timeout` after its ping is in time only if it's received before that moment's `tick`.
-- A path that's lost isn't replaced: start a new Session.
+- With `reconnect_timeout` on, an end that would fail with `path_lost` or `no_path` reports `reconnecting` and begins another attempt. It keeps its first reason until it connects or the call ends.
+- It waits for the peer's offer until `reconnect_timeout` after it began to report `reconnecting`. An attempt that has the offer by then runs to its end, and with no path the end then fails with that reason. Each later loss gets the whole time again.
+- The ends find each other even if one fails an attempt that the other never got going. The one that was left behind skips to the next attempt when it hears of it, so a path's number may rise by more than one. If that was its first attempt, it reports `reconnecting` with `no_path` from then on, and `meeting_timeout` no longer applies.
+- Seats that an old address took before the loss never delay the call.
+- An end that hangs up fails with `hung_up`, and sends three goodbyes only if it was connected. A goodbye on the chosen route of the current attempt fails the peer with `peer_hung_up`, even a chooser that's still waiting for its acknowledgment.
 - Only the first socket with the servers' version of IP is punched or relayed. The others are tested from socket to socket.
 - Between two sequential gateways, a probe from the peer's public address is answered only on a route that this end has probed too.
 - A stride of more than 64 ports is taken to be random.
 - Any two mirrors are enough to predict ports. If none answers, an end offers only its sockets, and can still be relayed.
 - A server holds a seat for the first address that uses it, until that address has been quiet for `seat_timeout`. A full server frees abandoned rooms once in each `seat_timeout`.
 - If sending fails partway through `drain`, the outbox's remaining packets are dropped.
+- A simulated home that's cut off loses every packet to or from the internet, including those that arrive during the cut. Its gateway keeps running, and packets inside the home still cross.
