@@ -52,6 +52,9 @@ pub fn Gateway.new(address: Addr, behavior: Behavior, seed: u64) -> Gateway {
   Gateway { address, behavior, rng, last_port }
 }
 
+// Forgets every port and hole, and where the next port would have come from.
+pub fn Gateway.restart(edit self) { self = Gateway(@address, @behavior, @rng.next()) }
+
 // Returns the source that the outside world sees for a packet, or none if no port is free for it.
 pub fn Gateway.send(edit self, now: MonotonicTime, from: Endpoint, to: Endpoint) -> Endpoint? {
   outside = match from.address {

@@ -66,3 +66,14 @@ test "IPv6 is filtered but not rewritten" {
   expect home.send(time(0s), inside, remote) == inside
   expect home.admit(time(0s), remote, inside) == inside
 }
+
+test "a restart forgets every port and hole" {
+  var home = gateway(Behavior { mapping: each(Mapping.stable, :sequential(1), :random) })
+  outside = home.source_for(0s, 80)
+  home.restart()
+  expect home.admit(time(1s), server, outside) is none
+
+  next = home.source_for(1s, 80)
+  expect next.address == outside.address and next.port != outside.port
+  expect home.admit(time(1s), server, next) == laptop
+}

@@ -71,6 +71,8 @@ pub type Network {
   pub running: Map<Endpoint, Server>,
   scenario: Scenario,
   gateways: List<Gateway>,
+  // Each home is cut off until this time.
+  back_at: [MonotonicTime; 2] = [MonotonicTime.distant_past(); 2],
   rng: random.Rng,
   in_flight: Heap<InFlight> = Heap(),
   serial: Int = 0,
@@ -107,6 +109,18 @@ pub fn Network.sockets(self, side: Side) -> List<Endpoint> {
 
 pub fn Network.elapsed(self) -> Duration { @now - MonotonicTime.distant_past() }
 
+// Restarts one side's gateway, which forgets all its ports. It takes no time, so call `cut_off` too
+// for one that's slow to come back.
+pub fn Network.restart_gateway(edit self, side: Side) { @gateways[@home_of(side)].restart() }
+
+// For this long, loses every packet between one side's gateway and the internet.
+pub fn Network.cut_off(edit self, side: Side, length: Delay) {
+  home = @home_of(side)
+  @back_at[home] = max(@back_at[home], @now + length)
+}
+
+fn Network.is_cut_off(self, side: Side) -> Bool { @now < @back_at[@home_of(side)] }
+
 pub fn Network.send(edit self, side: Side, route: Route, bytes: [u8]) {
   var packet = InFlight {
     arrives: @now + home_latency,
@@ -121,6 +135,7 @@ pub fn Network.send(edit self, side: Side, route: Route, bytes: [u8]) {
   if packet.is_inside_home { return @enqueue(packet) }
   home = @home_of(side)
   packet.from = @gateways[home].send(@now, route.local, route.remote) else return
+  if @is_cut_off(side) { return }
   if route.remote.address != @gateways[home].address { @cross_internet(packet) }
 }
 
@@ -134,6 +149,7 @@ pub fn Network.next_delivery(edit self, limit: MonotonicTime) -> Delivery? {
       (packet.from, packet.to) = (packet.to, to)
       @cross_internet(packet)
     } else if @admitted(packet) is some(local) and owner(local.address) is some(side) {
+      if @is_cut_off(side) and not packet.is_inside_home { continue }
       route = Route { local, remote: packet.from }
       return Delivery { at: @now, side, route, bytes: packet.bytes, sent_on: packet.sent_on }
     }

@@ -57,3 +57,44 @@ test "packets take their time, and are lost or doubled on each hop" {
   net.ask_mirror(:customer)
   expect net.deliveries().is_empty()
 }
+
+test "a restart changes the ports of one home, and of both ends if they share it" {
+  is_same_home = each(true, false)
+  restarted = each(Side.all)
+  var net = Network(Scenario { is_same_home })
+  before = Side.all.map(side => net.public_endpoint(side))
+  net.restart_gateway(restarted)
+  for side in Side.all {
+    expect (net.public_endpoint(side) != before[Int(side)]) == (is_same_home or side == restarted)
+  }
+}
+
+test "a home that's cut off neither sends nor receives until the time is up" {
+  side = each(Side.all)
+  var net = Network(Scenario {})
+  own = net.public_endpoint(side)
+  peer = net.public_endpoint(side.other())
+  net.send_to(side, peer, "knock")
+  _ = net.deliveries()
+
+  net.send_to(side.other(), own, "already on its way")
+  net.cut_off(side, 2s)
+  net.cut_off(side, 1ms)
+  expect net.deliveries().is_empty()
+
+  net.send_to(side, peer, "lost")
+  net.ask_mirror(side.other())
+  expect net.deliveries().map(got => got.route.remote) == [servers.mirrors[0]]
+
+  net.send_to(side, peer, "out")
+  net.send_to(side.other(), own, "in")
+  expect net.deliveries().size == 2
+}
+
+test "packets still cross a home that's cut off" {
+  var net = Network(Scenario { is_same_home: true })
+  net.cut_off(:customer, 1m)
+  net.ask_mirror(:technician)
+  net.send_to(:technician, ipv4_sockets[1], "hello")
+  expect net.deliveries().map(got => got.bytes) == [copy "hello".bytes]
+}
