@@ -39,6 +39,11 @@ pub fn Call.send(edit self, side: Side, payload: [u8]) fails NotConnected {
   @flush(side)
 }
 
+pub fn Call.hang_up(edit self, side: Side) {
+  @sessions[Int(side)].hang_up(edit @outbox)
+  @flush(side)
+}
+
 // Runs until each end has connected or failed.
 pub fn Call.connect(edit self) {
   while @sessions.any(session => session.status() is :meeting | :checking) {

@@ -43,7 +43,7 @@ pub const overhead = packet.header_size + packet.tag_size
 // `keepalive`, which is how often `tick` pings the peer to hold the gateways open.
 pub data Path { pair: Pair, is_relayed: Bool, keepalive: Duration }
 
-pub type Failure = peer_never_came | no_path | path_lost
+pub type Failure = peer_never_came | no_path | path_lost | hung_up | peer_hung_up
 
 Failure is Shown {
   fn text(self) -> Text {
@@ -51,6 +51,8 @@ Failure is Shown {
       :peer_never_came => "the peer's offer didn't arrive within meeting_timeout"
       :no_path => "no path was agreed, either direct or through a relay"
       :path_lost => "the peer didn't answer a keepalive within peer_timeout"
+      :hung_up => "this end hung up"
+      :peer_hung_up => "the peer hung up"
     }
   }
 }
@@ -92,7 +94,8 @@ pub type Session {
   claim every method {
     match (old self).status() {
       :meeting | :checking => true
-      :connected(_) => @status() == (old self).status() or @status() == :failed(:path_lost)
+      :connected(_) => @status() == (old self).status()
+        or @status() is :failed(:path_lost | :hung_up | :peer_hung_up)
       :failed(_) => @status() == (old self).status()
     }
   }
@@ -234,7 +237,7 @@ pub fn Session.receive(
     :locate | :hello | :offer =>
       @rendezvous.receive(now, arrival.remote, header, bytes, edit outbox)
     :signal => if edit @link is some(link) {
-      link.receive_signal(arrival, header, bytes, edit outbox)
+      if link.receive_signal(arrival, header, bytes, edit outbox) { @failure = :peer_hung_up }
     }
     :payload => if edit @link is some(link) { return link.receive_payload(arrival, header, bytes) }
   }
@@ -258,6 +261,18 @@ pub fn Session.send(self, payload: [u8], edit outbox: Outbox) fails NotConnected
 
   link = @link else fail NotConnected {}
   if @failure is not none or not link.send_payload(payload, edit outbox) { fail NotConnected {} }
+}
+
+// Ends the call for good. If there's a path, the peer is told over it, and the program can exit as
+// soon as it has drained the Outbox.
+pub fn Session.hang_up(edit self, edit outbox: Outbox) {
+  claim never panics
+  claim @status()
+    == if (old self).status() is :failed(why) { :failed(why) } else { :failed(:hung_up) }
+
+  if @failure is not none { return }
+  if edit @link is some(link) { link.say_goodbye(edit outbox) }
+  @failure = :hung_up
 }
 
 // What a packet does to a Session's Agreement, before the tick that follows it.

@@ -75,6 +75,7 @@ pub fn Agreement.hear(edit self, signal: Signal, arrival: Route) -> Signal? {
     }
     :ping(stamp) => if @confirm(pair) { return :about(:pong(stamp), pair) }
     :accept | :pong(_) => _ = @confirm(pair)
+    :goodbye => {}
   }
 
   none

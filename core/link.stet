@@ -19,6 +19,9 @@ import ./packet { Header, Key, link_key, room_of }
 import ./routes { Route }
 import ./signal { Signal, read_signal, signal_bytes }
 
+// A goodbye is never repeated later, so that its sender's program can exit.
+const goodbye_copies = 3
+
 // Every signal leaves through here, so the count is of the probes that were really written.
 pub type Transmitter { pub readonly channel: Channel, pub readonly probes_sent: Size = 0 }
 
@@ -159,14 +162,15 @@ fn Link.search(edit self, now: MonotonicTime, edit outbox: Outbox) {
   if @checklist.next_hold(now) is some(route) { @transmitter.send(:hold(route), edit outbox) }
 }
 
-// Call `tick` after this.
+// Returns whether the peer has hung up. If it hasn't, call `tick` after this.
 pub fn Link.receive_signal(
   edit self,
   arrival: Route,
   header: Header,
   bytes: [u8],
   edit outbox: Outbox,
-) {
+) -> Bool {
+  claim result == is_goodbye_on_path(old self, arrival, header, bytes)
   claim @checklist == old @checklist and probes(outbox) == probes(old outbox)
   claim @agreement.has_given_up == old @agreement.has_given_up
 
@@ -186,14 +190,17 @@ pub fn Link.receive_signal(
   claim @heartbeat == after_pong(old @heartbeat, pong_on_path(old self, arrival, header, bytes))
   claim adds_no_upkeep(old outbox, outbox)
 
-  body = @transmitter.channel.open(header, bytes) else return
-  signal = read_signal(body) else return
+  body = @transmitter.channel.open(header, bytes) else return false
+  signal = read_signal(body) else return false
   prove signal_in(old self, header, bytes) == signal
-  if @is_stray_probe(signal, arrival) { return }
+  if @is_stray_probe(signal, arrival) { return false }
   if @agreement.hear(signal, arrival) is some(answer) { @transmitter.send(answer, edit outbox) }
   if signal is :about(:pong(stamp), _) and @agreement.committed_pair()?.near == arrival {
     @heartbeat.hear_pong(stamp)
   }
+
+  // The choice is enough, since a goodbye may overtake the acceptance that would have committed it.
+  signal is :about(:goodbye, _) and @agreement.choice?.near == arrival
 }
 
 // A gateway that checks only the address also lets in the probes of a sweep that missed. If it's
@@ -214,6 +221,12 @@ pub fn Link.send_payload(self, payload: [u8], edit outbox: Outbox) -> Bool {
   pair = @agreement.committed_pair() else return false
   @transmitter.channel.send(:payload, pair.near, payload, edit outbox)
   true
+}
+
+// Sends nothing if this end hasn't committed to a path.
+pub fn Link.say_goodbye(edit self, edit outbox: Outbox) {
+  pair = @agreement.committed_pair() else return
+  for _ in 0..goodbye_copies { @transmitter.send(:about(:goodbye, pair), edit outbox) }
 }
 
 pub fn Link.receive_payload(edit self, arrival: Route, header: Header, bytes: [u8]) -> [u8]? {
@@ -246,6 +259,12 @@ pub spec fn signal_in(link: Link, header: Header, bytes: [u8]) -> Signal? {
 pub spec fn pong_on_path(link: Link, arrival: Route, header: Header, bytes: [u8]) -> Duration? {
   :about(:pong(stamp), _) = (try signal_in(link, header, bytes)) else return none
   if link.agreement.committed_pair()?.near == arrival { stamp } else { none }
+}
+
+// Whether this is a goodbye that the peer sealed, and it came on the chosen route.
+pub spec fn is_goodbye_on_path(link: Link, arrival: Route, header: Header, bytes: [u8]) -> Bool {
+  signal_in(link, header, bytes) is some(:about(:goodbye, _))
+    and link.agreement.choice?.near == arrival
 }
 
 pub spec fn react_to_signal(link: Link, arrival: Route, header: Header, bytes: [u8]) -> Reaction {

@@ -17,7 +17,16 @@ const hold_code: u8 = 255
 // - `concede`: I've verified this relayed pair, and I will never verify a direct one.
 // - `choose`, `accept`: the chooser's final choice, and the follower's acknowledgment.
 // - `ping`, `pong`: a keepalive, and its answer, which repeats the ping's stamp.
-pub type Verb = reply | report | concede | choose | accept | ping(Duration) | pong(Duration)
+// - `goodbye`: I've hung up.
+pub type Verb =
+  | reply
+  | report
+  | concede
+  | choose
+  | accept
+  | ping(Duration)
+  | pong(Duration)
+  | goodbye
 
 table code_of(verb: Verb) -> u8 {
   :reply   => 1
@@ -27,10 +36,11 @@ table code_of(verb: Verb) -> u8 {
   :accept  => 5
   :ping(_) => 6
   :pong(_) => 7
+  :goodbye => 8
 }
 
 fn read_verb(code: u8, stamp: Duration) -> Verb? {
-  verbs = [Verb.reply, :report, :concede, :choose, :accept, :ping(stamp), :pong(stamp)]
+  verbs = [Verb.reply, :report, :concede, :choose, :accept, :ping(stamp), :pong(stamp), :goodbye]
   verbs.first_where(verb => code_of(verb) == code)
 }
 

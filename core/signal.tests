@@ -3,6 +3,6 @@ test "a signal reads back, and all signals are one size" (signal: Signal) {
   expect bytes.size == 85
   expect read_signal(bytes) == signal
   expect read_signal(bytes[..84]) is none
-  bytes[0] = 8
+  bytes[0] = 9
   expect read_signal(bytes) is none
 }

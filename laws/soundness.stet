@@ -88,7 +88,7 @@ spec fn is_truthful(packet: Written, end: View, peer: View) -> Bool {
     :report => has_crossed(pair, end, peer)
     :concede => has_crossed(pair, end, peer) and is_bound_by_concession(end.agreement)
     :choose => end.agreement.choice == pair
-    :accept | :ping(_) => end.agreement.committed_pair() == pair
+    :accept | :ping(_) | :goodbye => end.agreement.committed_pair() == pair
     :pong(stamp) => end.agreement.committed_pair() == pair and has_pinged(peer.sent, pair, stamp)
   }
 }
