@@ -46,7 +46,7 @@ pub fn Call.hang_up(edit self, side: Side) {
 
 // Runs until each end has connected or failed.
 pub fn Call.connect(edit self) {
-  while @sessions.any(session => session.status() is :meeting | :checking) {
+  while @sessions.any(session => session.status() is :meeting | :checking | :reconnecting(_)) {
     @step(MonotonicTime.distant_future())
   }
 }

@@ -40,8 +40,9 @@ pub type Outbox = outbox.Outbox
 pub const overhead = packet.header_size + packet.tag_size
 
 // `pair.near` is this end's route. The peer's Path has the same pair, flipped, and the same
-// `keepalive`, which is how often `tick` pings the peer to hold the gateways open.
-pub data Path { pair: Pair, is_relayed: Bool, keepalive: Duration }
+// `keepalive`, which is how often `tick` pings the peer to hold the gateways open. `attempt` is the
+// number of the attempt that found it, counted from 1, so a new path has a higher one.
+pub data Path { pair: Pair, is_relayed: Bool, keepalive: Duration, attempt: u64 }
 
 pub type Failure = peer_never_came | no_path | path_lost | hung_up | peer_hung_up
 
@@ -57,7 +58,8 @@ Failure is Shown {
   }
 }
 
-pub type Status = meeting | checking | connected(Path) | failed(Failure)
+// `reconnecting` holds `path_lost` or `no_path`, and lasts until there's a path or the call ends.
+pub type Status = meeting | checking | connected(Path) | reconnecting(Failure) | failed(Failure)
 
 pub data ServersUnreachable {}
 
@@ -73,10 +75,14 @@ NotConnected is Shown {
   fn text(self) -> Text { "the session has no path" }
 }
 
-// One end of one attempt to connect.
+// One end of one call. The rendezvous and the link are those of its current attempt.
 pub type Session {
   internal readonly rendezvous: Rendezvous,
   internal readonly link: Link? = none,
+  // What `reconnecting` reports in this attempt. The first attempt has nothing to report.
+  loss: Failure? = none,
+  // When the last probe of an earlier attempt went out.
+  last_probe: MonotonicTime? = none,
   failure: Failure? = none,
 }
   claim if @link is some(link) { link.options == @rendezvous.setup.options }
@@ -90,11 +96,15 @@ pub type Session {
   }
   // A peer whose offer has come is never reported absent.
   claim if @failure == :peer_never_came { @rendezvous.theirs is none }
-  // A path is never swapped for another, and a failure is final.
+  // An attempt's path is never swapped for another, and a failure is final.
   claim every method {
     match (old self).status() {
       :meeting | :checking => true
+      :reconnecting(why) => @status() is :connected(_) | :failed(:hung_up | :peer_hung_up)
+        or @status() == :reconnecting(why)
+        or @status() == :failed(why)
       :connected(_) => @status() == (old self).status()
+        or @status() == :reconnecting(:path_lost)
         or @status() is :failed(:path_lost | :hung_up | :peer_hung_up)
       :failed(_) => @status() == (old self).status()
     }
@@ -104,7 +114,8 @@ pub type Session {
 // Until there's a link, none of the budget has been spent.
 internal spec fn pacer_of(session: Session) -> Pacer {
   options = session.rendezvous.setup.options
-  session.link?.checklist.pacer else Pacer.new(options.probe_budget, options.pace)
+  session.link?.checklist.pacer
+    else Pacer.new(options.probe_budget, options.pace, session.last_probe)
 }
 
 pub fn Session.new(now: MonotonicTime, take setup: Setup) -> Session fails ServersUnreachable {
@@ -123,15 +134,21 @@ fn can_reach(socket: Endpoint, servers: Servers) -> Bool {
 
 pub fn Session.status(self) -> Status {
   if @failure is some(failure) { return :failed(failure) }
-  link = @link else return :meeting
-  pair = link.agreement.committed_pair() else return :checking
-  is_relayed = pair.goes_through(link.agreement.relay)
-  :connected(Path { pair, is_relayed, keepalive: link.heartbeat.interval })
+  if @link is some(link) and link.agreement.committed_pair() is some(pair) {
+    is_relayed = pair.goes_through(link.agreement.relay)
+    keepalive = link.heartbeat.interval
+    return :connected(Path { pair, is_relayed, keepalive, attempt: @rendezvous.attempt })
+  }
+
+  if @loss is some(why) { return :reconnecting(why) }
+  if @link is none { :meeting } else { :checking }
 }
 
-// Whether this end makes the final choice. That's settled once the offers have been swapped.
+// Whether this end makes the final choice. That's known once an attempt's offers have been swapped,
+// and is the same in every attempt.
 pub fn Session.role(self) -> Role? { @link?.agreement.role }
 
+// How many probes the current attempt has sent.
 pub fn Session.probes_sent(self) -> Size {
   claim result <= @rendezvous.setup.options.probe_budget
 
@@ -168,22 +185,44 @@ pub fn Session.tick(edit self, now: MonotonicTime, edit outbox: Outbox) {
   if @link is none { @meet(now, edit outbox) }
   edit link = @link else return
   if now < link.deadline() { return link.tick(now, edit outbox) }
-  @failure = if link.agreement.is_committed { :path_lost } else { :no_path }
+  @end_attempt(now, edit outbox)
+}
+
+// Begins the next attempt if there's time for one, and otherwise fails.
+fn Session.end_attempt(edit self, now: MonotonicTime, edit outbox: Outbox) {
+  timeout = @rendezvous.setup.options.reconnect_timeout else 0s
+  (why, offer_due) = match @status() {
+    :reconnecting(reported) => (reported, @rendezvous.offer_due)
+    :connected(_) => (Failure.path_lost, now + timeout)
+    else => (Failure.no_path, now + timeout)
+  }
+
+  rendezvous = @rendezvous.next(now, offer_due) else {
+    @failure = why
+    return
+  }
+
+  last_probe = @link?.checklist.pacer.last_sent else @last_probe
+  self = Session { rendezvous, loss: why, last_probe }
+  @rendezvous.tick(now, edit outbox)
 }
 
 fn Session.meet(edit self, now: MonotonicTime, edit outbox: Outbox) {
   proved require @link is none and @failure is none
 
-  @rendezvous.tick(now, edit outbox)
-  if @rendezvous.offers() is some((mine, theirs)) {
-    @link = Link(now, @rendezvous.setup, @rendezvous.primary, mine, theirs)
-  } else if @rendezvous.is_overdue(now) {
-    @failure = :peer_never_came
+  if @rendezvous.is_overdue(now) {
+    @failure = @loss else :peer_never_came
+    return
   }
+
+  @rendezvous.tick(now, edit outbox)
+  (mine, theirs) = @rendezvous.offers() else return
+  room = @rendezvous.channel.room
+  @link = Link(now, @rendezvous.setup, @rendezvous.primary, mine, theirs, room, @last_probe)
 }
 
 // Takes a packet that came from `arrival.remote` to the socket `arrival.local`, and returns its
-// payload if it has one. A packet that isn't for this session is ignored.
+// payload if it has one. A packet that isn't for this session's current attempt is ignored.
 pub fn Session.receive(
   edit self,
   now: MonotonicTime,
@@ -233,6 +272,7 @@ pub fn Session.receive(
 
   if @failure is not none { return none }
   header = try packet.read_header(bytes)
+  if header.room != @rendezvous.channel.room { return none }
   match header.kind {
     :locate | :hello | :offer =>
       @rendezvous.receive(now, arrival.remote, header, bytes, edit outbox)

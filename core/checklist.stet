@@ -43,15 +43,17 @@ pub spec fn first_hold_waits(list: Checklist) -> Bool {
     or list.next_at >= min(last + hold_gap(list.options), list.deadline)
 }
 
+// `last_probe` is when the last probe of an earlier attempt went out.
 pub fn Checklist.new(
   now: MonotonicTime,
   options: Options,
   peer_search_time: Duration,
   take direct: List<Route>,
   relay: Route?,
+  last_probe: MonotonicTime? = none,
 ) -> Checklist {
   claim result.pacer.budget == options.probe_budget and result.pacer.pace == options.pace
-  claim result.pacer.sent == 0 and result.pacer.last_sent is none
+  claim result.pacer.sent == 0 and result.pacer.last_sent == last_probe
   claim result.options == options and result.relay == relay
 
   budget = Int(options.probe_budget)
@@ -65,10 +67,10 @@ pub fn Checklist.new(
     options,
     direct,
     relay,
-    pacer: Pacer.new(options.probe_budget, options.pace),
+    pacer: Pacer.new(options.probe_budget, options.pace, last_probe),
     direct_limit,
     direct_end: if direct_limit == 0 { now } else { now + options.direct_timeout },
-    next_at: now,
+    next_at: if last_probe is some(last) { max(now, last + options.pace) } else { now },
     deadline: max(search_end, latest_give_up) + options.peer_timeout,
   }
 }

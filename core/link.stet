@@ -15,7 +15,7 @@ import ./outbox {
   written,
 }
 import ./pacer { is_paced }
-import ./packet { Header, Key, link_key, room_of }
+import ./packet { Header, Key, link_key }
 import ./routes { Route }
 import ./signal { Signal, read_signal, signal_bytes }
 
@@ -64,9 +64,11 @@ pub fn Link.new(
   primary: Endpoint,
   mine: Offer,
   theirs: Offer,
+  room: u64,
+  last_probe: MonotonicTime?,
 ) -> Link {
   claim result.options == setup.options
-  claim result.transmitter.channel.side == setup.side
+  claim result.transmitter.channel.side == setup.side and result.transmitter.channel.room == room
   claim if mine.ticket == setup.ticket {
     result.transmitter.channel.key == call_key(setup, theirs.ticket)
   }
@@ -74,7 +76,7 @@ pub fn Link.new(
   claim result.agreement
     == Agreement(settle_role(setup.side, mine.ticket, theirs.ticket), setup.servers.relay)
   claim result.heartbeat.unanswered_since is none
-  claim result.transmitter.probes_sent == 0 and result.checklist.pacer.last_sent is none
+  claim result.transmitter.probes_sent == 0 and result.checklist.pacer.last_sent == last_probe
 
   role = settle_role(setup.side, mine.ticket, theirs.ticket)
   direct = direct_routes(role, mine, theirs, primary, setup.options.drift)
@@ -86,12 +88,10 @@ pub fn Link.new(
 
   Link {
     options: setup.options,
-    transmitter: Transmitter {
-      channel: Channel { side: setup.side, room: room_of(setup.secret), key },
-    },
+    transmitter: Transmitter { channel: Channel { side: setup.side, room, key } },
     agreement: Agreement(role, setup.servers.relay),
     heartbeat: Heartbeat(now, 1ms * min(mine.keepalive_ms, theirs.keepalive_ms)),
-    checklist: Checklist(now, setup.options, theirs.search_time, direct, relay),
+    checklist: Checklist(now, setup.options, theirs.search_time, direct, relay, last_probe),
     mutual_sweep: mutual_sweep(mine, theirs, primary),
     next_repeat: now,
   }

@@ -18,7 +18,7 @@ pub type Keepalive = Duration where 1ms <= it <= 4_294_967_295ms
 
 // The two ends' options don't have to match.
 pub data Options {
-  // The most probes that this end sends. An eighth of them are kept for the relay, if there is one.
+  // The most probes in each attempt. An eighth of them are kept for the relay, if there is one.
   probe_budget: u32 = 600,
   // The least time between two probes.
   pace: Interval = 10ms,
@@ -30,7 +30,7 @@ pub data Options {
   retry: Interval = 250ms,
   // How long to wait for a silent mirror, and for a reply to the last direct probe.
   reply_timeout: Interval = 1.5s,
-  // How long to wait for the peer to come to the meeting server and make its offer.
+  // How long to wait for the peer to come to the meeting server and make its first offer.
   meeting_timeout: Interval = 2m,
   // How long after the swap direct probes may still be sent.
   direct_timeout: Interval = 10s,
@@ -39,6 +39,9 @@ pub data Options {
   peer_timeout: Interval = 15s,
   // The longest that this end's gateway may be left idle. The shorter of the two ends' is used.
   keepalive: Keepalive = 15s,
+  // How long to wait for the peer's next offer, once a path has been lost or none was agreed.
+  // Without it, an end makes one attempt.
+  reconnect_timeout: Interval? = none,
 }
 
 // The longest that an end may take, from the swap, to give up on direct routes and probe the relay.
@@ -51,7 +54,7 @@ pub fn Options.search_time(self) -> Duration {
 
 pub data Setup {
   side: Side,
-  // Both ends know this, and nobody else does. Use a new one for each attempt to connect.
+  // Both ends know this, and nobody else does. Use a new one for each call.
   secret: Key,
   // A fresh random number.
   ticket: u64,

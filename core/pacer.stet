@@ -13,10 +13,12 @@ pub type Pacer {
     @budget == old @budget and @pace == old @pace and @sent >= old @sent
   }
 
-pub fn Pacer.new(budget: u32, pace: Duration) -> Pacer {
+// `last_sent` is when the last probe of an earlier attempt went out.
+pub fn Pacer.new(budget: u32, pace: Duration, last_sent: MonotonicTime?) -> Pacer {
   claim result.budget == budget and result.pace == pace and result.sent == 0
+  claim result.last_sent == last_sent
 
-  Pacer { budget, pace }
+  Pacer { budget, pace, last_sent }
 }
 
 // Returns whether a probe may go out now, and counts it if so. Idle time earns no credit, so a

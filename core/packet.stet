@@ -3,7 +3,7 @@
 //   1 byte    0xd1 as an end sends it, and 0xd2 once a server has passed it on
 //   1 byte    its kind
 //   1 byte    the sender's side
-//   8 bytes   the room, which names the session without giving away its secret
+//   8 bytes   the room, which names one attempt of one call without giving away its secret
 //   the body
 //   8 bytes   a SipHash-2-4 tag of everything but the first byte
 //
@@ -39,9 +39,17 @@ pub table Kind | service: Service {
 
 pub data Header { kind: Kind, side: Side, room: u64 }
 
+// Each attempt has its own room. So it finds the servers' seats free, and since the tag covers the
+// room, no packet from another attempt can pass for one of its own.
+pub fn room_of(secret: Key, attempt: u64) -> u64 { derive_room(secret, 'r', attempt) }
+
 // The labels here and in `link_key` begin with a letter. No kind's number is one, so a derived
 // value is never some packet's tag.
-pub fn room_of(secret: Key) -> u64 { siphash(secret, "room") }
+fn derive_room(secret: Key, letter: u8, attempt: u64) -> u64 {
+  var label = [letter; 9]
+  label.store_be64(1, attempt)
+  siphash(secret, label)
+}
 
 // Returns the key for everything after the swap. Each end's ticket is fresh, so a signal or a
 // payload from another session is refused even if the secret was used again. An old offer isn't,

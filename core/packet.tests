@@ -65,11 +65,16 @@ test "the room shows no part of the secret, and the link key has two different h
     secret.load_be64(8),
     key.load_be64(0),
     key.load_be64(8),
-    room_of(secret),
+    room_of(secret, 1),
   ]
   expect Set.of(words).size == 5
 
   var other = copy secret
   other[each(0..16)] ^= 1
-  expect room_of(other) != room_of(secret)
+  expect room_of(other, 1) != room_of(secret, 1)
+}
+
+test "each attempt has a room of its own" (secret: Key) {
+  rooms = List.filled_by(1000, i => room_of(secret, u64(i + 1)))
+  expect Set.of(rooms).size == 1000
 }

@@ -11,19 +11,22 @@ import ./conduct { only_meets }
 import ./offer { Offer, offer_bytes, read_offer }
 import ./options { Setup }
 import ./outbox { Outbox, adds_no_upkeep, probes }
-import ./packet { Header, endpoint_size, header_size, is_sealed_by }
+import ./packet { Header, endpoint_size, header_size, is_sealed_by, room_of }
 import ./prediction { measure, mirror_count }
 import ./routes { Route }
 
 // `gathering` holds the time at which to stop waiting for the mirrors.
 type Stage = waiting | gathering(MonotonicTime) | offering(Offer)
 
+// Each attempt of a call has a Rendezvous of its own.
 pub type Rendezvous {
   pub readonly setup: Setup,
   // The socket that talks to the servers.
   pub readonly primary: Endpoint,
-  offer_due: MonotonicTime,
-  channel: Channel,
+  // Counted from 1.
+  pub readonly attempt: u64,
+  pub readonly offer_due: MonotonicTime,
+  pub readonly channel: Channel,
   stage: Stage = :waiting,
   seen: [Endpoint?; mirror_count] = [none; mirror_count],
   pub readonly theirs: Offer? = none,
@@ -35,9 +38,24 @@ pub type Rendezvous {
   claim every method { old @theirs is none or @theirs == old @theirs }
 
 pub fn Rendezvous.new(now: MonotonicTime, take setup: Setup, primary: Endpoint) -> Rendezvous {
-  channel = Channel { side: setup.side, room: packet.room_of(setup.secret), key: setup.secret }
-  offer_due = now + setup.options.meeting_timeout
-  Rendezvous { setup, primary, offer_due, channel, next_retry: now }
+  begin(now, setup, primary, 1, now + setup.options.meeting_timeout)
+}
+
+// Returns the next attempt's Rendezvous, unless no time or no number is left for one.
+pub fn Rendezvous.next(self, now: MonotonicTime, offer_due: MonotonicTime) -> Rendezvous? {
+  if now >= offer_due { return none }
+  begin(now, @setup, @primary, try @attempt.checked_add(1), offer_due)
+}
+
+fn begin(
+  now: MonotonicTime,
+  take setup: Setup,
+  primary: Endpoint,
+  attempt: u64,
+  offer_due: MonotonicTime,
+) -> Rendezvous {
+  channel = Channel { side: setup.side, room: room_of(setup.secret, attempt), key: setup.secret }
+  Rendezvous { setup, primary, attempt, offer_due, channel, next_retry: now }
 }
 
 // Returns this end's offer and the peer's, once it has both.

@@ -1,0 +1,115 @@
+// A call with someone on the wire, who can lose any packet and notes when each status changes.
+
+import ../call { Call, Sent }
+import ../gateway { Behavior }
+import ../holepunch { Options, Outbox, Path, Side, Status }
+import ../network { Delivery, Scenario }
+
+pub const patient = Options { reconnect_timeout: 5m }
+pub const scattered = Behavior { mapping: :random }
+
+pub fn is_signal(bytes: [u8], verb: u8) -> Bool { bytes[1] == 3 and bytes[11] == verb }
+pub fn is_probe(bytes: [u8]) -> Bool { is_signal(bytes, 0) }
+pub fn room(bytes: [u8]) -> u64 { bytes.load_be64(3) }
+
+pub data Report { at: MonotonicTime, status: Status }
+
+pub data Wire {
+  call: Call,
+  // An end that's asleep isn't called, and packets for it are lost.
+  is_asleep: [Bool; 2] = [false, false],
+  reports: [List<Report>; 2] = [[], []],
+  sent: List<Sent> = [],
+  delivered: List<Delivery> = [],
+  payloads: List<(Side, List<u8>)> = [],
+}
+
+// The technician's options are the first.
+pub fn Wire.new(scenario: Scenario = Scenario {}, options: [Options; 2] = [patient; 2]) -> Wire {
+  Wire { call: Call(scenario, (edit setup) => { setup.options = options[Int(setup.side)] }) }
+}
+
+pub fn Wire.now(self) -> MonotonicTime { @call.network.now }
+
+pub fn Wire.last_report(self, side: Side) -> Report {
+  @reports[Int(side)].last() else panic("the end has run")
+}
+
+// The technician's path, if the customer reports the same one.
+pub fn Wire.shared_path(self) -> Path? {
+  :connected(ours) = @call.status(:technician) else return none
+  :connected(theirs) = @call.status(:customer) else return none
+  if theirs == Path { ..ours, pair: ours.pair.flipped() } { ours } else { none }
+}
+
+// Runs until both ends report the same path, which has to be within this time.
+pub fn Wire.connect(edit self, limit: Duration = 10s) -> Path {
+  finish = @now() + limit
+  while @shared_path() is none and @now() < finish { @step(finish, _ => true) }
+  @shared_path() else panic("no path: {@call.status(:technician)} and {@call.status(:customer)}")
+}
+
+pub fn Wire.run_for(edit self, length: Duration) { @run_with(length, _ => true) }
+
+pub fn Wire.run_with(edit self, length: Duration, arrives: fn(Delivery) -> Bool) {
+  finish = @now() + length
+  while @now() < finish { @step(finish, arrives) }
+}
+
+// Handles the next packet or timer, unless `limit` comes first.
+pub fn Wire.step(edit self, limit: MonotonicTime, arrives: fn(Delivery) -> Bool) {
+  var wake = limit
+  for side in Side.all {
+    if not @is_asleep[Int(side)] { wake = min(wake, @call.sessions[Int(side)].wake_at()) }
+  }
+
+  if @call.network.next_delivery(wake) is some(packet) {
+    if @is_asleep[Int(packet.side)] or not arrives(packet) { return }
+    @hand_over(packet)
+    @delivered.push(packet)
+    return
+  }
+
+  for side in Side.all {
+    if @is_asleep[Int(side)] or @call.sessions[Int(side)].wake_at() > @now() { continue }
+    var outbox = Outbox()
+    @call.sessions[Int(side)].tick(@now(), edit outbox)
+    expect @call.sessions[Int(side)].wake_at() > @now()
+    @flush(side, outbox)
+  }
+}
+
+pub fn Wire.hand_over(edit self, packet: Delivery) {
+  var outbox = Outbox()
+  now = @now()
+  edit session = @call.sessions[Int(packet.side)]
+  if session.receive(now, packet.route, packet.bytes, edit outbox) is some(payload) {
+    @payloads.push((packet.side, copy payload))
+  }
+
+  @flush(packet.side, outbox)
+}
+
+// Returns false if sending was refused.
+pub fn Wire.send(edit self, side: Side, payload: [u8]) -> Bool {
+  var outbox = Outbox()
+  @call.sessions[Int(side)].send(payload, edit outbox) catch _ { return false }
+  @flush(side, outbox)
+  true
+}
+
+pub fn Wire.hang_up(edit self, side: Side) {
+  var outbox = Outbox()
+  @call.sessions[Int(side)].hang_up(edit outbox)
+  @flush(side, outbox)
+}
+
+fn Wire.flush(edit self, side: Side, take outbox: Outbox) {
+  outbox.drain((route, bytes) => {
+    @sent.push(Sent { at: @now(), side, route, bytes })
+    @call.network.send(side, route, bytes)
+  })
+
+  report = Report { at: @now(), status: @call.status(side) }
+  if @reports[Int(side)].last()?.status != report.status { @reports[Int(side)].push(report) }
+}
