@@ -272,7 +272,11 @@ pub fn Session.receive(
 
   if @failure is not none { return none }
   header = try packet.read_header(bytes)
-  if header.room != @rendezvous.channel.room { return none }
+  if header.room != @rendezvous.channel.room {
+    if @rendezvous.is_left_behind(header, bytes) { @end_attempt(now, edit outbox) }
+    return none
+  }
+
   match header.kind {
     :locate | :hello | :offer =>
       @rendezvous.receive(now, arrival.remote, header, bytes, edit outbox)

@@ -43,6 +43,12 @@ pub data Header { kind: Kind, side: Side, room: u64 }
 // room, no packet from another attempt can pass for one of its own.
 pub fn room_of(secret: Key, attempt: u64) -> u64 { derive_room(secret, 'r', attempt) }
 
+// Where an end that's stuck in this attempt is told that its peer has left it. Each side has its
+// own, so the peer's seat there is free even if the peer was stuck itself, at another address.
+pub fn waiting_room_of(secret: Key, attempt: u64, stuck: Side) -> u64 {
+  derive_room(secret, if stuck is :technician { 't' } else { 'c' }, attempt)
+}
+
 // The labels here and in `link_key` begin with a letter. No kind's number is one, so a derived
 // value is never some packet's tag.
 fn derive_room(secret: Key, letter: u8, attempt: u64) -> u64 {

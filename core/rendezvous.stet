@@ -4,6 +4,12 @@
 // server, and answers each `hello` with its own offer. It doesn't ask the mirrors until it has
 // heard from the peer, since a customer may wait for minutes, and other devices would have used up
 // the predicted ports by then.
+//
+// An end leaves an attempt only once the peer has made an offer in it or has left it, so the two
+// are never more than one attempt apart. But the peer may never have got this end's offer, and
+// would wait for it in vain. So an end whose offer has gone unanswered also sits in a waiting room,
+// and an end that has begun a new attempt calls there until it hears from its peer. Neither can use
+// the other attempt's own room for that, since a seat there could belong to an old address.
 
 import addr { Endpoint }
 import ./channel { Channel }
@@ -11,9 +17,9 @@ import ./conduct { only_meets }
 import ./offer { Offer, offer_bytes, read_offer }
 import ./options { Setup }
 import ./outbox { Outbox, adds_no_upkeep, probes }
-import ./packet { Header, endpoint_size, header_size, is_sealed_by, room_of }
+import ./packet { Header, endpoint_size, header_size, is_sealed_by, room_of, waiting_room_of }
 import ./prediction { measure, mirror_count }
-import ./routes { Route }
+import ./routes { Route, Side }
 
 // `gathering` holds the time at which to stop waiting for the mirrors.
 type Stage = waiting | gathering(MonotonicTime) | offering(Offer)
@@ -31,6 +37,8 @@ pub type Rendezvous {
   seen: [Endpoint?; mirror_count] = [none; mirror_count],
   pub readonly theirs: Offer? = none,
   next_retry: MonotonicTime,
+  // The peer can't have given up on this attempt before then.
+  stuck_at: MonotonicTime = MonotonicTime.distant_future(),
 }
   claim @channel.side == @setup.side and @channel.key == @setup.secret
   claim if @stage is :offering(mine) { mine.ticket == @setup.ticket }
@@ -81,6 +89,7 @@ pub fn Rendezvous.tick(edit self, now: MonotonicTime, edit outbox: Outbox) {
 
   if @stage is :gathering(until) and (now >= until or @seen.all(seen => seen is not none)) {
     @stage = :offering(@make_offer())
+    @stuck_at = now + @setup.options.search_time()
     @send_offer(edit outbox)
   }
 
@@ -89,6 +98,27 @@ pub fn Rendezvous.tick(edit self, now: MonotonicTime, edit outbox: Outbox) {
   if @offers() is none { @channel.send(:hello, @meeting_route(), [], edit outbox) }
 
   if @stage is :gathering(_) { @ask_mirrors(edit outbox) }
+  if @stage is :waiting and @attempt > 1 {
+    @waiting_room(@attempt - 1, @setup.side.other()).send(:hello, @meeting_route(), [], edit outbox)
+  }
+
+  if @could_be_left_behind() and now >= @stuck_at {
+    @waiting_room(@attempt, @setup.side).send(:hello, @meeting_route(), [], edit outbox)
+  }
+}
+
+// Whether a packet says that the peer has left this attempt, so that its offer will never come.
+pub fn Rendezvous.is_left_behind(self, header: Header, bytes: [u8]) -> Bool {
+  @could_be_left_behind() and @waiting_room(@attempt, @setup.side).open(header, bytes) is not none
+}
+
+// An end that makes only one attempt has no use for the news.
+fn Rendezvous.could_be_left_behind(self) -> Bool {
+  @stage is :offering(_) and @theirs is none and @setup.options.reconnect_timeout is not none
+}
+
+fn Rendezvous.waiting_room(self, attempt: u64, stuck: Side) -> Channel {
+  Channel { ..@channel, room: waiting_room_of(@setup.secret, attempt, stuck) }
 }
 
 // Call `tick` after this.

@@ -10,6 +10,7 @@ pub const scattered = Behavior { mapping: :random }
 
 pub fn is_signal(bytes: [u8], verb: u8) -> Bool { bytes[1] == 3 and bytes[11] == verb }
 pub fn is_probe(bytes: [u8]) -> Bool { is_signal(bytes, 0) }
+pub fn is_offer(bytes: [u8]) -> Bool { bytes[1] == 2 }
 pub fn room(bytes: [u8]) -> u64 { bytes.load_be64(3) }
 
 pub data Report { at: MonotonicTime, status: Status }
