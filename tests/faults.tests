@@ -1,0 +1,170 @@
+// Checks the rules of a whole call under generated faults, from its reports and its traffic alone.
+
+import ../gateway { Behavior, Filter }
+import ../holepunch { Options, Path, Side }
+import ../network { Scenario, Weather }
+import ./wire { Wire, is_offer, is_probe, is_signal, room }
+
+type Ports = stable | next | scattered
+data Home { ports: Ports, filter: Filter, is_hasty: Bool }
+
+fn Home.behavior(self) -> Behavior {
+  Behavior {
+    mapping: match @ports {
+      :stable => :stable
+      :next => :sequential(1)
+      :scattered => :random
+    },
+    filter: @filter,
+  }
+}
+
+// No run is long enough for an end to give up on its peer.
+fn Home.options(self) -> Options {
+  usual = Options { reconnect_timeout: 24h, meeting_timeout: 24h }
+  if not @is_hasty { return usual }
+  Options { ..usual, probe_budget: 8, pace: 3s, retry: 1s, direct_timeout: 2s, peer_timeout: 2s }
+}
+
+data Setting { homes: [Home; 2], is_stormy: Bool, seed: u64 }
+
+type Seconds = u8 where it <= 70
+
+type Fault =
+  | wait(Seconds)
+  | restart(Side)
+  | cut_off(Side, Seconds)
+  | sleep(Side, Seconds)
+  | lose_all_for(Side, Seconds)
+  | lose_offers_for(Side, Seconds)
+  | lose_acceptances(Seconds)
+
+type Faults = List<Fault> where it.size <= 8
+
+fn Setting.wire(self) -> Wire {
+  scenario = Scenario {
+    technician: @homes[0].behavior(),
+    customer: @homes[1].behavior(),
+    weather: if @is_stormy {
+      Weather { loss: 0.1, duplication: 0.1, jitter: 200ms }
+    } else {
+      Weather {}
+    },
+    seed: @seed,
+  }
+
+  Wire(scenario, [@homes[0].options(), @homes[1].options()])
+}
+
+// Each end that has a path first sends a payload over it.
+fn suffer(edit wire: Wire, fault: Fault) {
+  for side in Side.all {
+    if wire.call.status(side) is :connected(_) { expect wire.send(side, "hello") }
+  }
+
+  match fault {
+    :wait(seconds) => wire.run_for(1s * seconds)
+    :restart(side) => wire.call.network.restart_gateway(side)
+    :cut_off(side, seconds) => wire.call.network.cut_off(side, 1s * seconds)
+    :sleep(side, seconds) => {
+      wire.is_asleep[Int(side)] = true
+      wire.run_for(1s * seconds)
+      wire.is_asleep[Int(side)] = false
+    }
+    :lose_all_for(side, seconds) => wire.run_with(1s * seconds, got => got.side != side)
+    :lose_offers_for(side, seconds) =>
+      wire.run_with(1s * seconds, got => got.side != side or not is_offer(got.bytes))
+    // A ping would stand in for an acceptance, so only the follower can commit.
+    :lose_acceptances(seconds) => wire.run_with(
+      1s * seconds,
+      got => not is_signal(got.bytes, 5) and not is_signal(got.bytes, 6),
+    )
+  }
+}
+
+fn paths(wire: Wire, side: Side) -> List<Path> {
+  wire.reports[Int(side)].filter_map(report => {
+    if report.status is :connected(path) { some(path) } else { none }
+  })
+}
+
+fn audit(wire: Wire, side: Side, options: Options) {
+  mine = paths(wire, side)
+  for i in 1..mine.size { expect mine[i].attempt > mine[i - 1].attempt }
+  for theirs in paths(wire, side.other()) {
+    expect mine.all(path => path.attempt != theirs.attempt or path.pair == theirs.pair.flipped())
+  }
+
+  // An end keeps its reason until it connects or fails.
+  reports = wire.reports[Int(side)]
+  for i in 1..reports.size {
+    if reports[i - 1].status is :reconnecting(_) {
+      expect reports[i].status is :connected(_) | :failed(_)
+    }
+  }
+
+  probes = wire.sent.filter(sent => sent.side == side and is_probe(sent.bytes))
+  for i in 1..probes.size { expect probes[i].at - probes[i - 1].at >= options.pace }
+  for _, attempt in probes.group_by(sent => room(sent.bytes)) {
+    expect attempt.size <= options.probe_budget
+  }
+
+  // Only one end ever sends a choice.
+  expect not Side.all.all(
+    end => wire.sent.any(sent => sent.side == end and is_signal(sent.bytes, 4))
+  )
+}
+
+test "the rules hold through any faults, and the call comes back once they stop" (
+  setting: Setting,
+  faults: Faults,
+) {
+  var wire = setting.wire()
+  for fault in faults { suffer(edit wire, fault) }
+
+  // That's time enough for a cut to end, a seat to be freed and a few attempts to run.
+  wire.call.network.weather = Weather {}
+  wire.run_for(5m)
+  expect wire.shared_path() is not none
+  for side in Side.all { audit(wire, side, setting.homes[Int(side)].options()) }
+}
+
+// Hands an end all that it received before it last began to reconnect, on the same routes.
+fn replay_old_attempts(edit wire: Wire, side: Side) {
+  lost = wire.reports[Int(side)].last_where(report => report.status is :reconnecting(_)) else return
+  heard = wire.delivered.filter(got => got.side == side and got.at < lost.at)
+  for packet in heard { wire.hand_over(packet) }
+}
+
+test "packets from the attempts that an end has left change nothing" (
+  setting: Setting,
+  faults: Faults,
+) {
+  var left_alone = setting.wire(), attacked = setting.wire()
+  for fault in [Fault.wait(5), :restart(:customer), :wait(25)] + faults + [:wait(1), :wait(70)] {
+    suffer(edit left_alone, fault)
+    suffer(edit attacked, fault)
+    for side in Side.all { replay_old_attempts(edit attacked, side) }
+  }
+
+  expect attacked.reports == left_alone.reports
+  expect attacked.sent == left_alone.sent and attacked.payloads == left_alone.payloads
+}
+
+test "an end that hangs up, at any point, is never heard from again" (
+  setting: Setting,
+  before: Faults,
+  after: Faults,
+  side: Side,
+) {
+  var wire = setting.wire()
+  for fault in before { suffer(edit wire, fault) }
+  goodbyes = if wire.call.status(side) is :connected(_) { 3 } else { 0 }
+  (sent, payloads) = (wire.sent.size, wire.payloads.size)
+  wire.hang_up(side)
+  for fault in after { suffer(edit wire, fault) }
+  for packet in wire.delivered.filter(got => got.side == side) { wire.hand_over(packet) }
+  expect wire.call.status(side) == :failed(:hung_up)
+  expect wire.sent[sent..].count(one => one.side == side) == goodbyes
+  expect wire.payloads[payloads..].all(((receiver, _)) => receiver != side)
+}
