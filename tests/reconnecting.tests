@@ -1,5 +1,6 @@
 // A call comes back by itself after its path is lost.
 
+import ../gateway { Behavior }
 import ../holepunch { Options, Side }
 import ../network { Delivery, Scenario, Weather, servers }
 import ./wire { Report, Wire, is_probe, is_signal, patient, room, scattered }
@@ -78,6 +79,17 @@ test "a direct pair that dies before the ends commit is followed by the relay" {
   wire.call.network.restart_gateway(:technician)
   wire.run_for(35s)
   expect wire.shared_path() is some(path) and not path.is_relayed and path.attempt == 3
+}
+
+// Until the gateway forgets its ports for the mirrors, they can't see how far it has moved on.
+test "a busy sequential gateway is punched again, unless it was measured within its idle timeout" {
+  busy = Behavior { mapping: :sequential(1), background_flows: 5, idle_timeout: 2m }
+  var wire = ongoing(Scenario { technician: busy, customer: busy, seed: u64(each(0..4)) })
+  is_recent = each(true, false)
+  if not is_recent { wire.run_for(2m) }
+  wire.call.network.restart_gateway(:customer)
+  wire.run_for(45s)
+  expect wire.shared_path() is some(path) and path.attempt == 2 and path.is_relayed == is_recent
 }
 
 test "a call survives a sleep of 40 seconds" {
