@@ -10,11 +10,12 @@ pub module
 must only panic explicitly
 
 import addr { Endpoint }
-import ./core/conduct { Reaction, behaves }
-import ./core/heartbeat { after_pong }
+import ./core/agreement { Agreement }
+import ./core/conduct { Reaction, behaves, goodbyes, has_answered, only_meets }
+import ./core/heartbeat { Heartbeat, after_pong }
 import ./core/link {
-  Link, call_key, is_patient, is_sparing, keeps_beat, pong_on_path, react_to_payload,
-  react_to_signal,
+  Link, call_key, is_goodbye_on_path, is_patient, is_sparing, keeps_beat, pong_on_path,
+  react_to_payload, react_to_signal,
 }
 import ./core/offer { settle_role }
 import ./core/options
@@ -94,19 +95,28 @@ pub type Session {
       and link.transmitter.channel.side == @rendezvous.setup.side
       and link.transmitter.channel.key == call_key(@rendezvous.setup, theirs.ticket)
   }
-  // A peer whose offer has come is never reported absent.
-  claim if @failure == :peer_never_came { @rendezvous.theirs is none }
+  claim if @link is some(link) { link.transmitter.channel.room == @rendezvous.channel.room }
+  claim @last_probe is none or @rendezvous.setup.options.probe_budget > 0
+  claim if @rendezvous.attempt == 1 { @loss is none } else { @loss is some(:path_lost | :no_path) }
+  // Without the option, there's only one attempt.
+  claim @rendezvous.attempt == 1 or @rendezvous.setup.options.reconnect_timeout is not none
+  // A peer whose offer has come, in any attempt, is never reported absent.
+  claim if @failure == :peer_never_came { @rendezvous.theirs is none and @rendezvous.attempt == 1 }
+  // The number never goes back, and an attempt begins with nothing from the last one's peer.
+  claim every method {
+    not has_moved_on(old self, self)
+      or (@rendezvous.attempt == old @rendezvous.attempt + 1
+        and @rendezvous.theirs is none
+        and @status() is :reconnecting(_))
+  }
   // An attempt's path is never swapped for another, and a failure is final.
   claim every method {
     match (old self).status() {
-      :meeting | :checking => true
-      :reconnecting(why) => @status() is :connected(_) | :failed(:hung_up | :peer_hung_up)
-        or @status() == :reconnecting(why)
-        or @status() == :failed(why)
+      :meeting | :checking | :reconnecting(_) => true
       :connected(_) => @status() == (old self).status()
-        or @status() == :reconnecting(:path_lost)
+        or (@status() == :reconnecting(:path_lost) and has_moved_on(old self, self))
         or @status() is :failed(:path_lost | :hung_up | :peer_hung_up)
-      :failed(_) => @status() == (old self).status()
+      :failed(_) => identical(self, old self)
     }
   }
   claim every method { @rendezvous.setup == old @rendezvous.setup }
@@ -164,21 +174,33 @@ pub fn Session.wake_at(self) -> MonotonicTime {
 // Does whatever is due. It's safe to call this early or late.
 pub fn Session.tick(edit self, now: MonotonicTime, edit outbox: Outbox) {
   claim never panics
-  claim is_paced(
-    pacer_of(old self),
-    pacer_of(self),
-    now,
-    probe_count(outbox) - probe_count(old outbox),
-  )
-  claim is_patient(old @link, @link, now, old outbox, outbox)
-  claim is_sparing(old @link, @link, now, hold_count(outbox) - hold_count(old outbox))
-  claim behaves(Reaction { agreement: old @link?.agreement }, @link?.agreement, old outbox, outbox)
-  claim keeps_beat(old @link?.heartbeat, @link, now, old outbox, outbox)
+  claim keeps_limits(old self, self, now, old outbox, outbox)
+  claim reconnects_by_rule(old self, self, now)
+  claim acts_on(Reaction { agreement: old @link?.agreement }, old self, self, old outbox, outbox)
+  claim if has_moved_on(old self, self) {
+    has_run_out(old self, now)
+  } else {
+    keeps_beat(old @link?.heartbeat, @link, now, old outbox, outbox)
+      and @rendezvous.theirs == old @rendezvous.theirs
+  }
+
+  claim if old @failure is none {
+    @status() is not :failed(:hung_up | :peer_hung_up)
+  } else {
+    identical(outbox, old outbox)
+  }
 
   // A path is lost exactly when a ping has gone unanswered for `peer_timeout`.
   claim if (old self).status() is :connected(_) {
-    (@status() == :failed(:path_lost)) == (now >= lost_at(old self))
-      and lost_at(self) <= lost_at(old self)
+    reports_loss(self) == (now >= lost_at(old self))
+      and (has_moved_on(old self, self) or lost_at(self) <= lost_at(old self))
+  } else {
+    reports_loss(self) == reports_loss(old self)
+  }
+
+  // The wait for the peer's next offer ends on time.
+  claim if (old self).status() is :reconnecting(why) and old @rendezvous.theirs is none {
+    (@status() == :failed(why)) == (now >= old @rendezvous.offer_due)
   }
 
   if @failure is not none { return }
@@ -190,6 +212,18 @@ pub fn Session.tick(edit self, now: MonotonicTime, edit outbox: Outbox) {
 
 // Begins the next attempt if there's time for one, and otherwise fails.
 fn Session.end_attempt(edit self, now: MonotonicTime, edit outbox: Outbox) {
+  proved require @failure is none
+  claim only_meets(old outbox, outbox)
+  claim probes(outbox) == probes(old outbox) and adds_no_upkeep(old outbox, outbox)
+  claim reconnects_by_rule(old self, self, now)
+  claim if has_moved_on(old self, self) {
+    now < @rendezvous.offer_due
+      and @last_probe == pacer_of(old self).last_sent
+      and @status() == :reconnecting(reason_to_end(old self))
+  } else {
+    identical(self, Session { ..old self, failure: reason_to_end(old self) })
+  }
+
   timeout = @rendezvous.setup.options.reconnect_timeout else 0s
   (why, offer_due) = match @status() {
     :reconnecting(reported) => (reported, @rendezvous.offer_due)
@@ -202,7 +236,7 @@ fn Session.end_attempt(edit self, now: MonotonicTime, edit outbox: Outbox) {
     return
   }
 
-  last_probe = @link?.checklist.pacer.last_sent else @last_probe
+  last_probe = if @link is some(link) { link.checklist.pacer.last_sent } else { @last_probe }
   self = Session { rendezvous, loss: why, last_probe }
   @rendezvous.tick(now, edit outbox)
 }
@@ -232,19 +266,33 @@ pub fn Session.receive(
 ) -> [u8]? {
   from bytes
   claim never panics
-  claim is_paced(
-    pacer_of(old self),
-    pacer_of(self),
-    now,
-    probe_count(outbox) - probe_count(old outbox),
-  )
-  claim is_patient(old @link, @link, now, old outbox, outbox)
-  claim is_sparing(old @link, @link, now, hold_count(outbox) - hold_count(old outbox))
-  claim behaves(react(old self, arrival, bytes), @link?.agreement, old outbox, outbox)
+  claim keeps_limits(old self, self, now, old outbox, outbox)
+  claim reconnects_by_rule(old self, self, now)
+  claim acts_on(react(old self, arrival, bytes), old self, self, old outbox, outbox)
+  claim has_answered(react(old self, arrival, bytes), outbox)
+
+  // A packet for another attempt does nothing at all, and nor does any once the call has ended.
+  claim if old @failure is not none
+      or not (is_for_attempt(old self, bytes) or says_peer_left(old self, bytes)) {
+    result is none and identical(self, old self) and identical(outbox, old outbox)
+  }
+
+  // An attempt is left only when its time is up, or when the peer has left it without an offer.
+  claim if has_moved_on(old self, self) {
+    has_run_out(old self, now) or (says_peer_left(old self, bytes) and old @link is none)
+  }
+
+  // A goodbye on the chosen route, and nothing else, ends the call as a hang-up. It isn't answered.
+  claim if is_goodbye(old self, arrival, bytes) {
+    @status() == :failed(:peer_hung_up) and written(outbox) == written(old outbox)
+  } else {
+    old @failure is not none or @status() is not :failed(:hung_up | :peer_hung_up)
+  }
 
   // A payload is the body of a packet that the peer sealed, and it came over the agreed path.
   claim if result is some(payload) {
     is_authentic(old self, bytes)
+      and is_for_attempt(old self, bytes)
       and payload == bytes[packet.header_size..bytes.size - packet.tag_size]
       and @status() is :connected(path)
       and path.pair.near == arrival
@@ -252,22 +300,18 @@ pub fn Session.receive(
 
   // A packet that the peer didn't seal isn't taken for its offer, a signal or a sign of life.
   claim if not is_authentic(old self, bytes) {
-    @rendezvous.theirs == old @rendezvous.theirs
-      and behaves(
-        Reaction { agreement: old @link?.agreement },
-        @link?.agreement,
-        old outbox,
-        outbox,
-      )
-      and ((old self).status() is not :connected(_) or lost_at(self) <= lost_at(old self))
+    acts_on(Reaction { agreement: old @link?.agreement }, old self, self, old outbox, outbox)
+      and (has_moved_on(old self, self)
+        or (@rendezvous.theirs == old @rendezvous.theirs
+          and ((old self).status() is not :connected(_) or lost_at(self) <= lost_at(old self))))
   }
 
   // Only a pong on the chosen route shows that the path still works in both directions.
   spec heard = after_pong(old @link?.heartbeat, pong_in(old self, arrival, bytes))
 
-  claim keeps_beat(heard, @link, now, old outbox, outbox)
-  claim if @status() == :failed(:path_lost) and (old self).status() != @status() {
-    now >= lost_at(self)
+  claim has_moved_on(old self, self) or keeps_beat(heard, @link, now, old outbox, outbox)
+  claim if reports_loss(self) and not reports_loss(old self) {
+    now >= loss_time(heard, @rendezvous.setup.options)
   }
 
   if @failure is not none { return none }
@@ -295,6 +339,7 @@ pub fn Session.receive(
 pub fn Session.send(self, payload: [u8], edit outbox: Outbox) fails NotConnected {
   claim never panics
   claim fails == (@status() is not :connected(_))
+  claim if fails { identical(outbox, old outbox) }
   claim if @status() is :connected(path) {
     written(outbox)
       == written(old outbox) + [Written { route: path.pair.near, kind: :payload, signal: none }]
@@ -313,10 +358,88 @@ pub fn Session.hang_up(edit self, edit outbox: Outbox) {
   claim never panics
   claim @status()
     == if (old self).status() is :failed(why) { :failed(why) } else { :failed(:hung_up) }
+  claim identical(self, Session { ..old self, failure: @failure })
+  claim written(outbox)
+    == written(old outbox)
+      + goodbyes(if (old self).status() is :connected(path) { path.pair } else { none })
+  claim probes(outbox) == probes(old outbox) and adds_no_upkeep(old outbox, outbox)
 
   if @failure is not none { return }
   if edit @link is some(link) { link.say_goodbye(edit outbox) }
   @failure = :hung_up
+}
+
+internal spec fn has_moved_on(before: Session, after: Session) -> Bool {
+  after.rendezvous.attempt != before.rendezvous.attempt
+}
+
+spec fn reason_to_end(session: Session) -> Failure {
+  if session.status() is :connected(_) { :path_lost } else { session.loss else :no_path }
+}
+
+spec fn has_run_out(session: Session, now: MonotonicTime) -> Bool {
+  session.link is some(link) and now >= link.deadline()
+}
+
+// Whether a call kept to its attempt's limits on probes and holds. One that begins an attempt
+// writes neither, and remembers the last probe.
+internal spec fn keeps_limits(
+  before: Session,
+  after: Session,
+  now: MonotonicTime,
+  from: Outbox,
+  to: Outbox,
+) -> Bool {
+  if has_moved_on(before, after) {
+    return after.last_probe == pacer_of(before).last_sent
+      and probes(to) == probes(from)
+      and adds_no_upkeep(from, to)
+  }
+
+  is_paced(pacer_of(before), pacer_of(after), now, probe_count(to) - probe_count(from))
+    and is_patient(before.link, after.link, now, from, to)
+    and is_sparing(before.link, after.link, now, hold_count(to) - hold_count(from))
+}
+
+// Whether a call behaved in the attempt that it began in.
+internal spec fn acts_on(
+  reaction: Reaction,
+  before: Session,
+  after: Session,
+  from: Outbox,
+  to: Outbox,
+) -> Bool {
+  behaves(reaction, last_agreement(reaction, before, after), from, to)
+}
+
+// The Agreement of the attempt that a call began in, as the call left it.
+internal spec fn last_agreement(reaction: Reaction, before: Session, after: Session) -> Agreement? {
+  if has_moved_on(before, after) { reaction.agreement } else { after.link?.agreement }
+}
+
+// Whether a call began to reconnect, went on or gave up as `reconnect_timeout` says. That's left
+// open once the clock or the numbers have run out.
+spec fn reconnects_by_rule(before: Session, after: Session, now: MonotonicTime) -> Bool {
+  if now == MonotonicTime.distant_future() or before.rendezvous.attempt == u64.max_value() {
+    return true
+  }
+
+  timeout = before.rendezvous.setup.options.reconnect_timeout
+  due = before.rendezvous.offer_due
+  match (before.status(), after.status()) {
+    (:failed(_), _) | (_, :connected(_) | :failed(:peer_hung_up)) => true
+    (:reconnecting(why), :reconnecting(still)) => still == why
+      and after.rendezvous.offer_due == due
+      and (now < due or not has_moved_on(before, after))
+    (:reconnecting(why), status) => status == :failed(why) and now >= due
+    (_, :reconnecting(_)) => timeout is some(length) and after.rendezvous.offer_due == now + length
+    (_, :failed(:path_lost | :no_path)) => timeout is none
+    else => true
+  }
+}
+
+internal spec fn reports_loss(session: Session) -> Bool {
+  session.status() is :failed(:path_lost) | :reconnecting(:path_lost)
 }
 
 // What a packet does to a Session's Agreement, before the tick that follows it.
@@ -334,8 +457,12 @@ internal spec fn react(session: Session, arrival: Route, bytes: [u8]) -> Reactio
 
 // When the path will count as lost, unless a pong comes first.
 spec fn lost_at(session: Session) -> MonotonicTime {
-  since = session.link?.heartbeat.unanswered_since else return MonotonicTime.distant_future()
-  since + session.rendezvous.setup.options.peer_timeout
+  loss_time(session.link?.heartbeat, session.rendezvous.setup.options)
+}
+
+internal spec fn loss_time(heartbeat: Heartbeat?, options: Options) -> MonotonicTime {
+  since = heartbeat?.unanswered_since else return MonotonicTime.distant_future()
+  since + options.peer_timeout
 }
 
 // A packet's stamp, if it's a pong that came over the session's path.
@@ -344,6 +471,29 @@ internal spec fn pong_in(session: Session, arrival: Route, bytes: [u8]) -> Durat
   header = try packet.read_header(bytes)
   if header.kind is not :signal { return none }
   pong_on_path(try session.link, arrival, header, bytes)
+}
+
+internal spec fn is_goodbye(session: Session, arrival: Route, bytes: [u8]) -> Bool {
+  if session.failure is not none or bytes.size > 1 << 48 { return false }
+  header = packet.read_header(bytes) else return false
+  header.kind is :signal
+    and session.link is some(link)
+    and is_goodbye_on_path(link, arrival, header, bytes)
+}
+
+spec fn is_for_attempt(session: Session, bytes: [u8]) -> Bool {
+  bytes.size <= 1 << 48
+    and packet.read_header(bytes)?.room
+      == packet.room_of(session.rendezvous.setup.secret, session.rendezvous.attempt)
+}
+
+// Whether the peer sealed a packet for the room where this end waits in its current attempt.
+spec fn says_peer_left(session: Session, bytes: [u8]) -> Bool {
+  setup = session.rendezvous.setup
+  bytes.size <= 1 << 48
+    and packet.read_header(bytes) is some(header)
+    and header.room == packet.waiting_room_of(setup.secret, session.rendezvous.attempt, setup.side)
+    and packet.is_sealed_by(setup.side.other(), setup.secret, header, bytes)
 }
 
 // Whether a packet names the other side, and has the tag that the secret and the tickets give it.

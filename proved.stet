@@ -3,53 +3,103 @@
 
 import ./core/agreement { Agreement }
 import ./core/checklist { hold_gap }
-import ./core/conduct { Reaction }
+import ./core/conduct { Reaction, goodbyes, has_answered }
 import ./core/heartbeat { after_pong }
-import ./core/link { signal_in, unsealed }
+import ./core/link { keeps_beat, signal_in, unsealed }
 import ./core/offer { settle_role }
 import ./core/outbox { Written, direct_probe_count, hold_count, ping_stamps, probe_count, written }
 import ./core/packet { read_header }
-import ./holepunch { Options, Outbox, Pair, Route, Session, Setup, Side, pacer_of, pong_in, react }
+import ./holepunch {
+  Options, Outbox, Pair, Path, Route, Session, Setup, Side, acts_on, has_moved_on, is_goodbye,
+  keeps_limits, last_agreement, loss_time, pacer_of, pong_in, react, reports_loss,
+}
 import ./laws/pings {
   after_answer, after_writing, answering_keeps_track, is_waiting_for, no_pings, overdue_at,
   writing_keeps_track,
 }
 import ./laws/soundness {
-  View, a_payload_is_sound, are_sound, has_pinged, hearing_is_sound, ticking_is_sound,
+  View, a_payload_is_sound, are_sound, hanging_up_is_sound, has_pinged, hearing_is_sound,
+  ticking_is_sound,
 }
 
 // Anything that a Session's owner can ask of it.
-pub type Request = tick | receive(Route, List<u8>) | send(List<u8>)
+pub type Request = tick | receive(Route, List<u8>) | send(List<u8>) | hang_up
 
+// The claims gather what the runs below need to know of the four calls.
 fn perform(edit session: Session, now: MonotonicTime, request: Request, edit outbox: Outbox) {
+  spec heard = after_pong(old session.link?.heartbeat, pong_of(request, old session))
+  spec reaction = reaction_to(request, old session)
+
+  claim keeps_limits(old session, session, now, old outbox, outbox)
+  claim session.rendezvous.setup == old session.rendezvous.setup
+  claim if has_moved_on(old session, session) {
+    session.link is none and session.rendezvous.attempt == old session.rendezvous.attempt + 1
+  } else {
+    keeps_beat(heard, session.link, now, old outbox, outbox)
+  }
+
+  claim if (old session).status() is :connected(_) {
+    is_timely(session, request, now >= loss_time(heard, session.rendezvous.setup.options))
+  }
+
+  claim has_answered(reaction, outbox)
+  claim if (old session).status() is :failed(_) { identical(session, old session) }
+  claim if request is :hang_up {
+    identical(session.link, old session.link)
+      and not has_moved_on(old session, session)
+      and (written(outbox) == written(old outbox)
+        or (session.status() == :failed(:hung_up)
+          and written(outbox)
+            == written(old outbox) + goodbyes(session.link?.agreement.committed_pair())))
+  } else {
+    acts_on(reaction, old session, session, old outbox, outbox)
+  }
+
+  claim if session.status() == :failed(:peer_hung_up) and (old session).status() is not :failed(_) {
+    request is :receive(arrival, bytes) and is_goodbye(old session, arrival, bytes)
+  }
+
   match request {
     :tick => session.tick(now, edit outbox)
     :receive(arrival, bytes) => _ = session.receive(now, arrival, bytes, edit outbox)
     :send(payload) => session.send(payload, edit outbox) catch _ {}
+    :hang_up => session.hang_up(edit outbox)
   }
 }
 
-// Runs one Session through its whole life, and returns the time of each probe in its outboxes. The
-// packets may be forged, and the clock may jump either way.
+// The time of each probe that a Session has written, how many were in its current attempt, and what
+// `probes_sent` says.
+pub spec data Probes { times: List<MonotonicTime>, in_attempt: Int, reported: Int }
+
+// Runs one Session through its whole life, and returns the probes in its outboxes. The packets may
+// be forged, and the clock may jump either way. The run may stop anywhere, so every attempt keeps
+// to the budget.
 pub fn probe_times(
   start: MonotonicTime,
   setup: Setup,
   requests: [(MonotonicTime, Request)],
-) -> ProofOnly<List<MonotonicTime>> {
-  claim if succeeds { result.size <= setup.options.probe_budget }
-  claim if succeeds { are_apart(result, setup.options.pace) }
+) -> ProofOnly<Probes> {
+  claim if succeeds {
+    result.reported == result.in_attempt <= setup.options.probe_budget
+  }
+
+  claim if succeeds { are_apart(result.times, setup.options.pace) }
 
   var session = Session(start, setup)
   spec var times: List<MonotonicTime> = []
+  spec var in_attempt = 0
   for (now, request) in requests {
-    invariant times.size == pacer_of(session).sent and times.last() == pacer_of(session).last_sent
+    invariant in_attempt == pacer_of(session).sent and times.last() == pacer_of(session).last_sent
 
+    spec before = session
     var outbox = Outbox()
     perform(edit session, now, request, edit outbox)
     spec times += range_list(0, probe_count(outbox)).map(_ => now)
+    spec in_attempt = probe_count(outbox)
+      + if has_moved_on(before, session) { 0 } else { in_attempt }
   }
 
-  proof_only(times)
+  proof_only(Probes { times, in_attempt, reported: session.probes_sent() })
 }
 
 spec fn are_apart(times: [MonotonicTime], gap: Duration) -> Bool {
@@ -57,8 +107,8 @@ spec fn are_apart(times: [MonotonicTime], gap: Duration) -> Bool {
 }
 
 // Runs one Session through its whole life, as `probe_times` does. It writes a hold only while it
-// has found no way to its peer and has written its whole budget of probes. The hold comes at least
-// `keepalive`, `pace` and `retry` after the last probe and the last hold.
+// has found no way to its peer and has written its attempt's whole budget of probes. The hold comes
+// at least `keepalive`, `pace` and `retry` after the last probe and that attempt's last hold.
 pub fn holds_sparingly(
   start: MonotonicTime,
   setup: Setup,
@@ -79,9 +129,11 @@ pub fn holds_sparingly(
         and list.wake_at() >= min(at + hold_gap(options), list.deadline)
     }
 
+    spec before = session
     var outbox = Outbox()
     perform(edit session, now, request, edit outbox)
-    spec probes += probe_count(outbox)
+    spec probes = probe_count(outbox) + if has_moved_on(before, session) { 0 } else { probes }
+    spec last_hold = if has_moved_on(before, session) { none } else { last_hold }
     spec last_probe = if probe_count(outbox) > 0 { some(now) } else { last_probe }
     spec is_right = hold_count(outbox) == 0
       or (hold_count(outbox) == 1
@@ -110,7 +162,7 @@ spec fn has_rested(last: MonotonicTime?, now: MonotonicTime, options: Options) -
 pub type Pause = Duration where it >= 0s
 
 // Runs one Session, with a pause before each request. If it has given up on direct pairs, every
-// direct probe that it wrote has had `reply_timeout` to be answered. That holds wherever the run
+// direct probe of that attempt has had `reply_timeout` to be answered. That holds wherever the run
 // stops, so it doesn't write one after giving up either.
 pub fn waits_for_replies(
   start: MonotonicTime,
@@ -131,8 +183,10 @@ pub fn waits_for_replies(
     }
 
     now += pause
+    spec before = session
     var outbox = Outbox()
     perform(edit session, now, request, edit outbox)
+    spec last_direct = if has_moved_on(before, session) { none } else { last_direct }
     spec last_direct = if direct_probe_count(outbox, setup.servers.relay) > 0 {
       some(now)
     } else {
@@ -154,7 +208,7 @@ spec fn has_given_up(session: Session) -> Bool {
 }
 
 // Runs one Session through its whole life, and applies the rule for pongs to the packets that it
-// writes and is given. The clock may jump either way.
+// writes and is given in each attempt. The clock may jump either way.
 pub fn counts_pongs(
   start: MonotonicTime,
   setup: Setup,
@@ -169,48 +223,66 @@ pub fn counts_pongs(
     invariant is_right and is_waiting_for(session.link?.heartbeat, pings)
 
     spec before = session
-    spec pong = if request is :receive(arrival, bytes) {
-      pong_in(session, arrival, bytes)
-    } else {
-      none
-    }
-
+    spec pong = pong_of(request, session)
     spec heard = after_answer(pings, pong)
     proof answering_keeps_track(before.link?.heartbeat, pings, pong)
+    prove overdue_at(heard, setup.options.peer_timeout)
+      == loss_time(after_pong(before.link?.heartbeat, pong), session.rendezvous.setup.options)
     var outbox = Outbox()
     perform(edit session, now, request, edit outbox)
-    spec pings = after_writing(heard, now, ping_stamps(outbox))
-    proof writing_keeps_track(
-      after_pong(before.link?.heartbeat, pong),
-      session.link?.heartbeat,
-      heard,
+    spec pings = after_writing(
+      if has_moved_on(before, session) { no_pings() } else { heard },
       now,
       ping_stamps(outbox),
     )
 
+    prove if not has_moved_on(before, session) {
+      is_waiting_for(session.link?.heartbeat, pings)
+    } by {
+      writing_keeps_track(
+        after_pong(before.link?.heartbeat, pong),
+        session.link?.heartbeat,
+        heard,
+        now,
+        ping_stamps(outbox),
+      )
+    }
+
     // An answer to a closed ping, however often it's repeated, can't pass for one to an open ping.
     spec is_unambiguous = every stamp in pings.open { not pings.closed.has(stamp) }
 
-    // The path is lost at the first tick that finds an open ping overdue, and never any sooner.
     spec is_overdue = now >= overdue_at(heard, setup.options.peer_timeout)
-    spec is_timely = if session.status() == :failed(:path_lost) {
-      is_overdue
-    } else {
-      not is_overdue or request is not :tick
-    }
-
-    spec is_right = is_unambiguous and (before.status() is not :connected(_) or is_timely)
+    prove is_unambiguous
+    spec is_right = is_unambiguous
+      and (before.status() is not :connected(_) or is_timely(session, request, is_overdue))
   }
 
   proof_only(is_right)
 }
 
-// The outbox is never drained, so it has every packet that this end has sent. `heard` has an entry
-// for each signal that reached this end: the route that it arrived on, and the one it was sent on.
+// The path is lost at the first tick that finds an open ping overdue, and never any sooner.
+spec fn is_timely(session: Session, request: Request, is_overdue: Bool) -> Bool {
+  if reports_loss(session) { is_overdue } else { not is_overdue or request is not :tick }
+}
+
+spec fn pong_of(request: Request, session: Session) -> Duration? {
+  :receive(arrival, bytes) = request else return none
+  pong_in(session, arrival, bytes)
+}
+
+// One end, and the record of one of its attempts, which is kept after the end has left it.
 pub data End {
   session: Session,
+  attempt: u64,
+  // This is never drained, so it has every packet that this end has sent in that attempt.
   outbox: Outbox = Outbox(),
+  // An entry for each signal that reached this end in that attempt: the route that it arrived on,
+  // and the one it was sent on.
   heard: ProofOnly<List<Pair>> = proof_only([]),
+  // That attempt's Agreement, as it is now or as it was left.
+  agreement: ProofOnly<Agreement?> = proof_only(none),
+  // Each path with that number that `status` has reported.
+  paths: ProofOnly<List<Path>> = proof_only([]),
 }
 
 // `is_genuine` is whether the run got by without a forgery, as `is_from_peer` and `knows_ticket`
@@ -222,8 +294,9 @@ pub data Run { technician: End, customer: End, is_genuine: ProofOnly<Bool> }
 pub data Step { side: Side, now: MonotonicTime, request: Request, sent_on: Route }
 
 // Runs both Sessions of a call, with any options. Each may be handed any bytes, on any route and at
-// any time, so packets may be lost, repeated, delayed, altered and misrouted.
-pub fn run(start: MonotonicTime, first: Setup, second: Setup, steps: [Step]) -> Run {
+// any time, so packets may be lost, repeated, delayed, altered and misrouted. The claims are about
+// one attempt, which may be any of them.
+pub fn run(start: MonotonicTime, first: Setup, second: Setup, attempt: u64, steps: [Step]) -> Run {
   require first.side is :technician and second.side is :customer
   require first.servers.relay == second.servers.relay
   claim if succeeds and result.is_genuine {
@@ -231,13 +304,20 @@ pub fn run(start: MonotonicTime, first: Setup, second: Setup, steps: [Step]) -> 
       and keeps_rules(result.customer, result.technician)
       and answers_real_pings(result.technician, result.customer)
       and answers_real_pings(result.customer, result.technician)
+      and report_one_pair(result.technician, result.customer)
+      and heeds_real_goodbyes(result.technician, result.customer)
+      and heeds_real_goodbyes(result.customer, result.technician)
   }
 
-  var technician = End { session: Session(start, first) }
-  var customer = End { session: Session(start, second) }
+  var technician = End { session: Session(start, first), attempt }
+  var customer = End { session: Session(start, second), attempt }
   spec var is_genuine = true
   for step in steps {
+    invariant is_recorded(technician) and is_recorded(customer)
     invariant if is_genuine { is_in_step(technician, customer) }
+    invariant if is_genuine {
+      heeds_real_goodbyes(technician, customer) and heeds_real_goodbyes(customer, technician)
+    }
 
     if step.side is :technician {
       spec is_genuine = is_genuine and is_from_peer(step, technician, customer)
@@ -257,16 +337,22 @@ pub fn run(start: MonotonicTime, first: Setup, second: Setup, steps: [Step]) -> 
     rules_follow(technician, customer)
   }
 
+  prove if is_genuine {
+    keeps_rules(customer, technician) and answers_real_pings(customer, technician)
+  } by {
+    rules_follow(customer, technician)
+  }
+
   Run { technician, customer, is_genuine: proof_only(is_genuine) }
 }
 
 spec fn keeps_rules(end: End, peer: End) -> Bool {
   opaque
 
-  link = end.session.link else return end.session.status() is not :connected(_)
-  pair = link.agreement.choice else return end.session.status() is not :connected(_)
+  agreement = end.agreement else return end.paths.is_empty()
+  pair = agreement.choice else return end.paths.is_empty()
   flipped = Pair { near: pair.far, far: pair.near }
-  other = peer.session.link else return false
+  other = peer.agreement else return false
   relay = end.session.rendezvous.setup.servers.relay
   is_relayed = relay == pair.near.remote or relay == pair.far.remote
 
@@ -274,20 +360,33 @@ spec fn keeps_rules(end: End, peer: End) -> Bool {
   has_crossed = end.heard.has(pair) and peer.heard.has(flipped)
 
   // Once an end has committed to a pair, the other holds the same one.
-  is_shared = not link.agreement.is_committed or other.agreement.choice == flipped
+  is_shared = not agreement.is_committed or other.choice == flipped
 
   // If the relay was chosen, each end has given up on direct pairs without verifying one.
-  is_last_resort =
-    not is_relayed or (found_nothing(link.agreement) and found_nothing(other.agreement))
+  is_last_resort = not is_relayed or (found_nothing(agreement) and found_nothing(other))
 
   // The path that the owner is given is that choice, once it's committed.
-  is_reported = if end.session.status() is :connected(path) {
-    link.agreement.is_committed and path.pair == pair and path.is_relayed == is_relayed
-  } else {
-    true
+  is_reported = every path in end.paths {
+    agreement.is_committed and path.pair == pair and path.is_relayed == is_relayed
   }
 
   has_crossed and is_shared and is_last_resort and is_reported
+}
+
+// Paths with the same number are the same pair, whenever each was reported.
+spec fn report_one_pair(end: End, peer: End) -> Bool {
+  every ours in end.paths {
+    every theirs in peer.paths {
+      ours.pair.near == theirs.pair.far and ours.pair.far == theirs.pair.near
+    }
+  }
+}
+
+// An end says that its peer has hung up only if it has.
+spec fn heeds_real_goodbyes(end: End, peer: End) -> Bool {
+  not is_current(end)
+    or end.session.status() != :failed(:peer_hung_up)
+    or peer.session.status() == :failed(:hung_up)
 }
 
 // Each pong that an end has written repeats the stamp of a ping that its peer has written.
@@ -303,7 +402,8 @@ spec fn found_nothing(agreement: Agreement) -> Bool {
   agreement.has_given_up and agreement.direct is none
 }
 
-// The proof assumes that a signal or a payload with the right tag is one that the peer has sent.
+// The proof assumes that a signal or a payload with the right tag and an attempt's room is one that
+// the peer has sent in that attempt.
 spec fn is_from_peer(step: Step, end: End, peer: End) -> Bool {
   packet = taken(step, end) else return true
   written(peer.outbox).has(packet)
@@ -315,10 +415,11 @@ spec fn knows_ticket(end: End, peer: End) -> Bool {
   offer.ticket == peer.session.rendezvous.setup.ticket
 }
 
-// The signal or the payload that a step brings, if its tag is right.
+// The signal or the payload that a step brings, in the recorded attempt, if its tag is right.
 spec fn taken(step: Step, end: End) -> Written? {
   :receive(_, bytes) = step.request else return none
   if bytes.size > 1 << 48 or end.session.status() is :failed(_) { return none }
+  if not is_current(end) { return none }
   link = try end.session.link
   header = try read_header(bytes)
   match header.kind {
@@ -336,14 +437,73 @@ spec fn taken(step: Step, end: End) -> Written? {
   }
 }
 
+spec fn is_current(end: End) -> Bool { end.session.rendezvous.attempt == end.attempt }
+
+// How an end's record follows from its Session.
+spec fn is_recorded(end: End) -> Bool {
+  relay = end.session.rendezvous.setup.servers.relay
+  (not is_current(end) or end.agreement == end.session.link?.agreement)
+    and (end.session.rendezvous.attempt >= end.attempt or end.agreement is none)
+    and (end.agreement is none or end.agreement?.relay == relay)
+    and (every path in end.paths {
+      end.agreement is some(agreement)
+        and agreement.committed_pair() == path.pair
+        and path.is_relayed == path.pair.goes_through(relay)
+    })
+    and (end.session.status() == :failed(:hung_up) or not has_said_goodbye(end))
+}
+
+spec fn has_said_goodbye(end: End) -> Bool {
+  any packet in written(end.outbox) { packet.signal is some(:about(:goodbye, _)) }
+}
+
 fn apply(edit end: End, peer: End, step: Step) {
+  proved require is_recorded(end) and is_recorded(peer)
+  claim is_recorded(end)
   claim end.session.rendezvous.setup == old end.session.rendezvous.setup
+  claim if (old end.session).status() is :failed(_) { identical(end.session, old end.session) }
   claim if is_in_step(old end, peer)
       and is_from_peer(step, old end, peer)
       and knows_ticket(end, peer) {
     is_in_step(end, peer)
   }
 
+  claim if heeds_real_goodbyes(old end, peer) and is_from_peer(step, old end, peer) {
+    heeds_real_goodbyes(end, peer)
+  }
+
+  if end.session.rendezvous.attempt == end.attempt {
+    apply_in_attempt(edit end, peer, step)
+  } else {
+    var unrecorded = Outbox()
+    perform(edit end.session, step.now, step.request, edit unrecorded)
+  }
+
+  end.paths = proof_only(
+    if end.session.status() is :connected(path) and path.attempt == end.attempt {
+      end.paths + [path]
+    } else {
+      end.paths
+    }
+  )
+}
+
+fn apply_in_attempt(edit end: End, peer: End, step: Step) {
+  proved require is_current(end) and is_recorded(end) and is_recorded(peer)
+  claim is_recorded(end) and end.attempt == old end.attempt
+  claim end.session.rendezvous.setup == old end.session.rendezvous.setup
+  claim if (old end.session).status() is :failed(_) { identical(end.session, old end.session) }
+  claim if heeds_real_goodbyes(old end, peer) and is_from_peer(step, old end, peer) {
+    heeds_real_goodbyes(end, peer)
+  }
+
+  claim if is_in_step(old end, peer)
+      and is_from_peer(step, old end, peer)
+      and knows_ticket(end, peer) {
+    is_in_step(end, peer)
+  }
+
+  spec session = end.session
   spec before = view(end, peer)
   spec other = view(peer, end)
   spec packet = taken(step, end)
@@ -360,6 +520,11 @@ fn apply(edit end: End, peer: End, step: Step) {
   }
 
   perform(edit end.session, step.now, step.request, edit end.outbox)
+  end.agreement = proof_only(last_agreement(reaction, session, end.session))
+
+  prove if session.link?.agreement.committed_pair() is some(pair) {
+    end.agreement?.committed_pair() == pair
+  }
 
   spec reacted = View {
     agreement: reaction.agreement else before.agreement,
@@ -383,7 +548,11 @@ fn apply(edit end: End, peer: End, step: Step) {
   }
 
   prove if is_fair and knows_ticket(end, peer) { are_sound(view(end, peer), other) } by {
-    ticking_is_sound(reacted, other, view(end, peer))
+    if step.request is :hang_up {
+      hanging_up_is_sound(before, other, view(end, peer))
+    } else {
+      ticking_is_sound(reacted, other, view(end, peer))
+    }
   }
 }
 
@@ -397,7 +566,7 @@ spec fn view(end: End, peer: End) -> View {
   setup = end.session.rendezvous.setup
   role = settle_role(setup.side, setup.ticket, peer.session.rendezvous.setup.ticket)
   View {
-    agreement: end.session.link?.agreement else Agreement(role, setup.servers.relay),
+    agreement: end.agreement else Agreement(role, setup.servers.relay),
     sent: written(end.outbox),
     heard: end.heard,
   }
@@ -405,11 +574,12 @@ spec fn view(end: End, peer: End) -> View {
 
 spec fn is_in_step(end: End, peer: End) -> Bool {
   are_sound(view(end, peer), view(peer, end))
-    and (end.session.link is not none or end.heard.is_empty())
-    and (peer.session.link is not none or peer.heard.is_empty())
+    and (end.agreement is not none or end.heard.is_empty())
+    and (peer.agreement is not none or peer.heard.is_empty())
 }
 
 proof fn rules_follow(end: End, peer: End) {
+  require is_recorded(end)
   require is_in_step(end, peer) or is_in_step(peer, end)
   claim keeps_rules(end, peer) and answers_real_pings(end, peer)
 }

@@ -52,6 +52,7 @@ pub fn Checklist.new(
   relay: Route?,
   last_probe: MonotonicTime? = none,
 ) -> Checklist {
+  proved require last_probe is none or options.probe_budget > 0
   claim result.pacer.budget == options.probe_budget and result.pacer.pace == options.pace
   claim result.pacer.sent == 0 and result.pacer.last_sent == last_probe
   claim result.options == options and result.relay == relay

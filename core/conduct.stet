@@ -3,7 +3,7 @@
 
 import ./agreement { Agreement }
 import ./outbox { Outbox, Written, written }
-import ./routes { Route }
+import ./routes { Pair, Route }
 import ./signal { Signal }
 
 // An end's Agreement once it has taken a packet, and the answer that it owes. An end has no
@@ -52,6 +52,18 @@ pub spec fn at_most_gives_up(before: Agreement?, after: Agreement?) -> Bool {
 
 pub spec fn is_answer(packet: Written, answer: Signal?) -> Bool {
   answer is some(signal) and packet == Written { route: signal.route(), kind: :signal, signal }
+}
+
+pub spec fn has_answered(reaction: Reaction, outbox: Outbox) -> Bool {
+  signal = reaction.answer else return true
+  written(outbox).has(Written { route: signal.route(), kind: :signal, signal })
+}
+
+// What an end writes as it hangs up, if it has this path.
+pub spec fn goodbyes(path: Pair?) -> [Written] {
+  pair = path else return []
+  goodbye = Written { route: pair.near, kind: :signal, signal: :about(:goodbye, pair) }
+  [goodbye, goodbye, goodbye]
 }
 
 // Whether an end may send this without being asked.

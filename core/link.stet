@@ -6,7 +6,7 @@ import ./agreement { Agreement }
 import ./candidates { direct_routes, mutual_sweep }
 import ./channel { Channel }
 import ./checklist { Checklist, first_hold_waits, is_hold_due }
-import ./conduct { Reaction, after_payload, after_signal, behaves }
+import ./conduct { Reaction, after_payload, after_signal, behaves, goodbyes }
 import ./heartbeat { Heartbeat, after_pong, at_most_pings }
 import ./offer { Offer, settle_role }
 import ./options { Options, Setup }
@@ -67,6 +67,7 @@ pub fn Link.new(
   room: u64,
   last_probe: MonotonicTime?,
 ) -> Link {
+  proved require last_probe is none or setup.options.probe_budget > 0
   claim result.options == setup.options
   claim result.transmitter.channel.side == setup.side and result.transmitter.channel.room == room
   claim if mine.ticket == setup.ticket {
@@ -76,6 +77,7 @@ pub fn Link.new(
   claim result.agreement
     == Agreement(settle_role(setup.side, mine.ticket, theirs.ticket), setup.servers.relay)
   claim result.heartbeat.unanswered_since is none
+  claim now < result.deadline() or now == MonotonicTime.distant_future()
   claim result.transmitter.probes_sent == 0 and result.checklist.pacer.last_sent == last_probe
 
   role = settle_role(setup.side, mine.ticket, theirs.ticket)
@@ -225,6 +227,9 @@ pub fn Link.send_payload(self, payload: [u8], edit outbox: Outbox) -> Bool {
 
 // Sends nothing if this end hasn't committed to a path.
 pub fn Link.say_goodbye(edit self, edit outbox: Outbox) {
+  claim identical(self, old self)
+  claim written(outbox) == written(old outbox) + goodbyes(@agreement.committed_pair())
+
   pair = @agreement.committed_pair() else return
   for _ in 0..goodbye_copies { @transmitter.send(:about(:goodbye, pair), edit outbox) }
 }

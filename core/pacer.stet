@@ -9,12 +9,14 @@ pub type Pacer {
   pub readonly last_sent: MonotonicTime? = none,
 }
   claim @sent <= @budget
+  claim @last_sent is none or @budget > 0
   claim every method {
     @budget == old @budget and @pace == old @pace and @sent >= old @sent
   }
 
 // `last_sent` is when the last probe of an earlier attempt went out.
 pub fn Pacer.new(budget: u32, pace: Duration, last_sent: MonotonicTime?) -> Pacer {
+  proved require last_sent is none or budget > 0
   claim result.budget == budget and result.pace == pace and result.sent == 0
   claim result.last_sent == last_sent
 

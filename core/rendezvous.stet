@@ -41,8 +41,11 @@ pub type Rendezvous {
   stuck_at: MonotonicTime = MonotonicTime.distant_future(),
 }
   claim @channel.side == @setup.side and @channel.key == @setup.secret
+  claim @attempt >= 1 and @channel.room == room_of(@setup.secret, @attempt)
   claim if @stage is :offering(mine) { mine.ticket == @setup.ticket }
-  claim every method { @setup == old @setup }
+  claim every method {
+    @setup == old @setup and @attempt == old @attempt and @offer_due == old @offer_due
+  }
   claim every method { old @theirs is none or @theirs == old @theirs }
 
 pub fn Rendezvous.new(now: MonotonicTime, take setup: Setup, primary: Endpoint) -> Rendezvous {
@@ -62,6 +65,8 @@ fn begin(
   attempt: u64,
   offer_due: MonotonicTime,
 ) -> Rendezvous {
+  proved require attempt >= 1
+
   channel = Channel { side: setup.side, room: room_of(setup.secret, attempt), key: setup.secret }
   Rendezvous { setup, primary, attempt, offer_due, channel, next_retry: now }
 }

@@ -1,7 +1,9 @@
 // The invariant behind the rules of agreement in proved.stet, and why each step keeps it.
 
 import ../core/agreement { Agreement }
-import ../core/conduct { after_giving_up, after_payload, after_signal, is_answer, may_send }
+import ../core/conduct {
+  after_giving_up, after_payload, after_signal, goodbyes, is_answer, may_send,
+}
 import ../core/outbox { Written }
 import ../core/routes { Pair, Route }
 import ../core/signal { Signal }
@@ -49,6 +51,12 @@ pub proof fn ticking_is_sound(end: View, peer: View, next: View) {
   require next.agreement == end.agreement or next.agreement == after_giving_up(end.agreement)
   require every packet in end.sent { next.sent.has(packet) }
   require every packet in next.sent { end.sent.has(packet) or may_send(next.agreement, packet) }
+  claim are_sound(next, peer)
+}
+
+pub proof fn hanging_up_is_sound(end: View, peer: View, next: View) {
+  require are_sound(end, peer) and next.agreement == end.agreement and next.heard == end.heard
+  require next.sent == end.sent or next.sent == end.sent + goodbyes(end.agreement.committed_pair())
   claim are_sound(next, peer)
 }
 
