@@ -220,14 +220,14 @@ pub fn counts_pongs(
   spec var pings = no_pings()
   spec var is_right = true
   for (now, request) in requests {
+    // The Heartbeat always stands for the current attempt's pings.
     invariant is_right and is_waiting_for(session.link?.heartbeat, pings)
+    invariant session.rendezvous.setup == setup
 
     spec before = session
     spec pong = pong_of(request, session)
     spec heard = after_answer(pings, pong)
     proof answering_keeps_track(before.link?.heartbeat, pings, pong)
-    prove overdue_at(heard, setup.options.peer_timeout)
-      == loss_time(after_pong(before.link?.heartbeat, pong), session.rendezvous.setup.options)
     var outbox = Outbox()
     perform(edit session, now, request, edit outbox)
     spec pings = after_writing(
@@ -252,7 +252,6 @@ pub fn counts_pongs(
     spec is_unambiguous = every stamp in pings.open { not pings.closed.has(stamp) }
 
     spec is_overdue = now >= overdue_at(heard, setup.options.peer_timeout)
-    prove is_unambiguous
     spec is_right = is_unambiguous
       and (before.status() is not :connected(_) or is_timely(session, request, is_overdue))
   }
