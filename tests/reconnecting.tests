@@ -235,3 +235,13 @@ test "the pace holds from one attempt to the next" {
   probes = wire.sent.filter(sent => sent.side == side and is_probe(sent.bytes))
   expect probes.size == 2 and probes[1].at - probes[0].at == 20s
 }
+
+test "a call survives 300 restarts, each while the last attempt's seats are still held" {
+  var wire = ongoing(Scenario { technician: each(Behavior {}, scattered) })
+  role = wire.call.sessions[0].role()
+  for restarts in u64(1)..=300 {
+    wire.call.network.restart_gateway(Side.all[Int(restarts % 2)])
+    wire.run_for(35s)
+    expect wire.shared_path()?.attempt == restarts + 1 and wire.call.sessions[0].role() == role
+  }
+}
