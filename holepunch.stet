@@ -271,7 +271,8 @@ pub fn Session.receive(
   claim acts_on(react(old self, arrival, bytes), old self, self, old outbox, outbox)
   claim has_answered(react(old self, arrival, bytes), outbox)
 
-  // A packet for another attempt does nothing at all, and nor does any once the call has ended.
+  // Any other attempt's packet does nothing at all, unless it's a hello from the next. Nor does any
+  // packet once the call has ended.
   claim if old @failure is not none
       or not (is_for_attempt(old self, bytes) or says_peer_left(old self, bytes)) {
     result is none and identical(self, old self) and identical(outbox, old outbox)
@@ -328,6 +329,8 @@ pub fn Session.receive(
       if link.receive_signal(arrival, header, bytes, edit outbox) { @failure = :peer_hung_up }
     }
     :payload => if edit @link is some(link) { return link.receive_payload(arrival, header, bytes) }
+    // The peer sent it from the attempt before, and is moved on by this end's next hello.
+    :knock => return none
   }
 
   @tick(now, edit outbox)
@@ -449,7 +452,7 @@ internal spec fn react(session: Session, arrival: Route, bytes: [u8]) -> Reactio
   link = session.link else return ignored
   header = packet.read_header(bytes) else return ignored
   match header.kind {
-    :locate | :hello | :offer => ignored
+    :locate | :hello | :offer | :knock => ignored
     :signal => react_to_signal(link, arrival, header, bytes)
     :payload => react_to_payload(link, arrival, header, bytes)
   }
@@ -481,18 +484,22 @@ internal spec fn is_goodbye(session: Session, arrival: Route, bytes: [u8]) -> Bo
     and is_goodbye_on_path(link, arrival, header, bytes)
 }
 
+// A knock has the room of the attempt after its sender's.
 spec fn is_for_attempt(session: Session, bytes: [u8]) -> Bool {
   bytes.size <= 1 << 48
-    and packet.read_header(bytes)?.room
-      == packet.room_of(session.rendezvous.setup.secret, session.rendezvous.attempt)
+    and packet.read_header(bytes) is some(header)
+    and header.kind is not :knock
+    and header.room == packet.room_of(session.rendezvous.setup.secret, session.rendezvous.attempt)
 }
 
-// Whether the peer sealed a packet for the room where this end waits in its current attempt.
+// Whether this is a hello that the peer sealed for the next attempt.
 spec fn says_peer_left(session: Session, bytes: [u8]) -> Bool {
   setup = session.rendezvous.setup
+  next = session.rendezvous.attempt.checked_add(1) else return false
   bytes.size <= 1 << 48
     and packet.read_header(bytes) is some(header)
-    and header.room == packet.waiting_room_of(setup.secret, session.rendezvous.attempt, setup.side)
+    and header.kind is :hello
+    and header.room == packet.room_of(setup.secret, next)
     and packet.is_sealed_by(setup.side.other(), setup.secret, header, bytes)
 }
 
@@ -503,7 +510,7 @@ spec fn is_authentic(session: Session, bytes: [u8]) -> Bool {
   header = packet.read_header(bytes) else return false
   peer = setup.side.other()
   match header.kind {
-    :locate => false
+    :locate | :knock => false
     :hello | :offer => packet.is_sealed_by(peer, setup.secret, header, bytes)
     :signal | :payload => session.rendezvous.theirs is some(offer)
       and packet.is_sealed_by(peer, call_key(setup, offer.ticket), header, bytes)

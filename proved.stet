@@ -422,7 +422,7 @@ spec fn taken(step: Step, end: End) -> Written? {
   link = try end.session.link
   header = try read_header(bytes)
   match header.kind {
-    :locate | :hello | :offer => none
+    :locate | :hello | :offer | :knock => none
     :signal => Written {
       route: step.sent_on,
       kind: :signal,

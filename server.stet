@@ -2,7 +2,8 @@
 // or reads more than a packet's header, and none sends more bytes than it receives.
 //
 // - A mirror tells an end which address its packet came from.
-// - A meeting server passes greetings and offers between the two ends in a room.
+// - A meeting server passes greetings and offers between the two ends in a room. An end that only
+//   knocks is given a seat just if its peer is already there.
 // - A relay passes on everything after that, for ends that have no direct path.
 
 pub module
@@ -68,6 +69,7 @@ fn Server.forward(edit self, now: MonotonicTime, from: Endpoint, header: Header)
     @next_sweep = now + @limits.seat_timeout
   }
 
+  if header.kind is :knock and not @is_peer_seated(now, header) { return :peer_is_absent }
   if @rooms.size >= @limits.max_rooms and not @rooms.has(header.room) { return :too_many_rooms }
   edit room = @rooms.get_or_insert(header.room, [none, none])
 
@@ -79,6 +81,11 @@ fn Server.forward(edit self, now: MonotonicTime, from: Endpoint, header: Header)
   room[Int(header.side)] = Seat { occupant: from, expires: now + @limits.seat_timeout }
   peer = occupant(room[Int(header.side.other())], now) else return :peer_is_absent
   :send_to(peer)
+}
+
+fn Server.is_peer_seated(self, now: MonotonicTime, header: Header) -> Bool {
+  room = @rooms.get(header.room) else return false
+  occupant(room[Int(header.side.other())], now) is not none
 }
 
 fn occupant(seat: Seat?, now: MonotonicTime) -> Endpoint? {

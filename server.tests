@@ -35,7 +35,7 @@ test "each service takes only its own kinds of packet" {
   (service, kind) = (each(Service.all), each(Kind.all))
   var server = Server(service), bytes = packet_of(kind, :customer, 1)
   is_its_own = (service, kind) is (:mirror, :locate)
-    | (:meeting, :hello | :offer)
+    | (:meeting, :hello | :offer | :knock)
     | (:relay, :signal | :payload)
   expect (server.receive(time(0s), ann, edit bytes) != :not_for_this_server) == is_its_own
 }
@@ -56,6 +56,32 @@ test "a seat can't be taken over until its occupant has gone quiet" {
   expect server.relay(119s, bo, :customer) == :send_to(ann)
   expect server.relay(2m, bo, :customer) == :peer_is_absent
   expect server.relay(2m, stranger, :technician) == :send_to(bo)
+}
+
+fn Server.meet(edit self, elapsed: Duration, from: Endpoint, kind: Kind, side: Side) -> Verdict {
+  var bytes = packet_of(kind, side, 1)
+  @receive(time(elapsed), from, edit bytes)
+}
+
+test "a knock takes a seat only if the peer is there, and never one that's held" {
+  var server = Server(:meeting)
+  expect server.meet(0s, stranger, :knock, :customer) == :peer_is_absent
+  expect server.meet(0s, stranger, :knock, :technician) == :peer_is_absent
+  expect server.rooms.is_empty()
+
+  expect server.meet(0s, ann, :hello, :technician) == :peer_is_absent
+  expect server.meet(0s, bo, :knock, :customer) == :send_to(ann)
+  expect server.meet(0s, stranger, :knock, :customer) == :seat_is_taken
+  expect server.meet(1m, ann, :hello, :technician) == :send_to(bo)
+}
+
+test "a knock takes no seat beside a peer that has gone quiet" {
+  var server = Server(:meeting)
+  _ = server.meet(0s, stranger, :knock, :customer)
+  _ = server.meet(1m, ann, :hello, :technician)
+  _ = server.meet(2m, stranger, :knock, :technician)
+  expect server.meet(3m, stranger, :knock, :customer) == :peer_is_absent
+  expect server.meet(3m, bo, :hello, :customer) == :peer_is_absent
 }
 
 test "a full server keeps serving its rooms, and frees the abandoned ones" {

@@ -35,24 +35,18 @@ pub table Kind | service: Service {
   offer        | :meeting
   signal       | :relay
   payload      | :relay
+  knock        | :meeting
 }
 
 pub data Header { kind: Kind, side: Side, room: u64 }
 
 // Each attempt has its own room. So it finds the servers' seats free, and since the tag covers the
 // room, no packet from another attempt can pass for one of its own.
-pub fn room_of(secret: Key, attempt: u64) -> u64 { derive_room(secret, 'r', attempt) }
-
-// Where an end that's stuck in this attempt is told that its peer has left it. Each side has its
-// own, so the peer's seat there is free even if the peer was stuck itself, at another address.
-pub fn waiting_room_of(secret: Key, attempt: u64, stuck: Side) -> u64 {
-  derive_room(secret, if stuck is :technician { 't' } else { 'c' }, attempt)
-}
-
+//
 // The labels here and in `link_key` begin with a letter. No kind's number is one, so a derived
 // value is never some packet's tag.
-fn derive_room(secret: Key, letter: u8, attempt: u64) -> u64 {
-  var label = [letter; 9]
+pub fn room_of(secret: Key, attempt: u64) -> u64 {
+  var label = [u8('r'); 9]
   label.store_be64(1, attempt)
   siphash(secret, label)
 }

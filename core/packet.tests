@@ -74,12 +74,7 @@ test "the room shows no part of the secret, and the link key has two different h
   expect room_of(other, 1) != room_of(secret, 1)
 }
 
-test "each attempt has three rooms of its own" (secret: Key) {
-  var rooms = Set<u64>()
-  for attempt in u64(1)..=1000 {
-    rooms.add(room_of(secret, attempt))
-    for side in Side.all { rooms.add(waiting_room_of(secret, attempt, side)) }
-  }
-
-  expect rooms.size == 3000
+test "each attempt has a room of its own" (secret: Key) {
+  rooms = List.filled_by(1000, i => room_of(secret, u64(i + 1)))
+  expect Set.of(rooms).size == 1000
 }

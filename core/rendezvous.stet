@@ -7,9 +7,9 @@
 //
 // An end leaves an attempt only once the peer has made an offer in it or has left it, so the two
 // are never more than one attempt apart. But the peer may never have got this end's offer, and
-// would wait for it in vain. So an end whose offer has gone unanswered also sits in a waiting room,
-// and an end that has begun a new attempt calls there until it hears from its peer. Neither can use
-// the other attempt's own room for that, since a seat there could belong to an old address.
+// would wait for it in vain. So an end whose offer has gone unanswered also knocks at the next
+// attempt's room, and moves on if it's greeted from there. A knock takes a seat only once the peer
+// is in that room, so it leaves none behind to delay the attempt after a later loss.
 
 import addr { Endpoint }
 import ./channel { Channel }
@@ -17,9 +17,9 @@ import ./conduct { only_meets }
 import ./offer { Offer, offer_bytes, read_offer }
 import ./options { Setup }
 import ./outbox { Outbox, adds_no_upkeep, probes }
-import ./packet { Header, endpoint_size, header_size, is_sealed_by, room_of, waiting_room_of }
+import ./packet { Header, endpoint_size, header_size, is_sealed_by, room_of }
 import ./prediction { measure, mirror_count }
-import ./routes { Route, Side }
+import ./routes { Route }
 
 // `gathering` holds the time at which to stop waiting for the mirrors.
 type Stage = waiting | gathering(MonotonicTime) | offering(Offer)
@@ -103,27 +103,22 @@ pub fn Rendezvous.tick(edit self, now: MonotonicTime, edit outbox: Outbox) {
   if @offers() is none { @channel.send(:hello, @meeting_route(), [], edit outbox) }
 
   if @stage is :gathering(_) { @ask_mirrors(edit outbox) }
-  if @stage is :waiting and @attempt > 1 {
-    @waiting_room(@attempt - 1, @setup.side.other()).send(:hello, @meeting_route(), [], edit outbox)
-  }
-
-  if @could_be_left_behind() and now >= @stuck_at {
-    @waiting_room(@attempt, @setup.side).send(:hello, @meeting_route(), [], edit outbox)
+  if now >= @stuck_at and @next_channel() is some(next) {
+    next.send(:knock, @meeting_route(), [], edit outbox)
   }
 }
 
-// Whether a packet says that the peer has left this attempt, so that its offer will never come.
+// Whether a packet shows that the peer has left this attempt, so that its offer will never come. A
+// knock doesn't, since the peer may be stuck too.
 pub fn Rendezvous.is_left_behind(self, header: Header, bytes: [u8]) -> Bool {
-  @could_be_left_behind() and @waiting_room(@attempt, @setup.side).open(header, bytes) is not none
+  header.kind is :hello and @next_channel() is some(next) and next.open(header, bytes) is not none
 }
 
-// An end that makes only one attempt has no use for the news.
-fn Rendezvous.could_be_left_behind(self) -> Bool {
-  @stage is :offering(_) and @theirs is none and @setup.options.reconnect_timeout is not none
-}
-
-fn Rendezvous.waiting_room(self, attempt: u64, stuck: Side) -> Channel {
-  Channel { ..@channel, room: waiting_room_of(@setup.secret, attempt, stuck) }
+// The next attempt's channel, if the peer could have gone there and this end would follow.
+fn Rendezvous.next_channel(self) -> Channel? {
+  if @stage is not :offering(_) or @theirs is not none { return none }
+  if @setup.options.reconnect_timeout is none { return none }
+  Channel { ..@channel, room: room_of(@setup.secret, try @attempt.checked_add(1)) }
 }
 
 // Call `tick` after this.

@@ -1,7 +1,7 @@
 // The ends find each other though one fails an attempt that the other never got going.
 
 import ../gateway { Behavior }
-import ../holepunch { Options, Side }
+import ../holepunch { Options, Route, Side }
 import ../network { Delivery, Scenario }
 import ./wire { Wire, is_offer, patient, room, scattered }
 
@@ -51,11 +51,12 @@ test "an end that makes one attempt isn't drawn into a second" {
 
 test "a restart during the attempt that fails doesn't keep the ends apart" {
   var wire = Wire()
-  wire.run_with(5s, got => not is_offer_for(:customer, got))
+  lead = each(5s, 15s, 26s)
+  wire.run_with(lead, got => not is_offer_for(:customer, got))
   expect wire.call.status(:technician) == :checking and wire.call.status(:customer) == :meeting
   wire.call.network.restart_gateway(each(Side.all))
-  wire.run_with(15s, got => not is_offer_for(:customer, got))
-  expect wire.connect(10s).attempt == 2
+  wire.run_with(26.5s - lead, got => not is_offer_for(:customer, got))
+  expect wire.connect(2s).attempt == 2
 }
 
 test "an end that was stuck itself, at an old address, can still tell its peer to move on" {
@@ -70,10 +71,26 @@ test "an end that was stuck itself, at an old address, can still tell its peer t
 test "two ends that are both stuck don't send each other on" {
   var wire = Wire()
   wire.run_with(1m, got => not is_offer(got.bytes))
+
+  // The server passes on no knock here, but someone on the wire could.
+  knocks = wire.sent.filter(sent => sent.bytes[1] == 5)
+  expect Side.all.all(side => knocks.any(sent => sent.side == side))
+  for knock in knocks {
+    side = knock.side.other()
+    route = Route { ..knock.route, local: wire.call.network.sockets(side)[0] }
+    wire.hand_over(Delivery {
+      at: wire.now(),
+      side,
+      route,
+      bytes: knock.bytes,
+      sent_on: knock.route,
+    })
+  }
+
   expect wire.connect(1s).attempt == 1
 }
 
-test "a seat in a waiting room doesn't delay the attempt after a later loss" {
+test "a knock doesn't delay the attempt after a later loss" {
   var wire = Wire()
   wire.run_with(15s, got => not is_offer(got.bytes))
   _ = wire.connect()
