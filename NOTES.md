@@ -33,8 +33,9 @@ A call is a series of attempts. Rules 1 to 5 and 9 hold within each one.
 - A pong that comes exactly `peer_timeout` after its ping is in time only if it's received before that moment's `tick`.
 - With `reconnect_timeout` on, an end that would fail with `path_lost` or `no_path` reports `reconnecting` and begins another attempt. It keeps its first reason until it connects or the call ends.
 - It waits for the peer's offer until `reconnect_timeout` after it began to report `reconnecting`. An attempt that has the offer by then runs to its end, and with no path the end then fails with that reason. Each later loss gets the whole time again.
-- The ends find each other even if one fails an attempt that the other never got going. The one that was left behind skips to the next attempt when it hears of it, so a path's number may rise by more than one. If that was its first attempt, it reports `reconnecting` with `no_path` from then on, and `meeting_timeout` no longer applies.
-- Seats that an old address took before the loss never delay the call.
+- The ends find each other even if one fails an attempt that the other never got going. The one that was left behind goes on to the next attempt when it hears of it. Failed attempts count, so a path's number may rise by more than one. If that was its first attempt, it reports `reconnecting` with `no_path` from then on, and `meeting_timeout` no longer applies.
+- Seats that an old address took before the loss never delay the call. An end whose offer has gone unanswered for as long as its search may take knocks at the next attempt's room, once in each `retry`, and the meeting server seats it there only if its peer is already seated.
+- `role()` is none between attempts, until the offers have been swapped again.
 - An end that hangs up fails with `hung_up`, and sends three goodbyes only if it was connected. A goodbye on the chosen route of the current attempt fails the peer with `peer_hung_up`, even a chooser that's still waiting for its acknowledgment.
 - Only the first socket with the servers' version of IP is punched or relayed. The others are tested from socket to socket.
 - Between two sequential gateways, a probe from the peer's public address is answered only on a route that this end has probed too.

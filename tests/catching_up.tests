@@ -32,7 +32,7 @@ test "the ends meet again though one hears nothing for a minute after its new of
   }
 }
 
-test "an end that's left behind in its first attempt reports no_path, and outlasts meeting_timeout" {
+test "an end left behind in its first attempt reports no_path, and outlasts meeting_timeout" {
   gateway = each(Behavior {}, scattered)
   options = Options { ..patient, meeting_timeout: 30s }
   var wire = Wire(Scenario { technician: gateway, customer: gateway }, [options; 2])
