@@ -2,7 +2,6 @@
 // call going through a restart. To use real sockets, keep the loop in `run_until`, and replace the
 // Network's clock, `send` and `next_delivery`.
 
-import arrays
 import holepunch { Options, Outbox, Path, Session, Setup, Side }
 import holepunch/gateway { Behavior }
 import holepunch/network { Network, Scenario, servers }
@@ -60,10 +59,12 @@ fn start(net: Network, options: Options) -> [Session; 2] {
   // In real use, the secret reaches the customer some other way, such as in a support link.
   var secret = [u8(0); 16]
   secret.copy_from(Random.bytes(16))
-  arrays.map([Side.technician, :customer], side => {
-    ticket = Random.bytes(8).load_le64(0)
-    Session(net.now, Setup { side, secret, ticket, sockets: net.sockets(side), servers, options })
-  })
+  [start_end(net, :technician, secret, options), start_end(net, :customer, secret, options)]
+}
+
+fn start_end(net: Network, side: Side, secret: [u8; 16], options: Options) -> Session {
+  ticket = Random.bytes(8).load_le64(0)
+  Session(net.now, Setup { side, secret, ticket, sockets: net.sockets(side), servers, options })
 }
 
 // Returns the technician's path.
