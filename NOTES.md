@@ -17,10 +17,12 @@ A call is a series of attempts. Rules 1 to 5 and 9 hold within each one.
 10. When my peer and I report paths with the same number, they're the same pair, and my number never goes back.
 11. No packet from an attempt that I've left, however late or often it comes, verifies a pair, is returned as a payload, or starts, ends or spoils a later attempt.
 12. Once I've hung up or failed for good, I never connect again, return a payload or send anything after my goodbyes.
+13. Once my request for the relay has been accepted, I never send another direct probe in that call.
+14. Nobody without our secret can ask for the relay in my peer's name.
 
 ## Other rules
 - A direct path is "available" once either end has verified it. An end that has waited out its last probe and told its peer so counts any later reply as lost.
-- A probe is a packet that tests a pair, whether direct or through the relay, and each end has its own budget. Replies, and the messages that gather addresses, hold a seat at the relay, settle the choice, keep the path open or say goodbye, aren't probes.
+- A probe is a packet that tests a pair, whether direct or through the relay, and each end has its own budget. Replies, and the messages that gather addresses, hold a seat at the relay, ask for the relay, settle the choice, keep the path open or say goodbye, aren't probes.
 - If the last acknowledgment never arrives, one end may commit while the other times out. The first then finds the path dead by its keepalives.
 - Priority order is strict: predicted ports have no share of the budget kept for them.
 - The end with the higher ticket makes the final choice, and the technician wins a tie.
@@ -37,6 +39,10 @@ A call is a series of attempts. Rules 1 to 5 and 9 hold within each one.
 - Seats that an old address took before the loss never delay the call. An end whose offer has gone unanswered for as long as its search may take knocks at the next attempt's room, once in each `retry`, and the meeting server seats it there only if its peer is already seated.
 - `role()` is none between attempts, until the offers have been swapped again.
 - An end that hangs up fails with `hung_up`, and sends three goodbyes only if it was connected. A goodbye on the chosen route of the current attempt fails the peer with `peer_hung_up`, even a chooser that's still waiting for its acknowledgment.
+- A request for the relay doesn't override rule 3. The direct probes that are already out still get their `reply_timeout`, counted from the last one that was sent, and a direct pair that's verified meanwhile is still chosen. An end that has sent none doesn't wait.
+- An end that has asked for the relay, or heard its peer ask, probes the relay as soon as its `pace` allows. It still answers its peer's direct probes. It also waits for the mirrors as before, and its time for `no_path` doesn't move.
+- The request is part of an end's offer, in that attempt and each later one. If the offer has already gone out, it's sent again through the meeting server, at the next `tick` and then once in each `retry`, until that end connects or the attempt ends.
+- An end that has no relay named refuses its caller's request, even after the call has ended, and ignores its peer's.
 - Only the first socket with the servers' version of IP is punched or relayed. The others are tested from socket to socket.
 - Between two sequential gateways, a probe from the peer's public address is answered only on a route that this end has probed too.
 - A stride of more than 64 ports is taken to be random.
