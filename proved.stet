@@ -2,7 +2,7 @@
 // owners could make, and speaks of the packets that they write.
 
 import ./core/agreement { Agreement }
-import ./core/checklist { hold_gap }
+import ./core/checklist { hold_gap, is_no_later }
 import ./core/conduct { Reaction, goodbyes, has_answered }
 import ./core/heartbeat { after_pong }
 import ./core/link { keeps_beat, signal_in, unsealed }
@@ -126,6 +126,7 @@ pub fn holds_sparingly(
     invariant probes == pacer_of(session).sent and last_probe == pacer_of(session).last_sent
     invariant if last_hold is some(at) {
       session.link?.checklist is some(list)
+        and list.pacer.sent == list.pacer.budget
         and list.wake_at() >= min(at + hold_gap(options), list.deadline)
     }
 
@@ -175,11 +176,11 @@ pub fn waits_for_replies(
   spec var last_direct: MonotonicTime? = none
   for (pause, request) in requests {
     invariant if last_direct is some(at) {
-      at <= now and session.link is some(link) and at <= link.checklist.direct_end
+      at <= now and is_no_later(at, session.link?.checklist.last_direct)
     }
 
     invariant if session.link is some(link) and link.agreement.has_given_up {
-      link.checklist.direct_end + setup.options.reply_timeout <= now
+      link.checklist.give_up_at() <= now
     }
 
     now += pause

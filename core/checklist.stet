@@ -13,8 +13,11 @@ pub type Checklist {
   pub readonly relay: Route?,
   pub readonly pacer: Pacer,
   direct_limit: Int,  // How many direct probes there will be, unless the time runs out.
-  // When the last direct probe was sent, or until then, the latest that it could be.
-  pub readonly direct_end: MonotonicTime,
+  // When the latest direct probe so far was sent.
+  pub readonly last_direct: MonotonicTime? = none,
+  // When the last direct probe was sent, or until then, the latest that it could be. It's none if
+  // they were all skipped.
+  pub readonly direct_end: MonotonicTime?,
   next_at: MonotonicTime,
   // When to stop trying, if no path has been agreed.
   pub readonly deadline: MonotonicTime,
@@ -25,10 +28,19 @@ pub type Checklist {
   claim every method {
     @options == old @options and (@relay == old @relay or @relay is none)
   }
-  claim every pub method { @deadline == old @deadline and @next_at >= old @next_at }
+  claim is_no_later(@last_direct, @direct_end)
+  claim every pub method { @deadline == old @deadline }
+  // A probe may be brought forward, but a hold never is.
+  claim every pub method { @next_at >= old @next_at or old @pacer.sent < @pacer.budget }
   claim every pub method {
     if first_hold_waits(old self) { first_hold_waits(self) }
   }
+
+// A time that's none comes before any other.
+pub spec fn is_no_later(first: MonotonicTime?, second: MonotonicTime?) -> Bool {
+  at = first else return true
+  second is some(limit) and at <= limit
+}
 
 // The least time from a probe or a hold to the next hold.
 pub spec fn hold_gap(options: Options) -> Duration {
@@ -88,11 +100,12 @@ pub fn Checklist.next_probe(edit self, now: MonotonicTime) -> Route? {
   claim if result is not none and old @pacer.last_sent is some(last) { now - last >= @pacer.pace }
 
   // Every direct probe is sent by `direct_end`, which only ever moves back to the last one.
-  claim @direct_end == old @direct_end or @direct_end == now < old @direct_end
-  claim if result is not none and result != @relay { now < old @direct_end }
+  claim is_no_later(@direct_end, old @direct_end)
+  claim @last_direct == old @last_direct or @last_direct == now
+  claim if result is not none and result != @relay { @last_direct == now }
 
   if now < @next_at { return none }
-  if @pacer.sent < @direct_limit and now < @direct_end {
+  if @pacer.sent < @direct_limit and @direct_end is some(end) and now < end {
     @probe_direct(now)
   } else {
     @probe_relay(now)
@@ -101,10 +114,11 @@ pub fn Checklist.next_probe(edit self, now: MonotonicTime) -> Route? {
 
 fn Checklist.probe_direct(edit self, now: MonotonicTime) -> Route? {
   require @direct.size > 0
-  proved require @pacer.sent < @direct_limit
+  proved require @pacer.sent < @direct_limit and is_no_later(now, @direct_end)
 
   position = Int(@pacer.sent) % @direct.size
   if not @pacer.spend(now) { return none }
+  @last_direct = now
   if @pacer.sent == @direct_limit { @direct_end = now }
   ends_round = position == @direct.size - 1
   @next_at = now + if ends_round { max(@options.pace, @options.retry) } else { @options.pace }
@@ -156,6 +170,20 @@ pub fn Checklist.has_reached(self, route: Route) -> Bool {
   @direct.first_items(@pacer.sent).has(route)
 }
 
+// Drops the direct probes that haven't been sent. Calling it again changes nothing.
+pub fn Checklist.skip_direct(edit self) {
+  claim @pacer == old @pacer and @last_direct == old @last_direct
+
+  @direct.truncate(@pacer.sent)
+  @direct_limit = 0
+  @direct_end = @last_direct
+
+  // The first probe of the relay waits for the pace, but not for the pause between rounds.
+  if @last_direct is some(at) and @pacer.last_sent == at and @pacer.sent < @pacer.budget {
+    @next_at = at + @options.pace
+  }
+}
+
 // Call this once the relay is known to work.
 pub fn Checklist.skip_relay(edit self) {
   claim @pacer == old @pacer
@@ -167,4 +195,7 @@ pub fn Checklist.skip_relay(edit self) {
 pub fn Checklist.wake_at(self) -> MonotonicTime { @next_at }
 
 // When the last direct probe counts as lost.
-pub fn Checklist.give_up_at(self) -> MonotonicTime { @direct_end + @options.reply_timeout }
+pub fn Checklist.give_up_at(self) -> MonotonicTime {
+  end = @direct_end else return MonotonicTime.distant_past()
+  end + @options.reply_timeout
+}

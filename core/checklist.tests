@@ -88,3 +88,41 @@ test "a small budget doesn't shorten the time that a late caller has" {
   list = checklist(Options { probe_budget: each(2, 600) }, 1, true)
   expect list.deadline == time(26.5s)
 }
+
+// Returns a checklist of two direct routes that has sent this many probes, each on time.
+fn after_probes(options: Options, count: Size) -> Checklist {
+  var list = checklist(options, 2, true)
+  for _ in 0..count { expect list.next_probe(list.wake_at()) is not none }
+  list
+}
+
+test "if every direct probe is skipped, there's no reply to wait for" {
+  var list = checklist(Options {}, each(0, 2), true)
+  list.skip_direct()
+  expect list.give_up_at() <= time(0s) and list.deadline == time(26.5s)
+  probes = list.run()
+  expect probes[0].0 == 0 and probes.all(probe => probe.1 == relay_port)
+}
+
+test "skipping keeps the pace and the last probe's reply_timeout, but no pause between rounds" {
+  (sent, last_ms) = each((1, 0), (2, 10), (3, 5010), (4, 5020))
+  var list = after_probes(Options { rounds: 2, retry: 5s }, sent)
+  list.skip_direct()
+  expect list.give_up_at() == time(1ms * last_ms + 1.5s)
+  probes = list.run()
+  expect probes[0].0 == last_ms + 10 and probes.all(probe => probe.1 == relay_port)
+}
+
+test "skipping doesn't hurry an end that's already at the relay" {
+  var list = after_probes(Options { rounds: 1, probe_budget: each(3, 600) }, 3)
+  before = copy list
+  list.skip_direct()
+  expect list.wake_at() == before.wake_at() and list.give_up_at() == before.give_up_at()
+}
+
+test "a skipped route's turn never comes" {
+  var list = after_probes(Options {}, 1)
+  list.skip_direct()
+  _ = list.run()
+  expect list.has_reached(route(1)) and not list.has_reached(route(2))
+}

@@ -5,7 +5,7 @@ import addr { Endpoint }
 import ./agreement { Agreement }
 import ./candidates { direct_routes, mutual_sweep }
 import ./channel { Channel }
-import ./checklist { Checklist, first_hold_waits, is_hold_due }
+import ./checklist { Checklist, first_hold_waits, is_hold_due, is_no_later }
 import ./conduct { Reaction, after_payload, after_signal, behaves, goodbyes }
 import ./heartbeat { Heartbeat, after_pong, at_most_pings }
 import ./offer { Offer, settle_role }
@@ -283,8 +283,8 @@ pub spec fn react_to_payload(link: Link, arrival: Route, header: Header, bytes: 
   after_payload(link.agreement, arrival)
 }
 
-// Whether a call wrote direct probes only until `direct_end`, and gave up on them no sooner than
-// `reply_timeout` after that. proved.stet shows that no probe is then given less time.
+// Whether a call noted the time of any direct probe that it wrote, and gave up on them no sooner
+// than `reply_timeout` after `direct_end`. proved.stet shows that no probe is then given less time.
 pub spec fn is_patient(
   before: Link?,
   after: Link?,
@@ -293,13 +293,13 @@ pub spec fn is_patient(
   to: Outbox,
 ) -> Bool {
   link = after else return before is none and probes(to) == probes(from)
-  end = link.checklist.direct_end
-  old_end = before?.checklist.direct_end else end
+  list = link.checklist
   relay = link.agreement.relay
   had_given_up = before is some(earlier) and earlier.agreement.has_given_up
-  (direct_probe_count(to, relay) == direct_probe_count(from, relay) or now <= end)
-    and (had_given_up or not link.agreement.has_given_up or end + link.options.reply_timeout <= now)
-    and (end == old_end or now == end < old_end)
+  (direct_probe_count(to, relay) == direct_probe_count(from, relay) or list.last_direct == now)
+    and (list.last_direct == before?.checklist.last_direct or list.last_direct == now)
+    and (had_given_up or not link.agreement.has_given_up or list.give_up_at() <= now)
+    and is_no_later(list.direct_end, (before?.checklist else list).direct_end)
 }
 
 // Whether a call that wrote this many holds had a need and a turn for each. proved.stet shows that
@@ -309,7 +309,7 @@ pub spec fn is_sparing(before: Link?, after: Link?, now: MonotonicTime, holds: I
   list = link.checklist
   earlier = before?.checklist else list
   list.deadline == earlier.deadline
-    and list.wake_at() >= earlier.wake_at()
+    and (list.wake_at() >= earlier.wake_at() or earlier.pacer.sent < earlier.pacer.budget)
     and (holds == 0
       or (holds == 1
         and now < list.deadline
