@@ -76,6 +76,12 @@ NotConnected is Shown {
   fn text(self) -> Text { "the session has no path" }
 }
 
+pub data NoRelay {}
+
+NoRelay is Shown {
+  fn text(self) -> Text { "the session's servers don't include a relay" }
+}
+
 // One end of one call. The rendezvous and the link are those of its current attempt.
 pub type Session {
   internal readonly rendezvous: Rendezvous,
@@ -206,7 +212,10 @@ pub fn Session.tick(edit self, now: MonotonicTime, edit outbox: Outbox) {
   if @failure is not none { return }
   if @link is none { @meet(now, edit outbox) }
   edit link = @link else return
-  if now < link.deadline() { return link.tick(now, edit outbox) }
+  if now < link.deadline() {
+    return link.tick(now, @rendezvous.skips_to_relay(), edit outbox)
+  }
+
   @end_attempt(now, edit outbox)
 }
 
@@ -353,6 +362,13 @@ pub fn Session.send(self, payload: [u8], edit outbox: Outbox) fails NotConnected
 
   link = @link else fail NotConnected {}
   if @failure is not none or not link.send_payload(payload, edit outbox) { fail NotConnected {} }
+}
+
+// Drops this end's direct probes for the rest of the call, and has the peer drop its own. A path
+// that's in use is kept until it's lost. The next `tick` acts on this, so ask `wake_at` again.
+pub fn Session.ask_for_relay(edit self) fails NoRelay {
+  if @rendezvous.setup.servers.relay is none { fail NoRelay {} }
+  if @failure is none { @rendezvous.ask_for_relay() }
 }
 
 // Ends the call for good. If there's a path, the peer is told over it, and the program can exit as

@@ -118,7 +118,7 @@ pub fn Link.wake_at(self) -> MonotonicTime {
   wake
 }
 
-pub fn Link.tick(edit self, now: MonotonicTime, edit outbox: Outbox) {
+pub fn Link.tick(edit self, now: MonotonicTime, skips_to_relay: Bool, edit outbox: Outbox) {
   claim is_paced(
     old @checklist.pacer,
     @checklist.pacer,
@@ -140,7 +140,7 @@ pub fn Link.tick(edit self, now: MonotonicTime, edit outbox: Outbox) {
     return
   }
 
-  if @agreement.is_searching() { @search(now, edit outbox) }
+  if @agreement.is_searching() { @search(now, skips_to_relay, edit outbox) }
 
   announcement = @agreement.announcement()
   if announcement is some(signal) and (announcement != @announced or now >= @next_repeat) {
@@ -151,13 +151,14 @@ pub fn Link.tick(edit self, now: MonotonicTime, edit outbox: Outbox) {
   @announced = announcement
 }
 
-fn Link.search(edit self, now: MonotonicTime, edit outbox: Outbox) {
+fn Link.search(edit self, now: MonotonicTime, skips_to_relay: Bool, edit outbox: Outbox) {
   proved require @agreement.is_searching()
   claim is_patient(old self, self, now, old outbox, outbox)
   claim if now < @checklist.deadline {
     is_sparing(old self, self, now, hold_count(outbox) - hold_count(old outbox))
   }
 
+  if skips_to_relay { @checklist.skip_direct() }
   if now >= @checklist.give_up_at() { @agreement.give_up() }
   if @agreement.relayed is not none { @checklist.skip_relay() }
   if @checklist.next_probe(now) is some(route) { @transmitter.send(:probe(route), edit outbox) }

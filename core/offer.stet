@@ -6,6 +6,7 @@
 //   1 byte    1 if there's a public endpoint, and 0 if its bytes and the stride are only padding
 //   1 byte    the stride
 //   19 bytes  the public endpoint
+//   1 byte    1 if the sender has asked for the relay, and otherwise 0
 //   the rest  19 bytes for each socket
 
 must not panic
@@ -18,7 +19,8 @@ import ./routes { Side }
 // With this many, an offer's packet is still under the 508 bytes that any IPv4 host accepts.
 pub const max_sockets = 16
 
-const sockets_offset = 22 + endpoint_size
+const request_offset = 22 + endpoint_size
+const sockets_offset = request_offset + 1
 
 pub type Sockets = List<Endpoint> where 1 <= it.size <= max_sockets
 pub type KeepaliveMs = u32 where it >= 1
@@ -31,6 +33,7 @@ pub data Offer {
   search_time: Duration,
   sockets: Sockets,
   public: Public?,
+  wants_relay: Bool = false,
 }
 
 // The chooser makes the final choice, and the follower accepts it.
@@ -58,12 +61,13 @@ pub fn offer_bytes(offer: Offer) -> List<u8> {
     out.extend([u8(0); 2 + endpoint_size])
   }
 
+  out.push(if offer.wants_relay { 1 } else { 0 })
   for socket in offer.sockets { out.extend(endpoint_bytes(socket)) }
   out
 }
 
 pub fn read_offer(bytes: [u8]) -> Offer? {
-  if bytes.size < sockets_offset { return none }
+  if bytes.size < sockets_offset or bytes[request_offset] > 1 { return none }
   public: Public? = match bytes[20] {
     0 => none
     1 => Public { endpoint: try read_endpoint(bytes, 22), stride: i8.wrap(bytes[21]) }
@@ -82,5 +86,6 @@ pub fn read_offer(bytes: [u8]) -> Offer? {
     search_time: 1us * Int.wrap(bytes.load_be64(12)),
     sockets,
     public,
+    wants_relay: bytes[request_offset] == 1,
   }
 }

@@ -14,6 +14,12 @@ test "an offer with no sockets, too many, part of one or no keepalive is refused
   expect read_offer(bytes) is none
 }
 
+test "an offer whose request for the relay is neither yes nor no is refused" (offer: Offer) {
+  var bytes = offer_bytes(offer)
+  bytes[request_offset] = each(2, 255)
+  expect read_offer(bytes) is none
+}
+
 test settle_role {
   :customer, 2, 1   => :chooser
   :technician, 1, 2 => :follower

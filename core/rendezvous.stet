@@ -36,6 +36,8 @@ pub type Rendezvous {
   stage: Stage = :waiting,
   seen: [Endpoint?; mirror_count] = [none; mirror_count],
   pub readonly theirs: Offer? = none,
+  // Whether this end has asked for the relay, in this attempt or an earlier one.
+  pub readonly wants_relay: Bool,
   next_retry: MonotonicTime,
   // The peer can't have given up on this attempt before then.
   stuck_at: MonotonicTime = MonotonicTime.distant_future(),
@@ -49,13 +51,13 @@ pub type Rendezvous {
   claim every method { old @theirs is none or @theirs == old @theirs }
 
 pub fn Rendezvous.new(now: MonotonicTime, take setup: Setup, primary: Endpoint) -> Rendezvous {
-  begin(now, setup, primary, 1, now + setup.options.meeting_timeout)
+  begin(now, setup, primary, 1, now + setup.options.meeting_timeout, wants_relay: false)
 }
 
 // Returns the next attempt's Rendezvous, unless no time or no number is left for one.
 pub fn Rendezvous.next(self, now: MonotonicTime, offer_due: MonotonicTime) -> Rendezvous? {
   if now >= offer_due { return none }
-  begin(now, @setup, @primary, try @attempt.checked_add(1), offer_due)
+  begin(now, @setup, @primary, try @attempt.checked_add(1), offer_due, @wants_relay)
 }
 
 fn begin(
@@ -64,17 +66,25 @@ fn begin(
   primary: Endpoint,
   attempt: u64,
   offer_due: MonotonicTime,
+  wants_relay: Bool,
 ) -> Rendezvous {
   proved require attempt >= 1
 
   channel = Channel { side: setup.side, room: room_of(setup.secret, attempt), key: setup.secret }
-  Rendezvous { setup, primary, attempt, offer_due, channel, next_retry: now }
+  Rendezvous { setup, primary, attempt, offer_due, channel, wants_relay, next_retry: now }
 }
 
 // Returns this end's offer and the peer's, once it has both.
 pub fn Rendezvous.offers(self) -> (Offer, Offer)? {
   :offering(mine) = @stage else return none
   (mine, try @theirs)
+}
+
+pub fn Rendezvous.ask_for_relay(edit self) { @wants_relay = true }
+
+// Whether either end has asked for the relay, and this one has a relay to go to.
+pub fn Rendezvous.skips_to_relay(self) -> Bool {
+  @setup.servers.relay is not none and (@wants_relay or @theirs?.wants_relay == true)
 }
 
 // Whether the peer's offer is too late. Once it has come, this end's own takes at most
@@ -181,6 +191,7 @@ fn Rendezvous.make_offer(self) -> Offer {
     search_time: @setup.options.search_time(),
     sockets: @setup.sockets,
     public: measure(@seen),
+    wants_relay: @wants_relay,
   }
 }
 

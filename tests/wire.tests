@@ -3,13 +3,18 @@
 import ../call { Call, Sent }
 import ../gateway { Behavior }
 import ../holepunch { Options, Outbox, Path, Side, Status }
-import ../network { Delivery, Scenario }
+import ../network { Delivery, Scenario, servers }
 
 pub const patient = Options { reconnect_timeout: 5m }
 pub const scattered = Behavior { mapping: :random }
 
 pub fn is_signal(bytes: [u8], verb: u8) -> Bool { bytes[1] == 3 and bytes[11] == verb }
 pub fn is_probe(bytes: [u8]) -> Bool { is_signal(bytes, 0) }
+
+pub fn is_direct_probe(sent: Sent) -> Bool {
+  is_probe(sent.bytes) and sent.route.remote != servers.relay
+}
+
 pub fn is_offer(bytes: [u8]) -> Bool { bytes[1] == 2 }
 pub fn room(bytes: [u8]) -> u64 { bytes.load_be64(3) }
 
@@ -104,6 +109,8 @@ pub fn Wire.hang_up(edit self, side: Side) {
   @call.sessions[Int(side)].hang_up(edit outbox)
   @flush(side, outbox)
 }
+
+pub fn Wire.ask_for_relay(edit self, side: Side) { @call.sessions[Int(side)].ask_for_relay() }
 
 fn Wire.flush(edit self, side: Side, take outbox: Outbox) {
   outbox.drain((route, bytes) => {

@@ -1,0 +1,112 @@
+// Either end may ask for the relay, and then neither goes on with its search.
+
+import ../call { Call }
+import ../gateway { Behavior }
+import ../holepunch { NoRelay, Options, Side }
+import ../network { Scenario, servers }
+import ./wire { Wire, is_direct_probe, patient, scattered }
+
+const hopeless = Scenario { technician: scattered, customer: scattered }
+const persistent = Options { rounds: 255, direct_timeout: 30s }
+
+// The technician's options are the first. A test that calls this runs with each end as the chooser.
+fn start(options: [Options; 2] = [Options {}; 2], scenario: Scenario = hopeless) -> Wire {
+  chooser = each(Side.all)
+  Wire {
+    call: Call(scenario, (edit setup) => {
+      setup.options = options[Int(setup.side)]
+      setup.ticket = if setup.side == chooser { 1 } else { 0 }
+    }),
+  }
+}
+
+fn expect_relayed(edit wire: Wire, limit: Duration, attempt: u64 = 1) {
+  path = wire.connect(limit)
+  expect path.is_relayed and path.attempt == attempt
+}
+
+test "a request before the first tick skips the search, even where it would have worked" {
+  var wire = start(scenario: each(hopeless, Scenario {}))
+  wire.ask_for_relay(each(Side.all))
+  expect_relayed(edit wire, 1s)
+  expect not wire.sent.any(is_direct_probe)
+}
+
+test "a request before the first tick skips a patient peer's search" {
+  var wire = start([persistent, Options {}])
+  wire.ask_for_relay(:customer)
+  expect_relayed(edit wire, 1s)
+  expect not wire.sent.any(is_direct_probe)
+}
+
+test "a connected end keeps its path, and skips the search once that's lost" {
+  scenario = each(hopeless, Scenario {})
+  var wire = start([patient; 2], scenario)
+  first = wire.connect()
+  expect first.attempt == 1 and first.is_relayed == (scenario == hopeless)
+  wire.ask_for_relay(:customer)
+  expect wire.send(:technician, "hello") and wire.send(:customer, "hi")
+  wire.run_for(5s)
+  expect wire.shared_path() == first
+  expect wire.payloads == [(:customer, copy "hello".bytes), (:technician, copy "hi".bytes)]
+
+  already_sent = wire.sent.size
+  wire.call.network.restart_gateway(:customer)
+  wire.run_for(27s)
+  expect_relayed(edit wire, 0s, attempt: 2)
+  wire.call.network.restart_gateway(:technician)
+  wire.run_for(31s)
+  expect_relayed(edit wire, 0s, attempt: 3)
+  expect not wire.sent[already_sent..].any(is_direct_probe)
+}
+
+test "an end with no relay refuses the request, and carries on unchanged" {
+  chooser = each(Side.all)
+  var left_alone = Wire {
+    call: Call(Scenario {}, (edit setup) => {
+      setup.servers.relay = none
+      setup.ticket = if setup.side == chooser { 1 } else { 0 }
+    }),
+  }
+
+  var refused = copy left_alone
+  expect refused.ask_for_relay(:technician) fails NoRelay {}
+  expect not refused.connect().is_relayed
+  _ = left_alone.connect()
+  expect refused.reports == left_alone.reports and refused.sent == left_alone.sent
+}
+
+test "an end with no relay goes on searching, whatever its peer has asked" {
+  var wire = Wire {
+    call: Call(Scenario { is_same_home: true }, (edit setup) => {
+      if setup.side is :customer { setup.servers.relay = none }
+    }),
+  }
+
+  wire.ask_for_relay(:technician)
+  expect not wire.connect(1s).is_relayed
+  expect wire.sent.all(sent => sent.side is :customer or not is_direct_probe(sent))
+}
+
+test "with the relay down, both ends fail when they would have without the request" {
+  var left_alone = start()
+  _ = left_alone.call.network.running.swap_remove(servers.relay else panic("there's a relay"))
+  var wire = copy left_alone
+  wire.ask_for_relay(:technician)
+  wire.run_for(26s)
+  expect Side.all.all(side => wire.call.status(side) == :checking)
+  wire.run_for(1s)
+  expect Side.all.all(side => wire.call.status(side) == :failed(:no_path))
+  expect not wire.sent.any(is_direct_probe)
+  left_alone.run_for(27s)
+  expect wire.reports == left_alone.reports
+}
+
+test "a request after hanging up sends nothing" {
+  var wire = start()
+  wire.hang_up(:technician)
+  wire.ask_for_relay(:technician)
+  wire.run_for(1m)
+  expect wire.call.status(:technician) == :failed(:hung_up)
+  expect wire.sent.all(sent => sent.side is :customer)
+}
