@@ -174,8 +174,13 @@ pub fn Session.probes_sent(self) -> Size {
 // When to call `tick` next. Ask again after each `tick` or `receive`.
 pub fn Session.wake_at(self) -> MonotonicTime {
   if @failure is not none { return MonotonicTime.distant_future() }
-  if @link is some(link) { link.wake_at() } else { @rendezvous.wake_at() }
+  wake = if @link is some(link) { link.wake_at() } else { @rendezvous.wake_at() }
+  if @rendezvous.next_request is some(due) and @seeks_path() { min(wake, due) } else { wake }
 }
+
+// A request for the relay is repeated only while this holds. Once this end is connected, the peer
+// has stopped probing too.
+fn Session.seeks_path(self) -> Bool { @failure is none and @link?.agreement.is_committed != true }
 
 // Does whatever is due. It's safe to call this early or late.
 pub fn Session.tick(edit self, now: MonotonicTime, edit outbox: Outbox) {
@@ -211,12 +216,12 @@ pub fn Session.tick(edit self, now: MonotonicTime, edit outbox: Outbox) {
 
   if @failure is not none { return }
   if @link is none { @meet(now, edit outbox) }
-  edit link = @link else return
-  if now < link.deadline() {
-    return link.tick(now, @rendezvous.skips_to_relay(), edit outbox)
+  if edit @link is some(link) {
+    if now >= link.deadline() { return @end_attempt(now, edit outbox) }
+    link.tick(now, @rendezvous.skips_to_relay(), edit outbox)
   }
 
-  @end_attempt(now, edit outbox)
+  if @seeks_path() { @rendezvous.repeat_request(now, edit outbox) }
 }
 
 // Begins the next attempt if there's time for one, and otherwise fails.

@@ -10,6 +10,9 @@
 // would wait for it in vain. So an end whose offer has gone unanswered also knocks at the next
 // attempt's room, and moves on if it's greeted from there. A knock takes a seat only once the peer
 // is in that room, so it leaves none behind to delay the attempt after a later loss.
+//
+// An offer says whether its sender has asked for the relay. An end that asks after its offer has
+// gone out sends the offer again, so the meeting server needs to know nothing about requests.
 
 import addr { Endpoint }
 import ./channel { Channel }
@@ -38,6 +41,9 @@ pub type Rendezvous {
   pub readonly theirs: Offer? = none,
   // Whether this end has asked for the relay, in this attempt or an earlier one.
   pub readonly wants_relay: Bool,
+  pub readonly peer_wants_relay: Bool = false,
+  // When to send the offer again, if the request came after it had gone out.
+  pub readonly next_request: MonotonicTime? = none,
   next_retry: MonotonicTime,
   // The peer can't have given up on this attempt before then.
   stuck_at: MonotonicTime = MonotonicTime.distant_future(),
@@ -80,11 +86,28 @@ pub fn Rendezvous.offers(self) -> (Offer, Offer)? {
   (mine, try @theirs)
 }
 
-pub fn Rendezvous.ask_for_relay(edit self) { @wants_relay = true }
+pub fn Rendezvous.ask_for_relay(edit self) {
+  if @wants_relay { return }
+  @wants_relay = true
+  :offering(mine) = @stage else return
+  @stage = :offering(Offer { ..mine, wants_relay: true })
+  @next_request = MonotonicTime.distant_past()
+}
+
+// Tells the peer of a request that its copy of the offer may lack, if it's time to.
+pub fn Rendezvous.repeat_request(edit self, now: MonotonicTime, edit outbox: Outbox) {
+  claim probes(outbox) == probes(old outbox) and only_meets(old outbox, outbox)
+  claim adds_no_upkeep(old outbox, outbox)
+
+  if @next_request is some(due) and now >= due {
+    @next_request = now + @setup.options.retry
+    @send_offer(edit outbox)
+  }
+}
 
 // Whether either end has asked for the relay, and this one has a relay to go to.
 pub fn Rendezvous.skips_to_relay(self) -> Bool {
-  @setup.servers.relay is not none and (@wants_relay or @theirs?.wants_relay == true)
+  @setup.servers.relay is not none and (@wants_relay or @peer_wants_relay)
 }
 
 // Whether the peer's offer is too late. Once it has come, this end's own takes at most
@@ -154,8 +177,11 @@ pub fn Rendezvous.receive(
   body = @channel.open(header, bytes) else return
   if header.kind is :hello {
     @send_offer(edit outbox)
-  } else if @theirs is none {
-    @theirs = read_offer(body)
+  } else if read_offer(body) is some(offer) {
+    if @theirs is none { @theirs = offer }
+
+    // An offer with another ticket is from some other session.
+    if offer.wants_relay and @theirs?.ticket == offer.ticket { @peer_wants_relay = true }
   }
 
   if @stage is :waiting {

@@ -3,7 +3,8 @@
 import ../call { Call }
 import ../core/samples { at }
 import ../holepunch { Outbox, Route, Side }
-import ../network { Scenario, Weather }
+import ../network { Delivery, Scenario, Weather }
+import ./wire { Wire, is_direct_probe, is_offer, scattered }
 
 fn finished_call() -> Call {
   var call = Call(Scenario {}, (edit _) => {})
@@ -101,4 +102,52 @@ test "junk after a real header is ignored" (pick: u8, junk: List<u8>) {
   real = copy call.delivered[Int(pick) % call.delivered.size]
   expect not is_heeded(edit call, real.route, concat([real.bytes[..11], junk]))
   for side in Side.all { expect call.status(side) is :connected(_) }
+}
+
+// A call in the middle of a search that will fail. Its secret is always the same.
+fn searching(technician_ticket: u64) -> Wire {
+  var wire = Wire {
+    call: Call(Scenario { technician: scattered, customer: scattered }, (edit setup) => {
+      if setup.side is :technician { setup.ticket = technician_ticket }
+    }),
+  }
+
+  wire.run_for(200ms)
+  wire
+}
+
+// The packet by which one end's peer would hear that it had asked for the relay.
+fn request_from(side: Side, take wire: Wire) -> Delivery {
+  wire.ask_for_relay(side)
+  wire.run_for(50ms)
+  wire.delivered.last_where(got => got.side != side and is_offer(got.bytes))
+    else panic("the request arrived")
+}
+
+test "a request for the relay is ignored if it's forged, reflected or from an old session" {
+  var left_alone = searching(1), attacked = searching(1), asked = searching(1)
+  real = request_from(:technician, left_alone)
+  for i in 0..real.bytes.size {
+    var altered = copy real
+    altered.bytes[i] ^= 1
+    attacked.hand_over(altered)
+  }
+
+  var turned = request_from(:customer, left_alone).bytes
+  attacked.hand_over(Delivery { ..real, bytes: turned })
+  turned[2] ^= 1
+  attacked.hand_over(Delivery { ..real, bytes: turned })
+  attacked.hand_over(request_from(:technician, searching(2)))
+  _ = attacked.connect()
+  _ = left_alone.connect()
+  expect attacked.sent == left_alone.sent
+
+  // The real one stops the search, and a late copy of the first offer doesn't start it again.
+  already_sent = asked.sent.size
+  asked.hand_over(real)
+  for got in copy asked.delivered { asked.hand_over(got) }
+  _ = asked.connect()
+  expect asked.sent[already_sent..].all(
+    sent => sent.side is :technician or not is_direct_probe(sent)
+  )
 }

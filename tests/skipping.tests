@@ -4,7 +4,7 @@ import ../call { Call }
 import ../gateway { Behavior }
 import ../holepunch { NoRelay, Options, Side }
 import ../network { Scenario, servers }
-import ./wire { Wire, is_direct_probe, patient, scattered }
+import ./wire { Wire, is_direct_probe, is_offer, patient, scattered }
 
 const hopeless = Scenario { technician: scattered, customer: scattered }
 const persistent = Options { rounds: 255, direct_timeout: 30s }
@@ -37,6 +37,82 @@ test "a request before the first tick skips a patient peer's search" {
   wire.ask_for_relay(:customer)
   expect_relayed(edit wire, 1s)
   expect not wire.sent.any(is_direct_probe)
+}
+
+const unhurried = Options { retry: 5s }
+
+test "a request in the pause between rounds ends both searches, and a second changes nothing" {
+  var once = start([unhurried; 2])
+  once.run_for(3s)
+  already_sent = once.sent.size
+  once.ask_for_relay(:technician)
+  once.run_for(100ms)
+  var twice = copy once
+  twice.ask_for_relay(:technician)
+  expect_relayed(edit twice, 900ms)
+  expect not twice.sent[already_sent..].any(is_direct_probe)
+  expect_relayed(edit once, 900ms)
+  expect twice.sent == once.sent
+}
+
+test "if word never reaches the peer, the ends meet once its own search is over" {
+  var wire = start([unhurried; 2])
+  wire.run_for(2s)
+  _ = wire.call.network.running.swap_remove(servers.meeting)
+  wire.run_for(1s)
+  already_sent = wire.sent.size
+  wire.ask_for_relay(:technician)
+  expect_relayed(edit wire, 12s)
+  later = wire.sent[already_sent..].filter(is_direct_probe)
+  expect not later.is_empty() and later.all(sent => sent.side is :customer)
+}
+
+test "a request is repeated once in each retry, until the end that made it connects" {
+  var wire = start([Options {}, persistent])
+  wire.run_for(10s)
+  (asked_at, already_sent) = (wire.now(), wire.sent.size)
+  wire.ask_for_relay(:technician)
+  wire.run_with(900ms, got => not is_offer(got.bytes))
+  expect_relayed(edit wire, 2s)
+  connected_at = wire.last_report(:technician).at
+  wire.run_for(1m)
+  requests = wire.sent[already_sent..].filter(sent => is_offer(sent.bytes))
+  for i, sent in requests {
+    expect sent.side is :technician and sent.at == asked_at + 250ms * i
+  }
+
+  expect requests.size == (connected_at - asked_at).ms() / 250 + 1
+}
+
+test "an end that's still waiting for its peer's offer can stop the peer's search" {
+  var wire = start([persistent, unhurried])
+  wire.run_with(3s, got => got.side is :technician or not is_offer(got.bytes))
+  expect wire.call.status(:technician) == :checking and wire.call.status(:customer) == :meeting
+  wire.ask_for_relay(:customer)
+  wire.run_for(41ms)
+  already_sent = wire.sent.size
+  expect_relayed(edit wire, 3s)
+  expect not wire.sent[already_sent..].any(is_direct_probe)
+}
+
+test "a direct probe that's already out still gets its reply_timeout, and may still win" {
+  scenario = each(hopeless, Scenario {})
+  var wire = start(scenario: scenario)
+  while wire.sent.count(is_direct_probe) < 4 { wire.run_for(1ms) }
+  wire.ask_for_relay(each(Side.all))
+  path = wire.connect(2s)
+  last = wire.sent.last_where(is_direct_probe) else panic("there were four")
+  expect path.is_relayed == (scenario == hopeless)
+  expect path.is_relayed == (wire.now() >= last.at + 1.5s)
+}
+
+test "a peer whose gateway has closed to the meeting server is met after its own search" {
+  var wire = start([Options {}, Options { ..persistent, direct_timeout: 1m }])
+  wire.run_for(40s)
+  wire.ask_for_relay(:technician)
+  wire.run_for(20s)
+  expect wire.call.status(:customer) == :checking
+  expect_relayed(edit wire, 2s)
 }
 
 test "a connected end keeps its path, and skips the search once that's lost" {
