@@ -3,7 +3,7 @@
 import ../gateway { Behavior, Filter }
 import ../holepunch { Options, Path, Side }
 import ../network { Scenario, Weather }
-import ./wire { Wire, is_offer, is_probe, is_signal, room }
+import ./wire { Wire, is_direct_probe, is_offer, is_probe, is_signal, room }
 
 type Ports = stable | next | scattered
 data Home { ports: Ports, filter: Filter, is_hasty: Bool }
@@ -127,6 +127,34 @@ test "the rules hold through any faults, and the call comes back once they stop"
   wire.run_for(5m)
   expect wire.shared_path() is not none
   for side in Side.all { audit(wire, side, setting.homes[Int(side)].options()) }
+}
+
+test "an end that asks for the relay never probes directly again, and the call still comes back" (
+  setting: Setting,
+  before: Faults,
+  after: Faults,
+  asker: Side,
+) {
+  var wire = setting.wire()
+  for fault in before { suffer(edit wire, fault) }
+  already_sent = wire.sent.size
+  offered = Set.of(
+    wire.sent
+      .filter(sent => sent.side == asker and is_offer(sent.bytes))
+      .map(sent => room(sent.bytes))
+  )
+
+  wire.ask_for_relay(asker)
+  for fault in after { suffer(edit wire, fault) }
+  wire.call.network.weather = Weather {}
+  wire.run_for(5m)
+  expect wire.shared_path() is not none
+  for side in Side.all { audit(wire, side, setting.homes[Int(side)].options()) }
+
+  // The peer may go on searching only in an attempt whose offer came before the request.
+  for probe in wire.sent[already_sent..].filter(is_direct_probe) {
+    expect probe.side != asker and offered.has(room(probe.bytes))
+  }
 }
 
 // Hands an end all that it received before it last began to reconnect, on the same routes.

@@ -4,6 +4,7 @@ import ../call { Call }
 import ../gateway { Behavior }
 import ../holepunch { Options, Side }
 import ../network { Scenario, Weather, servers }
+import ./wire { is_direct_probe }
 
 const scattered = Behavior { mapping: :random }
 
@@ -152,5 +153,46 @@ test "they meet there whichever mirrors are down" (
     if is_down[i] { _ = call.network.running.swap_remove(mirror) }
   }
 
+  expect is_relayed(call)
+}
+
+// Until then, both gateways are still open to the meeting server.
+type EarlyMs = u16 where it < 29_000
+
+test "a request for the relay waits only for the pace, and for replies to the probes already out" (
+  levels: [Levels; 2],
+  chooser: Side,
+  asker: Side,
+  asked_ms: EarlyMs,
+) {
+  options = [levels[0].options(), levels[1].options()]
+  var call = hopeless_call(options, chooser)
+  call.run_for(1ms * asked_ms)
+  asked_at = call.network.now
+  call.sessions[Int(asker)].ask_for_relay()
+  call.connect()
+
+  var ready_at = asked_at
+  for probe in call.sent.filter(is_direct_probe) {
+    expect probe.at <= asked_at + 40ms  // Word takes two hops.
+    own = options[Int(probe.side)]
+    ready_at = max(ready_at, probe.at + max(own.pace, own.reply_timeout))
+  }
+
+  expect call.network.now - ready_at <= 1s
+  expect is_relayed(call)
+}
+
+test "they meet at the relay though word of a request never arrives" (
+  levels: [Levels; 2],
+  chooser: Side,
+  asker: Side,
+  asked_ms: u16,
+) {
+  var call = hopeless_call([levels[0].options(), levels[1].options()], chooser)
+  call.run_for(200ms)
+  _ = call.network.running.swap_remove(servers.meeting)
+  call.run_for(1ms * asked_ms)
+  call.sessions[Int(asker)].ask_for_relay()
   expect is_relayed(call)
 }

@@ -121,6 +121,23 @@ test "the rules hold in any weather, on any budget" (
   _ = connect_and_audit(edit call, options)
 }
 
+test "the rules hold whenever either end asks for the relay, or both do" (
+  homes: (Home, Home),
+  loss: Percent,
+  jitter_ms: u8,
+  requests: List<(u8, Side)>,
+  seed: u64,
+) {
+  weather = Weather { loss: F64(loss) / 200.0, duplication: 0.2, jitter: 1ms * jitter_ms }
+  var call = Call(scenario(homes, weather, seed), (edit _) => {})
+  for (pause, side) in requests {
+    call.run_for(5ms * pause)
+    call.sessions[Int(side)].ask_for_relay()
+  }
+
+  _ = connect_and_audit(edit call, Options {})
+}
+
 // With so little patience, direct replies race against the relay.
 test "the rules hold when replies come after an end has given up" {
   options = Options { rounds: 1, reply_timeout: 150ms, retry: 20ms }
