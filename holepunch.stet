@@ -19,10 +19,12 @@ import ./core/link {
 }
 import ./core/offer { settle_role }
 import ./core/options
-import ./core/outbox { Written, adds_no_upkeep, hold_count, probe_count, probes, written }
+import ./core/outbox {
+  Written, adds_no_direct_probe, adds_no_upkeep, hold_count, probe_count, probes, written,
+}
 import ./core/pacer { Pacer, is_paced }
 import ./core/packet
-import ./core/rendezvous { Rendezvous }
+import ./core/rendezvous { Rendezvous, is_request }
 import ./core/routes { is_same_family }
 
 pub type Side = routes.Side
@@ -187,6 +189,7 @@ pub fn Session.tick(edit self, now: MonotonicTime, edit outbox: Outbox) {
   claim never panics
   claim keeps_limits(old self, self, now, old outbox, outbox)
   claim reconnects_by_rule(old self, self, now)
+  claim heeds_requests(old self, self, false, old outbox, outbox)
   claim acts_on(Reaction { agreement: old @link?.agreement }, old self, self, old outbox, outbox)
   claim if has_moved_on(old self, self) {
     has_run_out(old self, now)
@@ -232,6 +235,8 @@ fn Session.end_attempt(edit self, now: MonotonicTime, edit outbox: Outbox) {
   claim reconnects_by_rule(old self, self, now)
   claim if has_moved_on(old self, self) {
     now < @rendezvous.offer_due
+      and @rendezvous.wants_relay == old @rendezvous.wants_relay
+      and not @rendezvous.peer_wants_relay
       and @last_probe == pacer_of(old self).last_sent
       and @status() == :reconnecting(reason_to_end(old self))
   } else {
@@ -284,6 +289,7 @@ pub fn Session.receive(
   claim reconnects_by_rule(old self, self, now)
   claim acts_on(react(old self, arrival, bytes), old self, self, old outbox, outbox)
   claim has_answered(react(old self, arrival, bytes), outbox)
+  claim heeds_requests(old self, self, is_peers_request(old self, bytes), old outbox, outbox)
 
   // Any other attempt's packet does nothing at all, unless it's a hello from the next. Nor does any
   // packet once the call has ended.
@@ -319,6 +325,11 @@ pub fn Session.receive(
       and (has_moved_on(old self, self)
         or (@rendezvous.theirs == old @rendezvous.theirs
           and ((old self).status() is not :connected(_) or lost_at(self) <= lost_at(old self))))
+  }
+
+  // Nor is it taken for the peer's request for the relay.
+  claim if @rendezvous.peer_wants_relay and not old @rendezvous.peer_wants_relay {
+    is_authentic(old self, bytes) and is_for_attempt(old self, bytes)
   }
 
   // Only a pong on the chosen route shows that the path still works in both directions.
@@ -372,6 +383,18 @@ pub fn Session.send(self, payload: [u8], edit outbox: Outbox) fails NotConnected
 // Drops this end's direct probes for the rest of the call, and has the peer drop its own. A path
 // that's in use is kept until it's lost. The next `tick` acts on this, so ask `wake_at` again.
 pub fn Session.ask_for_relay(edit self) fails NoRelay {
+  claim never panics
+  claim fails == (@rendezvous.setup.servers.relay is none)
+  claim if fails or old @failure is not none or old @rendezvous.wants_relay {
+    identical(self, old self)
+  } else {
+    @rendezvous.wants_relay
+  }
+
+  claim identical(self, Session { ..old self, rendezvous: @rendezvous })
+  claim @status() == (old self).status() and not has_moved_on(old self, self)
+  claim @rendezvous.peer_wants_relay == old @rendezvous.peer_wants_relay
+
   if @rendezvous.setup.servers.relay is none { fail NoRelay {} }
   if @failure is none { @rendezvous.ask_for_relay() }
 }
@@ -423,6 +446,29 @@ internal spec fn keeps_limits(
   is_paced(pacer_of(before), pacer_of(after), now, probe_count(to) - probe_count(from))
     and is_patient(before.link, after.link, now, from, to)
     and is_sparing(before.link, after.link, now, hold_count(to) - hold_count(from))
+}
+
+// Whether a call kept this end's request for the relay for good, and the peer's for the attempt,
+// made up neither, and wrote no direct probe if there's one.
+internal spec fn heeds_requests(
+  before: Session,
+  after: Session,
+  hears_request: Bool,
+  from: Outbox,
+  to: Outbox,
+) -> Bool {
+  relay = before.rendezvous.setup.servers.relay
+  has_asked = before.rendezvous.wants_relay
+  has_heard = before.rendezvous.peer_wants_relay or hears_request
+  after.rendezvous.wants_relay == has_asked
+    and after.rendezvous.peer_wants_relay == (has_heard and not has_moved_on(before, after))
+    and (relay is none or not (has_asked or has_heard) or adds_no_direct_probe(from, to, relay))
+}
+
+internal spec fn is_peers_request(session: Session, bytes: [u8]) -> Bool {
+  if session.failure is not none or bytes.size > 1 << 48 { return false }
+  header = packet.read_header(bytes) else return false
+  header.kind is :offer and is_request(session.rendezvous, header, bytes)
 }
 
 // Whether a call behaved in the attempt that it began in.

@@ -10,8 +10,9 @@ import ./core/offer { settle_role }
 import ./core/outbox { Written, direct_probe_count, hold_count, ping_stamps, probe_count, written }
 import ./core/packet { read_header }
 import ./holepunch {
-  Options, Outbox, Pair, Path, Route, Session, Setup, Side, acts_on, has_moved_on, is_goodbye,
-  keeps_limits, last_agreement, loss_time, pacer_of, pong_in, react, reports_loss,
+  Options, Outbox, Pair, Path, Route, Session, Setup, Side, acts_on, has_moved_on, heeds_requests,
+  is_goodbye, is_peers_request, keeps_limits, last_agreement, loss_time, pacer_of, pong_in, react,
+  reports_loss,
 }
 import ./laws/pings {
   after_answer, after_writing, answering_keeps_track, is_waiting_for, no_pings, overdue_at,
@@ -23,9 +24,9 @@ import ./laws/soundness {
 }
 
 // Anything that a Session's owner can ask of it.
-pub type Request = tick | receive(Route, List<u8>) | send(List<u8>) | hang_up
+pub type Request = tick | receive(Route, List<u8>) | send(List<u8>) | ask_for_relay | hang_up
 
-// The claims gather what the runs below need to know of the four calls.
+// The claims gather what the runs below need to know of the five calls.
 fn perform(edit session: Session, now: MonotonicTime, request: Request, edit outbox: Outbox) {
   spec heard = after_pong(old session.link?.heartbeat, pong_of(request, old session))
   spec reaction = reaction_to(request, old session)
@@ -40,6 +41,22 @@ fn perform(edit session: Session, now: MonotonicTime, request: Request, edit out
 
   claim if (old session).status() is :connected(_) {
     is_timely(session, request, now >= loss_time(heard, session.rendezvous.setup.options))
+  }
+
+  claim if request is :ask_for_relay {
+    identical(outbox, old outbox)
+      and session.rendezvous.peer_wants_relay == old session.rendezvous.peer_wants_relay
+      and not has_moved_on(old session, session)
+      and session.rendezvous.wants_relay
+        == (old session.rendezvous.wants_relay or is_accepted(request, old session))
+  } else {
+    heeds_requests(
+      old session,
+      session,
+      is_from_asking_peer(request, old session),
+      old outbox,
+      outbox,
+    )
   }
 
   claim has_answered(reaction, outbox)
@@ -63,6 +80,7 @@ fn perform(edit session: Session, now: MonotonicTime, request: Request, edit out
     :tick => session.tick(now, edit outbox)
     :receive(arrival, bytes) => _ = session.receive(now, arrival, bytes, edit outbox)
     :send(payload) => session.send(payload, edit outbox) catch _ {}
+    :ask_for_relay => session.ask_for_relay() catch _ {}
     :hang_up => session.hang_up(edit outbox)
   }
 }
@@ -206,6 +224,50 @@ pub fn waits_for_replies(
 
 spec fn has_given_up(session: Session) -> Bool {
   session.link is some(link) and link.agreement.has_given_up
+}
+
+// Runs one Session that has a relay through its whole life, as `probe_times` does. Once its owner
+// has asked for the relay it never writes a direct probe, and once its peer has, it writes none in
+// that attempt.
+pub fn stops_searching(
+  start: MonotonicTime,
+  setup: Setup,
+  requests: [(MonotonicTime, Request)],
+) -> ProofOnly<Bool> {
+  require setup.servers.relay is not none
+  claim if succeeds { result }
+
+  var session = Session(start, setup)
+  spec var has_asked = false, has_heard = false, is_right = true
+  for (now, request) in requests {
+    invariant is_right and session.rendezvous.setup == setup
+    invariant if has_asked {
+      session.rendezvous.wants_relay or session.status() is :failed(_)
+    }
+
+    invariant has_heard == session.rendezvous.peer_wants_relay
+
+    spec before = session
+    spec has_asked = has_asked or request is :ask_for_relay
+    spec has_heard = has_heard or is_from_asking_peer(request, session)
+    var outbox = Outbox()
+    perform(edit session, now, request, edit outbox)
+    spec is_right =
+      not (has_asked or has_heard) or direct_probe_count(outbox, setup.servers.relay) == 0
+    spec has_heard = has_heard and not has_moved_on(before, session)
+  }
+
+  proof_only(is_right)
+}
+
+spec fn is_accepted(request: Request, session: Session) -> Bool {
+  request is :ask_for_relay
+    and session.rendezvous.setup.servers.relay is not none
+    and session.status() is not :failed(_)
+}
+
+spec fn is_from_asking_peer(request: Request, session: Session) -> Bool {
+  request is :receive(_, bytes) and is_peers_request(session, bytes)
 }
 
 // Runs one Session through its whole life, and applies the rule for pongs to the packets that it

@@ -12,7 +12,8 @@ pub type Checklist {
   direct: List<Route>,
   pub readonly relay: Route?,
   pub readonly pacer: Pacer,
-  direct_limit: Int,  // How many direct probes there will be, unless the time runs out.
+  // How many direct probes there may be, unless the time runs out. Skipping them makes it 0.
+  pub readonly direct_limit: Int,
   // When the latest direct probe so far was sent.
   pub readonly last_direct: MonotonicTime? = none,
   // When the last direct probe was sent, or until then, the latest that it could be. It's none if
@@ -67,7 +68,7 @@ pub fn Checklist.new(
   proved require last_probe is none or options.probe_budget > 0
   claim result.pacer.budget == options.probe_budget and result.pacer.pace == options.pace
   claim result.pacer.sent == 0 and result.pacer.last_sent == last_probe
-  claim result.options == options and result.relay == relay
+  claim result.options == options and result.relay == relay and result.last_direct is none
 
   budget = Int(options.probe_budget)
   reserved = if relay is none { 0 } else { budget.ceil_div(relay_share) }
@@ -102,7 +103,8 @@ pub fn Checklist.next_probe(edit self, now: MonotonicTime) -> Route? {
   // Every direct probe is sent by `direct_end`, which only ever moves back to the last one.
   claim is_no_later(@direct_end, old @direct_end)
   claim @last_direct == old @last_direct or @last_direct == now
-  claim if result is not none and result != @relay { @last_direct == now }
+  claim if result is not none and result != @relay { @last_direct == now and @direct_limit > 0 }
+  claim @direct_limit == old @direct_limit
 
   if now < @next_at { return none }
   if @pacer.sent < @direct_limit and @direct_end is some(end) and now < end {
@@ -172,7 +174,7 @@ pub fn Checklist.has_reached(self, route: Route) -> Bool {
 
 // Drops the direct probes that haven't been sent. Calling it again changes nothing.
 pub fn Checklist.skip_direct(edit self) {
-  claim @pacer == old @pacer and @last_direct == old @last_direct
+  claim @pacer == old @pacer and @last_direct == old @last_direct and @direct_limit == 0
 
   @direct.truncate(@pacer.sent)
   @direct_limit = 0

@@ -11,8 +11,8 @@ import ./heartbeat { Heartbeat, after_pong, at_most_pings }
 import ./offer { Offer, settle_role }
 import ./options { Options, Setup }
 import ./outbox {
-  Outbox, Written, adds_no_upkeep, direct_probe_count, hold_count, ping_stamps, probe_count, probes,
-  written,
+  Outbox, Written, adds_no_direct_probe, adds_no_upkeep, hold_count, ping_stamps, probe_count,
+  probes, written,
 }
 import ./pacer { is_paced }
 import ./packet { Header, Key, link_key }
@@ -76,7 +76,7 @@ pub fn Link.new(
 
   claim result.agreement
     == Agreement(settle_role(setup.side, mine.ticket, theirs.ticket), setup.servers.relay)
-  claim result.heartbeat.unanswered_since is none
+  claim result.heartbeat.unanswered_since is none and result.checklist.last_direct is none
   claim now < result.deadline() or now == MonotonicTime.distant_future()
   claim result.transmitter.probes_sent == 0 and result.checklist.pacer.last_sent == last_probe
 
@@ -127,6 +127,7 @@ pub fn Link.tick(edit self, now: MonotonicTime, skips_to_relay: Bool, edit outbo
   )
   claim is_patient(old self, self, now, old outbox, outbox)
   claim behaves(Reaction { agreement: old @agreement }, @agreement, old outbox, outbox)
+  claim if skips_to_relay { adds_no_direct_probe(old outbox, outbox, @agreement.relay) }
   claim if now < (old self).deadline() {
     keeps_beat(old @heartbeat, self, now, old outbox, outbox)
       and is_sparing(old self, self, now, hold_count(outbox) - hold_count(old outbox))
@@ -153,6 +154,7 @@ pub fn Link.tick(edit self, now: MonotonicTime, skips_to_relay: Bool, edit outbo
 
 fn Link.search(edit self, now: MonotonicTime, skips_to_relay: Bool, edit outbox: Outbox) {
   proved require @agreement.is_searching()
+  claim if skips_to_relay { adds_no_direct_probe(old outbox, outbox, @agreement.relay) }
   claim is_patient(old self, self, now, old outbox, outbox)
   claim if now < @checklist.deadline {
     is_sparing(old self, self, now, hold_count(outbox) - hold_count(old outbox))
@@ -297,7 +299,7 @@ pub spec fn is_patient(
   list = link.checklist
   relay = link.agreement.relay
   had_given_up = before is some(earlier) and earlier.agreement.has_given_up
-  (direct_probe_count(to, relay) == direct_probe_count(from, relay) or list.last_direct == now)
+  (adds_no_direct_probe(from, to, relay) or list.last_direct == now)
     and (list.last_direct == before?.checklist.last_direct or list.last_direct == now)
     and (had_given_up or not link.agreement.has_given_up or list.give_up_at() <= now)
     and is_no_later(list.direct_end, (before?.checklist else list).direct_end)

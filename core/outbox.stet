@@ -31,6 +31,10 @@ pub spec fn direct_probe_count(outbox: Outbox, relay: Endpoint?) -> Int {
   probes(outbox).count(probe => relay != probe.route.remote)
 }
 
+pub spec fn adds_no_direct_probe(from: Outbox, to: Outbox, relay: Endpoint?) -> Bool {
+  direct_probe_count(to, relay) == direct_probe_count(from, relay)
+}
+
 pub spec fn hold_count(outbox: Outbox) -> Int {
   written(outbox).count(one => one.signal is some(:hold(_)))
 }

@@ -50,11 +50,14 @@ pub type Rendezvous {
 }
   claim @channel.side == @setup.side and @channel.key == @setup.secret
   claim @attempt >= 1 and @channel.room == room_of(@setup.secret, @attempt)
-  claim if @stage is :offering(mine) { mine.ticket == @setup.ticket }
+  claim if @stage is :offering(mine) {
+    mine.ticket == @setup.ticket and mine.wants_relay == @wants_relay
+  }
   claim every method {
     @setup == old @setup and @attempt == old @attempt and @offer_due == old @offer_due
   }
   claim every method { old @theirs is none or @theirs == old @theirs }
+  claim if @theirs is some(offer) and offer.wants_relay { @peer_wants_relay }
 
 pub fn Rendezvous.new(now: MonotonicTime, take setup: Setup, primary: Endpoint) -> Rendezvous {
   begin(now, setup, primary, 1, now + setup.options.meeting_timeout, wants_relay: false)
@@ -173,6 +176,11 @@ pub fn Rendezvous.receive(
     identical(self, old self) and identical(outbox, old outbox)
   }
 
+  claim @wants_relay == old @wants_relay
+  claim @peer_wants_relay
+    == (old @peer_wants_relay
+      or (header.kind is not :locate | :hello and is_request(old self, header, bytes)))
+
   if header.kind is :locate { return @hear_mirror(from, header, bytes) }
   body = @channel.open(header, bytes) else return
   if header.kind is :hello {
@@ -188,6 +196,14 @@ pub fn Rendezvous.receive(
     @stage = :gathering(now + @setup.options.reply_timeout)
     @next_retry = now
   }
+}
+
+// Whether the peer sealed an offer that asks for the relay, with the ticket of its first offer.
+pub spec fn is_request(rendezvous: Rendezvous, header: Header, bytes: [u8]) -> Bool {
+  if bytes.size > 1 << 48 { return false }
+  body = rendezvous.channel.open(header, bytes) else return false
+  offer = read_offer(body) else return false
+  offer.wants_relay and offer.ticket == (rendezvous.theirs else offer).ticket
 }
 
 // The first requests leave together, so that other devices seldom take a port between them.
