@@ -1,5 +1,6 @@
 // Either end may ask for the relay, and then neither goes on with its search.
 
+import addr { Endpoint }
 import ../call { Call }
 import ../gateway { Behavior }
 import ../holepunch { NoRelay, Options, Side }
@@ -113,6 +114,27 @@ test "a peer whose gateway has closed to the meeting server is met after its own
   wire.run_for(20s)
   expect wire.call.status(:customer) == :checking
   expect_relayed(edit wire, 2s)
+}
+
+test "a request ends the largest search that the options allow" {
+  sequential = Behavior { mapping: :sequential(1) }
+  var wire = Wire {
+    call: Call(Scenario { technician: scattered, customer: sequential }, (edit setup) => {
+      first = setup.sockets[0]
+      setup.sockets = List.filled_by(16, i => Endpoint { ..first, port: u16(5000 + i) })
+      setup.options = Options {
+        probe_budget: u32.max_value(),
+        rounds: 255,
+        drift: 255,
+        direct_timeout: 100_000h,
+      }
+    }),
+  }
+
+  wire.run_for(20s)
+  wire.ask_for_relay(each(Side.all))
+  expect_relayed(edit wire, 2s)
+  expect wire.sent.all(sent => sent.bytes.size <= 508)
 }
 
 test "a connected end keeps its path, and skips the search once that's lost" {
