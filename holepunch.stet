@@ -173,7 +173,8 @@ pub fn Session.probes_sent(self) -> Size {
   if @link is some(link) { link.transmitter.probes_sent } else { 0 }
 }
 
-// When to call `tick` next. Ask again after each `tick` or `receive`.
+// When to call `tick` next, which may be in the past. Ask again after each `tick`, `receive` or
+// `ask_for_relay`.
 pub fn Session.wake_at(self) -> MonotonicTime {
   if @failure is not none { return MonotonicTime.distant_future() }
   wake = if @link is some(link) { link.wake_at() } else { @rendezvous.wake_at() }
