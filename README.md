@@ -74,36 +74,57 @@ Two limits apply:
 To try these in the simulator, call `network.restart_gateway(side)` or `network.cut_off(side, length)`.
 
 ## What's proved
-The proofs are of real Sessions, from the bytes that `receive` is given to the bytes that wait in the Outbox. proved.stet runs them through any calls that their owners could make.
+The proofs run real Sessions through any calls that their owners could make (proved.stet). That the ends connect at all is only tested.
 
-**Of two Sessions,** in each attempt and with any options, however packets are lost, repeated, delayed, altered or misrouted:
+Here a Session *writes* a packet when it puts it in the Outbox. A packet's *room* names its attempt, and its *tag* shows that its sender knew the secret. An end *verifies* a pair when it learns that the pair works both ways, and *commits* to one when it reports `connected`.
+
+**The two ends agree,** in each attempt and with any options, however packets are lost, repeated, delayed, altered or misrouted:
 - A pair is chosen only after packets have crossed it in both directions.
-- Once either end commits to a pair, the other holds the same one. That's the pair that `status()` reports, so paths with the same number are the same pair, whenever each was reported.
-- The relay is chosen only once both ends have given up on direct pairs, and never while either holds a verified one. A direct reply that comes before an end has given up, chosen or failed always verifies one.
-- Each pong repeats the stamp of a ping that the other end really wrote.
+- Once one end commits to a pair, the other has chosen the same one. So paths with the same number are the same pair, whenever each was reported.
+- Exactly one end makes the final choice, and it's the same one in every attempt.
+- The relay is chosen only once both ends have given up on direct pairs without verifying one. A reply that comes back on a direct probe's own route always verifies one, unless the end has already given up, chosen or failed.
+- Each pong answers a ping that the other end really wrote.
 - An end reports `peer_hung_up` only if its peer has hung up.
 
-These five assume that the ends take opposite sides and name the same relay, that a signal or a payload with the right tag and an attempt's room is one that the peer sent in that attempt, and that an offer with the right tag has the peer's ticket. That exactly one end makes the final choice, and the same one in every attempt, is then proved too.
+These assume that the ends take opposite sides and name the same relay, and that a packet with an attempt's room and the right tag really came from the peer, in that attempt.
 
-**Of one Session,** whatever packets it's given:
-- It never writes more probes in an attempt than its budget, and `probes_sent()` is their number. Each is written at least `pace` after the last, even from one attempt to the next, by the times that it's given.
-- It writes a hold, to keep its seat at the relay, only when it has written the attempt's whole budget of probes and has verified no pair. Each is written at least `keepalive`, `pace` and `retry` after the last probe and that attempt's last hold, however often it's called. That it holds its seat at all is only tested.
-- If its clock doesn't go backward, it gives up on direct pairs only when each of the attempt's direct probes has had `reply_timeout` to be answered.
-- `ask_for_relay` is refused exactly when no relay is named. It changes nothing then, or a second time, or after a failure, and never changes the status. Once it's accepted, the Session never writes another direct probe, in any attempt.
-- If it has a relay, it writes no direct probe in an attempt once it has taken its peer's request in that attempt. That the request is sent, and that the ends then go to the relay, is only tested.
-- It never swaps an attempt's path for another, and its number never goes back. It never reports `peer_never_came` while it holds the peer's offer, or after its first attempt.
-- A failure is final. After one, it writes nothing and returns no payload. `hang_up` writes exactly three goodbyes on the path if it's connected, and otherwise nothing. A goodbye on the chosen route always fails it with `peer_hung_up`, and isn't answered.
-- Without `reconnect_timeout`, it makes one attempt. With it, `path_lost` and `no_path` are first reported as `reconnecting`, and the reason then stays the same. Short of a hang-up, it doesn't fail until that time has passed. From then on it begins no attempt, and the first `tick` fails it unless it has the peer's offer. This leaves out a clock at its last moment, and attempt 2^64 - 1.
-- A packet without the current attempt's room changes nothing, draws no answer and yields no payload. The one exception is the peer's hello for the next attempt, which can move on an end whose swap of offers hasn't finished.
-- While it's connected, `send` writes exactly one payload packet, on the agreed path. That the peer reads the same bytes from it is only tested.
-- A packet without the peer's side and the right tag is never taken for an offer, a request for the relay, a signal or a payload. A payload is returned only if it came over the agreed path.
-- A pong counts exactly when it comes on the chosen route with the stamp of a ping that was written since the last pong that counted. No later ping of that attempt has that stamp, so a copy of the pong never counts again. Any other packet leaves the keepalive alone, except that `receive`, like `tick`, may write a ping that was already due.
-- The path is reported lost only when the first of those pings has waited `peer_timeout` with no pong that counted, and the next `tick` then reports it. That pings are sent on time, and that the peer answers them, is only tested.
+The rules below are about one Session, and hold whatever packets it's given.
+
+**Probes**
+- It never writes more probes in an attempt than its budget, and `probes_sent()` is their number.
+- Its probes are at least `pace` apart, even from one attempt to the next.
+- It gives up on direct pairs only when each direct probe has had `reply_timeout` to be answered, provided that its clock doesn't go backward.
+- It writes a hold, which keeps its seat at the relay, only when its budget is spent and it has verified no pair. A hold comes at least `keepalive`, `pace` and `retry` after the last probe and that attempt's last hold. That it holds its seat at all is only tested.
+
+**Asking for the relay**
+- `ask_for_relay` is refused exactly when no relay is named, and never changes the status. It changes nothing at all if it's refused or repeated, or the call has ended.
+- Once it's accepted, the Session never writes another direct probe, in any attempt.
+- Once a Session with a relay has recognized its peer's request, it writes no direct probe in that attempt. That a request is sent and recognized, and that the ends then go to the relay, is only tested.
+
+**Strangers and old packets**
+- Only a packet with the peer's side and the right tag is taken for an offer, a request for the relay, a payload, or a message that tests, chooses, keeps or ends a path.
+- A packet without the current attempt's room changes nothing, draws no answer and yields no payload. The one exception is the peer's greeting from the next attempt, which can move on an end that hasn't finished swapping offers.
 - No packet, time or setting makes `new`, `tick`, `receive`, `send`, `ask_for_relay` or `hang_up` panic.
+
+**Using the path**
+- An attempt's path is never swapped for another, and the path's number never goes back.
+- While it's connected, `send` writes exactly one packet, on the agreed path. A payload is returned only if it came over that path. That the peer gets the bytes that were sent is only tested.
+- A pong counts exactly when it comes over the path and answers a ping written since the last pong that counted. So a copy of it never counts again, and no other packet keeps the path alive.
+- The path is reported lost only when the first of those pings has waited `peer_timeout`, and the next `tick` then reports it. That pings are sent on time, and that the peer answers them, is only tested.
+
+**Ending and reconnecting**
+- A failure is final. After one, the Session writes nothing and returns no payload.
+- `hang_up` writes exactly three goodbyes on the path if it's connected, and otherwise nothing. The peer's goodbye on the chosen route always ends the call with `peer_hung_up`, and isn't answered.
+- It never reports `peer_never_came` once it has the peer's offer, or after its first attempt.
+- Without `reconnect_timeout`, it makes one attempt. With it, `path_lost` and `no_path` are first reported as `reconnecting`, and the reason then stays the same.
+- An end that's reconnecting doesn't fail before `reconnect_timeout` has passed, unless either end hangs up. After that it begins no new attempt, and the next `tick` fails it unless it has the peer's offer. (These last two rules leave out the clock's last moment, and attempt 2^64 - 1.)
 
 No packet makes a Server panic, and it never holds more than `max_rooms`.
 
-**Where the proofs stop.** They don't show that a tag is hard to forge, or that two attempts have different rooms, which rest on SipHash and on a secret that's new for each call. That each packet is written with its attempt's room is only tested. A mirror's answer has no tag. That `drain` hands over each waiting packet just once is only tested.
+**Where the proofs stop**
+- They end at the Outbox, and go by the times that you pass in. So drain it after every call, or probes may leave in a burst, or after you've asked for the relay. That `drain` hands over each packet just once is only tested.
+- They don't show that a tag is hard to forge, or that two attempts have different rooms. Those rest on SipHash, and on a secret that's new for each call. That each packet is written with its attempt's room is only tested.
+- A mirror's answer has no tag. A stranger who sees your packets can forge one, and so misdirect the peer's probes and force the call onto the relay.
 
 ## What's only tested
 - That the ends do connect, and directly where the table says so. tests/punching.tests tries generated gateways, and tests/mismatch.tests tries the relay with different options at the two ends, and how soon it connects. Both also take mirrors down.
