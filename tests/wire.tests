@@ -1,9 +1,10 @@
 // A call with someone on the wire, who can lose any packet and notes when each status changes.
 
+import addr { Endpoint }
 import ../call { Call, Sent }
 import ../gateway { Behavior }
-import ../holepunch { Options, Outbox, Path, Side, Status }
-import ../network { Delivery, Scenario, servers }
+import ../holepunch { Options, Outbox, Path, Route, Side, Status }
+import ../network { Delivery, Scenario, Weather, servers }
 
 pub const patient = Options { reconnect_timeout: 5m }
 pub const scattered = Behavior { mapping: :random }
@@ -20,10 +21,18 @@ pub fn room(bytes: [u8]) -> u64 { bytes.load_be64(3) }
 
 pub data Report { at: MonotonicTime, status: Status }
 
+// A packet that's lost at home never reaches its gateway, and so takes no port there.
+pub type Fate = lost_at_home | lost_outside
+
+// What happens to the next packet that `side` sends to `to`.
+pub data Mishap { side: Side, to: Endpoint, fate: Fate }
+
 pub data Wire {
   call: Call,
   // An end that's asleep isn't called, and packets for it are lost.
   is_asleep: [Bool; 2] = [false, false],
+  // Each is removed once it has happened.
+  mishaps: List<Mishap> = [],
   reports: [List<Report>; 2] = [[], []],
   sent: List<Sent> = [],
   delivered: List<Delivery> = [],
@@ -33,6 +42,22 @@ pub data Wire {
 // The technician's options are the first.
 pub fn Wire.new(scenario: Scenario = Scenario {}, options: [Options; 2] = [patient; 2]) -> Wire {
   Wire { call: Call(scenario, (edit setup) => { setup.options = options[Int(setup.side)] }) }
+}
+
+// A test that calls this runs with each end as the chooser.
+pub fn Wire.for_each_chooser(
+  scenario: Scenario,
+  options: [Options; 2] = [Options {}; 2],
+  has_relay: Bool = true,
+) -> Wire {
+  chooser = each(Side.all)
+  Wire {
+    call: Call(scenario, (edit setup) => {
+      setup.options = options[Int(setup.side)]
+      setup.ticket = if setup.side == chooser { 1 } else { 0 }
+      if not has_relay { setup.servers.relay = none }
+    }),
+  }
 }
 
 pub fn Wire.now(self) -> MonotonicTime { @call.network.now }
@@ -115,9 +140,22 @@ pub fn Wire.ask_for_relay(edit self, side: Side) { @call.sessions[Int(side)].ask
 fn Wire.flush(edit self, side: Side, take outbox: Outbox) {
   outbox.drain((route, bytes) => {
     @sent.push(Sent { at: @now(), side, route, bytes })
-    @call.network.send(side, route, bytes)
+    @transmit(side, route, bytes)
   })
 
   report = Report { at: @now(), status: @call.status(side) }
   if @reports[Int(side)].last()?.status != report.status { @reports[Int(side)].push(report) }
+}
+
+fn Wire.transmit(edit self, side: Side, route: Route, bytes: [u8]) {
+  usual = @call.network.weather
+  if @mishaps.find_where(mishap => mishap.side == side and mishap.to == route.remote) is some(at) {
+    match @mishaps.remove(at).fate {
+      :lost_at_home => return
+      :lost_outside => @call.network.weather = Weather { loss: 1.0 }
+    }
+  }
+
+  @call.network.send(side, route, bytes)
+  @call.network.weather = usual
 }
