@@ -1,8 +1,8 @@
 // A lost request to a mirror doesn't cost the direct path, even if it never reached the gateway.
 
-import ../gateway { Behavior }
-import ../holepunch { Side }
-import ../network { Scenario, servers }
+import ../gateway { Behavior, Filter }
+import ../holepunch { Options, Side }
+import ../network { Scenario, Weather, servers }
 import ./wire { Fate, Mishap, Wire }
 
 fn sequential(stride: i16) -> Behavior { Behavior { mapping: :sequential(stride) } }
@@ -20,4 +20,61 @@ test "two sequential gateways are punched though either end's first request is l
   fate = each(Fate.lost_at_home, :lost_outside)
   wire.mishaps = [Mishap { side: each(Side.all), to: servers.mirrors[each(0..3)], fate }]
   expect not wire.connect(1s).is_relayed and wire.mishaps.is_empty()
+}
+
+// A stride of 0 stands for a stable port.
+type Stride = i16 where -64 <= it <= 64
+
+data QuietHome { stride: Stride, filter: Filter }
+
+fn QuietHome.behavior(self) -> Behavior {
+  Behavior { mapping: if @stride == 0 { :stable } else { :sequential(@stride) }, filter: @filter }
+}
+
+// No round trip takes as long as `reply_timeout`.
+type LatencyMs = u16 where it <= 700
+type JitterMs = u8 where it <= 40
+
+data Quiet { homes: [QuietHome; 2], latency_ms: LatencyMs, jitter_ms: JitterMs, seed: u64 }
+
+fn Quiet.wire(self, options: Options) -> Wire {
+  scenario = Scenario {
+    technician: @homes[0].behavior(),
+    customer: @homes[1].behavior(),
+    weather: Weather { latency: 1ms * @latency_ms, jitter: 1ms * @jitter_ms },
+    seed: @seed,
+  }
+
+  Wire.for_each_chooser(scenario, [options; 2])
+}
+
+type Mirror = u8 where it < 3
+
+test "no one packet to a mirror, wherever it's lost, costs quiet gateways their direct path" (
+  case: Quiet,
+  side: Side,
+  mirror: Mirror,
+  fate: Fate,
+) {
+  // A request may be repeated before any answer comes, or not until it's too late.
+  var wire = case.wire(Options { retry: each(20ms, 250ms, 2s) })
+  wire.mishaps = [Mishap { side, to: servers.mirrors[mirror], fate }]
+  expect not wire.connect(20s).is_relayed and wire.mishaps.is_empty()
+}
+
+type Losses = u8 where 1 <= it <= 4
+
+test "nor does a run of losses that spares a mirror, or hits them all alike" (
+  case: Quiet,
+  side: Side,
+  is_hit: [Bool; 3],
+  losses: Losses,
+  fate: Fate,
+) {
+  var wire = case.wire(Options { reply_timeout: 3s })
+  for i, to in servers.mirrors {
+    if is_hit[i] { wire.mishaps.grow_by(losses, Mishap { side, to, fate }) }
+  }
+
+  expect not wire.connect(20s).is_relayed and wire.mishaps.is_empty()
 }
