@@ -19,6 +19,7 @@ A call is a series of attempts. Rules 1 to 5 and 9 hold within each one.
 12. Once I've hung up or failed for good, I never connect again, return a payload or send anything after my goodbyes.
 13. Once my request for the relay has been accepted, I never send another direct probe in that call.
 14. Nobody without our secret can ask for the relay in my peer's name.
+15. One lost packet to a mirror, wherever it's lost, never costs us a direct path between gateways that nobody else is using.
 
 ## Other rules
 - A direct path is "available" once either end has verified it. An end that has waited out its last probe and told its peer so counts any later reply as lost.

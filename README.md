@@ -49,6 +49,10 @@ Payloads are authenticated but not encrypted, and can be repeated, so run a secu
 
 A sequential gateway needs answers from two mirrors, and other devices mustn't take more than `drift` of its ports during the search. Many sockets can use up the direct probes: with the defaults, two sequential gateways are relayed from 12 sockets at each end. Any direct path may lose to the relay if a round trip takes longer than `reply_timeout`.
 
+Each request to a mirror is sent twice, so losing one packet, inside the home or outside, does no harm. Two limits apply to a sequential gateway:
+- If several requests are lost, the answers may not settle how it counts. The ports are taken to be in the order that the mirrors were asked, if that fits. If it doesn't, then of the two outer ports, the one that was answered later is taken to be the newer. A wrong guess can cost the direct path.
+- Between two sequential gateways, a probe that's lost inside the home takes no port, which puts the two searches out of step. That can cost the direct path too.
+
 ## Skipping to the relay
 Either end may call `ask_for_relay()` at any time. It writes nothing itself, so ask `wake_at()` again afterward, or just `tick`. That end sends no more direct probes in the call, and its peer drops its own as soon as it hears. Both go to the relay, without waiting for their rounds, the pause between them or `direct_timeout`.
 
@@ -127,7 +131,7 @@ No packet makes a Server panic, and it never holds more than `max_rooms`.
 - A mirror's answer has no tag. A stranger who sees your packets can forge one, and so misdirect the peer's probes and force the call onto the relay.
 
 ## What's only tested
-- That the ends do connect, and directly where the table says so. tests/punching.tests tries generated gateways, and tests/mismatch.tests tries the relay with different options at the two ends, and how soon it connects. Both also take mirrors down.
+- That the ends do connect, and directly where the table says so. tests/punching.tests tries generated gateways, and tests/mismatch.tests tries the relay with different options at the two ends, and how soon it connects. Both also take mirrors down, and tests/lost_requests.tests loses requests to them, inside the home and outside.
 - That a call comes back, and how soon, and that an attempt with the offer runs to its end. tests/reconnecting.tests and tests/catching_up.tests have the cases, and tests/faults.tests tries generated restarts, cuts, sleeps and replays.
 - How soon a request for the relay connects the ends, that they connect if it's lost, and that an end drops its probes only on a request. tests/skipping.tests has the cases, tests/mismatch.tests and tests/faults.tests try generated options and faults, and tests/attacks.tests tries forged requests.
 - That `wake_at` is never too late, the order of probes, the port prediction, that both ends report the same keepalive, and how long an end waits before it fails with `no_path` or `peer_never_came`.

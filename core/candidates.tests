@@ -1,5 +1,5 @@
 import ../gateway { Behavior, Gateway, Mapping }
-import ./prediction { Public, measure }
+import ./prediction { Public, Sighting, measure }
 import ./samples { at, time }
 
 fn offer_of(sockets: [Str], public: Public?) -> Offer {
@@ -46,9 +46,10 @@ type Home { gateway: Gateway, socket: Endpoint, offer: Offer }
 fn Home.new(number: u8, mapping: Mapping, drift: Int) -> Home {
   socket = at("10.0.{number}.2:1")
   var gateway = Gateway.new(at("203.0.113.{number}:1").address, Behavior { mapping }, number)
-  var seen: [Endpoint?; 3] = [none; 3]
+  var seen: [Sighting?; 3] = [none; 3]
   for i in 0..3 {
-    seen[i] = gateway.send(time(0s), socket, at("198.51.100.{i + 1}:1"))
+    source = gateway.send(time(0s), socket, at("198.51.100.{i + 1}:1"))
+    seen[i] = source.map(endpoint => Sighting { endpoint, at: time(0s) })
   }
 
   for i in 0..drift {

@@ -11,16 +11,35 @@ const first_port = 1024
 const port_count = 65536 - first_port
 
 // Ports that are further apart than this are taken to be random. Three random ports pass for
-// sequential about twice in a million sessions, and that only wastes some probes.
+// sequential about six times in a million sessions, and that only wastes some probes.
 const max_gap = 64
 
 // A socket as the internet last saw it. `stride` is the distance from one assigned port to the
 // next, or 0 if the port is stable or can't be predicted.
 pub data Public { endpoint: Endpoint, stride: i8 }
 
-// Takes the addresses that the mirrors saw, in the order they were first asked. Returns none if no
-// mirror answered.
-pub fn measure(seen: [Endpoint?; mirror_count]) -> Public? {
+// The address that a mirror saw, and when its answer came.
+pub data Sighting { endpoint: Endpoint, at: MonotonicTime }
+
+// Takes the mirrors' answers, in the order they were first asked. Returns none if there are none.
+//
+// A request that's lost before the gateway takes its port only when it's repeated, so the ports may
+// have been assigned in another order. They then show which was in the middle, but not which way
+// the gateway counts. Of the other two, the one that was answered later is taken to be the newer.
+pub fn measure(seen: [Sighting?; mirror_count]) -> Public? {
+  as_asked = try measure_in_order([seen[0]?.endpoint, seen[1]?.endpoint, seen[2]?.endpoint])
+  [some(a), some(b), some(c)] = seen else return as_asked
+  for (one, middle, other) in [(a, c, b), (b, a, c)] {
+    (older, newer) = if one.at <= other.at { (one, other) } else { (other, one) }
+    public = measure_in_order([older.endpoint, middle.endpoint, newer.endpoint])
+    if public is some(found) and found.stride != 0 { return found }
+  }
+
+  as_asked
+}
+
+// Takes the addresses in the order that the gateway assigned them.
+fn measure_in_order(seen: [Endpoint?; mirror_count]) -> Public? {
   endpoint = try (seen[2] else seen[1] else seen[0])
   stride = match (gap(seen[0], seen[1]), gap(seen[1], seen[2])) {
     (some(a), some(b)) => common_stride(a, b)

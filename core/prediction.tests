@@ -1,8 +1,12 @@
 import ./samples { at, time }
 import ../gateway { Behavior, Gateway }
 
-fn seen_on(port: u16) -> Endpoint? {
-  if port == 0 { none } else { Endpoint { ..at("203.0.113.1:1"), port } }
+fn sighting(source: Endpoint?, answered: Duration = 0s) -> Sighting? {
+  Sighting { endpoint: try source, at: time(answered) }
+}
+
+fn seen_on(port: u16, answered: Duration = 0s) -> Sighting? {
+  if port == 0 { none } else { sighting(Endpoint { ..at("203.0.113.1:1"), port }, answered) }
 }
 
 // Port 0 stands for a mirror that didn't answer.
@@ -19,7 +23,8 @@ test stride_of {
   1025, 1024, 65535 => -1
   5000, 5064, 5128  => 64
   5000, 5065, 5130  => 0
-  5000, 5002, 5001  => 0
+  5000, 5002, 5001  => 1
+  5000, 5002, 5000  => 0
   5000, 5001, 40000 => 0
   5000, 5003, 0     => 3
   0, 5000, 5003     => 3
@@ -31,8 +36,30 @@ test stride_of {
   0, 0, 0           => none
 }
 
+// The same three ports each time, with each answer this late.
+fn newest_and_stride(a: Duration, b: Duration, c: Duration) -> (u16, i8)? {
+  public = try measure([seen_on(5002, a), seen_on(5000, b), seen_on(5001, c)])
+  (public.endpoint.port, public.stride)
+}
+
+test newest_and_stride {
+  1s, 0s, 0s => (5002, 1)
+  0s, 1s, 0s => (5000, -1)
+  2s, 1s, 3s => (5002, 1)
+  1s, 1s, 0s => (5000, -1)
+}
+
+test "ports in the order of asking are believed, whenever the answers came" {
+  seen = [seen_on(5000, each(0s, 2s)), seen_on(5001, 1s), seen_on(5002, each(0s, 2s))]
+  expect measure(seen) == Public { endpoint: at("203.0.113.1:5002"), stride: 1 }
+}
+
 test "ports on different addresses predict nothing" {
-  seen = [some(at("203.0.113.1:5000")), at("203.0.113.2:5001"), at("203.0.113.3:5002")]
+  seen = [
+    sighting(at("203.0.113.1:5000")),
+    sighting(at("203.0.113.2:5001")),
+    sighting(at("203.0.113.3:5002")),
+  ]
   expect measure(seen) == Public { endpoint: at("203.0.113.3:5002"), stride: 0 }
 }
 
@@ -45,6 +72,7 @@ test "a sequential gateway assigns the ports that were predicted" (stride: Strid
     home.send(time(0s), at("192.168.1.2:5000"), Endpoint { ..at("198.51.100.1:1"), port: u16(i) })
   })
 
-  public = measure([sources[0], sources[1], sources[2]]) else panic("the mirrors answered")
+  public = measure([sighting(sources[0]), sighting(sources[1]), sighting(sources[2])])
+    else panic("the mirrors answered")
   for position, source in sources[2..] { expect source == public.ahead(u32(position)) }
 }

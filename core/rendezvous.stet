@@ -21,8 +21,12 @@ import ./offer { Offer, offer_bytes, read_offer }
 import ./options { Setup }
 import ./outbox { Outbox, adds_no_upkeep, probes }
 import ./packet { Header, endpoint_size, header_size, is_sealed_by, room_of }
-import ./prediction { measure, mirror_count }
+import ./prediction { Sighting, measure, mirror_count }
 import ./routes { Route }
+
+// With a second copy right behind it, one lost request can't change the order of the ports. A
+// repeat after `retry` may come too late, or be answered too soon to show that it was one.
+const locate_copies = 2
 
 // `gathering` holds the time at which to stop waiting for the mirrors.
 type Stage = waiting | gathering(MonotonicTime) | offering(Offer)
@@ -37,7 +41,7 @@ pub type Rendezvous {
   pub readonly offer_due: MonotonicTime,
   pub readonly channel: Channel,
   stage: Stage = :waiting,
-  seen: [Endpoint?; mirror_count] = [none; mirror_count],
+  seen: [Sighting?; mirror_count] = [none; mirror_count],
   pub readonly theirs: Offer? = none,
   // Whether this end has asked for the relay, in this attempt or an earlier one.
   pub readonly wants_relay: Bool,
@@ -181,7 +185,7 @@ pub fn Rendezvous.receive(
     == (old @peer_wants_relay
       or (header.kind is not :locate | :hello and is_request(old self, header, bytes)))
 
-  if header.kind is :locate { return @hear_mirror(from, header, bytes) }
+  if header.kind is :locate { return @hear_mirror(now, from, header, bytes) }
   body = @channel.open(header, bytes) else return
   if header.kind is :hello {
     @send_offer(edit outbox)
@@ -211,17 +215,26 @@ fn Rendezvous.ask_mirrors(self, edit outbox: Outbox) {
   for i, mirror in @setup.servers.mirrors {
     if @seen[i] is not none { continue }
     route = Route { local: @primary, remote: mirror }
-    outbox.add(route, @channel.header(:locate), [u8(0); endpoint_size], none)
+    for _ in 0..locate_copies {
+      outbox.add(route, @channel.header(:locate), [u8(0); endpoint_size], none)
+    }
   }
 }
 
 // A false answer can misdirect the search and so cost a direct path, but can't verify a pair.
-fn Rendezvous.hear_mirror(edit self, from: Endpoint, header: Header, bytes: [u8]) {
+fn Rendezvous.hear_mirror(
+  edit self,
+  now: MonotonicTime,
+  from: Endpoint,
+  header: Header,
+  bytes: [u8],
+) {
   if @stage is not :gathering(_) or header != @channel.header(:locate) { return }
 
   for i in 0..mirror_count {
     if @setup.servers.mirrors[i] == from and @seen[i] is none {
-      @seen[i] = packet.read_endpoint(bytes, header_size)
+      @seen[i] =
+        packet.read_endpoint(bytes, header_size).map(endpoint => Sighting { endpoint, at: now })
     }
   }
 }

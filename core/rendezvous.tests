@@ -88,8 +88,11 @@ test "only a mirror's first answer, in this end's room, is believed" {
   ]
 
   for (from, header, seen) in answers {
-    end.hear_mirror(from, header, concat([[u8(0); header_size], packet.endpoint_bytes(seen)]))
+    end.hear_mirror(net.now, from, header, concat([
+      [u8(0); header_size],
+      packet.endpoint_bytes(seen),
+    ]))
   }
 
-  expect end.seen == [at("203.0.113.1:3"), none, none]
+  expect end.seen == [Sighting { endpoint: at("203.0.113.1:3"), at: net.now }, none, none]
 }
