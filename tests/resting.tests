@@ -1,9 +1,9 @@
 // With no relay, a call between sequential gateways still comes back, though each gateway goes on
 // showing the mirrors the ports that it gave them before.
 
-import ../gateway { Behavior }
+import ../gateway { Behavior, Filter }
 import ../holepunch { Options, Side }
-import ../network { Scenario, Weather }
+import ../network { Scenario, Weather, servers }
 import ./wire { Wire }
 
 const sequential = Behavior { mapping: :sequential(1) }
@@ -41,4 +41,55 @@ test "quiet sequential gateways connect though one restarts during the first sea
   wire.run_for(200ms)
   wire.call.network.restart_gateway(:customer)
   expect wire.connect(if has_relay { 5.8s } else { 10m }).is_relayed == has_relay
+}
+
+// A stride of 0 stands for a stable port.
+type Stride = i16 where -64 <= it <= 64
+type IdleSeconds = u16 where 20 <= it <= 300
+type LatencyMs = u8 where it <= 150
+
+data Home { stride: Stride, filter: Filter, idle_seconds: IdleSeconds }
+
+fn Home.behavior(self) -> Behavior {
+  Behavior {
+    mapping: if @stride == 0 { :stable } else { :sequential(@stride) },
+    filter: @filter,
+    idle_timeout: 1s * @idle_seconds,
+  }
+}
+
+type Fault = wait_ms(u8) | wait(u8) | restart(Side) | cut_off(Side, u8) | block_direct(u8)
+type Faults = List<Fault> where it.size <= 6
+
+fn suffer(edit wire: Wire, fault: Fault) {
+  match fault {
+    :wait_ms(ms) => wire.run_for(1ms * ms)
+    :wait(seconds) => wire.run_for(1s * seconds)
+    :restart(side) => wire.call.network.restart_gateway(side)
+    :cut_off(side, seconds) => wire.call.network.cut_off(side, 1s * seconds)
+    :block_direct(seconds) =>
+      wire.run_with(1s * seconds, got => got.route.remote.port == servers.meeting.port)
+  }
+}
+
+test "gateways that could be punched once are punched again, after any faults" (
+  homes: [Home; 2],
+  latency_ms: LatencyMs,
+  faults: Faults,
+  seed: u64,
+) {
+  scenario = Scenario {
+    technician: homes[0].behavior(),
+    customer: homes[1].behavior(),
+    weather: Weather { latency: 1ms * latency_ms },
+    seed,
+  }
+
+  options = Options { reconnect_timeout: 24h, meeting_timeout: 24h }
+  var wire = Wire.for_each_chooser(scenario, [options; 2], has_relay: false)
+  for fault in faults { suffer(edit wire, fault) }
+
+  // By then any cut is over, and a dead path has been noticed.
+  wire.run_for(5m)
+  _ = wire.connect(10m + 4 * max(scenario.technician.idle_timeout, scenario.customer.idle_timeout))
 }
