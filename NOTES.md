@@ -36,6 +36,7 @@ A call is a series of attempts. Rules 1 to 5 and 9 hold within each one.
 - A pong that comes exactly `peer_timeout` after its ping is in time only if it's received before that moment's `tick`.
 - With `reconnect_timeout` on, an end that would fail with `path_lost` or `no_path` reports `reconnecting` and begins another attempt. It keeps its first reason until it connects or the call ends.
 - It waits for the peer's offer until `reconnect_timeout` after it began to report `reconnecting`. An attempt that has the offer by then runs to its end, and with no path the end then fails with that reason. Each later loss gets the whole time again.
+- A rest between attempts counts toward `reconnect_timeout`, and ends at least `peer_timeout` before that runs out, so that there's a last attempt. An end rests if any attempt of the call has found its gateway to be sequential, but not after an attempt in which it never got the peer's offer. That, or a path, sets the next rest back to 30 s.
 - The ends find each other even if one fails an attempt that the other never got going. The one that was left behind goes on to the next attempt when it hears of it. Failed attempts count, so a path's number may rise by more than one. If that was its first attempt, it reports `reconnecting` with `no_path` from then on, and `meeting_timeout` no longer applies.
 - Seats that an old address took before the loss never delay the call. An end whose offer has gone unanswered for as long as its search may take knocks at the next attempt's room, once in each `retry`, and the meeting server seats it there only if its peer is already seated.
 - `role()` is none between attempts, until the offers have been swapped again.

@@ -71,9 +71,11 @@ With `reconnect_timeout` on, a call is a series of attempts. Where an end would 
 
 `hang_up` fails this end with `hung_up`. If it was connected, it writes three goodbyes, and the peer fails with `peer_hung_up` on the first to arrive. Otherwise, or if all three are lost, the peer finds out by its timeouts.
 
-Two limits apply:
+These limits apply:
 - Each attempt has new seats at the servers, so seats from before the loss don't delay it. But a server never gives away a held seat, so an end whose address changes again while it's reconnecting may have to wait out `seat_timeout` (2 minutes). A sleep that outlasts the gateway's idle timeout changes the address too. Make `reconnect_timeout` longer than `seat_timeout` to ride that out.
-- A sequential gateway shows the mirrors its old ports until those have been idle for its timeout. So if it's busy, an attempt that comes that soon after the last may be relayed, where the first was direct.
+- A sequential gateway keeps using its old ports until those have been idle for its timeout, and they no longer show where it has got to. So even if it's quiet, an attempt that comes that soon after the last may be relayed, where the first was direct. If the relay is named but down, every attempt may fail.
+- With no relay named, an end behind a sequential gateway waits for those ports to go. Its first attempt to reconnect begins at once. After each one that finds no path, it rests and sends nothing: for 30 s, and then twice as long each time. So the call may not come back until a rest is about as long as the longer of the gateways' idle timeouts, which takes about 1 minute from the loss if that's 30 s, 5 minutes if it's 2 minutes, and 18 minutes if it's 5. Give both ends a `reconnect_timeout` that allows for this. If something else was in the way, the call also waits for the rest to end.
+- A new call from a socket that was just used meets the same old ports, so it may be relayed, or find no path in its first attempt. To avoid that, bind new ports for each call.
 
 To try these in the simulator, call `network.restart_gateway(side)` or `network.cut_off(side, length)`.
 
@@ -132,7 +134,7 @@ No packet makes a Server panic, and it never holds more than `max_rooms`.
 
 ## What's only tested
 - That the ends do connect, and directly where the table says so. tests/punching.tests tries generated gateways, and tests/mismatch.tests tries the relay with different options at the two ends, and how soon it connects. Both also take mirrors down, and tests/lost_requests.tests loses requests to them, inside the home and outside.
-- That a call comes back, and how soon, and that an attempt with the offer runs to its end. tests/reconnecting.tests and tests/catching_up.tests have the cases, and tests/faults.tests tries generated restarts, cuts, sleeps and replays.
+- That a call comes back, and how soon, and that an attempt with the offer runs to its end. tests/reconnecting.tests and tests/catching_up.tests have the cases, and tests/faults.tests tries generated restarts, cuts, sleeps and replays. tests/resting.tests tries generated gateways and faults with no relay.
 - How soon a request for the relay connects the ends, that they connect if it's lost, and that an end drops its probes only on a request. tests/skipping.tests has the cases, tests/mismatch.tests and tests/faults.tests try generated options and faults, and tests/attacks.tests tries forged requests.
 - That `wake_at` is never too late, the order of probes, the port prediction, that both ends report the same keepalive, and how long an end waits before it fails with `no_path` or `peer_never_came`.
 - That replays never change the moment at which a lost path is reported to an owner who ticks at `wake_at`, and that a slow path stays up. tests/keepalive.tests tries both with generated waits, answers and replays, and compares each ping's time with a model.

@@ -251,7 +251,7 @@ fn Session.end_attempt(edit self, now: MonotonicTime, edit outbox: Outbox) {
     else => (Failure.no_path, now + timeout)
   }
 
-  rendezvous = @rendezvous.next(now, offer_due) else {
+  rendezvous = @rendezvous.next(now, offer_due, had_path: @status() is :connected(_)) else {
     @failure = why
     return
   }

@@ -32,7 +32,7 @@ pub fn direct_routes(
   // The peer's probes of the routes so far use up its ports, just as other devices do. It has at
   // most one such route more than this end does.
   max_shift = u16(Int(drift) + routes.size + 1)
-  (step, count) = sweep(role, is_sequential(mine), max_shift)
+  (step, count) = sweep(role, mine.is_sequential(), max_shift)
   for n in 1..=count {
     routes.push(Route { local: primary, remote: public.ahead(u32(n * step)) })
   }
@@ -43,11 +43,9 @@ pub fn direct_routes(
 // If both gateways are sequential, returns the route to the peer's public address. The routes of
 // the sweep differ from it only in the peer's port.
 pub fn mutual_sweep(mine: Offer, theirs: Offer, primary: Endpoint) -> Route? {
-  if not is_sequential(mine) or not is_sequential(theirs) { return none }
+  if not mine.is_sequential() or not theirs.is_sequential() { return none }
   Route { local: primary, remote: try theirs.public?.endpoint }
 }
-
-fn is_sequential(offer: Offer) -> Bool { offer.public is some(public) and public.stride != 0 }
 
 // Two ends that compare the sockets in this order test the same pair at the same position.
 fn socket_routes(role: Role, mine: [Endpoint], theirs: [Endpoint]) -> List<Route> {

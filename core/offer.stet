@@ -36,6 +36,8 @@ pub data Offer {
   wants_relay: Bool = false,
 }
 
+pub fn Offer.is_sequential(self) -> Bool { @public is some(public) and public.stride != 0 }
+
 // The chooser makes the final choice, and the follower accepts it.
 pub type Role = chooser | follower
 

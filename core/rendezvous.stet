@@ -11,6 +11,11 @@
 // attempt's room, and moves on if it's greeted from there. A knock takes a seat only once the peer
 // is in that room, so it leaves none behind to delay the attempt after a later loss.
 //
+// A sequential gateway keeps each destination's port for as long as it's used. Attempts that follow
+// each other closely keep the old ports alive, so that the mirrors don't see where the gateway has
+// got to, and the probes don't leave from there. With no relay to fall back on, an end therefore
+// rests between them. It sends nothing meanwhile, so its peer doesn't ask the mirrors either.
+//
 // An offer says whether its sender has asked for the relay. An end that asks after its offer has
 // gone out sends the offer again, so the meeting server needs to know nothing about requests.
 
@@ -28,8 +33,13 @@ import ./routes { Route }
 // repeat after `retry` may come too late, or be answered too soon to show that it was one.
 const locate_copies = 2
 
-// `gathering` holds the time at which to stop waiting for the mirrors.
-type Stage = waiting | gathering(MonotonicTime) | offering(Offer)
+// Few gateways forget a port sooner. An end can't tell when its own does, so each rest is twice as
+// long as the last.
+const first_rest = 30s
+
+// `resting` lasts until `next_retry`. `gathering` holds the time at which to stop waiting for the
+// mirrors.
+type Stage = resting | waiting | gathering(MonotonicTime) | offering(Offer)
 
 // Each attempt of a call has a Rendezvous of its own.
 pub type Rendezvous {
@@ -51,6 +61,10 @@ pub type Rendezvous {
   next_retry: MonotonicTime,
   // The peer can't have given up on this attempt before then.
   stuck_at: MonotonicTime = MonotonicTime.distant_future(),
+  // Whether this attempt or an earlier one has found this end's gateway to be sequential.
+  is_sequential: Bool = false,
+  // How long to rest if this attempt finds no path.
+  next_rest: Duration = 0s,
 }
   claim @channel.side == @setup.side and @channel.key == @setup.secret
   claim @attempt >= 1 and @channel.room == room_of(@setup.secret, @attempt)
@@ -68,9 +82,28 @@ pub fn Rendezvous.new(now: MonotonicTime, take setup: Setup, primary: Endpoint) 
 }
 
 // Returns the next attempt's Rendezvous, unless no time or no number is left for one.
-pub fn Rendezvous.next(self, now: MonotonicTime, offer_due: MonotonicTime) -> Rendezvous? {
+pub fn Rendezvous.next(
+  self,
+  now: MonotonicTime,
+  offer_due: MonotonicTime,
+  had_path: Bool,
+) -> Rendezvous? {
   if now >= offer_due { return none }
-  begin(now, @setup, @primary, try @attempt.checked_add(1), offer_due, @wants_relay)
+  rest = if had_path or not @needs_rest() { 0s } else { @next_rest }
+
+  // A rest is cut short to leave time for a last swap.
+  start = max(now, min(now + rest, offer_due - @setup.options.peer_timeout))
+  Rendezvous {
+    ..begin(start, @setup, @primary, try @attempt.checked_add(1), offer_due, @wants_relay),
+    stage: if start > now { :resting } else { :waiting },
+    is_sequential: @is_sequential,
+    next_rest: max(first_rest, rest * 2),
+  }
+}
+
+// An end that never got the offer sent no probe, and its peer is already waiting for it.
+fn Rendezvous.needs_rest(self) -> Bool {
+  @is_sequential and @setup.servers.relay is none and @theirs is not none
 }
 
 fn begin(
@@ -133,12 +166,15 @@ pub fn Rendezvous.tick(edit self, now: MonotonicTime, edit outbox: Outbox) {
   claim adds_no_upkeep(old outbox, outbox)
 
   if @stage is :gathering(until) and (now >= until or @seen.all(seen => seen is not none)) {
-    @stage = :offering(@make_offer())
+    mine = @make_offer()
+    @stage = :offering(mine)
+    if mine.is_sequential() { @is_sequential = true }
     @stuck_at = now + @setup.options.search_time()
     @send_offer(edit outbox)
   }
 
   if now < @next_retry { return }
+  if @stage is :resting { @stage = :waiting }
   @next_retry = now + @setup.options.retry
   if @offers() is none { @channel.send(:hello, @meeting_route(), [], edit outbox) }
 

@@ -4,7 +4,7 @@
 import ../gateway { Behavior, Filter }
 import ../holepunch { Options, Side }
 import ../network { Scenario, Weather, servers }
-import ./wire { Wire }
+import ./wire { Wire, room, scattered }
 
 const sequential = Behavior { mapping: :sequential(1) }
 const hour = Options { reconnect_timeout: 1h }
@@ -41,6 +41,44 @@ test "quiet sequential gateways connect though one restarts during the first sea
   wire.run_for(200ms)
   wire.call.network.restart_gateway(:customer)
   expect wire.connect(if has_relay { 5.8s } else { 10m }).is_relayed == has_relay
+}
+
+test "a rest is cut short to leave time for a last attempt" {
+  // The third rest would have lasted until 292s after the loss.
+  var wire = restarted(Options { reconnect_timeout: 290s })
+  wire.run_for(6m)
+  expect wire.shared_path()?.attempt == 5
+}
+
+// Runs a call in which only the servers can be reached, and returns how long the customer was
+// silent at the start of each later attempt.
+fn rests(scenario: Scenario, has_relay: Bool) -> List<Int> {
+  var wire = Wire.for_each_chooser(scenario, [hour; 2], has_relay)
+  wire.run_with(
+    10m,
+    got => got.route.remote == servers.meeting or servers.mirrors.has(got.route.remote),
+  )
+  own = wire.sent.filter(sent => sent.side is :customer)
+  starts = own.chunks_by(sent => room(sent.bytes)).map(attempt => attempt[0].at)
+
+  // Each attempt lasts a little under 27s.
+  List.filled_by(5, i => (starts[i + 1] - starts[i]).seconds() - 26)
+}
+
+test "only a call with a sequential gateway and no relay rests, and each rest is twice the last" {
+  (gateway, has_relay) = (each(sequential, Behavior {}, scattered), each(false, true))
+  lengths = rests(Scenario { customer: gateway }, has_relay)
+  expect lengths
+    == if gateway == sequential and not has_relay { [0, 30, 60, 120, 240] } else { [0, 0, 0, 0, 0] }
+}
+
+test "a path puts an end to the resting" {
+  var wire = restarted(hour)
+  wire.run_for(10m)
+  first = wire.connect(0s)
+  wire.call.network.restart_gateway(:customer)
+  wire.run_for(31s)
+  expect wire.shared_path()?.attempt == first.attempt + 1
 }
 
 // A stride of 0 stands for a stable port.
