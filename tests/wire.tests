@@ -3,7 +3,7 @@
 import addr { Endpoint }
 import ../call { Call, Sent }
 import ../gateway { Behavior }
-import ../holepunch { Options, Outbox, Path, Route, Side, Status }
+import ../holepunch { Interval, Options, Outbox, Path, Route, Side, Status }
 import ../network { Delivery, Scenario, Weather, servers }
 
 pub const patient = Options { reconnect_timeout: 5m }
@@ -27,10 +27,14 @@ pub type Fate = lost_at_home | lost_outside
 // What happens to the next packet that `side` sends to `to`.
 pub data Mishap { side: Side, to: Endpoint, fate: Fate }
 
+// When an end's ticks come. `in_steps` puts each off to the next multiple of its step.
+pub type Timer = on_time | in_steps(Interval)
+
 pub data Wire {
   call: Call,
   // An end that's asleep isn't called, and packets for it are lost.
   is_asleep: [Bool; 2] = [false, false],
+  timers: [Timer; 2] = [:on_time, :on_time],
   // Each is removed once it has happened.
   mishaps: List<Mishap> = [],
   reports: [List<Report>; 2] = [[], []],
@@ -91,7 +95,7 @@ pub fn Wire.run_with(edit self, length: Duration, arrives: fn(Delivery) -> Bool)
 pub fn Wire.step(edit self, limit: MonotonicTime, arrives: fn(Delivery) -> Bool) {
   var wake = limit
   for side in Side.all {
-    if not @is_asleep[Int(side)] { wake = min(wake, @call.sessions[Int(side)].wake_at()) }
+    if not @is_asleep[Int(side)] { wake = min(wake, @next_tick(side)) }
   }
 
   if @call.network.next_delivery(wake) is some(packet) {
@@ -102,11 +106,20 @@ pub fn Wire.step(edit self, limit: MonotonicTime, arrives: fn(Delivery) -> Bool)
   }
 
   for side in Side.all {
-    if @is_asleep[Int(side)] or @call.sessions[Int(side)].wake_at() > @now() { continue }
+    if @is_asleep[Int(side)] or @next_tick(side) > @now() { continue }
     var outbox = Outbox()
     @call.sessions[Int(side)].tick(@now(), edit outbox)
     expect @call.sessions[Int(side)].wake_at() > @now()
     @flush(side, outbox)
+  }
+}
+
+fn Wire.next_tick(self, side: Side) -> MonotonicTime {
+  asked = @call.sessions[Int(side)].wake_at()
+  start = MonotonicTime.distant_past()
+  match @timers[Int(side)] {
+    :on_time => asked
+    :in_steps(step) => start + (asked - start).round_up(step)
   }
 }
 
