@@ -1,8 +1,9 @@
 // Two ends with different options meet at the relay, though their ticks come late.
 
+import ../gateway { Behavior }
 import ../holepunch { Options }
-import ../network { Scenario }
-import ./wire { Wire, scattered }
+import ../network { Scenario, servers }
+import ./wire { Timer, Wire, scattered }
 
 const hopeless = Scenario { technician: scattered, customer: scattered }
 
@@ -22,5 +23,54 @@ test "an end whose retry is shorter than its timer's step is relayed" {
   eager = Options { rounds: 255, retry: 50ms, direct_timeout: 1m }
   var wire = Wire.for_each_chooser(hopeless, [eager, Options {}])
   wire.timers = [:in_steps(100ms), :in_steps(100ms)]
+  expect_relayed(edit wire)
+}
+
+type Level = u8 where it < 4
+
+// The default `peer_timeout` is 15s, and the gateways close after 30s. These leave room for a tick
+// that's 14s late.
+data End {
+  budget: Level,
+  pace: Level,
+  rounds: Level,
+  retry: Level,
+  reply: Level,
+  direct: Level,
+  keepalive: Level,
+  lateness: Level,
+  is_in_steps: Bool,
+}
+
+fn End.options(self) -> Options {
+  Options {
+    probe_budget: [u32(1), 8, 40, 600][@budget],
+    pace: [1ms, 10ms, 300ms, 15s][@pace],
+    rounds: [u8(0), 4, 20, 255][@rounds],
+    retry: [20ms, 50ms, 250ms, 15s][@retry],
+    reply_timeout: [100ms, 1.5s, 10s, 90s][@reply],
+    direct_timeout: [1ms, 10s, 1m, 3m][@direct],
+    keepalive: [1s, 5s, 10s, 15s][@keepalive],
+  }
+}
+
+fn End.timer(self) -> Timer {
+  lateness = [1us, 100ms, 1s, 14s][@lateness]
+  if @is_in_steps { :in_steps(lateness) } else { :late_by(lateness) }
+}
+
+test "any two sets of options meet at the relay, unless a tick is nearly peer_timeout late" (
+  ends: [End; 2],
+  has_ports_to_sweep: Bool,
+  is_mirror_down: Bool,
+) {
+  customer = if has_ports_to_sweep { Behavior { mapping: :sequential(1) } } else { scattered }
+  scenario = Scenario { technician: scattered, customer }
+  var wire = Wire.for_each_chooser(scenario, [ends[0].options(), ends[1].options()])
+  wire.timers = [ends[0].timer(), ends[1].timer()]
+  if is_mirror_down {
+    _ = wire.call.network.running.swap_remove(servers.mirrors[0])
+  }
+
   expect_relayed(edit wire)
 }

@@ -28,7 +28,7 @@ pub type Fate = lost_at_home | lost_outside
 pub data Mishap { side: Side, to: Endpoint, fate: Fate }
 
 // When an end's ticks come. `in_steps` puts each off to the next multiple of its step.
-pub type Timer = on_time | in_steps(Interval)
+pub type Timer = on_time | in_steps(Interval) | late_by(Interval)
 
 pub data Wire {
   call: Call,
@@ -120,6 +120,7 @@ fn Wire.next_tick(self, side: Side) -> MonotonicTime {
   match @timers[Int(side)] {
     :on_time => asked
     :in_steps(step) => start + (asked - start).round_up(step)
+    :late_by(delay) => asked + delay
   }
 }
 
