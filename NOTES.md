@@ -9,7 +9,7 @@ A call is a series of attempts. Rules 1 to 5 and 9 hold within each one.
 2. My peer and I never commit to different pairs, and neither of us changes our mind.
 3. We're never put on the relay while either of us has verified a direct path, or before each direct probe has had its `reply_timeout`.
 4. I never send more probes than my budget, or send them faster than my pace. The pace also holds from one attempt to the next.
-5. If direct attempts fail and the relay works, we still get connected, even if our options differ. There's one exception of this kind: a verified direct path that dies before the ends commit doesn't fall back on the relay within that attempt, since a second choice could break rule 2.
+5. If direct attempts fail and the relay works, we still get connected, even if our options differ and our ticks are a little late. There's one exception of this kind: a verified direct path that dies before the ends commit doesn't fall back on the relay within that attempt, since a second choice could break rule 2.
 6. No packet can crash my program, and nobody without our secret can pose as my peer. A payload can still be repeated: refusing repeats is the job of the secure protocol that runs over the path.
 7. Playing me packets again, on the routes that they first came by, never delays the report that my path is lost.
 8. A path on which each ping is answered within `peer_timeout` is never reported lost.
@@ -28,6 +28,7 @@ A call is a series of attempts. Rules 1 to 5 and 9 hold within each one.
 - Priority order is strict: predicted ports have no share of the budget kept for them.
 - The end with the higher ticket makes the final choice, and the technician wins a tie.
 - The more patient end's timeouts apply, with no cap. Each end tells the other how long it may search: `direct_timeout`, or less if its budget or rounds must run out sooner, plus the longest of `reply_timeout`, `pace` and `retry`. An end fails with `no_path` only when the longer of the two searches and then its own `peer_timeout` have passed, and never before its own three timeouts (`direct_timeout`, `reply_timeout` and `peer_timeout`) have run out in turn.
+- Each end also tells the other its patience: its search time, or `direct_timeout` plus `reply_timeout` if that's longer. With a relay named, an end stops its direct probes in time to reach the relay before either end's `peer_timeout` begins. That cuts short only a search whose ticks are late.
 - To meet at the relay, each end needs a budget of at least one probe, a `peer_timeout` of a few round trips, and a `pace`, `retry` and `keepalive` that are shorter than its gateway's idle timeout. If a mirror is silent, its `reply_timeout` also has to fit within the peer's `meeting_timeout`.
 - An end goes to the relay as soon as its direct probes end. If its budget runs out there, it holds its seat with a packet that's never answered, one in each `keepalive`, or in each `pace` or `retry` if that's longer. The first comes that long after the last probe, and they stop once a pair is verified.
 - The first direct pair to be verified is chosen, without waiting for one of higher priority.

@@ -53,6 +53,11 @@ Each request to a mirror is sent twice, so losing one packet, inside the home or
 - If several requests are lost, the answers may not settle how it counts. The ports are taken to be in the order that the mirrors were asked, if that fits. If it doesn't, then of the two outer ports, the one that was answered later is taken to be the newer. A wrong guess can cost the direct path.
 - Between two sequential gateways, a probe that's lost inside the home takes no port, which puts the two searches out of step. That can cost the direct path too.
 
+## Late ticks
+A late `tick` never sends a burst, so a coarse timer slows the search. If a relay is named, an end then stops its direct probes early where it would otherwise miss its peer there, and that can cost a direct path.
+
+A tick is too late if it comes within a few round trips of the shorter of the two ends' `peer_timeout`s. The lateness doesn't add up from tick to tick, so with the default of 15 s, ticks that are each 14 s late still get the ends relayed. A tick is also too late if it lets the gateway close: `pace`, `retry` and `keepalive` each have to be shorter than its idle timeout by more than the lateness.
+
 ## Skipping to the relay
 Either end may call `ask_for_relay()` at any time. It writes nothing itself, so ask `wake_at()` again afterward, or just `tick`. That end sends no more direct probes in the call, and its peer drops its own as soon as it hears. Both go to the relay, without waiting for their rounds, the pause between them or `direct_timeout`.
 
@@ -133,7 +138,7 @@ No packet makes a Server panic, and it never holds more than `max_rooms`.
 - A mirror's answer has no tag. A stranger who sees your packets can forge one, and so misdirect the peer's probes and force the call onto the relay.
 
 ## What's only tested
-- That the ends do connect, and directly where the table says so. tests/punching.tests tries generated gateways, and tests/mismatch.tests tries the relay with different options at the two ends, and how soon it connects. Both also take mirrors down, and tests/lost_requests.tests loses requests to them, inside the home and outside.
+- That the ends do connect, and directly where the table says so. tests/punching.tests tries generated gateways, and tests/mismatch.tests tries the relay with different options at the two ends, and how soon it connects. Both also take mirrors down, and tests/lost_requests.tests loses requests to them, inside the home and outside. tests/late_ticks.tests tries generated options with late timers.
 - That a call comes back, and how soon, and that an attempt with the offer runs to its end. tests/reconnecting.tests and tests/catching_up.tests have the cases, and tests/faults.tests tries generated restarts, cuts, sleeps and replays. tests/resting.tests tries generated gateways and faults with no relay.
 - How soon a request for the relay connects the ends, that they connect if it's lost, and that an end drops its probes only on a request. tests/skipping.tests has the cases, tests/mismatch.tests and tests/faults.tests try generated options and faults, and tests/attacks.tests tries forged requests.
 - That `wake_at` is never too late, the order of probes, the port prediction, that both ends report the same keepalive, and how long an end waits before it fails with `no_path` or `peer_never_came`.

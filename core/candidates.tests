@@ -7,6 +7,7 @@ fn offer_of(sockets: [Str], public: Public?) -> Offer {
     ticket: 0,
     keepalive_ms: 1,
     search_time: 1s,
+    patience: 1s,
     sockets: sockets.map(socket => at(socket)),
     public,
   }
@@ -60,6 +61,7 @@ fn Home.new(number: u8, mapping: Mapping, drift: Int) -> Home {
     ticket: 0,
     keepalive_ms: 1,
     search_time: 1s,
+    patience: 1s,
     sockets: [socket],
     public: measure(seen),
   }

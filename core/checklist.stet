@@ -61,6 +61,7 @@ pub fn Checklist.new(
   now: MonotonicTime,
   options: Options,
   peer_search_time: Duration,
+  peer_patience: Duration,
   take direct: List<Route>,
   relay: Route?,
   last_probe: MonotonicTime? = none,
@@ -70,22 +71,32 @@ pub fn Checklist.new(
   claim result.pacer.sent == 0 and result.pacer.last_sent == last_probe
   claim result.options == options and result.relay == relay and result.last_direct is none
 
+  // However late its ticks, an end is due to give up on direct routes while its peer still waits.
+  claim if relay is not none {
+    result.give_up_at() <= now + max(options.search_time(), peer_patience)
+  }
+
   budget = Int(options.probe_budget)
   reserved = if relay is none { 0 } else { budget.ceil_div(relay_share) }
   direct_limit = Int(min(i128(direct.size) * i128(options.rounds), i128(budget - reserved)))
 
-  // By this time, both ends have given up on direct routes and come to the relay.
-  search_end = now + max(options.search_time(), peer_search_time)
-  latest_give_up = now + options.direct_timeout + options.reply_timeout
+  // Late ticks drag the direct probes out, so they stop in time for whichever end waits less.
+  own_wait = max(options.patience(), peer_search_time)
+  probing_limit = if relay is none {
+    options.direct_timeout
+  } else {
+    options.probing_limit(min(own_wait, peer_patience))
+  }
+
   Checklist {
     options,
     direct,
     relay,
     pacer: Pacer.new(options.probe_budget, options.pace, last_probe),
     direct_limit,
-    direct_end: if direct_limit == 0 { now } else { now + options.direct_timeout },
+    direct_end: if direct_limit == 0 { now } else { now + probing_limit },
     next_at: if last_probe is some(last) { max(now, last + options.pace) } else { now },
-    deadline: max(search_end, latest_give_up) + options.peer_timeout,
+    deadline: now + own_wait + options.peer_timeout,
   }
 }
 

@@ -93,7 +93,9 @@ pub fn Link.new(
     transmitter: Transmitter { channel: Channel { side: setup.side, room, key } },
     agreement: Agreement(role, setup.servers.relay),
     heartbeat: Heartbeat(now, 1ms * min(mine.keepalive_ms, theirs.keepalive_ms)),
-    checklist: Checklist(now, setup.options, theirs.search_time, direct, relay, last_probe),
+    checklist: Checklist(
+      now, setup.options, theirs.search_time, theirs.patience, direct, relay, last_probe,
+    ),
     mutual_sweep: mutual_sweep(mine, theirs, primary),
     next_repeat: now,
   }

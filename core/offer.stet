@@ -3,6 +3,7 @@
 //   8 bytes   the ticket
 //   4 bytes   the keepalive interval, in milliseconds
 //   8 bytes   the search time, in microseconds
+//   8 bytes   the patience, in microseconds
 //   1 byte    1 if there's a public endpoint, and 0 if its bytes and the stride are only padding
 //   1 byte    the stride
 //   19 bytes  the public endpoint
@@ -19,18 +20,20 @@ import ./routes { Side }
 // With this many, an offer's packet is still under the 508 bytes that any IPv4 host accepts.
 pub const max_sockets = 16
 
-const request_offset = 22 + endpoint_size
+const public_offset = 28
+const request_offset = public_offset + 2 + endpoint_size
 const sockets_offset = request_offset + 1
 
 pub type Sockets = List<Endpoint> where 1 <= it.size <= max_sockets
 pub type KeepaliveMs = u32 where it >= 1
 
-// The ticket is a random number that's drawn for one session. `search_time` is the sender's
-// `Options.search_time`.
+// The ticket is a random number that's drawn for one session. `search_time` and `patience` come
+// from the sender's Options.
 pub data Offer {
   ticket: u64,
   keepalive_ms: KeepaliveMs,
   search_time: Duration,
+  patience: Duration,
   sockets: Sockets,
   public: Public?,
   wants_relay: Bool = false,
@@ -56,6 +59,7 @@ pub fn offer_bytes(offer: Offer) -> List<u8> {
   out.put_be64(offer.ticket)
   out.put_be32(offer.keepalive_ms)
   out.put_be64(u64.wrap(offer.search_time.micros()))
+  out.put_be64(u64.wrap(offer.patience.micros()))
   if offer.public is some(public) {
     out.extend([1, u8.wrap(public.stride)])
     out.extend(endpoint_bytes(public.endpoint))
@@ -70,9 +74,12 @@ pub fn offer_bytes(offer: Offer) -> List<u8> {
 
 pub fn read_offer(bytes: [u8]) -> Offer? {
   if bytes.size < sockets_offset or bytes[request_offset] > 1 { return none }
-  public: Public? = match bytes[20] {
+  public: Public? = match bytes[public_offset] {
     0 => none
-    1 => Public { endpoint: try read_endpoint(bytes, 22), stride: i8.wrap(bytes[21]) }
+    1 => Public {
+      endpoint: try read_endpoint(bytes, public_offset + 2),
+      stride: i8.wrap(bytes[public_offset + 1]),
+    }
     else => return none
   }
 
@@ -86,6 +93,7 @@ pub fn read_offer(bytes: [u8]) -> Offer? {
     ticket: bytes.load_be64(0),
     keepalive_ms: try KeepaliveMs.of(bytes.load_be32(8)),
     search_time: 1us * Int.wrap(bytes.load_be64(12)),
+    patience: 1us * Int.wrap(bytes.load_be64(20)),
     sockets,
     public,
     wants_relay: bytes[request_offset] == 1,

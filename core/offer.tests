@@ -4,8 +4,15 @@ test "an offer reads back" (offer: Offer) { expect read_offer(offer_bytes(offer)
 
 test "an offer with no sockets, too many, part of one or no keepalive is refused" {
   sockets = List.filled(max_sockets, at("192.168.1.2:5000"))
-  var bytes =
-    offer_bytes(Offer { ticket: 7, keepalive_ms: 1, search_time: 1s, sockets, public: none })
+  var bytes = offer_bytes(Offer {
+    ticket: 7,
+    keepalive_ms: 1,
+    search_time: 1s,
+    patience: 1s,
+    sockets,
+    public: none,
+  })
+
   expect read_offer(bytes) is not none
   expect read_offer(bytes[..sockets_offset]) is none
   expect read_offer(bytes[..bytes.size - 1]) is none

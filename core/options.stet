@@ -32,7 +32,8 @@ pub data Options {
   reply_timeout: Interval = 1.5s,
   // How long to wait for the peer to come to the meeting server and make its first offer.
   meeting_timeout: Interval = 2m,
-  // How long after the swap direct probes may still be sent.
+  // How long after the swap direct probes may still be sent. If late ticks drag them out, they may
+  // stop sooner, so as not to miss the peer at the relay.
   direct_timeout: Interval = 10s,
   // How long it may take to agree on a path once the slower end has finished its search, and how
   // long a keepalive may go unanswered.
@@ -45,12 +46,26 @@ pub data Options {
 }
 
 // The longest that an end may take, from the swap, to give up on direct routes and probe the relay.
-// A small budget or few rounds can end the direct probes long before `direct_timeout` does.
-pub fn Options.search_time(self) -> Duration {
-  longest_pause = max(@pace, @retry)
-  most_probes = min(Int(@probe_budget), Int(@rounds) * max_routes)
-  min(@direct_timeout, longest_pause * most_probes) + max(@reply_timeout, longest_pause)
+pub fn Options.search_time(self) -> Duration { @probing_time() + @time_to_relay() }
+
+// How long an end waits from the swap, however quick its peer, before `peer_timeout` begins.
+pub fn Options.patience(self) -> Duration { max(@search_time(), @direct_timeout + @reply_timeout) }
+
+// How long direct probes may go on, if the end is to reach the relay within `wait`. Both ends also
+// wait for its `search_time`, so probes that are on time are never cut short.
+pub fn Options.probing_limit(self, wait: Duration) -> Duration {
+  min(@direct_timeout, max(@probing_time(), wait - @time_to_relay()))
 }
+
+// The longest that direct probes may take if they're on time. A small budget or few rounds can end
+// them long before `direct_timeout` does.
+fn Options.probing_time(self) -> Duration {
+  most_probes = min(Int(@probe_budget), Int(@rounds) * max_routes)
+  min(@direct_timeout, max(@pace, @retry) * most_probes)
+}
+
+// The longest that it may take, from the last direct probe, to give up and probe the relay.
+fn Options.time_to_relay(self) -> Duration { max(@reply_timeout, max(@pace, @retry)) }
 
 pub data Setup {
   side: Side,

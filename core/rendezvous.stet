@@ -280,6 +280,7 @@ fn Rendezvous.make_offer(self) -> Offer {
     ticket: @setup.ticket,
     keepalive_ms: u32(@setup.options.keepalive.ms()),
     search_time: @setup.options.search_time(),
+    patience: @setup.options.patience(),
     sockets: @setup.sockets,
     public: measure(@seen),
     wants_relay: @wants_relay,

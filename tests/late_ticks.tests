@@ -26,6 +26,20 @@ test "an end whose retry is shorter than its timer's step is relayed" {
   expect_relayed(edit wire)
 }
 
+test "a late end comes to the relay before its own time is up, though its peer would wait longer" {
+  slow = Options { probe_budget: 8, pace: 15s, reply_timeout: 100ms, direct_timeout: 3m }
+  waiting = Options { probe_budget: 1, reply_timeout: 10s, direct_timeout: 3m }
+  var wire = Wire.for_each_chooser(hopeless, [slow, waiting])
+  wire.timers[0] = :late_by(14s)
+  expect_relayed(edit wire)
+}
+
+test "a late end keeps its direct path, if the peer's options give it time" {
+  var wire = Wire.for_each_chooser(Scenario {}, [Options { probe_budget: 3 }; 2])
+  wire.timers = [:in_steps(2s), :in_steps(2s)]
+  expect not wire.connect().is_relayed
+}
+
 type Level = u8 where it < 4
 
 // The default `peer_timeout` is 15s, and the gateways close after 30s. These leave room for a tick
