@@ -48,17 +48,21 @@ fn Quiet.wire(self, options: Options) -> Wire {
   Wire.for_each_chooser(scenario, [options; 2])
 }
 
+fn loss(is_at_home: Bool) -> Fate {
+  if is_at_home { :lost_at_home } else { :lost_outside }
+}
+
 type Mirror = u8 where it < 3
 
 test "no one packet to a mirror, wherever it's lost, costs quiet gateways their direct path" (
   case: Quiet,
   side: Side,
   mirror: Mirror,
-  fate: Fate,
+  is_at_home: Bool,
 ) {
   // A request may be repeated before any answer comes, or not until it's too late.
   var wire = case.wire(Options { retry: each(20ms, 250ms, 2s) })
-  wire.mishaps = [Mishap { side, to: servers.mirrors[mirror], fate }]
+  wire.mishaps = [Mishap { side, to: servers.mirrors[mirror], fate: loss(is_at_home) }]
   expect not wire.connect(20s).is_relayed and wire.mishaps.is_empty()
 }
 
@@ -69,11 +73,13 @@ test "nor does a run of losses that spares a mirror, or hits them all alike" (
   side: Side,
   is_hit: [Bool; 3],
   losses: Losses,
-  fate: Fate,
+  is_at_home: Bool,
 ) {
   var wire = case.wire(Options { reply_timeout: 3s })
   for i, to in servers.mirrors {
-    if is_hit[i] { wire.mishaps.grow_by(losses, Mishap { side, to, fate }) }
+    if is_hit[i] {
+      wire.mishaps.grow_by(losses, Mishap { side, to, fate: loss(is_at_home) })
+    }
   }
 
   expect not wire.connect(20s).is_relayed and wire.mishaps.is_empty()

@@ -21,11 +21,12 @@ pub fn room(bytes: [u8]) -> u64 { bytes.load_be64(3) }
 
 pub data Report { at: MonotonicTime, status: Status }
 
-// A packet that's lost at home never reaches its gateway, and so takes no port there.
-pub type Fate = lost_at_home | lost_outside
+// A packet that's lost at home never reaches its gateway, and so takes no port there. One that's
+// held has passed it.
+pub type Fate = lost_at_home | lost_outside | held_until(MonotonicTime)
 
-// What happens to the next packet that `side` sends to `to`.
-pub data Mishap { side: Side, to: Endpoint, fate: Fate }
+// What happens to the next packet that `side` sends to `to`, or the next of that kind.
+pub data Mishap { side: Side, to: Endpoint, fate: Fate, kind: u8? = none }
 
 // When an end's ticks come. `in_steps` puts each off to the next multiple of its step.
 pub type Timer = on_time | in_steps(Interval) | late_by(Interval)
@@ -163,10 +164,15 @@ fn Wire.flush(edit self, side: Side, take outbox: Outbox) {
 
 fn Wire.transmit(edit self, side: Side, route: Route, bytes: [u8]) {
   usual = @call.network.weather
-  if @mishaps.find_where(mishap => mishap.side == side and mishap.to == route.remote) is some(at) {
+  if @mishaps.find_where(
+    mishap => mishap.side == side
+      and mishap.to == route.remote
+      and (mishap.kind else bytes[1]) == bytes[1]
+  ) is some(at) {
     match @mishaps.remove(at).fate {
       :lost_at_home => return
       :lost_outside => @call.network.weather = Weather { loss: 1.0 }
+      :held_until(arrival) => @call.network.weather = Weather { latency: arrival - @now() }
     }
   }
 
