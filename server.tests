@@ -110,3 +110,21 @@ test "a mirror answers only a request of the right size" {
   if each(true, false) { bytes.push(0) } else { _ = bytes.pop() }
   expect mirror.receive(time(0s), ann, edit bytes) == :not_for_this_server
 }
+
+type Sender = u8 where it < 3
+
+data Visit { pause: u8, sender: Sender, side: Side, is_knock: Bool }
+
+test "no knock, from anywhere or at any time, decides who is refused a seat" (visits: List<Visit>) {
+  var server = Server(:meeting), without_knocks = Server(:meeting), elapsed = 0s
+  for visit in visits {
+    elapsed += 500ms * visit.pause
+    from = [ann, bo, stranger][visit.sender]
+    if visit.is_knock {
+      _ = server.meet(elapsed, from, :knock, visit.side)
+    } else {
+      expect (server.meet(elapsed, from, :hello, visit.side) == :seat_is_taken)
+        == (without_knocks.meet(elapsed, from, :hello, visit.side) == :seat_is_taken)
+    }
+  }
+}

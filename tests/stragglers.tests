@@ -1,8 +1,9 @@
 // A packet that reaches a server long after it was sent doesn't delay a later attempt.
 
-import ../holepunch { Side }
+import ../gateway { Behavior }
+import ../holepunch { Options, Side }
 import ../network { Scenario, servers }
-import ./wire { Fate, Mishap, Wire, is_offer, patient }
+import ./wire { Fate, Mishap, Wire, is_offer, patient, scattered }
 
 const knock: u8 = 5
 
@@ -25,4 +26,49 @@ test "a knock that arrives from an old address doesn't keep its sender out of th
   woken_at = sleep_after_knocking(start, :lost_outside).now()
   var wire = sleep_after_knocking(start, :held_until(woken_at - 1s))
   expect wire.now() == woken_at and wire.connect(16s).attempt == 2
+}
+
+type Seconds = u8 where it <= 70
+type Fault = restart(Side) | cut_off(Side, Seconds) | sleep(Side, Seconds)
+type Faults = List<Fault> where 1 <= it.size <= 3
+
+data Story { is_scattered: [Bool; 2], hears_offers: [Bool; 2], faults: Faults }
+
+fn Story.start(self) -> Wire {
+  gateways = @is_scattered.map(is_scattered => if is_scattered { scattered } else { Behavior {} })
+  scenario = Scenario { technician: gateways[0], customer: gateways[1] }
+  Wire.for_each_chooser(scenario, [Options { reconnect_timeout: 1h }; 2])
+}
+
+// Returns when the call came back for the last time.
+fn Story.play(self, take wire: Wire) -> MonotonicTime {
+  wire.run_with(13s, got => @hears_offers[Int(got.side)] or not is_offer(got.bytes))
+  wire.run_for(7s)
+  expect wire.connect(0s).attempt == 1
+  wire.copies_due = none
+  wire.call.network.restart_gateway(:customer)
+  for fault in @faults {
+    match fault {
+      :restart(side) => wire.call.network.restart_gateway(side)
+      :cut_off(side, seconds) => wire.call.network.cut_off(side, 1s * seconds)
+      :sleep(side, seconds) => {
+        wire.is_asleep[Int(side)] = true
+        wire.run_for(1s * seconds)
+        wire.is_asleep[Int(side)] = false
+      }
+    }
+  }
+
+  wire.run_for(6m)
+  expect wire.connect(0s).attempt > 1
+  max(wire.last_report(:technician).at, wire.last_report(:customer).at)
+}
+
+test "nothing that the servers were sent in the first attempt delays the call by coming again" (
+  story: Story,
+  lateness: u8,
+) {
+  left_alone = story.start()
+  haunted = Wire { ..left_alone, copies_due: left_alone.now() + 20s + 500ms * lateness }
+  expect story.play(haunted) <= story.play(left_alone)
 }

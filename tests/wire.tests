@@ -38,6 +38,8 @@ pub data Wire {
   timers: [Timer; 2] = [:on_time, :on_time],
   // Each is removed once it has happened.
   mishaps: List<Mishap> = [],
+  // While this is set, a second copy of each packet to a server arrives at that time.
+  copies_due: MonotonicTime? = none,
   reports: [List<Report>; 2] = [[], []],
   sent: List<Sent> = [],
   delivered: List<Delivery> = [],
@@ -164,6 +166,12 @@ fn Wire.flush(edit self, side: Side, take outbox: Outbox) {
 
 fn Wire.transmit(edit self, side: Side, route: Route, bytes: [u8]) {
   usual = @call.network.weather
+  if @copies_due is some(arrival) and @call.network.running.has(route.remote) {
+    @call.network.weather = Weather { latency: arrival - @now() }
+    @call.network.send(side, route, bytes)
+    @call.network.weather = usual
+  }
+
   if @mishaps.find_where(
     mishap => mishap.side == side
       and mishap.to == route.remote
