@@ -20,6 +20,7 @@ A call is a series of attempts. Rules 1 to 5 and 9 hold within each one.
 13. Once my request for the relay has been accepted, I never send another direct probe in that call.
 14. Nobody without our secret can ask for the relay in my peer's name.
 15. One lost packet to a mirror, wherever it's lost, never costs us a direct path between gateways that nobody else is using.
+16. No packet from an attempt that I've left delays a later attempt, however late it reaches me or a server.
 
 ## Other rules
 - A direct path is "available" once either end has verified it. An end that has waited out its last probe and told its peer so counts any later reply as lost.
@@ -39,7 +40,7 @@ A call is a series of attempts. Rules 1 to 5 and 9 hold within each one.
 - It waits for the peer's offer until `reconnect_timeout` after it began to report `reconnecting`. An attempt that has the offer by then runs to its end, and with no path the end then fails with that reason. Each later loss gets the whole time again.
 - A rest between attempts counts toward `reconnect_timeout`, and ends at least `peer_timeout` before that runs out, so that there's a last attempt. An end rests if any attempt of the call has found its gateway to be sequential, but not after an attempt in which it never got the peer's offer. That, or a path, sets the next rest back to 30 s.
 - The ends find each other even if one fails an attempt that the other never got going. The one that was left behind goes on to the next attempt when it hears of it. Failed attempts count, so a path's number may rise by more than one. If that was its first attempt, it reports `reconnecting` with `no_path` from then on, and `meeting_timeout` no longer applies.
-- Seats that an old address took before the loss never delay the call. An end whose offer has gone unanswered for as long as its search may take knocks at the next attempt's room, once in each `retry`, and the meeting server seats it there only if its peer is already seated.
+- Seats that an old address took before the loss never delay the call. An end whose offer has gone unanswered for as long as its search may take knocks at the next attempt's room, once in each `retry`, and the meeting server lends it a seat there only if its peer is already seated. The next packet for that side takes a lent seat over, from any address, and a knock never renews a seat that's held.
 - `role()` is none between attempts, until the offers have been swapped again.
 - An end that hangs up fails with `hung_up`, and sends three goodbyes only if it was connected. A goodbye on the chosen route of the current attempt fails the peer with `peer_hung_up`, even a chooser that's still waiting for its acknowledgment.
 - A request for the relay doesn't override rule 3. The direct probes that are already out still get their `reply_timeout`, counted from the last one that was sent, and a direct pair that's verified meanwhile is still chosen. An end that has sent none doesn't wait.
@@ -50,6 +51,6 @@ A call is a series of attempts. Rules 1 to 5 and 9 hold within each one.
 - Between two sequential gateways, a probe from the peer's public address is answered only on a route that this end has probed too.
 - A stride of more than 64 ports is taken to be random.
 - Any two mirrors are enough to predict ports. If none answers, an end offers only its sockets, and can still be relayed.
-- A server holds a seat for the first address that uses it, until that address has been quiet for `seat_timeout`. A full server frees abandoned rooms once in each `seat_timeout`.
+- A server holds a seat for the first address that uses it with anything but a knock, until that address has been quiet for `seat_timeout`. A full server frees abandoned rooms once in each `seat_timeout`.
 - If sending fails partway through `drain`, the outbox's remaining packets are dropped.
 - A simulated home that's cut off loses every packet to or from the internet, including those that arrive during the cut. Its gateway keeps running, and packets inside the home still cross.

@@ -139,7 +139,7 @@ No packet makes a Server panic, and it never holds more than `max_rooms`.
 
 ## What's only tested
 - That the ends do connect, and directly where the table says so. tests/punching.tests tries generated gateways, and tests/mismatch.tests tries the relay with different options at the two ends, and how soon it connects. Both also take mirrors down, and tests/lost_requests.tests loses requests to them, inside the home and outside. tests/late_ticks.tests tries generated options with late timers.
-- That a call comes back, and how soon, and that an attempt with the offer runs to its end. tests/reconnecting.tests and tests/catching_up.tests have the cases, and tests/faults.tests tries generated restarts, cuts, sleeps and replays. tests/resting.tests tries generated gateways and faults with no relay.
+- That a call comes back, and how soon, and that an attempt with the offer runs to its end. tests/reconnecting.tests and tests/catching_up.tests have the cases, and tests/faults.tests tries generated restarts, cuts, sleeps and replays. tests/resting.tests tries generated gateways and faults with no relay, and tests/stragglers.tests has old packets reach the servers late.
 - How soon a request for the relay connects the ends, that they connect if it's lost, and that an end drops its probes only on a request. tests/skipping.tests has the cases, tests/mismatch.tests and tests/faults.tests try generated options and faults, and tests/attacks.tests tries forged requests.
 - That `wake_at` is never too late, the order of probes, the port prediction, that both ends report the same keepalive, and how long an end waits before it fails with `no_path` or `peer_never_came`.
 - That replays never change the moment at which a lost path is reported to an owner who ticks at `wake_at`, and that a slow path stays up. tests/keepalive.tests tries both with generated waits, answers and replays, and compares each ping's time with a model.

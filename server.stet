@@ -3,7 +3,7 @@
 //
 // - A mirror tells an end which address its packet came from.
 // - A meeting server passes greetings and offers between the two ends in a room. An end that only
-//   knocks is given a seat just if its peer is already there.
+//   knocks is lent a seat just if its peer is already there.
 // - A relay passes on everything after that, for ends that have no direct path.
 
 pub module
@@ -30,7 +30,9 @@ pub type Verdict =
   | too_many_rooms
   | not_for_this_server
 
-data Seat { occupant: Endpoint, expires: MonotonicTime }
+// A knock is sent in the attempt before its room's, so it may come from an address that its sender
+// has since lost. It's only lent a seat, which the next packet for that side takes over.
+data Seat { occupant: Endpoint, expires: MonotonicTime, is_lent: Bool }
 
 // There's a seat for each side.
 type Room = [Seat?; 2]
@@ -69,16 +71,21 @@ fn Server.forward(edit self, now: MonotonicTime, from: Endpoint, header: Header)
     @next_sweep = now + @limits.seat_timeout
   }
 
-  if header.kind is :knock and not @is_peer_seated(now, header) { return :peer_is_absent }
+  is_knock = header.kind is :knock
+  if is_knock and not @is_peer_seated(now, header) { return :peer_is_absent }
   if @rooms.size >= @limits.max_rooms and not @rooms.has(header.room) { return :too_many_rooms }
   edit room = @rooms.get_or_insert(header.room, [none, none])
 
   // Anyone who sees a packet learns its room, and could otherwise take over a working path.
-  if occupant(room[Int(header.side)], now) is some(holder) and holder != from {
-    return :seat_is_taken
+  edit seat = room[Int(header.side)]
+  holder = if seat?.is_lent == true { none } else { occupant(seat, now) }
+  if holder is not none and holder != from { return :seat_is_taken }
+
+  // Nor does a knock make a held seat last any longer.
+  if holder is none or not is_knock {
+    seat = Seat { occupant: from, expires: now + @limits.seat_timeout, is_lent: is_knock }
   }
 
-  room[Int(header.side)] = Seat { occupant: from, expires: now + @limits.seat_timeout }
   peer = occupant(room[Int(header.side.other())], now) else return :peer_is_absent
   :send_to(peer)
 }

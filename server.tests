@@ -71,8 +71,20 @@ test "a knock takes a seat only if the peer is there, and never one that's held"
 
   expect server.meet(0s, ann, :hello, :technician) == :peer_is_absent
   expect server.meet(0s, bo, :knock, :customer) == :send_to(ann)
-  expect server.meet(0s, stranger, :knock, :customer) == :seat_is_taken
   expect server.meet(1m, ann, :hello, :technician) == :send_to(bo)
+
+  expect server.meet(1m, bo, :hello, :customer) == :send_to(ann)
+  expect server.meet(1m, bo, :knock, :customer) == :send_to(ann)
+  expect server.meet(1m, stranger, :knock, :customer) == :seat_is_taken
+  expect server.meet(1m, ann, :hello, :technician) == :send_to(bo)
+}
+
+test "a seat that was lent to a knock goes to whoever comes next" {
+  var server = Server(:meeting)
+  _ = server.meet(0s, ann, :hello, :technician)
+  _ = server.meet(0s, stranger, :knock, :customer)
+  expect server.meet(0s, bo, each(Kind.hello, :offer, :knock), :customer) == :send_to(ann)
+  expect server.meet(0s, ann, :hello, :technician) == :send_to(bo)
 }
 
 test "a knock takes no seat beside a peer that has gone quiet" {

@@ -8,8 +8,8 @@
 // An end leaves an attempt only once the peer has made an offer in it or has left it, so the two
 // are never more than one attempt apart. But the peer may never have got this end's offer, and
 // would wait for it in vain. So an end whose offer has gone unanswered also knocks at the next
-// attempt's room, and moves on if it's greeted from there. A knock takes a seat only once the peer
-// is in that room, so it leaves none behind to delay the attempt after a later loss.
+// attempt's room, and moves on if it's greeted from there. A knock is only lent a seat, so it
+// leaves none behind to delay the attempt after a later loss.
 //
 // A sequential gateway keeps each destination's port for as long as it's used. Attempts that follow
 // each other closely keep the old ports alive, so that the mirrors don't see where the gateway has

@@ -2,8 +2,8 @@
 // showing the mirrors the ports that it gave them before.
 
 import ../gateway { Behavior, Filter }
-import ../holepunch { Options, Side }
-import ../network { Scenario, Weather, servers }
+import ../holepunch { Options, Route, Side }
+import ../network { Delivery, Scenario, Weather, servers }
 import ./wire { Wire, room, scattered }
 
 const sequential = Behavior { mapping: :sequential(1) }
@@ -70,6 +70,26 @@ test "only a call with a sequential gateway and no relay rests, and each rest is
   lengths = rests(Scenario { customer: gateway }, has_relay)
   expect lengths
     == if gateway == sequential and not has_relay { [0, 30, 60, 120, 240] } else { [0, 0, 0, 0, 0] }
+}
+
+// The meeting server passes none on, unless a late knock has got the resting end a seat.
+test "a greeting doesn't end a rest" {
+  var wire = Wire.for_each_chooser(Scenario { technician: sequential }, [hour; 2], has_relay: false)
+  wire.run_with(1m, got => got.route.remote.port == servers.meeting.port)
+  hello = copy (wire.sent.last() else panic("the customer is waiting"))
+  route = Route { ..hello.route, local: wire.call.network.sockets(:technician)[0] }
+  already_sent = wire.sent.size
+  wire.hand_over(Delivery {
+    at: wire.now(),
+    side: :technician,
+    route,
+    bytes: hello.bytes,
+    sent_on: hello.route,
+  })
+
+  wire.run_for(20s)
+  expect wire.sent[already_sent..].all(sent => sent.side is :customer)
+  expect wire.connect(5s).attempt == 3
 }
 
 test "a path puts an end to the resting" {
