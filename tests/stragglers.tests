@@ -5,6 +5,7 @@ import ../holepunch { Options, Side }
 import ../network { Scenario, servers }
 import ./wire { Fate, Mishap, Wire, is_offer, patient, scattered }
 
+const offer: u8 = 2
 const knock: u8 = 5
 
 // Runs a call in which the customer has to knock, and later sleeps through a restart. Returns at
@@ -26,6 +27,22 @@ test "a knock that arrives from an old address doesn't keep its sender out of th
   woken_at = sleep_after_knocking(start, :lost_outside).now()
   var wire = sleep_after_knocking(start, :held_until(woken_at - 1s))
   expect wire.now() == woken_at and wire.connect(16s).attempt == 2
+}
+
+// Runs a call in which no offer gets through from one end, who then leaves the first attempt while
+// it's cut off. Returns when the cut ends.
+fn leave_unheard(take wire: Wire, side: Side, first_offer: Fate, cut: Duration) -> Wire {
+  wire.mishaps = [Mishap { side, to: servers.meeting, fate: first_offer, kind: offer }]
+  wire.run_with(5s, got => got.side == side or not is_offer(got.bytes))
+  wire.call.network.cut_off(side, cut)
+  wire.run_for(cut)
+  wire
+}
+
+test "an offer from an attempt that its sender has left doesn't keep the peer there" {
+  start = Wire.for_each_chooser(Scenario {}, [patient; 2])
+  var wire = leave_unheard(start, :technician, :held_until(start.now() + 30s), 30s)
+  expect wire.connect(1s).attempt == 2
 }
 
 type Seconds = u8 where it <= 70
