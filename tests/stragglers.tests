@@ -46,15 +46,37 @@ test "an offer from an attempt that its sender has left doesn't keep the peer th
 }
 
 type Seconds = u8 where it <= 70
+
+fn gateways(is_scattered: [Bool; 2]) -> Scenario {
+  behaviors = is_scattered.map(is_so => if is_so { scattered } else { Behavior {} })
+  Scenario { technician: behaviors[0], customer: behaviors[1] }
+}
+
+test "however late that offer comes, and however long each end waits, the call is no slower" (
+  is_scattered: [Bool; 2],
+  side: Side,
+  timeouts: [Seconds; 2],
+  lateness: u8,
+  longer_cut: Seconds,
+) {
+  options = timeouts.map(seconds => Options { ..patient, peer_timeout: 1s + 1s * seconds })
+  start = Wire.for_each_chooser(gateways(is_scattered), [options[0], options[1]])
+  left_after = 12s + options[Int(side)].peer_timeout
+  cut = left_after + 250ms * longer_cut
+  var left_alone = leave_unheard(start, side, :lost_outside, cut)
+  var haunted =
+    leave_unheard(start, side, :held_until(start.now() + left_after + 100ms * lateness), cut)
+  _ = left_alone.connect()
+  expect haunted.connect(left_alone.now() - haunted.now()).attempt == 2
+}
+
 type Fault = restart(Side) | cut_off(Side, Seconds) | sleep(Side, Seconds)
 type Faults = List<Fault> where 1 <= it.size <= 3
 
 data Story { is_scattered: [Bool; 2], hears_offers: [Bool; 2], faults: Faults }
 
 fn Story.start(self) -> Wire {
-  gateways = @is_scattered.map(is_scattered => if is_scattered { scattered } else { Behavior {} })
-  scenario = Scenario { technician: gateways[0], customer: gateways[1] }
-  Wire.for_each_chooser(scenario, [Options { reconnect_timeout: 1h }; 2])
+  Wire.for_each_chooser(gateways(@is_scattered), [Options { reconnect_timeout: 1h }; 2])
 }
 
 // Returns when the call came back for the last time.
