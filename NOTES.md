@@ -1,7 +1,7 @@
 # Notes
 
 ## Open questions about the spec
-None.
+- Does rule 16 cover a late packet that a server passes on to a peer who's still in that attempt? The peer can't tell it from a slow one. A late offer is dealt with (see below), though the probes that it sets off may still move a sequential gateway on. A late pong, choice or acceptance still counts, since rules 2 and 8 need it to, so it can put off the peer's leaving by up to one `keepalive` and one `peer_timeout`.
 
 ## Rules that must always hold
 A call is a series of attempts. Rules 1 to 5 and 9 hold within each one.
@@ -41,6 +41,7 @@ A call is a series of attempts. Rules 1 to 5 and 9 hold within each one.
 - A rest between attempts counts toward `reconnect_timeout`, and ends at least `peer_timeout` before that runs out, so that there's a last attempt. An end rests if any attempt of the call has found its gateway to be sequential, but not after an attempt in which it never got the peer's offer. That, or a path, sets the next rest back to 30 s.
 - The ends find each other even if one fails an attempt that the other never got going. The one that was left behind goes on to the next attempt when it hears of it. Failed attempts count, so a path's number may rise by more than one. If that was its first attempt, it reports `reconnecting` with `no_path` from then on, and `meeting_timeout` no longer applies.
 - Seats that an old address took before the loss never delay the call. An end whose offer has gone unanswered for as long as its search may take knocks at the next attempt's room, once in each `retry`, and the meeting server lends it a seat there only if its peer is already seated. The next packet for that side takes a lent seat over, from any address, and a knock never renews a seat that's held.
+- If the offer comes only once that end's search time and the peer's `peer_timeout` have passed since its own went out, the peer may have left already. The end searches as usual, but goes on knocking until it connects, and leaves the attempt early if it hears that the peer has. It doesn't rest then.
 - `role()` is none between attempts, until the offers have been swapped again.
 - An end that hangs up fails with `hung_up`, and sends three goodbyes only if it was connected. A goodbye on the chosen route of the current attempt fails the peer with `peer_hung_up`, even a chooser that's still waiting for its acknowledgment.
 - A request for the relay doesn't override rule 3. The direct probes that are already out still get their `reply_timeout`, counted from the last one that was sent, and a direct pair that's verified meanwhile is still chosen. An end that has sent none doesn't wait.

@@ -114,7 +114,7 @@ The rules below are about one Session, and hold whatever packets it's given.
 
 **Strangers and old packets**
 - Only a packet with the peer's side and the right tag is taken for an offer, a request for the relay, a payload, or a message that tests, chooses, keeps or ends a path.
-- A packet without the current attempt's room changes nothing, draws no answer and yields no payload. The one exception is the peer's greeting from the next attempt, which can move on an end that hasn't finished swapping offers.
+- A packet without the current attempt's room changes nothing, draws no answer and yields no payload. The one exception is the peer's greeting from the next attempt, which can move on an end that hasn't finished swapping offers, or that got the offer late and isn't connected.
 - No packet, time or setting makes `new`, `tick`, `receive`, `send`, `ask_for_relay` or `hang_up` panic.
 
 **Using the path**

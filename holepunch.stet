@@ -178,11 +178,11 @@ pub fn Session.probes_sent(self) -> Size {
 pub fn Session.wake_at(self) -> MonotonicTime {
   if @failure is not none { return MonotonicTime.distant_future() }
   wake = if @link is some(link) { link.wake_at() } else { @rendezvous.wake_at() }
-  if @rendezvous.next_request is some(due) and @seeks_path() { min(wake, due) } else { wake }
+  if @seeks_path() { min(wake, @rendezvous.follow_up_at()) } else { wake }
 }
 
-// A request for the relay is repeated only while this holds. Once this end is connected, the peer
-// has stopped probing too.
+// The meeting server is used only while this holds. Once this end is connected, the peer is in the
+// same attempt and has stopped probing too.
 fn Session.seeks_path(self) -> Bool { @failure is none and @link?.agreement.is_committed != true }
 
 // Does whatever is due. It's safe to call this early or late.
@@ -225,7 +225,7 @@ pub fn Session.tick(edit self, now: MonotonicTime, edit outbox: Outbox) {
     link.tick(now, @rendezvous.skips_to_relay(), edit outbox)
   }
 
-  if @seeks_path() { @rendezvous.repeat_request(now, edit outbox) }
+  if @seeks_path() { @rendezvous.follow_up(now, edit outbox) }
 }
 
 // Begins the next attempt if there's time for one, and otherwise fails.
@@ -299,9 +299,13 @@ pub fn Session.receive(
     result is none and identical(self, old self) and identical(outbox, old outbox)
   }
 
-  // An attempt is left only when its time is up, or when the peer has left it without an offer.
+  // An attempt is left only when its time is up, or when the peer has left it and its offer
+  // didn't come in time. A path is never given up for that.
   claim if has_moved_on(old self, self) {
-    has_run_out(old self, now) or (says_peer_left(old self, bytes) and old @link is none)
+    has_run_out(old self, now)
+      or (says_peer_left(old self, bytes)
+        and (old @link is none or old @rendezvous.is_offer_late)
+        and (old self).status() is not :connected(_))
   }
 
   // A goodbye on the chosen route, and nothing else, ends the call as a hang-up. It isn't answered.
@@ -344,7 +348,10 @@ pub fn Session.receive(
   if @failure is not none { return none }
   header = try packet.read_header(bytes)
   if header.room != @rendezvous.channel.room {
-    if @rendezvous.is_left_behind(header, bytes) { @end_attempt(now, edit outbox) }
+    if @seeks_path() and @rendezvous.is_left_behind(header, bytes) {
+      @end_attempt(now, edit outbox)
+    }
+
     return none
   }
 

@@ -8,6 +8,7 @@ fn offer_of(sockets: [Str], public: Public?) -> Offer {
     keepalive_ms: 1,
     search_time: 1s,
     patience: 1s,
+    peer_timeout: 1s,
     sockets: sockets.map(socket => at(socket)),
     public,
   }
@@ -62,6 +63,7 @@ fn Home.new(number: u8, mapping: Mapping, drift: Int) -> Home {
     keepalive_ms: 1,
     search_time: 1s,
     patience: 1s,
+    peer_timeout: 1s,
     sockets: [socket],
     public: measure(seen),
   }

@@ -4,6 +4,7 @@
 //   4 bytes   the keepalive interval, in milliseconds
 //   8 bytes   the search time, in microseconds
 //   8 bytes   the patience, in microseconds
+//   8 bytes   the peer timeout, in microseconds
 //   1 byte    1 if there's a public endpoint, and 0 if its bytes and the stride are only padding
 //   1 byte    the stride
 //   19 bytes  the public endpoint
@@ -20,20 +21,21 @@ import ./routes { Side }
 // With this many, an offer's packet is still under the 508 bytes that any IPv4 host accepts.
 pub const max_sockets = 16
 
-const public_offset = 28
+const public_offset = 36
 const request_offset = public_offset + 2 + endpoint_size
 const sockets_offset = request_offset + 1
 
 pub type Sockets = List<Endpoint> where 1 <= it.size <= max_sockets
 pub type KeepaliveMs = u32 where it >= 1
 
-// The ticket is a random number that's drawn for one session. `search_time` and `patience` come
-// from the sender's Options.
+// The ticket is a random number that's drawn for one session. The times come from the sender's
+// Options.
 pub data Offer {
   ticket: u64,
   keepalive_ms: KeepaliveMs,
   search_time: Duration,
   patience: Duration,
+  peer_timeout: Duration,
   sockets: Sockets,
   public: Public?,
   wants_relay: Bool = false,
@@ -60,6 +62,7 @@ pub fn offer_bytes(offer: Offer) -> List<u8> {
   out.put_be32(offer.keepalive_ms)
   out.put_be64(u64.wrap(offer.search_time.micros()))
   out.put_be64(u64.wrap(offer.patience.micros()))
+  out.put_be64(u64.wrap(offer.peer_timeout.micros()))
   if offer.public is some(public) {
     out.extend([1, u8.wrap(public.stride)])
     out.extend(endpoint_bytes(public.endpoint))
@@ -94,6 +97,7 @@ pub fn read_offer(bytes: [u8]) -> Offer? {
     keepalive_ms: try KeepaliveMs.of(bytes.load_be32(8)),
     search_time: 1us * Int.wrap(bytes.load_be64(12)),
     patience: 1us * Int.wrap(bytes.load_be64(20)),
+    peer_timeout: 1us * Int.wrap(bytes.load_be64(28)),
     sockets,
     public,
     wants_relay: bytes[request_offset] == 1,

@@ -9,7 +9,8 @@
 // are never more than one attempt apart. But the peer may never have got this end's offer, and
 // would wait for it in vain. So an end whose offer has gone unanswered also knocks at the next
 // attempt's room, and moves on if it's greeted from there. A knock is only lent a seat, so it
-// leaves none behind to delay the attempt after a later loss.
+// leaves none behind to delay the attempt after a later loss. If the offer comes so late that the
+// peer may have left since, the knocking goes on until there's a path.
 //
 // A sequential gateway keeps each destination's port for as long as it's used. Attempts that follow
 // each other closely keep the old ports alive, so that the mirrors don't see where the gateway has
@@ -57,10 +58,12 @@ pub type Rendezvous {
   pub readonly wants_relay: Bool,
   pub readonly peer_wants_relay: Bool = false,
   // When to send the offer again, if the request came after it had gone out.
-  pub readonly next_request: MonotonicTime? = none,
+  next_request: MonotonicTime? = none,
   next_retry: MonotonicTime,
   // The peer can't have given up on this attempt before then.
   stuck_at: MonotonicTime = MonotonicTime.distant_future(),
+  // Whether the peer's offer came so late that the peer may already have left this attempt.
+  pub readonly is_offer_late: Bool = false,
   // Whether this attempt or an earlier one has found this end's gateway to be sequential.
   is_sequential: Bool = false,
   // How long to rest if this attempt finds no path.
@@ -101,10 +104,12 @@ pub fn Rendezvous.next(
   }
 }
 
-// An end that never got the offer sent no probe, and its peer is already waiting for it.
+// If the peer has left first, it's already waiting for this end.
 fn Rendezvous.needs_rest(self) -> Bool {
-  @is_sequential and @setup.servers.relay is none and @theirs is not none
+  @is_sequential and @setup.servers.relay is none and not @may_be_left_behind()
 }
+
+fn Rendezvous.may_be_left_behind(self) -> Bool { @theirs is none or @is_offer_late }
 
 fn begin(
   now: MonotonicTime,
@@ -134,15 +139,26 @@ pub fn Rendezvous.ask_for_relay(edit self) {
   @next_request = MonotonicTime.distant_past()
 }
 
-// Tells the peer of a request that its copy of the offer may lack, if it's time to.
-pub fn Rendezvous.repeat_request(edit self, now: MonotonicTime, edit outbox: Outbox) {
+// Sends what may still be due after the swap: a knock, or a request that the peer's copy of the
+// offer may lack.
+pub fn Rendezvous.follow_up(edit self, now: MonotonicTime, edit outbox: Outbox) {
   claim probes(outbox) == probes(old outbox) and only_meets(old outbox, outbox)
   claim adds_no_upkeep(old outbox, outbox)
+
+  if @is_offer_late and now >= @next_retry {
+    @next_retry = now + @setup.options.retry
+    @knock(edit outbox)
+  }
 
   if @next_request is some(due) and now >= due {
     @next_request = now + @setup.options.retry
     @send_offer(edit outbox)
   }
+}
+
+pub fn Rendezvous.follow_up_at(self) -> MonotonicTime {
+  request_due = @next_request else MonotonicTime.distant_future()
+  if @is_offer_late { min(request_due, @next_retry) } else { request_due }
 }
 
 // Whether either end has asked for the relay, and this one has a relay to go to.
@@ -179,20 +195,22 @@ pub fn Rendezvous.tick(edit self, now: MonotonicTime, edit outbox: Outbox) {
   if @offers() is none { @channel.send(:hello, @meeting_route(), [], edit outbox) }
 
   if @stage is :gathering(_) { @ask_mirrors(edit outbox) }
-  if now >= @stuck_at and @next_channel() is some(next) {
-    next.send(:knock, @meeting_route(), [], edit outbox)
-  }
+  if now >= @stuck_at { @knock(edit outbox) }
 }
 
-// Whether a packet shows that the peer has left this attempt, so that its offer will never come. A
-// knock doesn't, since the peer may be stuck too.
+fn Rendezvous.knock(self, edit outbox: Outbox) {
+  if @next_channel() is some(next) { next.send(:knock, @meeting_route(), [], edit outbox) }
+}
+
+// Whether a packet shows that the peer has left this attempt, so that its offer will never come or
+// came too late. A knock doesn't, since the peer may be stuck too.
 pub fn Rendezvous.is_left_behind(self, header: Header, bytes: [u8]) -> Bool {
   header.kind is :hello and @next_channel() is some(next) and next.open(header, bytes) is not none
 }
 
 // The next attempt's channel, if the peer could have gone there and this end would follow.
 fn Rendezvous.next_channel(self) -> Channel? {
-  if @stage is not :offering(_) or @theirs is not none { return none }
+  if @stage is not :offering(_) or not @may_be_left_behind() { return none }
   if @setup.options.reconnect_timeout is none { return none }
   Channel { ..@channel, room: room_of(@setup.secret, try @attempt.checked_add(1)) }
 }
@@ -226,7 +244,10 @@ pub fn Rendezvous.receive(
   if header.kind is :hello {
     @send_offer(edit outbox)
   } else if read_offer(body) is some(offer) {
-    if @theirs is none { @theirs = offer }
+    if @theirs is none {
+      @theirs = offer
+      @is_offer_late = now >= @stuck_at + offer.peer_timeout
+    }
 
     // An offer with another ticket is from some other session.
     if offer.wants_relay and @theirs?.ticket == offer.ticket { @peer_wants_relay = true }
@@ -281,6 +302,7 @@ fn Rendezvous.make_offer(self) -> Offer {
     keepalive_ms: u32(@setup.options.keepalive.ms()),
     search_time: @setup.options.search_time(),
     patience: @setup.options.patience(),
+    peer_timeout: @setup.options.peer_timeout,
     sockets: @setup.sockets,
     public: measure(@seen),
     wants_relay: @wants_relay,

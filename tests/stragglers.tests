@@ -45,6 +45,24 @@ test "an offer from an attempt that its sender has left doesn't keep the peer th
   expect wire.connect(1s).attempt == 2
 }
 
+test "an offer that comes while its sender must still be there starts an attempt of full length" {
+  var wire = Wire.for_each_chooser(gateways([true, true]), [patient; 2], has_relay: false)
+  start = wire.now()
+  wire.run_with(26s, got => got.side is :technician or not is_offer(got.bytes))
+  wire.run_for(1m)
+  expect wire.last_report(:customer).status == :reconnecting(:no_path)
+  expect 52.5s <= wire.last_report(:customer).at - start <= 53s
+}
+
+test "ends whose offers both come late stop knocking once they connect" {
+  var wire = Wire.for_each_chooser(gateways([true, true]), [patient; 2])
+  wire.run_with(1m, got => not is_offer(got.bytes))
+  expect wire.connect().attempt == 1
+  already_sent = wire.sent.size
+  wire.run_for(1m)
+  expect wire.sent[already_sent..].all(sent => sent.route.remote == servers.relay)
+}
+
 type Seconds = u8 where it <= 70
 
 fn gateways(is_scattered: [Bool; 2]) -> Scenario {
@@ -66,8 +84,8 @@ test "however late that offer comes, and however long each end waits, the call i
   var left_alone = leave_unheard(start, side, :lost_outside, cut)
   var haunted =
     leave_unheard(start, side, :held_until(start.now() + left_after + 100ms * lateness), cut)
-  _ = left_alone.connect()
-  expect haunted.connect(left_alone.now() - haunted.now()).attempt == 2
+  expect left_alone.connect().attempt == 2 and haunted.connect().attempt == 2
+  expect haunted.now() <= left_alone.now()
 }
 
 type Fault = restart(Side) | cut_off(Side, Seconds) | sleep(Side, Seconds)
