@@ -151,6 +151,8 @@ fn can_reach(socket: Endpoint, servers: Servers) -> Bool {
 }
 
 pub fn Session.status(self) -> Status {
+  claim if result is :connected(path) and path.is_relayed { path.keepalive <= 1m }
+
   if @failure is some(failure) { return :failed(failure) }
   if @link is some(link) and link.agreement.committed_pair() is some(pair) {
     is_relayed = pair.goes_through(link.agreement.relay)

@@ -3,7 +3,7 @@
 import ../gateway { Behavior, Mapping }
 import ../holepunch { Options, Side }
 import ../network { Scenario }
-import ./wire { Wire }
+import ./wire { Wire, is_signal }
 
 fn expect_payloads_to_cross(edit wire: Wire) {
   wire.payloads.clear()
@@ -24,4 +24,33 @@ test "a relayed path is kept alive once a minute, and a direct one as seldom as 
   }
 
   expect path.is_relayed == (mapping is :random) and path.keepalive == keepalive
+}
+
+type Seconds = u16 where 1 <= it <= 600
+type Pauses = List<Seconds> where it.size <= 4
+
+test "with any keepalives, payloads cross after any pause, and each end pings as it reports" (
+  is_relayed: Bool,
+  keepalives: [Seconds; 2],
+  pauses: Pauses,
+) {
+  gateway = Behavior { mapping: if is_relayed { :random } else { :stable }, idle_timeout: 11m }
+  options = keepalives.map(seconds => Options { keepalive: 1s * seconds })
+  var wire = Wire.for_each_chooser(Scenario { technician: gateway, customer: gateway }, [
+    options[0],
+    options[1],
+  ])
+  path = wire.connect()
+  for seconds in pauses + [600] {
+    wire.run_for(1s * seconds)
+    expect_payloads_to_cross(edit wire)
+  }
+
+  asked = min(options[0].keepalive, options[1].keepalive)
+  expect path.keepalive == if is_relayed { min(asked, 1m) } else { asked }
+  for side in Side.all {
+    pings = wire.sent.filter(sent => sent.side == side and is_signal(sent.bytes, 6))
+    expect pings.size > 1
+    for i in 1..pings.size { expect pings[i].at - pings[i - 1].at == path.keepalive }
+  }
 }
