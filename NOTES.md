@@ -30,10 +30,10 @@ A call is a series of attempts. Rules 1 to 5 and 9 hold within each one.
 - The end with the higher ticket makes the final choice, and the technician wins a tie.
 - The more patient end's timeouts apply, with no cap. Each end tells the other how long it may search: `direct_timeout`, or less if its budget or rounds must run out sooner, plus the longest of `reply_timeout`, `pace` and `retry`. An end fails with `no_path` only when the longer of the two searches and then its own `peer_timeout` have passed, and never before its own three timeouts (`direct_timeout`, `reply_timeout` and `peer_timeout`) have run out in turn.
 - Each end also tells the other its patience: its search time, or `direct_timeout` plus `reply_timeout` if that's longer. With a relay named, an end stops its direct probes in time to reach the relay before either end's `peer_timeout` begins. That cuts short only a search whose ticks are late.
-- To meet at the relay, each end needs a budget of at least one probe, a `peer_timeout` of a few round trips, and a `pace`, `retry` and `keepalive` that are shorter than its gateway's idle timeout. If a mirror is silent, its `reply_timeout` also has to fit within the peer's `meeting_timeout`.
+- To meet at the relay, each end needs a budget of at least one probe, a `peer_timeout` of a few round trips, and a `pace`, `retry` and `keepalive` that are shorter than its gateway's idle timeout and the relay's `seat_timeout`. If a mirror is silent, its `reply_timeout` also has to fit within the peer's `meeting_timeout`.
 - An end goes to the relay as soon as its direct probes end. If its budget runs out there, it holds its seat with a packet that's never answered, one in each `keepalive`, or in each `pace` or `retry` if that's longer. The first comes that long after the last probe, and they stop once a pair is verified.
 - The first direct pair to be verified is chosen, without waiting for one of higher priority.
-- A pong on the chosen route counts only if it answers one of the pings that this end has sent since the last pong that counted, or since it connected. The next ping then goes out one keepalive after the latest. Any other pong changes nothing.
+- A pong on the chosen route counts only if it answers one of the pings that this end has sent since the last pong that counted, or since it connected. The next ping then goes out one `path.keepalive` after the latest. Any other pong changes nothing.
 - A pong is never larger than its ping.
 - A pong that comes exactly `peer_timeout` after its ping is in time only if it's received before that moment's `tick`.
 - With `reconnect_timeout` on, an end that would fail with `path_lost` or `no_path` reports `reconnecting` and begins another attempt. It keeps its first reason until it connects or the call ends.

@@ -40,6 +40,8 @@ Payloads are authenticated but not encrypted, and can be repeated, so run a secu
 
 `holepunch/server` has the services to run on the open internet: a meeting server, three mirrors that tell an end its public address, and a relay. They check no credential, so a stranger can fill the meeting server or the relay, or take a call's seat after seeing one of its packets.
 
+A relayed path's keepalive is at most 1 minute, and `path.keepalive` is the interval that both ends use. So the relay's `seat_timeout` (2 minutes) has to be longer than a minute, with room for late ticks and for lost pings to be repeated. If it isn't, an idle path can read as connected and drop payloads. It also has to be longer than each end's own `keepalive`, `pace` and `retry`, since an end that waits at the relay for its peer may be quiet for that long.
+
 | Ports of the two gateways | Path |
 |-|-|
 | Each is stable or sequential | Direct |
@@ -120,6 +122,7 @@ The rules below are about one Session, and hold whatever packets it's given.
 **Using the path**
 - An attempt's path is never swapped for another, and the path's number never goes back.
 - While it's connected, `send` writes exactly one packet, on the agreed path. A payload is returned only if it came over that path. That the peer gets the bytes that were sent is only tested.
+- A relayed path reports a keepalive of at most 1 minute. That the pings keep to it, and so keep the seats at the relay, is only tested.
 - A pong counts exactly when it comes over the path and answers a ping written since the last pong that counted. So a copy of it never counts again, and no other packet keeps the path alive.
 - The path is reported lost only when the first of those pings has waited `peer_timeout`, and the next `tick` then reports it. That pings are sent on time, and that the peer answers them, is only tested.
 
@@ -141,7 +144,7 @@ No packet makes a Server panic, and it never holds more than `max_rooms`.
 - That the ends do connect, and directly where the table says so. tests/punching.tests tries generated gateways, and tests/mismatch.tests tries the relay with different options at the two ends, and how soon it connects. Both also take mirrors down, and tests/lost_requests.tests loses requests to them, inside the home and outside. tests/late_ticks.tests tries generated options with late timers.
 - That a call comes back, and how soon, and that an attempt with the offer runs to its end. tests/reconnecting.tests and tests/catching_up.tests have the cases, and tests/faults.tests tries generated restarts, cuts, sleeps and replays. tests/resting.tests tries generated gateways and faults with no relay, and tests/stragglers.tests has old packets reach the servers late.
 - How soon a request for the relay connects the ends, that they connect if it's lost, and that an end drops its probes only on a request. tests/skipping.tests has the cases, tests/mismatch.tests and tests/faults.tests try generated options and faults, and tests/attacks.tests tries forged requests.
-- That `wake_at` is never too late, the order of probes, the port prediction, that both ends report the same keepalive, and how long an end waits before it fails with `no_path` or `peer_never_came`.
+- That `wake_at` is never too late, the order of probes, the port prediction, that both ends report the same keepalive (tests/idling.tests), and how long an end waits before it fails with `no_path` or `peer_never_came`.
 - That replays never change the moment at which a lost path is reported to an owner who ticks at `wake_at`, and that a slow path stays up. tests/keepalive.tests tries both with generated waits, answers and replays, and compares each ping's time with a model.
 - The format of an offer, how the room and the keys are derived, and the refusal of packets from an old session.
 - The servers' forwarding and seats, and the simulator.

@@ -156,7 +156,7 @@ pub fn Session.status(self) -> Status {
   if @failure is some(failure) { return :failed(failure) }
   if @link is some(link) and link.agreement.committed_pair() is some(pair) {
     is_relayed = pair.goes_through(link.agreement.relay)
-    keepalive = link.heartbeat.interval
+    keepalive = link.keepalive_on(pair)
     return :connected(Path { pair, is_relayed, keepalive, attempt: @rendezvous.attempt })
   }
 

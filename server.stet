@@ -17,8 +17,8 @@ pub type Service = packet.Service
 
 pub data Limits {
   max_rooms: Size = 100_000,
-  // How long a seat is held for an end that has gone quiet. A relay's has to be longer than its
-  // users' keepalive interval.
+  // How long a seat is held for an end that has gone quiet. A relay's has to be longer than a
+  // minute, and than the `keepalive`, `pace` and `retry` of an end that waits there for its peer.
   seat_timeout: Duration = 2m,
 }
 

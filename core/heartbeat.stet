@@ -4,29 +4,29 @@
 // repeats the stamp. So all the pings of one wait share a stamp, and no later ping has it.
 
 pub type Heartbeat {
-  pub readonly interval: Duration,
   // Stamps are counted from here, so that they don't show the owner's clock to anyone on the way.
   pub readonly started: MonotonicTime,
   // The first ping goes out at once, so that the interval is counted from a known time.
   pub readonly next_ping: MonotonicTime = MonotonicTime.distant_past(),
-  pub readonly last_ping: MonotonicTime = MonotonicTime.distant_past(),
+  // One interval after the latest ping.
+  pub readonly next_if_answered: MonotonicTime = MonotonicTime.distant_past(),
   pub readonly unanswered_since: MonotonicTime? = none,
 }
-  claim @interval > 0s
 
-pub fn Heartbeat.new(now: MonotonicTime, interval: Duration) -> Heartbeat {
-  proved require interval > 0s
-
-  Heartbeat { interval, started: now }
-}
+pub fn Heartbeat.new(now: MonotonicTime) -> Heartbeat { Heartbeat { started: now } }
 
 // Returns the stamp of a ping to send now, if it's time for one. A ping is repeated after `retry`
 // until it's answered.
-pub fn Heartbeat.ping_if_due(edit self, now: MonotonicTime, retry: Duration) -> Duration? {
+pub fn Heartbeat.ping_if_due(
+  edit self,
+  now: MonotonicTime,
+  interval: Duration,
+  retry: Duration,
+) -> Duration? {
   if now < @next_ping { return none }
   if @unanswered_since is none { @unanswered_since = now }
-  @last_ping = now
-  @next_ping = now + min(retry, @interval)
+  @next_if_answered = now + interval
+  @next_ping = now + min(retry, interval)
   @awaited_stamp()
 }
 
@@ -35,14 +35,14 @@ pub fn Heartbeat.awaited_stamp(self) -> Duration? { (try @unanswered_since) - @s
 
 pub fn Heartbeat.hear_pong(edit self, stamp: Duration) {
   claim if old @unanswered_since is some(since) and stamp == since - @started {
-    self == Heartbeat { ..old self, unanswered_since: none, next_ping: @last_ping + @interval }
+    self == Heartbeat { ..old self, unanswered_since: none, next_ping: @next_if_answered }
   } else {
     self == old self
   }
 
   if @awaited_stamp() != stamp { return }
   @unanswered_since = none
-  @next_ping = @last_ping + @interval
+  @next_ping = @next_if_answered
 }
 
 // An end's Heartbeat, if it has one yet, once it has taken a packet. `pong` is the packet's stamp,
@@ -65,11 +65,11 @@ pub spec fn at_most_pings(
   if stamps.is_empty() { return later == earlier }
   since = earlier.unanswered_since else now
   stamps == [since - earlier.started]
-    and earlier.next_ping <= now < later.next_ping
+    and earlier.next_ping <= now < later.next_ping <= later.next_if_answered
     and later == Heartbeat {
       ..earlier,
       next_ping: later.next_ping,
-      last_ping: now,
+      next_if_answered: later.next_if_answered,
       unanswered_since: since,
     }
 }

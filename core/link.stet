@@ -9,18 +9,21 @@ import ./checklist { Checklist, first_hold_waits, is_hold_due, is_no_later }
 import ./conduct { Reaction, after_payload, after_signal, behaves, goodbyes }
 import ./heartbeat { Heartbeat, after_pong, at_most_pings }
 import ./offer { Offer, settle_role }
-import ./options { Options, Setup }
+import ./options { Interval, Options, Setup }
 import ./outbox {
   Outbox, Written, adds_no_direct_probe, adds_no_upkeep, hold_count, ping_stamps, probe_count,
   probes, written,
 }
 import ./pacer { is_paced }
 import ./packet { Header, Key, link_key }
-import ./routes { Route }
+import ./routes { Pair, Route }
 import ./signal { Signal, read_signal, signal_bytes }
 
 // A goodbye is never repeated later, so that its sender's program can exit.
 const goodbye_copies = 3
+
+// A relay frees the seat of an end that has gone quiet, and an end can't know how soon.
+const max_relayed_keepalive = 1m
 
 // Every signal leaves through here, so the count is of the probes that were really written.
 pub type Transmitter { pub readonly channel: Channel, pub readonly probes_sent: Size = 0 }
@@ -39,6 +42,8 @@ pub type Link {
   pub readonly options: Options,
   pub readonly transmitter: Transmitter,
   pub readonly agreement: Agreement,
+  // The shorter of the two ends'.
+  keepalive: Interval,
   pub readonly heartbeat: Heartbeat,
   pub readonly checklist: Checklist,
   mutual_sweep: Route?,
@@ -92,12 +97,22 @@ pub fn Link.new(
     options: setup.options,
     transmitter: Transmitter { channel: Channel { side: setup.side, room, key } },
     agreement: Agreement(role, setup.servers.relay),
-    heartbeat: Heartbeat(now, 1ms * min(mine.keepalive_ms, theirs.keepalive_ms)),
+    keepalive: 1ms * min(mine.keepalive_ms, theirs.keepalive_ms),
+    heartbeat: Heartbeat(now),
     checklist: Checklist(
       now, setup.options, theirs.search_time, theirs.patience, direct, relay, last_probe,
     ),
     mutual_sweep: mutual_sweep(mine, theirs, primary),
     next_repeat: now,
+  }
+}
+
+// How often to ping over this pair. Both ends work out the same interval.
+pub fn Link.keepalive_on(self, pair: Pair) -> Duration {
+  if pair.goes_through(@agreement.relay) {
+    min(@keepalive, max_relayed_keepalive)
+  } else {
+    @keepalive
   }
 }
 
@@ -136,7 +151,7 @@ pub fn Link.tick(edit self, now: MonotonicTime, skips_to_relay: Bool, edit outbo
   }
 
   if @agreement.committed_pair() is some(pair) {
-    if @heartbeat.ping_if_due(now, @options.retry) is some(stamp) {
+    if @heartbeat.ping_if_due(now, @keepalive_on(pair), @options.retry) is some(stamp) {
       @transmitter.send(:about(:ping(stamp), pair), edit outbox)
     }
 

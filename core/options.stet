@@ -38,7 +38,8 @@ pub data Options {
   // How long it may take to agree on a path once the slower end has finished its search, and how
   // long a keepalive may go unanswered.
   peer_timeout: Interval = 15s,
-  // The longest that this end's gateway may be left idle. The shorter of the two ends' is used.
+  // The longest that this end's gateway may be left idle. The shorter of the two ends' is used,
+  // and on a relayed path at most a minute.
   keepalive: Keepalive = 15s,
   // How long to wait for the peer's next offer, once a path has been lost or none was agreed.
   // Without it, an end makes one attempt.

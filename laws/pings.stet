@@ -33,7 +33,7 @@ pub spec fn is_waiting_for(watch: Heartbeat?, pings: Pings) -> Bool {
   wait_start = pings.since else heartbeat.next_ping
   heartbeat.unanswered_since == pings.since
     and pings.open.is_empty() == (pings.since is none)
-    and (pings.since is none or wait_start <= heartbeat.last_ping < heartbeat.next_ping)
+    and (pings.since is none or wait_start < heartbeat.next_ping <= heartbeat.next_if_answered)
     and (every stamp in pings.open { stamp == wait_start - heartbeat.started })
     and (every stamp in pings.closed { stamp < wait_start - heartbeat.started })
 }
