@@ -5,13 +5,6 @@ import ../holepunch { Options, Side }
 import ../network { Scenario }
 import ./wire { Wire, is_signal }
 
-fn expect_payloads_to_cross(edit wire: Wire) {
-  wire.payloads.clear()
-  for side in Side.all { expect wire.send(side, "hello") }
-  wire.run_for(1s)
-  expect wire.payloads == [(:customer, copy "hello".bytes), (:technician, copy "hello".bytes)]
-}
-
 test "a relayed path is kept alive once a minute, and a direct one as seldom as the ends ask" {
   (mapping, keepalive) = each((Mapping.random, 1m), (Mapping.stable, 150s))
   gateway = Behavior { mapping, idle_timeout: 5m }
@@ -20,7 +13,7 @@ test "a relayed path is kept alive once a minute, and a direct one as seldom as 
   path = wire.connect()
   for pause in [130s, 149s, 280s] {
     wire.run_for(pause)
-    expect_payloads_to_cross(edit wire)
+    wire.expect_payloads_to_cross("hello")
   }
 
   expect path.is_relayed == (mapping is :random) and path.keepalive == keepalive
@@ -43,7 +36,7 @@ test "with any keepalives, payloads cross after any pause, and each end pings as
   path = wire.connect()
   for seconds in pauses + [600] {
     wire.run_for(1s * seconds)
-    expect_payloads_to_cross(edit wire)
+    wire.expect_payloads_to_cross("hello")
   }
 
   asked = min(options[0].keepalive, options[1].keepalive)

@@ -13,13 +13,6 @@ fn ongoing(scenario: Scenario = Scenario {}, options: [Options; 2] = [patient; 2
   wire
 }
 
-fn expect_payloads_to_cross(edit wire: Wire, payload: [u8]) {
-  before = copy wire.payloads
-  for side in Side.all { expect wire.send(side, payload) }
-  wire.run_for(1s)
-  expect wire.payloads == before + [(:customer, copy payload), (:technician, copy payload)]
-}
-
 // Returns when an end began to reconnect, which has to be the last thing before it connected.
 fn reconnected_from(wire: Wire, side: Side) -> Report {
   [lost, found] = wire.reports[Int(side)].last_items(2) else panic("the status has changed")
@@ -45,7 +38,7 @@ test "a direct call survives a restart, and another ten minutes later" {
       if attempt == 2 { expect 24.9s <= lost.at - restarted_at <= 25s }
     }
 
-    expect_payloads_to_cross(edit wire, "hello")
+    wire.expect_payloads_to_cross("hello")
     wire.run_for(restarted_at + 10m - wire.now())
   }
 }
@@ -105,7 +98,7 @@ test "a call survives a sleep of 40 seconds" {
 
 test "no packet from before a restart disturbs the next attempt" {
   var wire = ongoing()
-  expect_payloads_to_cross(edit wire, "old")
+  wire.expect_payloads_to_cross("old")
   recorded = copy wire.delivered
   restarted_at = wire.now()
   wire.call.network.restart_gateway(:customer)

@@ -29,9 +29,7 @@ test "a call between quiet sequential gateways comes back after a restart" {
   var wire = restarted(hour)
   wire.run_for(10m - 1s)
   expect wire.shared_path() is some(path) and not path.is_relayed and path.attempt > 1
-  for side in Side.all { expect wire.send(side, "hello") }
-  wire.run_for(1s)
-  expect wire.payloads == [(:customer, copy "hello".bytes), (:technician, copy "hello".bytes)]
+  wire.expect_payloads_to_cross("hello")
 }
 
 test "quiet sequential gateways connect though one restarts during the first search" {

@@ -12,13 +12,7 @@ const persistent = Options { rounds: 255, direct_timeout: 30s }
 
 // The technician's options are the first. A test that calls this runs with each end as the chooser.
 fn start(options: [Options; 2] = [Options {}; 2], scenario: Scenario = hopeless) -> Wire {
-  chooser = each(Side.all)
-  Wire {
-    call: Call(scenario, (edit setup) => {
-      setup.options = options[Int(setup.side)]
-      setup.ticket = if setup.side == chooser { 1 } else { 0 }
-    }),
-  }
+  Wire.for_each_chooser(scenario, options)
 }
 
 fn expect_relayed(edit wire: Wire, limit: Duration, attempt: u64 = 1) {

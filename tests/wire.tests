@@ -146,6 +146,13 @@ pub fn Wire.send(edit self, side: Side, payload: [u8]) -> Bool {
   true
 }
 
+pub fn Wire.expect_payloads_to_cross(edit self, payload: [u8]) {
+  before = copy @payloads
+  for side in Side.all { expect @send(side, payload) }
+  @run_for(1s)
+  expect @payloads == before + [(:customer, copy payload), (:technician, copy payload)]
+}
+
 pub fn Wire.hang_up(edit self, side: Side) {
   var outbox = Outbox()
   @call.sessions[Int(side)].hang_up(edit outbox)
