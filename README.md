@@ -61,7 +61,7 @@ A late `tick` never sends a burst, so a coarse timer slows the search. If a rela
 Each tick's lateness has to be less than both ends' `peer_timeout`, with a few round trips to spare. It doesn't add up from tick to tick, so with the default of 15 s, ticks that are each 14 s late still get the ends relayed. A tick is also too late if it lets the gateway close: `pace`, `retry` and `keepalive` each have to be shorter than its idle timeout by more than the lateness.
 
 ## Skipping to the relay
-Either end may call `ask_for_relay()` at any time. It writes nothing itself, so ask `wake_at()` again afterward, or just `tick`. That end sends no more direct probes in the call, and its peer drops its own as soon as it hears. Both go to the relay, without waiting for their rounds, the pause between them or `direct_timeout`.
+Either end may call `ask_for_relay()` at any time. It writes nothing itself, so ask `wake_at()` again afterward, or just `tick`. That end sends no more direct probes in the call, and its peer drops its own as soon as it hears. Both go to the relay, without waiting for their rounds, the pause between them or `direct_timeout`. A silent mirror still delays an end's offer by `reply_timeout`.
 
 | When an end asks | What happens |
 |-|-|
@@ -82,7 +82,7 @@ These limits apply:
 - Each attempt has new seats at the servers, so seats from before the loss don't delay it. But a server never gives away a held seat, so an end whose address changes again while it's reconnecting may have to wait out `seat_timeout` (2 minutes). A sleep that outlasts the gateway's idle timeout changes the address too. Make `reconnect_timeout` longer than `seat_timeout` to ride that out.
 - A sequential gateway keeps using its old ports until those have been idle for its timeout, and they no longer show where it has got to. So even if it's quiet, an attempt that comes that soon after the last may be relayed, where the first was direct. If the relay is named but down, every attempt may fail.
 - With no relay named, an end behind a sequential gateway waits for those ports to go. Its first attempt to reconnect begins at once. After each one that finds no path, it rests and sends nothing: for 30 s, and then twice as long each time. So the call may not come back until a rest is about as long as the longer of the gateways' idle timeouts, which takes about 1 minute from the loss if that's 30 s, 5 minutes if it's 2 minutes, and 18 minutes if it's 5. Give both ends a `reconnect_timeout` that allows for this. If something else was in the way, the call also waits for the rest to end.
-- A late packet from an attempt that you've left still counts if it reaches a peer who's in that attempt. So a late pong or choice can put off the next attempt, by up to one `keepalive` and one `peer_timeout`. A late offer doesn't, since that peer leaves the attempt as soon as it hears that you have.
+- A late packet from an attempt that you've left still counts if it reaches a peer who's in that attempt. So a late pong or choice can put off the next attempt, by up to one `keepalive` and one `peer_timeout`. A late offer doesn't hold that peer back, since it leaves the attempt as soon as it hears that you have. But the probes that the offer sets off can move a sequential gateway on.
 - A new call from a socket that was just used meets the same old ports, so it may be relayed, or find no path in its first attempt. To avoid that, bind new ports for each call.
 
 To try these in the simulator, call `network.restart_gateway(side)` or `network.cut_off(side, length)`.
