@@ -4,7 +4,8 @@ import ../call { Call }
 import ../core/samples { at }
 import ../holepunch { Outbox, Route, Side }
 import ../network { Delivery, Scenario, Weather }
-import ./wire { Wire, is_direct_probe, is_offer, scattered }
+import ./packets { header_size, is_direct_probe, kind_of, side_offset }
+import ./wire { Wire, scattered }
 
 fn finished_call() -> Call {
   var call = Call(Scenario {}, (edit _) => {})
@@ -69,7 +70,7 @@ test "an old call can't be replayed to a new session with the same secret" {
 test "a pong that comes by another route doesn't keep a dead path alive" {
   var call = finished_call()
   pong = copy (call.delivered.first_where(
-    got => got.side is :customer and got.bytes[1] == 3 and got.bytes[11] == 7
+    got => got.side is :customer and kind_of(got.bytes) is :pong
   ) else panic("a pong arrived"))
   elsewhere = at("192.0.2.1:1")
   route = each(Route { ..pong.route, remote: elsewhere }, Route { ..pong.route, local: elsewhere })
@@ -84,9 +85,8 @@ test "a pong that comes by another route doesn't keep a dead path alive" {
 
 test "nothing else that comes by the chosen route keeps a dead path alive" {
   var call = finished_call()
-  others = call.delivered.filter(got => {
-    got.side is :customer and not (got.bytes[1] == 3 and got.bytes[11] == 7)
-  })
+  others =
+    call.delivered.filter(got => { got.side is :customer and kind_of(got.bytes) is not :pong })
 
   call.network.weather = Weather { loss: 1.0 }
   for _ in 0..30 {
@@ -100,7 +100,7 @@ test "nothing else that comes by the chosen route keeps a dead path alive" {
 test "junk after a real header is ignored" (pick: u8, junk: List<u8>) {
   var call = finished_call()
   real = copy call.delivered[Int(pick) % call.delivered.size]
-  expect not is_heeded(edit call, real.route, concat([real.bytes[..11], junk]))
+  expect not is_heeded(edit call, real.route, concat([real.bytes[..header_size], junk]))
   for side in Side.all { expect call.status(side) is :connected(_) }
 }
 
@@ -120,7 +120,7 @@ fn searching(technician_ticket: u64) -> Wire {
 fn request_from(side: Side, take wire: Wire) -> Delivery {
   wire.ask_for_relay(side)
   wire.run_for(50ms)
-  wire.delivered.last_where(got => got.side != side and is_offer(got.bytes))
+  wire.delivered.last_where(got => got.side != side and kind_of(got.bytes) is :offer)
     else panic("the request arrived")
 }
 
@@ -135,7 +135,7 @@ test "a request for the relay is ignored if it's forged, reflected or from an ol
 
   var turned = request_from(:customer, left_alone).bytes
   attacked.hand_over(Delivery { ..real, bytes: turned })
-  turned[2] ^= 1
+  turned[side_offset] ^= 1
   attacked.hand_over(Delivery { ..real, bytes: turned })
   attacked.hand_over(request_from(:technician, searching(2)))
   _ = attacked.connect()

@@ -3,19 +3,22 @@
 import ../gateway { Behavior }
 import ../holepunch { Options, Route, Side }
 import ../network { Delivery, Scenario }
-import ./wire { Wire, is_offer, patient, room, scattered }
+import ./packets { kind_of, room_of }
+import ./wire { Wire, patient, scattered }
 
 // Runs until an end has made a new offer. The peer's own offer may be kept from it.
 fn run_until_offer(edit wire: Wire, side: Side, hears_offer: Bool) {
   (start, already_sent) = (wire.now(), wire.sent.size)
-  while not wire.sent[already_sent..].any(sent => sent.side == side and is_offer(sent.bytes)) {
+  while not wire.sent[already_sent..].any(
+    sent => sent.side == side and kind_of(sent.bytes) is :offer
+  ) {
     expect wire.now() < start + 1m
     wire.step(start + 1m, got => hears_offer or not is_offer_for(side, got))
   }
 }
 
 fn is_offer_for(side: Side, packet: Delivery) -> Bool {
-  packet.side == side and is_offer(packet.bytes)
+  packet.side == side and kind_of(packet.bytes) is :offer
 }
 
 test "the ends meet again though one hears nothing for a minute after its new offer" {
@@ -45,7 +48,7 @@ test "an end that makes one attempt isn't drawn into a second" {
   var wire = Wire(options: [patient, Options {}])
   wire.run_with(3m, got => not is_offer_for(:customer, got))
   expect wire.reports[1].map(report => report.status) == [:meeting, :failed(:peer_never_came)]
-  rooms = wire.sent.filter(sent => sent.side is :customer).map(sent => room(sent.bytes))
+  rooms = wire.sent.filter(sent => sent.side is :customer).map(sent => room_of(sent.bytes))
   expect Set.of(rooms).size == 1
 }
 
@@ -61,7 +64,7 @@ test "a restart during the attempt that fails doesn't keep the ends apart" {
 
 test "an end that was stuck itself, at an old address, can still tell its peer to move on" {
   var wire = Wire()
-  wire.run_with(15s, got => not is_offer(got.bytes))
+  wire.run_with(15s, got => kind_of(got.bytes) is not :offer)
   wire.run_with(1s, got => not is_offer_for(:customer, got))
   expect wire.call.status(:technician) == :checking
   wire.call.network.restart_gateway(:technician)
@@ -70,10 +73,10 @@ test "an end that was stuck itself, at an old address, can still tell its peer t
 
 test "two ends that are both stuck don't send each other on" {
   var wire = Wire()
-  wire.run_with(1m, got => not is_offer(got.bytes))
+  wire.run_with(1m, got => kind_of(got.bytes) is not :offer)
 
   // The server passes on no knock here, but someone on the wire could.
-  knocks = wire.sent.filter(sent => sent.bytes[1] == 5)
+  knocks = wire.sent.filter(sent => kind_of(sent.bytes) is :knock)
   expect Side.all.all(side => knocks.any(sent => sent.side == side))
   for knock in knocks {
     side = knock.side.other()
@@ -92,7 +95,7 @@ test "two ends that are both stuck don't send each other on" {
 
 test "a knock doesn't delay the attempt after a later loss" {
   var wire = Wire()
-  wire.run_with(15s, got => not is_offer(got.bytes))
+  wire.run_with(15s, got => kind_of(got.bytes) is not :offer)
   _ = wire.connect()
   wire.call.network.restart_gateway(each(Side.all))
   wire.run_for(31s)
@@ -104,9 +107,9 @@ test "the news that the peer has left moves an end on only once, and only if it'
   wire.run_with(26s, got => not is_offer_for(:customer, got))
   stuck = copy wire
   wire.run_with(10s, got => not is_offer_for(:customer, got))
-  first_room = room(wire.sent[0].bytes)
+  first_room = room_of(wire.sent[0].bytes)
   news = copy (wire.delivered.first_where(
-    got => got.side is :customer and room(got.bytes) != first_room
+    got => got.side is :customer and room_of(got.bytes) != first_room
   ) else panic("the customer was told"))
 
   // It's stuck again, in the second attempt.

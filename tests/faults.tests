@@ -3,7 +3,8 @@
 import ../gateway { Behavior, Filter }
 import ../holepunch { Options, Path, Side }
 import ../network { Scenario, Weather }
-import ./wire { Wire, is_direct_probe, is_offer, is_probe, is_signal, room }
+import ./packets { is_direct_probe, kind_of, room_of }
+import ./wire { Wire, scattered }
 
 type Ports = stable | next | scattered
 data Home { ports: Ports, filter: Filter, is_hasty: Bool }
@@ -73,12 +74,10 @@ fn suffer(edit wire: Wire, fault: Fault) {
     }
     :lose_all_for(side, seconds) => wire.run_with(1s * seconds, got => got.side != side)
     :lose_offers_for(side, seconds) =>
-      wire.run_with(1s * seconds, got => got.side != side or not is_offer(got.bytes))
+      wire.run_with(1s * seconds, got => got.side != side or kind_of(got.bytes) is not :offer)
     // A ping would stand in for an acceptance, so only the follower can commit.
-    :lose_acceptances(seconds) => wire.run_with(
-      1s * seconds,
-      got => not is_signal(got.bytes, 5) and not is_signal(got.bytes, 6),
-    )
+    :lose_acceptances(seconds) =>
+      wire.run_with(1s * seconds, got => kind_of(got.bytes) is not :accept | :ping)
   }
 }
 
@@ -103,15 +102,15 @@ fn audit(wire: Wire, side: Side, options: Options) {
     }
   }
 
-  probes = wire.sent.filter(sent => sent.side == side and is_probe(sent.bytes))
+  probes = wire.sent.filter(sent => sent.side == side and kind_of(sent.bytes) is :probe)
   for i in 1..probes.size { expect probes[i].at - probes[i - 1].at >= options.pace }
-  for _, attempt in probes.group_by(sent => room(sent.bytes)) {
+  for _, attempt in probes.group_by(sent => room_of(sent.bytes)) {
     expect attempt.size <= options.probe_budget
   }
 
   // Only one end ever sends a choice.
   expect not Side.all.all(
-    end => wire.sent.any(sent => sent.side == end and is_signal(sent.bytes, 4))
+    end => wire.sent.any(sent => sent.side == end and kind_of(sent.bytes) is :choose)
   )
 }
 
@@ -140,8 +139,8 @@ test "an end that asks for the relay never probes directly again, and the call s
   already_sent = wire.sent.size
   offered = Set.of(
     wire.sent
-      .filter(sent => sent.side == asker and is_offer(sent.bytes))
-      .map(sent => room(sent.bytes))
+      .filter(sent => sent.side == asker and kind_of(sent.bytes) is :offer)
+      .map(sent => room_of(sent.bytes))
   )
 
   wire.ask_for_relay(asker)
@@ -153,7 +152,7 @@ test "an end that asks for the relay never probes directly again, and the call s
 
   // The peer may go on searching only in an attempt whose offer came before the request.
   for probe in wire.sent[already_sent..].filter(is_direct_probe) {
-    expect probe.side != asker and offered.has(room(probe.bytes))
+    expect probe.side != asker and offered.has(room_of(probe.bytes))
   }
 }
 

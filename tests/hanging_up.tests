@@ -5,8 +5,7 @@ import ../core/samples { at }
 import ../gateway { Behavior }
 import ../holepunch { NotConnected, Outbox, Route, Side }
 import ../network { Delivery, Scenario }
-
-fn is_goodbye(bytes: [u8]) -> Bool { bytes[1] == 3 and bytes[11] == 8 }
+import ./packets { kind_of }
 
 // The technician makes the final choice.
 fn new_call(is_relayed: Bool) -> Call {
@@ -29,7 +28,7 @@ fn intercept_goodbye(edit call: Call, side: Side) -> Delivery {
   call.hang_up(side)
   loop {
     got = call.network.next_delivery(call.network.now + 1s) else panic("a goodbye arrives")
-    if is_goodbye(got.bytes) { return got }
+    if kind_of(got.bytes) is :goodbye { return got }
   }
 }
 
@@ -53,7 +52,7 @@ test "an end that hangs up sends three goodbyes at once, and then neither end se
   expect call.status(side) == :failed(:hung_up)
   expect call.sent.size == already_sent + 3 and call.sessions[Int(side)].probes_sent() == probes
   expect call.sent[already_sent..].all(
-    sent => is_goodbye(sent.bytes) and sent.route == path.pair.near
+    sent => kind_of(sent.bytes) is :goodbye and sent.route == path.pair.near
   )
 
   call.run_for(10m)

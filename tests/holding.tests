@@ -2,16 +2,13 @@
 // the recorded traffic.
 
 import ../call { Call, Sent }
-import ../gateway { Behavior }
-import ../holepunch { Options, Outbox, Side }
+import ../holepunch { Options, Outbox }
 import ../network { Scenario, servers }
-
-const probe: u8 = 0
-const hold: u8 = 255
+import ./packets { Kind, kind_of }
+import ./wire { scattered }
 
 // A call that has no direct path, to a customer who searches for 210s.
 fn long_wait(options: Options, is_relay_up: Bool) -> Call {
-  scattered = Behavior { mapping: :random }
   var call = Call(Scenario { technician: scattered, customer: scattered }, (edit setup) => {
     setup.options = if setup.side is :technician {
       options
@@ -45,16 +42,14 @@ fn probes_and_holds(edit call: Call, pauses: [Duration]) -> List<Sent> {
   }
 
   (call.sent + extra)
-    .filter(
-      sent => sent.side is :technician and sent.bytes[1] == 3 and [probe, hold].has(sent.bytes[11])
-    )
+    .filter(sent => sent.side is :technician and kind_of(sent.bytes) is :probe | :hold)
     .sorted_by(sent => sent.at)
 }
 
 test "an end with one probe holds its seat 14 times in 225s, however often it's ticked" {
   var call = long_wait(Options { probe_budget: 1 }, false)
   sent = probes_and_holds(edit call, [0s, each(1h, 1s, 7ms)])
-  expect sent.map(one => one.bytes[11]) == [probe] + List.filled(14, hold)
+  expect sent.map(one => kind_of(one.bytes)) == [Kind.probe] + List.filled(14, Kind.hold)
   for i, one in sent {
     expect one.route.remote == servers.relay and one.at - sent[0].at == 15s * i
   }
@@ -77,7 +72,7 @@ test "a hold comes only after the last probe, and a whole keepalive after the pa
   var call = long_wait(options, is_relay_up)
   sent = probes_and_holds(edit call, pauses_ms.map(ms => 1ms * ms) + [1s])
   for i, one in sent {
-    expect (one.bytes[11] == hold) == (i >= budget)
+    expect (kind_of(one.bytes) is :hold) == (i >= budget)
     if i >= budget and i > 0 {
       expect one.at - sent[i - 1].at == max(options.keepalive, options.retry)
     }

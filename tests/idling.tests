@@ -3,7 +3,8 @@
 import ../gateway { Behavior, Mapping }
 import ../holepunch { Options, Side }
 import ../network { Scenario }
-import ./wire { Wire, is_signal }
+import ./packets { kind_of }
+import ./wire { Wire }
 
 test "a relayed path is kept alive once a minute, and a direct one as seldom as the ends ask" {
   (mapping, keepalive) = each((Mapping.random, 1m), (Mapping.stable, 150s))
@@ -42,7 +43,7 @@ test "with any keepalives, payloads cross after any pause, and each end pings as
   asked = min(options[0].keepalive, options[1].keepalive)
   expect path.keepalive == if is_relayed { min(asked, 1m) } else { asked }
   for side in Side.all {
-    pings = wire.sent.filter(sent => sent.side == side and is_signal(sent.bytes, 6))
+    pings = wire.sent.filter(sent => sent.side == side and kind_of(sent.bytes) is :ping)
     expect pings.size > 1
     for i in 1..pings.size { expect pings[i].at - pings[i - 1].at == path.keepalive }
   }

@@ -1,13 +1,10 @@
-// Which pongs keep a path alive. Packets are read by their offsets, and not by the package's
-// decoders.
+// Which pongs keep a path alive.
 
 import ../call { Call, Sent }
 import ../gateway { Behavior }
 import ../holepunch { Options, Outbox, Pair, Route, Session, Side }
 import ../network { Delivery, Scenario, Weather }
-
-fn is_ping(bytes: [u8]) -> Bool { bytes[1] == 3 and bytes[11] == 6 }
-fn is_pong(bytes: [u8]) -> Bool { bytes[1] == 3 and bytes[11] == 7 }
+import ./packets { Kind, header_size, kind_of, tag_size }
 
 fn connected_call(is_relayed: Bool, options: Options = Options {}) -> Call {
   gateway = if is_relayed { Behavior { mapping: :random } } else { Behavior {} }
@@ -35,8 +32,8 @@ fn Tap.new(is_relayed: Bool) -> Tap {
 
 fn Tap.now(self) -> MonotonicTime { @call.network.now }
 
-fn Tap.last_received(self, side: Side, is_wanted: fn([u8]) -> Bool) -> Delivery {
-  @call.delivered.last_where(got => got.side == side and is_wanted(got.bytes))
+fn Tap.last_received(self, side: Side, kind: Kind) -> Delivery {
+  @call.delivered.last_where(got => got.side == side and kind_of(got.bytes) == kind)
     else panic("one arrived")
 }
 
@@ -79,7 +76,7 @@ fn time_to_notice(take tap: Tap, side: Side, copies: [Delivery]) -> Duration? {
 
 test "copies of the last pong don't keep a dead path alive" {
   tap = Tap(each(false, true))
-  taken = time_to_notice(tap, :technician, [tap.last_received(:technician, is_pong)])
+  taken = time_to_notice(tap, :technician, [tap.last_received(:technician, :pong)])
   expect taken is some(delay) and delay <= 30s
   expect taken == time_to_notice(tap, :technician, [])
 }
@@ -93,7 +90,7 @@ test "copies of every packet that an end ever received don't keep a dead path al
 
 test "fresh answers to a copy of an old ping don't keep a one-way path alive" {
   var tap = Tap(each(false, true))
-  ping = tap.last_received(:customer, is_ping)
+  ping = tap.last_received(:customer, :ping)
   for _ in 0..30 {
     tap.hand_over(ping)
     tap.run_for(1s, got => got.side is :technician)
@@ -105,7 +102,7 @@ test "fresh answers to a copy of an old ping don't keep a one-way path alive" {
 test "of the pongs that were held back, only the first counts" {
   var tap = Tap(each(false, true))
   tap.run_for(tap.call.sessions[0].wake_at() - tap.now(), _ => true)
-  tap.run_for(10s, got => not (got.side is :technician and is_pong(got.bytes)))
+  tap.run_for(10s, got => not (got.side is :technician and kind_of(got.bytes) is :pong))
   held = copy tap.stopped
   expect held.size == 40
 
@@ -133,7 +130,7 @@ test "a payload that comes twice is returned twice" {
   call.run_for(1s)
   packet = copy (call.delivered.first_where(got => got.bytes.contains("reboot"))
     else panic("the payload arrived"))
-  expect packet.bytes.size == "reboot".size + 19
+  expect packet.bytes.size == "reboot".size + header_size + tag_size
   for _ in 0..2 {
     payload = call.sessions[1].receive(call.network.now, packet.route, packet.bytes, edit outbox)
     expect payload == "reboot".bytes
@@ -200,14 +197,14 @@ fn Watched.new(setting: Setting) -> Watched {
     peer: call.sessions[Int(side.other())],
     pair: path.pair,
     now: call.network.now,
-    pings: call.sent.filter(sent => sent.side == side and is_ping(sent.bytes)),
+    pings: call.sent.filter(sent => sent.side == side and kind_of(sent.bytes) is :ping),
     received: call.delivered.filter(got => got.side == side).map(got => (got.route, got.bytes)),
   }
 }
 
 fn Watched.record(edit self, take outbox: Outbox) {
   outbox.drain((route, bytes) => {
-    if is_ping(bytes) { @pings.push(Sent { at: @now, side: @side, route, bytes }) }
+    if kind_of(bytes) is :ping { @pings.push(Sent { at: @now, side: @side, route, bytes }) }
   })
 
   if @lost_at is none and @session.status() == :failed(:path_lost) { @lost_at = @now }
@@ -236,7 +233,7 @@ fn Watched.hear_answer(edit self, ping: Size) {
   var peer = copy @peer, outbox = Outbox(), pongs = List<List<u8>>()
   _ = peer.receive(@now, @pair.far, @pings[ping].bytes, edit outbox)
   outbox.drain((_, bytes) => {
-    if is_pong(bytes) { pongs.push(bytes) }
+    if kind_of(bytes) is :pong { pongs.push(bytes) }
   })
 
   expect pongs.size == 1 and pongs[0].size <= @pings[ping].bytes.size

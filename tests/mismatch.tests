@@ -4,7 +4,7 @@ import ../call { Call }
 import ../gateway { Behavior }
 import ../holepunch { Options, Side }
 import ../network { Scenario, Weather, servers }
-import ./wire { is_direct_probe }
+import ./packets { is_direct_probe }
 
 const scattered = Behavior { mapping: :random }
 

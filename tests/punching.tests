@@ -6,7 +6,7 @@ import ../gateway { Behavior, Filter }
 import ../holepunch { Options, Side }
 import ../network { Scenario, Weather, servers }
 
-fn is_direct(take call: Call) -> Bool {
+fn connects_directly(take call: Call) -> Bool {
   call.connect()
   Side.all.all(side => call.status(side) is :connected(path) and not path.is_relayed)
 }
@@ -15,14 +15,14 @@ test "two busy sequential gateways that check only the address are punched" {
   busy = Behavior { mapping: :sequential(1), filter: :address, background_flows: 20 }
   for seed in 0..10 {
     scenario = Scenario { technician: busy, customer: busy, seed: u64(seed) }
-    expect is_direct(Call(scenario, (edit _) => {}))
+    expect connects_directly(Call(scenario, (edit _) => {}))
   }
 }
 
 test "a sequential gateway is punched while the middle mirror is down" {
   var call = Call(Scenario { customer: Behavior { mapping: :sequential(1) } }, (edit _) => {})
   _ = call.network.running.swap_remove(servers.mirrors[1])
-  expect is_direct(call)
+  expect connects_directly(call)
 }
 
 // A stride of 0 stands for a stable port.
@@ -62,14 +62,14 @@ fn Predictable.call(self, options: Options = Options {}) -> Call {
 }
 
 test "any two gateways that are stable or sequential are punched" (case: Predictable) {
-  expect is_direct(case.call())
+  expect connects_directly(case.call())
 }
 
 test "any two mirrors are enough to punch them" (case: Predictable) {
   // Other devices take more ports while the ends wait for the third.
   var call = case.call(Options { drift: 48 })
   _ = call.network.running.swap_remove(servers.mirrors[each(0..3)])
-  expect is_direct(call)
+  expect connects_directly(call)
 }
 
 test "two sequential gateways are relayed from 12 sockets at each end" {

@@ -2,8 +2,9 @@
 
 import ../gateway { Behavior }
 import ../holepunch { Options, Side }
-import ../network { Delivery, Scenario, Weather, servers }
-import ./wire { Report, Wire, is_probe, is_signal, patient, room, scattered }
+import ../network { Scenario, servers }
+import ./packets { is_from_server, kind_of, room_of }
+import ./wire { Report, Wire, patient, scattered }
 
 // A call that connected five seconds ago.
 fn ongoing(scenario: Scenario = Scenario {}, options: [Options; 2] = [patient; 2]) -> Wire {
@@ -19,8 +20,6 @@ fn reconnected_from(wire: Wire, side: Side) -> Report {
   expect found.status is :connected(_)
   lost
 }
-
-fn is_direct(packet: Delivery) -> Bool { packet.sent_on.remote.port != servers.meeting.port }
 
 test "a direct call survives a restart, and another ten minutes later" {
   var wire = ongoing()
@@ -51,8 +50,8 @@ test "a relayed call comes back at once, though its old address still holds a se
   wire.run_for(35s)
   expect wire.shared_path() is some(path) and path.is_relayed and path.attempt == 2
   for side in Side.all {
-    probes = wire.sent.filter(sent => sent.side == side and is_probe(sent.bytes))
-    counts = probes.chunks_by(sent => room(sent.bytes)).map(attempt => attempt.size)
+    probes = wire.sent.filter(sent => sent.side == side and kind_of(sent.bytes) is :probe)
+    counts = probes.chunks_by(sent => room_of(sent.bytes)).map(attempt => attempt.size)
     expect counts == [8, 8] and wire.call.sessions[Int(side)].probes_sent() == 8
   }
 }
@@ -60,8 +59,11 @@ test "a relayed call comes back at once, though its old address still holds a se
 test "a direct pair that dies before the ends commit is followed by the relay" {
   var wire = Wire()
   start = wire.now()
-  while not wire.delivered.any(got => is_signal(got.bytes, 1)) { wire.step(start + 1s, _ => true) }
-  wire.run_with(start + 35s - wire.now(), got => not is_direct(got))
+  while not wire.delivered.any(got => kind_of(got.bytes) is :reply) {
+    wire.step(start + 1s, _ => true)
+  }
+
+  wire.run_with(start + 35s - wire.now(), is_from_server)
   expect wire.shared_path() is some(path) and path.is_relayed and path.attempt == 2
   for side in Side.all {
     lost = reconnected_from(wire, side)
@@ -225,7 +227,7 @@ test "the pace holds from one attempt to the next" {
   wire.run_for(30s)
   expect wire.shared_path()?.attempt == 2
   side = each(Side.all)
-  probes = wire.sent.filter(sent => sent.side == side and is_probe(sent.bytes))
+  probes = wire.sent.filter(sent => sent.side == side and kind_of(sent.bytes) is :probe)
   expect probes.size == 2 and probes[1].at - probes[0].at == 20s
 }
 

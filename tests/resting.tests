@@ -4,7 +4,8 @@
 import ../gateway { Behavior, Filter }
 import ../holepunch { Options, Route, Side }
 import ../network { Delivery, Scenario, Weather, servers }
-import ./wire { Wire, room, scattered }
+import ./packets { is_from_server, room_of }
+import ./wire { Wire, scattered }
 
 const sequential = Behavior { mapping: :sequential(1) }
 const hour = Options { reconnect_timeout: 1h }
@@ -57,7 +58,7 @@ fn rests(scenario: Scenario, has_relay: Bool) -> List<Int> {
     got => got.route.remote == servers.meeting or servers.mirrors.has(got.route.remote),
   )
   own = wire.sent.filter(sent => sent.side is :customer)
-  starts = own.chunks_by(sent => room(sent.bytes)).map(attempt => attempt[0].at)
+  starts = own.chunks_by(sent => room_of(sent.bytes)).map(attempt => attempt[0].at)
 
   // Each attempt lasts a little under 27s.
   List.filled_by(5, i => (starts[i + 1] - starts[i]).seconds() - 26)
@@ -73,7 +74,7 @@ test "only a call with a sequential gateway and no relay rests, and each rest is
 // The meeting server passes none on, unless a late knock has got the resting end a seat.
 test "a greeting doesn't end a rest" {
   var wire = Wire.for_each_chooser(Scenario { technician: sequential }, [hour; 2], has_relay: false)
-  wire.run_with(1m, got => got.route.remote.port == servers.meeting.port)
+  wire.run_with(1m, is_from_server)
   hello = copy (wire.sent.last() else panic("the customer is waiting"))
   route = Route { ..hello.route, local: wire.call.network.sockets(:technician)[0] }
   already_sent = wire.sent.size
@@ -123,8 +124,7 @@ fn suffer(edit wire: Wire, fault: Fault) {
     :wait(seconds) => wire.run_for(1s * seconds)
     :restart(side) => wire.call.network.restart_gateway(side)
     :cut_off(side, seconds) => wire.call.network.cut_off(side, 1s * seconds)
-    :block_direct(seconds) =>
-      wire.run_with(1s * seconds, got => got.route.remote.port == servers.meeting.port)
+    :block_direct(seconds) => wire.run_with(1s * seconds, is_from_server)
   }
 }
 

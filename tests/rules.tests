@@ -1,21 +1,16 @@
-// Checks the rules on whole calls, from the recorded traffic alone. It reads packets by their
-// offsets, and uses none of the package's own decoders.
+// Checks the rules on whole calls, from the recorded traffic alone, and with none of the package's
+// own decoders.
 
 import addr { Endpoint }
 import ../call { Call }
 import ../gateway { Behavior, Filter }
 import ../holepunch { Options, Pair, Side }
 import ../network { Scenario, Weather, servers }
+import ./packets { Kind, is_direct_probe, kind_of }
+import ./wire { scattered }
 
-const probe: u8 = 0
-const reply: u8 = 1
-const concede: u8 = 3
-const choose: u8 = 4
-
-fn is_signal(bytes: [u8], verb: u8) -> Bool { bytes[1] == 3 and bytes[11] == verb }
-
-fn first_sent(call: Call, side: Side, verb: u8) -> MonotonicTime? {
-  call.sent.first_where(sent => sent.side == side and is_signal(sent.bytes, verb))?.at
+fn first_sent(call: Call, side: Side, kind: Kind) -> MonotonicTime? {
+  call.sent.first_where(sent => sent.side == side and kind_of(sent.bytes) == kind)?.at
 }
 
 fn crossed_by(call: Call, time: MonotonicTime, receiver: Side, pair: Pair) -> Bool {
@@ -29,14 +24,14 @@ fn verified_direct_before(call: Call, time: MonotonicTime, side: Side) -> Bool {
   call.delivered.any(got => {
     got.at < time
       and got.side == side
-      and is_signal(got.bytes, reply)
+      and kind_of(got.bytes) is :reply
       and got.route.remote != servers.relay
       and call.delivered.any(asked => asked.route == got.sent_on and asked.sent_on == got.route)
   })
 }
 
 fn audit_probes(call: Call, side: Side, options: Options) {
-  probes = call.sent.filter(sent => sent.side == side and is_signal(sent.bytes, probe))
+  probes = call.sent.filter(sent => sent.side == side and kind_of(sent.bytes) is :probe)
   expect probes.size <= options.probe_budget
   expect probes.size == call.sessions[Int(side)].probes_sent()
   for i in 1..probes.size { expect probes[i].at - probes[i - 1].at >= options.pace }
@@ -45,7 +40,7 @@ fn audit_probes(call: Call, side: Side, options: Options) {
 // An end that settles for the relay has waited for the reply to each of its direct probes.
 fn audit_patience(call: Call, side: Side, settled_at: MonotonicTime, options: Options) {
   for sent in call.sent {
-    if sent.side == side and is_signal(sent.bytes, probe) and sent.route.remote != servers.relay {
+    if sent.side == side and is_direct_probe(sent) {
       expect settled_at - sent.at >= options.reply_timeout
     }
   }
@@ -56,19 +51,19 @@ fn audit_path(call: Call, side: Side, options: Options) {
   mirrored = Pair { near: path.pair.far, far: path.pair.near }
   if call.status(side.other()) is :connected(theirs) { expect theirs.pair == mirrored }
 
-  chooser: Side = if first_sent(call, :technician, choose) is none {
+  chooser: Side = if first_sent(call, :technician, :choose) is none {
     :customer
   } else {
     :technician
   }
 
-  expect first_sent(call, chooser.other(), choose) is none
-  chosen_at = first_sent(call, chooser, choose) else panic("nobody chose")
+  expect first_sent(call, chooser.other(), :choose) is none
+  chosen_at = first_sent(call, chooser, :choose) else panic("nobody chose")
   expect crossed_by(call, chosen_at, side, path.pair)
     and crossed_by(call, chosen_at, side.other(), mirrored)
 
   if path.pair.near.remote != servers.relay { return }
-  conceded_at = first_sent(call, chooser.other(), concede) else panic("nobody conceded")
+  conceded_at = first_sent(call, chooser.other(), :concede) else panic("nobody conceded")
   expect not verified_direct_before(call, chosen_at, chooser)
   expect not verified_direct_before(call, conceded_at, chooser.other())
   audit_patience(call, chooser, chosen_at, options)
@@ -200,10 +195,9 @@ test "the most sockets, with the widest sweep, stay within the budget" {
 }
 
 test "the relay isn't probed again once it's known to work" {
-  scattered = Behavior { mapping: :random }
   var call = Call(Scenario { technician: scattered, customer: scattered }, (edit _) => {})
   expect connect_and_audit(edit call, Options {})
   probes =
-    call.sent.count(sent => sent.route.remote == servers.relay and is_signal(sent.bytes, probe))
+    call.sent.count(sent => sent.route.remote == servers.relay and kind_of(sent.bytes) is :probe)
   expect probes == 2
 }

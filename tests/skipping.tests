@@ -5,7 +5,8 @@ import ../call { Call }
 import ../gateway { Behavior }
 import ../holepunch { NoRelay, Options, Side }
 import ../network { Scenario, servers }
-import ./wire { Wire, is_direct_probe, is_offer, patient, scattered }
+import ./packets { is_direct_probe, kind_of }
+import ./wire { Wire, patient, scattered }
 
 const hopeless = Scenario { technician: scattered, customer: scattered }
 const persistent = Options { rounds: 255, direct_timeout: 30s }
@@ -67,11 +68,11 @@ test "a request is repeated once in each retry, until the end that made it conne
   wire.run_for(10s)
   (asked_at, already_sent) = (wire.now(), wire.sent.size)
   wire.ask_for_relay(:technician)
-  wire.run_with(900ms, got => not is_offer(got.bytes))
+  wire.run_with(900ms, got => kind_of(got.bytes) is not :offer)
   expect_relayed(edit wire, 2s)
   connected_at = wire.last_report(:technician).at
   wire.run_for(1m)
-  requests = wire.sent[already_sent..].filter(sent => is_offer(sent.bytes))
+  requests = wire.sent[already_sent..].filter(sent => kind_of(sent.bytes) is :offer)
   for i, sent in requests {
     expect sent.side is :technician and sent.at == asked_at + 250ms * i
   }
@@ -81,7 +82,7 @@ test "a request is repeated once in each retry, until the end that made it conne
 
 test "an end that's still waiting for its peer's offer can stop the peer's search" {
   var wire = start([persistent, unhurried])
-  wire.run_with(3s, got => got.side is :technician or not is_offer(got.bytes))
+  wire.run_with(3s, got => got.side is :technician or kind_of(got.bytes) is not :offer)
   expect wire.call.status(:technician) == :checking and wire.call.status(:customer) == :meeting
   wire.ask_for_relay(:customer)
   wire.run_for(41ms)

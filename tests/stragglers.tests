@@ -3,16 +3,14 @@
 import ../gateway { Behavior }
 import ../holepunch { Options, Side }
 import ../network { Scenario, servers }
-import ./wire { Fate, Mishap, Wire, is_offer, patient, scattered }
-
-const offer: u8 = 2
-const knock: u8 = 5
+import ./packets { kind_of }
+import ./wire { Fate, Mishap, Wire, patient, scattered }
 
 // Runs a call in which the customer has to knock, and later sleeps through a restart. Returns at
 // the moment that they wake.
 fn sleep_after_knocking(take wire: Wire, first_knock: Fate) -> Wire {
-  wire.mishaps = [Mishap { side: :customer, to: servers.meeting, fate: first_knock, kind: knock }]
-  wire.run_with(13s, got => got.side is :technician or not is_offer(got.bytes))
+  wire.mishaps = [Mishap { side: :customer, to: servers.meeting, fate: first_knock, kind: :knock }]
+  wire.run_with(13s, got => got.side is :technician or kind_of(got.bytes) is not :offer)
   expect wire.connect(500ms).attempt == 1 and wire.mishaps.is_empty()
   wire.run_for(5s)
   wire.call.network.restart_gateway(:customer)
@@ -32,8 +30,8 @@ test "a knock that arrives from an old address doesn't keep its sender out of th
 // Runs a call in which no offer gets through from one end, who then leaves the first attempt while
 // it's cut off. Returns when the cut ends.
 fn leave_unheard(take wire: Wire, side: Side, first_offer: Fate, cut: Duration) -> Wire {
-  wire.mishaps = [Mishap { side, to: servers.meeting, fate: first_offer, kind: offer }]
-  wire.run_with(5s, got => got.side == side or not is_offer(got.bytes))
+  wire.mishaps = [Mishap { side, to: servers.meeting, fate: first_offer, kind: :offer }]
+  wire.run_with(5s, got => got.side == side or kind_of(got.bytes) is not :offer)
   wire.call.network.cut_off(side, cut)
   wire.run_for(cut)
   wire
@@ -48,7 +46,7 @@ test "an offer from an attempt that its sender has left doesn't keep the peer th
 test "an offer that comes while its sender must still be there starts an attempt of full length" {
   var wire = Wire.for_each_chooser(gateways([true, true]), [patient; 2], has_relay: false)
   start = wire.now()
-  wire.run_with(26s, got => got.side is :technician or not is_offer(got.bytes))
+  wire.run_with(26s, got => got.side is :technician or kind_of(got.bytes) is not :offer)
   wire.run_for(1m)
   expect wire.last_report(:customer).status == :reconnecting(:no_path)
   expect 52.5s <= wire.last_report(:customer).at - start <= 53s
@@ -56,7 +54,7 @@ test "an offer that comes while its sender must still be there starts an attempt
 
 test "ends whose offers both come late stop knocking once they connect" {
   var wire = Wire.for_each_chooser(gateways([true, true]), [patient; 2])
-  wire.run_with(1m, got => not is_offer(got.bytes))
+  wire.run_with(1m, got => kind_of(got.bytes) is not :offer)
   expect wire.connect().attempt == 1
   already_sent = wire.sent.size
   wire.run_for(1m)
@@ -99,7 +97,7 @@ fn Story.start(self) -> Wire {
 
 // Returns when the call came back for the last time.
 fn Story.play(self, take wire: Wire) -> MonotonicTime {
-  wire.run_with(13s, got => @hears_offers[Int(got.side)] or not is_offer(got.bytes))
+  wire.run_with(13s, got => @hears_offers[Int(got.side)] or kind_of(got.bytes) is not :offer)
   wire.run_for(7s)
   expect wire.connect(0s).attempt == 1
   wire.copies_due = none

@@ -4,20 +4,11 @@ import addr { Endpoint }
 import ../call { Call, Sent }
 import ../gateway { Behavior }
 import ../holepunch { Interval, Options, Outbox, Path, Route, Side, Status }
-import ../network { Delivery, Scenario, Weather, servers }
+import ../network { Delivery, Scenario, Weather }
+import ./packets { Kind, kind_of }
 
 pub const patient = Options { reconnect_timeout: 5m }
 pub const scattered = Behavior { mapping: :random }
-
-pub fn is_signal(bytes: [u8], verb: u8) -> Bool { bytes[1] == 3 and bytes[11] == verb }
-pub fn is_probe(bytes: [u8]) -> Bool { is_signal(bytes, 0) }
-
-pub fn is_direct_probe(sent: Sent) -> Bool {
-  is_probe(sent.bytes) and sent.route.remote != servers.relay
-}
-
-pub fn is_offer(bytes: [u8]) -> Bool { bytes[1] == 2 }
-pub fn room(bytes: [u8]) -> u64 { bytes.load_be64(3) }
 
 pub data Report { at: MonotonicTime, status: Status }
 
@@ -26,7 +17,7 @@ pub data Report { at: MonotonicTime, status: Status }
 pub type Fate = lost_at_home | lost_outside | held_until(MonotonicTime)
 
 // What happens to the next packet that `side` sends to `to`, or the next of that kind.
-pub data Mishap { side: Side, to: Endpoint, fate: Fate, kind: u8? = none }
+pub data Mishap { side: Side, to: Endpoint, fate: Fate, kind: Kind? = none }
 
 // When an end's ticks come. `in_steps` puts each off to the next multiple of its step.
 pub type Timer = on_time | in_steps(Interval) | late_by(Interval)
@@ -182,7 +173,7 @@ fn Wire.transmit(edit self, side: Side, route: Route, bytes: [u8]) {
   if @mishaps.find_where(
     mishap => mishap.side == side
       and mishap.to == route.remote
-      and (mishap.kind else bytes[1]) == bytes[1]
+      and (mishap.kind is none or mishap.kind == kind_of(bytes))
   ) is some(at) {
     match @mishaps.remove(at).fate {
       :lost_at_home => return
