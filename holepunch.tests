@@ -3,8 +3,7 @@ import ./call { Call }
 import ./core/samples { at, time }
 import ./gateway { Behavior, Filter, Mapping }
 import ./network { Scenario, Weather, servers }
-
-const scattered = Behavior { mapping: :random }
+import ./tests/homes { scattered }
 
 fn connected(scenario: Scenario) -> Call {
   var call = Call(scenario, (edit _) => {})

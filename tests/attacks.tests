@@ -4,8 +4,9 @@ import ../call { Call }
 import ../core/samples { at }
 import ../holepunch { Outbox, Route, Side }
 import ../network { Delivery, Scenario, Weather }
+import ./homes { hopeless }
 import ./packets { header_size, is_direct_probe, kind_of, side_offset }
-import ./wire { Wire, scattered }
+import ./wire { Wire }
 
 fn finished_call() -> Call {
   var call = Call(Scenario {}, (edit _) => {})
@@ -107,7 +108,7 @@ test "junk after a real header is ignored" (pick: u8, junk: List<u8>) {
 // A call in the middle of a search that will fail. Its secret is always the same.
 fn searching(technician_ticket: u64) -> Wire {
   var wire = Wire {
-    call: Call(Scenario { technician: scattered, customer: scattered }, (edit setup) => {
+    call: Call(hopeless, (edit setup) => {
       if setup.side is :technician { setup.ticket = technician_ticket }
     }),
   }

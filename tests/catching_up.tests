@@ -3,8 +3,9 @@
 import ../gateway { Behavior }
 import ../holepunch { Options, Route, Side }
 import ../network { Delivery, Scenario }
+import ./homes { scattered }
 import ./packets { kind_of, room_of }
-import ./wire { Wire, patient, scattered }
+import ./wire { Wire, patient }
 
 // Runs until an end has made a new offer. The peer's own offer may be kept from it.
 fn run_until_offer(edit wire: Wire, side: Side, hears_offer: Bool) {

@@ -1,51 +1,31 @@
 // Checks the rules of a whole call under generated faults, from its reports and its traffic alone.
 
-import ../gateway { Behavior, Filter }
 import ../holepunch { Options, Path, Side }
 import ../network { Scenario, Weather }
+import ./homes { Home }
 import ./packets { is_direct_probe, kind_of, room_of }
-import ./wire { Wire, scattered }
+import ./trouble { Fault, suffer }
+import ./wire { Wire }
 
-type Ports = stable | next | scattered
-data Home { ports: Ports, filter: Filter, is_hasty: Bool }
-
-fn Home.behavior(self) -> Behavior {
-  Behavior {
-    mapping: match @ports {
-      :stable => :stable
-      :next => :sequential(1)
-      :scattered => :random
-    },
-    filter: @filter,
-  }
-}
+data End { home: Home, is_hasty: Bool }
 
 // No run is long enough for an end to give up on its peer.
-fn Home.options(self) -> Options {
+fn End.options(self) -> Options {
   usual = Options { reconnect_timeout: 24h, meeting_timeout: 24h }
   if not @is_hasty { return usual }
   Options { ..usual, probe_budget: 8, pace: 3s, retry: 1s, direct_timeout: 2s, peer_timeout: 2s }
 }
 
-data Setting { homes: [Home; 2], is_stormy: Bool, seed: u64 }
+data Setting { ends: [End; 2], is_stormy: Bool, seed: u64 }
 
 type Seconds = u8 where it <= 70
 
-type Fault =
-  | wait(Seconds)
-  | restart(Side)
-  | cut_off(Side, Seconds)
-  | sleep(Side, Seconds)
-  | lose_all_for(Side, Seconds)
-  | lose_offers_for(Side, Seconds)
-  | lose_acceptances(Seconds)
-
-type Faults = List<Fault> where it.size <= 8
+type Faults = List<(Fault, Seconds)> where it.size <= 10
 
 fn Setting.wire(self) -> Wire {
   scenario = Scenario {
-    technician: @homes[0].behavior(),
-    customer: @homes[1].behavior(),
+    technician: @ends[0].home.behavior(),
+    customer: @ends[1].home.behavior(),
     weather: if @is_stormy {
       Weather { loss: 0.1, duplication: 0.1, jitter: 200ms }
     } else {
@@ -54,30 +34,17 @@ fn Setting.wire(self) -> Wire {
     seed: @seed,
   }
 
-  Wire(scenario, [@homes[0].options(), @homes[1].options()])
+  Wire(scenario, [@ends[0].options(), @ends[1].options()])
 }
 
-// Each end that has a path first sends a payload over it.
-fn suffer(edit wire: Wire, fault: Fault) {
-  for side in Side.all {
-    if wire.call.status(side) is :connected(_) { expect wire.send(side, "hello") }
-  }
-
-  match fault {
-    :wait(seconds) => wire.run_for(1s * seconds)
-    :restart(side) => wire.call.network.restart_gateway(side)
-    :cut_off(side, seconds) => wire.call.network.cut_off(side, 1s * seconds)
-    :sleep(side, seconds) => {
-      wire.is_asleep[Int(side)] = true
-      wire.run_for(1s * seconds)
-      wire.is_asleep[Int(side)] = false
+// Before each fault, an end that has a path sends a payload over it.
+fn talk_through(edit wire: Wire, faults: [(Fault, Seconds)]) {
+  for (fault, seconds) in faults {
+    for side in Side.all {
+      if wire.call.status(side) is :connected(_) { expect wire.send(side, "hello") }
     }
-    :lose_all_for(side, seconds) => wire.run_with(1s * seconds, got => got.side != side)
-    :lose_offers_for(side, seconds) =>
-      wire.run_with(1s * seconds, got => got.side != side or kind_of(got.bytes) is not :offer)
-    // A ping would stand in for an acceptance, so only the follower can commit.
-    :lose_acceptances(seconds) =>
-      wire.run_with(1s * seconds, got => kind_of(got.bytes) is not :accept | :ping)
+
+    suffer(edit wire, fault, seconds)
   }
 }
 
@@ -119,13 +86,13 @@ test "the rules hold through any faults, and the call comes back once they stop"
   faults: Faults,
 ) {
   var wire = setting.wire()
-  for fault in faults { suffer(edit wire, fault) }
+  talk_through(edit wire, faults)
 
   // That's time enough for a cut to end, a seat to be freed and a few attempts to run.
   wire.call.network.weather = Weather {}
   wire.run_for(5m)
   expect wire.shared_path() is not none
-  for side in Side.all { audit(wire, side, setting.homes[Int(side)].options()) }
+  for side in Side.all { audit(wire, side, setting.ends[Int(side)].options()) }
 }
 
 test "an end that asks for the relay never probes directly again, and the call still comes back" (
@@ -135,7 +102,7 @@ test "an end that asks for the relay never probes directly again, and the call s
   asker: Side,
 ) {
   var wire = setting.wire()
-  for fault in before { suffer(edit wire, fault) }
+  talk_through(edit wire, before)
   already_sent = wire.sent.size
   offered = Set.of(
     wire.sent
@@ -144,11 +111,11 @@ test "an end that asks for the relay never probes directly again, and the call s
   )
 
   wire.ask_for_relay(asker)
-  for fault in after { suffer(edit wire, fault) }
+  talk_through(edit wire, after)
   wire.call.network.weather = Weather {}
   wire.run_for(5m)
   expect wire.shared_path() is not none
-  for side in Side.all { audit(wire, side, setting.homes[Int(side)].options()) }
+  for side in Side.all { audit(wire, side, setting.ends[Int(side)].options()) }
 
   // The peer may go on searching only in an attempt whose offer came before the request.
   for probe in wire.sent[already_sent..].filter(is_direct_probe) {
@@ -168,9 +135,10 @@ test "packets from the attempts that an end has left change nothing" (
   faults: Faults,
 ) {
   var left_alone = setting.wire(), attacked = setting.wire()
-  for fault in [Fault.wait(5), :restart(:customer), :wait(25)] + faults + [:wait(1), :wait(70)] {
-    suffer(edit left_alone, fault)
-    suffer(edit attacked, fault)
+  first_loss: Faults = [(:wait, 5), (:restart(:customer), 0), (:wait, 25)]
+  for fault in first_loss + faults + [(:wait, 1), (:wait, 70)] {
+    talk_through(edit left_alone, [fault])
+    talk_through(edit attacked, [fault])
     for side in Side.all { replay_old_attempts(edit attacked, side) }
   }
 
@@ -185,11 +153,11 @@ test "an end that hangs up, at any point, is never heard from again" (
   side: Side,
 ) {
   var wire = setting.wire()
-  for fault in before { suffer(edit wire, fault) }
+  talk_through(edit wire, before)
   goodbyes = if wire.call.status(side) is :connected(_) { 3 } else { 0 }
   (sent, payloads) = (wire.sent.size, wire.payloads.size)
   wire.hang_up(side)
-  for fault in after { suffer(edit wire, fault) }
+  talk_through(edit wire, after)
   for packet in wire.delivered.filter(got => got.side == side) { wire.hand_over(packet) }
   expect wire.call.status(side) == :failed(:hung_up)
   expect wire.sent[sent..].count(one => one.side == side) == goodbyes

@@ -5,11 +5,12 @@ import ../core/samples { at }
 import ../gateway { Behavior }
 import ../holepunch { NotConnected, Outbox, Route, Side }
 import ../network { Delivery, Scenario }
+import ./homes { scattered }
 import ./packets { kind_of }
 
 // The technician makes the final choice.
 fn new_call(is_relayed: Bool) -> Call {
-  gateway = if is_relayed { Behavior { mapping: :random } } else { Behavior {} }
+  gateway = if is_relayed { scattered } else { Behavior {} }
   Call(Scenario { technician: gateway, customer: gateway }, (edit setup) => {
     setup.ticket = if setup.side is :technician { 1 } else { 0 }
   })

@@ -3,13 +3,13 @@
 
 import ../call { Call, Sent }
 import ../holepunch { Options, Outbox }
-import ../network { Scenario, servers }
+import ../network { servers }
+import ./homes { hopeless }
 import ./packets { Kind, kind_of }
-import ./wire { scattered }
 
 // A call that has no direct path, to a customer who searches for 210s.
 fn long_wait(options: Options, is_relay_up: Bool) -> Call {
-  var call = Call(Scenario { technician: scattered, customer: scattered }, (edit setup) => {
+  var call = Call(hopeless, (edit setup) => {
     setup.options = if setup.side is :technician {
       options
     } else {

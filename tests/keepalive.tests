@@ -4,10 +4,11 @@ import ../call { Call, Sent }
 import ../gateway { Behavior }
 import ../holepunch { Options, Outbox, Pair, Route, Session, Side }
 import ../network { Delivery, Scenario, Weather }
+import ./homes { scattered }
 import ./packets { Kind, header_size, kind_of, tag_size }
 
 fn connected_call(is_relayed: Bool, options: Options = Options {}) -> Call {
-  gateway = if is_relayed { Behavior { mapping: :random } } else { Behavior {} }
+  gateway = if is_relayed { scattered } else { Behavior {} }
   var call = Call(Scenario { technician: gateway, customer: gateway }, (edit setup) => {
     setup.options = options
   })

@@ -1,11 +1,9 @@
 // Two ends with different options meet at the relay, though their ticks come late.
 
-import ../gateway { Behavior }
 import ../holepunch { Options }
 import ../network { Scenario, servers }
-import ./wire { Timer, Wire, scattered }
-
-const hopeless = Scenario { technician: scattered, customer: scattered }
+import ./homes { hopeless, scattered, sequential }
+import ./wire { Timer, Wire }
 
 fn expect_relayed(edit wire: Wire) {
   path = wire.connect(10m)
@@ -78,7 +76,7 @@ test "any two sets of options meet at the relay, unless a tick is nearly peer_ti
   has_ports_to_sweep: Bool,
   is_mirror_down: Bool,
 ) {
-  customer = if has_ports_to_sweep { Behavior { mapping: :sequential(1) } } else { scattered }
+  customer = if has_ports_to_sweep { sequential } else { scattered }
   scenario = Scenario { technician: scattered, customer }
   var wire = Wire.for_each_chooser(scenario, [ends[0].options(), ends[1].options()])
   wire.timers = [ends[0].timer(), ends[1].timer()]

@@ -1,41 +1,33 @@
 // A lost request to a mirror doesn't cost the direct path, even if it never reached the gateway.
 
-import ../gateway { Behavior, Filter }
+import ../gateway { Behavior }
 import ../holepunch { Options, Side }
 import ../network { Scenario, Weather, servers }
+import ./homes { PredictableHome, sequential }
 import ./wire { Fate, Mishap, Wire }
 
-fn sequential(stride: i16) -> Behavior { Behavior { mapping: :sequential(stride) } }
+fn striding(stride: i16) -> Behavior { Behavior { mapping: :sequential(stride) } }
 
 test "a sequential gateway is punched though a first request is lost inside the home" {
-  scenario = Scenario { customer: sequential(each(1, -1, 2, 10)) }
+  scenario = Scenario { customer: striding(each(1, -1, 2, 10)) }
   var wire = Wire.for_each_chooser(scenario, has_relay: each(true, false))
   wire.mishaps = [Mishap { side: :customer, to: servers.mirrors[each(0..3)], fate: :lost_at_home }]
   expect not wire.connect(1s).is_relayed and wire.mishaps.is_empty()
 }
 
 test "two sequential gateways are punched though either end's first request is lost, anywhere" {
-  scenario = Scenario { technician: sequential(1), customer: sequential(each(1, -1, 2, 10)) }
+  scenario = Scenario { technician: sequential, customer: striding(each(1, -1, 2, 10)) }
   var wire = Wire.for_each_chooser(scenario, has_relay: each(true, false))
   fate = each(Fate.lost_at_home, :lost_outside)
   wire.mishaps = [Mishap { side: each(Side.all), to: servers.mirrors[each(0..3)], fate }]
   expect not wire.connect(1s).is_relayed and wire.mishaps.is_empty()
 }
 
-// A stride of 0 stands for a stable port.
-type Stride = i16 where -64 <= it <= 64
-
-data QuietHome { stride: Stride, filter: Filter }
-
-fn QuietHome.behavior(self) -> Behavior {
-  Behavior { mapping: if @stride == 0 { :stable } else { :sequential(@stride) }, filter: @filter }
-}
-
 // No round trip takes as long as `reply_timeout`.
 type LatencyMs = u16 where it <= 700
 type JitterMs = u8 where it <= 40
 
-data Quiet { homes: [QuietHome; 2], latency_ms: LatencyMs, jitter_ms: JitterMs, seed: u64 }
+data Quiet { homes: [PredictableHome; 2], latency_ms: LatencyMs, jitter_ms: JitterMs, seed: u64 }
 
 fn Quiet.wire(self, options: Options) -> Wire {
   scenario = Scenario {

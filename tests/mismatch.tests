@@ -1,16 +1,14 @@
 // The two ends' options don't have to match, and a relay that works still has to connect them.
 
 import ../call { Call }
-import ../gateway { Behavior }
 import ../holepunch { Options, Side }
 import ../network { Scenario, Weather, servers }
+import ./homes { hopeless }
 import ./packets { is_direct_probe }
-
-const scattered = Behavior { mapping: :random }
 
 // A call that has no direct path, in which the technician's options are the first.
 fn hopeless_call(options: [Options; 2], chooser: Side, weather: Weather = Weather {}) -> Call {
-  Call(Scenario { technician: scattered, customer: scattered, weather }, (edit setup) => {
+  Call(Scenario { ..hopeless, weather }, (edit setup) => {
     setup.options = options[Int(setup.side)]
     setup.ticket = if setup.side == chooser { 1 } else { 0 }
   })

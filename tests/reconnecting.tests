@@ -3,8 +3,9 @@
 import ../gateway { Behavior }
 import ../holepunch { Options, Side }
 import ../network { Scenario, servers }
+import ./homes { hopeless, scattered, sequential }
 import ./packets { is_from_server, kind_of, room_of }
-import ./wire { Report, Wire, patient, scattered }
+import ./wire { Report, Wire, patient }
 
 // A call that connected five seconds ago.
 fn ongoing(scenario: Scenario = Scenario {}, options: [Options; 2] = [patient; 2]) -> Wire {
@@ -44,7 +45,7 @@ test "a direct call survives a restart, and another ten minutes later" {
 
 test "a relayed call comes back at once, though its old address still holds a seat" {
   options = Options { ..patient, probe_budget: 8 }
-  var wire = ongoing(Scenario { technician: scattered, customer: scattered }, [options; 2])
+  var wire = ongoing(hopeless, [options; 2])
   expect wire.shared_path() is some(path) and path.is_relayed
   wire.call.network.restart_gateway(:customer)
   wire.run_for(35s)
@@ -78,7 +79,7 @@ test "a direct pair that dies before the ends commit is followed by the relay" {
 
 // Until the gateway forgets its ports for the mirrors, they can't see how far it has moved on.
 test "a busy sequential gateway is punched again, unless it was measured within its idle timeout" {
-  busy = Behavior { mapping: :sequential(1), background_flows: 5, idle_timeout: 2m }
+  busy = Behavior { ..sequential, background_flows: 5, idle_timeout: 2m }
   var wire = ongoing(Scenario { technician: busy, customer: busy, seed: u64(each(0..4)) })
   is_recent = each(true, false)
   if not is_recent { wire.run_for(2m) }
@@ -149,7 +150,7 @@ fn cut_and_wait(edit wire: Wire) {
 }
 
 test "an end that's told of a hang-up doesn't reconnect, and one that isn't tries in vain" {
-  var wire = ongoing(Scenario { technician: scattered, customer: scattered })
+  var wire = ongoing(hopeless)
   is_told = each(true, false)
   (start, already_sent) = (wire.now(), wire.sent.size)
   wire.hang_up(:technician)

@@ -1,13 +1,14 @@
 // With no relay, a call between sequential gateways still comes back, though each gateway goes on
 // showing the mirrors the ports that it gave them before.
 
-import ../gateway { Behavior, Filter }
-import ../holepunch { Options, Route, Side }
+import ../gateway { Behavior }
+import ../holepunch { Options, Route }
 import ../network { Delivery, Scenario, Weather, servers }
+import ./homes { PredictableHome, scattered, sequential }
 import ./packets { is_from_server, room_of }
-import ./wire { Wire, scattered }
+import ./trouble { Fault, first_wanted, suffer }
+import ./wire { Wire }
 
-const sequential = Behavior { mapping: :sequential(1) }
 const hour = Options { reconnect_timeout: 1h }
 
 // A call that connected five seconds ago, and whose technician's gateway has just restarted.
@@ -100,50 +101,35 @@ test "a path puts an end to the resting" {
   expect wire.shared_path()?.attempt == first.attempt + 1
 }
 
-// A stride of 0 stands for a stable port.
-type Stride = i16 where -64 <= it <= 64
 type IdleSeconds = u16 where 20 <= it <= 300
 type LatencyMs = u8 where it <= 150
 
-data Home { stride: Stride, filter: Filter, idle_seconds: IdleSeconds }
+data End { home: PredictableHome, idle_seconds: IdleSeconds }
 
-fn Home.behavior(self) -> Behavior {
-  Behavior {
-    mapping: if @stride == 0 { :stable } else { :sequential(@stride) },
-    filter: @filter,
-    idle_timeout: 1s * @idle_seconds,
-  }
+fn End.gateway(self) -> Behavior {
+  Behavior { ..@home.behavior(), idle_timeout: 1s * @idle_seconds }
 }
 
-type Fault = wait_ms(u8) | wait(u8) | restart(Side) | cut_off(Side, u8) | block_direct(u8)
-type Faults = List<Fault> where it.size <= 6
-
-fn suffer(edit wire: Wire, fault: Fault) {
-  match fault {
-    :wait_ms(ms) => wire.run_for(1ms * ms)
-    :wait(seconds) => wire.run_for(1s * seconds)
-    :restart(side) => wire.call.network.restart_gateway(side)
-    :cut_off(side, seconds) => wire.call.network.cut_off(side, 1s * seconds)
-    :block_direct(seconds) => wire.run_with(1s * seconds, is_from_server)
-  }
+fn is_played(fault: Fault) -> Bool {
+  fault is :wait | :wait_briefly | :restart(_) | :cut_off(_) | :block_direct
 }
 
 test "gateways that could be punched once are punched again, after any faults" (
-  homes: [Home; 2],
+  ends: [End; 2],
   latency_ms: LatencyMs,
-  faults: Faults,
+  faults: List<(Fault, u8)>,
   seed: u64,
 ) {
   scenario = Scenario {
-    technician: homes[0].behavior(),
-    customer: homes[1].behavior(),
+    technician: ends[0].gateway(),
+    customer: ends[1].gateway(),
     weather: Weather { latency: 1ms * latency_ms },
     seed,
   }
 
   options = Options { reconnect_timeout: 24h, meeting_timeout: 24h }
   var wire = Wire.for_each_chooser(scenario, [options; 2], has_relay: false)
-  for fault in faults { suffer(edit wire, fault) }
+  for (fault, seconds) in first_wanted(faults, 6, is_played) { suffer(edit wire, fault, seconds) }
 
   // By then any cut is over, and a dead path has been noticed.
   wire.run_for(5m)

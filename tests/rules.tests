@@ -1,13 +1,12 @@
 // Checks the rules on whole calls, from the recorded traffic alone, and with none of the package's
 // own decoders.
 
-import addr { Endpoint }
 import ../call { Call }
-import ../gateway { Behavior, Filter }
+import ../gateway { Behavior }
 import ../holepunch { Options, Pair, Side }
 import ../network { Scenario, Weather, servers }
+import ./homes { Home, bind_sockets, hopeless, sequential }
 import ./packets { Kind, is_direct_probe, kind_of }
-import ./wire { scattered }
 
 fn first_sent(call: Call, side: Side, kind: Kind) -> MonotonicTime? {
   call.sent.first_where(sent => sent.side == side and kind_of(sent.bytes) == kind)?.at
@@ -81,30 +80,20 @@ fn connect_and_audit(edit call: Call, options: Options) -> Bool {
   Side.all.all(side => call.status(side) is :connected(_))
 }
 
-type Ports = stable | next | every_third_down | scattered
-data Home { ports: Ports, filter: Filter, is_busy: Bool }
+data End { home: Home, is_busy: Bool }
 
-fn Home.behavior(self) -> Behavior {
-  Behavior {
-    mapping: match @ports {
-      :stable => :stable
-      :next => :sequential(1)
-      :every_third_down => :sequential(-3)
-      :scattered => :random
-    },
-    filter: @filter,
-    background_flows: if @is_busy { 20 } else { 0 },
-  }
+fn End.gateway(self) -> Behavior {
+  Behavior { ..@home.behavior(), background_flows: if @is_busy { 20 } else { 0 } }
 }
 
-fn scenario(homes: (Home, Home), weather: Weather, seed: u64) -> Scenario {
-  Scenario { technician: homes.0.behavior(), customer: homes.1.behavior(), weather, seed }
+fn scenario(ends: (End, End), weather: Weather, seed: u64) -> Scenario {
+  Scenario { technician: ends.0.gateway(), customer: ends.1.gateway(), weather, seed }
 }
 
 type Percent = u8 where it <= 100
 
 test "the rules hold in any weather, on any budget" (
-  homes: (Home, Home),
+  ends: (End, End),
   loss: Percent,
   jitter_ms: u8,
   budget: u8,
@@ -112,19 +101,19 @@ test "the rules hold in any weather, on any budget" (
 ) {
   weather = Weather { loss: F64(loss) / 100.0, duplication: 0.2, jitter: 10ms * jitter_ms }
   options = Options { probe_budget: budget }
-  var call = Call(scenario(homes, weather, seed), (edit setup) => { setup.options = options })
+  var call = Call(scenario(ends, weather, seed), (edit setup) => { setup.options = options })
   _ = connect_and_audit(edit call, options)
 }
 
 test "the rules hold whenever either end asks for the relay, or both do" (
-  homes: (Home, Home),
+  ends: (End, End),
   loss: Percent,
   jitter_ms: u8,
   requests: List<(u8, Side)>,
   seed: u64,
 ) {
   weather = Weather { loss: F64(loss) / 200.0, duplication: 0.2, jitter: 1ms * jitter_ms }
-  var call = Call(scenario(homes, weather, seed), (edit _) => {})
+  var call = Call(scenario(ends, weather, seed), (edit _) => {})
   for (pause, side) in requests {
     call.run_for(5ms * pause)
     call.sessions[Int(side)].ask_for_relay()
@@ -149,11 +138,11 @@ test "the rules hold when replies come after an end has given up" {
 }
 
 test "any two homes connect through a tenth of their packets being lost" (
-  homes: (Home, Home),
+  ends: (End, End),
   seed: u64,
 ) {
   weather = Weather { loss: 0.1, duplication: 0.1, jitter: 50ms }
-  var call = Call(scenario(homes, weather, seed), (edit _) => {})
+  var call = Call(scenario(ends, weather, seed), (edit _) => {})
   expect connect_and_audit(edit call, Options {})
 }
 
@@ -165,7 +154,6 @@ test "one probe each is enough for the relay, and none is enough for nothing" {
 
 test "an end with a small budget still meets a slow peer at the relay" {
   slow = each(Side.all)
-  sequential = Behavior { mapping: :sequential(1) }
   var call = Call(Scenario { technician: sequential, customer: sequential }, (edit setup) => {
     setup.options = if setup.side == slow {
       Options { pace: 1s }
@@ -182,10 +170,8 @@ test "an end with a small budget still meets a slow peer at the relay" {
 
 test "the most sockets, with the widest sweep, stay within the budget" {
   options = Options { probe_budget: each(600, 5000), drift: 255, pace: 1ms }
-  sequential = Behavior { mapping: :sequential(1) }
   var call = Call(Scenario { technician: sequential, customer: sequential }, (edit setup) => {
-    first = setup.sockets[0]
-    setup.sockets = List.filled_by(16, i => Endpoint { ..first, port: u16(5000 + i) })
+    bind_sockets(edit setup, 16)
     setup.options = options
   })
 
@@ -195,7 +181,7 @@ test "the most sockets, with the widest sweep, stay within the budget" {
 }
 
 test "the relay isn't probed again once it's known to work" {
-  var call = Call(Scenario { technician: scattered, customer: scattered }, (edit _) => {})
+  var call = Call(hopeless, (edit _) => {})
   expect connect_and_audit(edit call, Options {})
   probes =
     call.sent.count(sent => sent.route.remote == servers.relay and kind_of(sent.bytes) is :probe)

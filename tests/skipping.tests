@@ -1,14 +1,12 @@
 // Either end may ask for the relay, and then neither goes on with its search.
 
-import addr { Endpoint }
 import ../call { Call }
-import ../gateway { Behavior }
 import ../holepunch { NoRelay, Options, Side }
 import ../network { Scenario, servers }
+import ./homes { bind_sockets, hopeless, scattered, sequential }
 import ./packets { is_direct_probe, kind_of }
-import ./wire { Wire, patient, scattered }
+import ./wire { Wire, patient }
 
-const hopeless = Scenario { technician: scattered, customer: scattered }
 const persistent = Options { rounds: 255, direct_timeout: 30s }
 
 // The technician's options are the first. A test that calls this runs with each end as the chooser.
@@ -112,11 +110,9 @@ test "a peer whose gateway has closed to the meeting server is met after its own
 }
 
 test "a request ends the largest search that the options allow" {
-  sequential = Behavior { mapping: :sequential(1) }
   var wire = Wire {
     call: Call(Scenario { technician: scattered, customer: sequential }, (edit setup) => {
-      first = setup.sockets[0]
-      setup.sockets = List.filled_by(16, i => Endpoint { ..first, port: u16(5000 + i) })
+      bind_sockets(edit setup, 16)
       setup.options = Options {
         probe_budget: u32.max_value(),
         rounds: 255,

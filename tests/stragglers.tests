@@ -3,8 +3,10 @@
 import ../gateway { Behavior }
 import ../holepunch { Options, Side }
 import ../network { Scenario, servers }
+import ./homes { scattered }
 import ./packets { kind_of }
-import ./wire { Fate, Mishap, Wire, patient, scattered }
+import ./trouble { Fault, first_wanted, suffer }
+import ./wire { Fate, Mishap, Wire, patient }
 
 // Runs a call in which the customer has to knock, and later sleeps through a restart. Returns at
 // the moment that they wake.
@@ -86,10 +88,9 @@ test "however late that offer comes, and however long each end waits, the call i
   expect haunted.now() <= left_alone.now()
 }
 
-type Fault = restart(Side) | cut_off(Side, Seconds) | sleep(Side, Seconds)
-type Faults = List<Fault> where 1 <= it.size <= 3
+data Story { is_scattered: [Bool; 2], hears_offers: [Bool; 2], faults: List<(Fault, Seconds)> }
 
-data Story { is_scattered: [Bool; 2], hears_offers: [Bool; 2], faults: Faults }
+fn is_outage(fault: Fault) -> Bool { fault is :restart(_) | :cut_off(_) | :sleep(_) }
 
 fn Story.start(self) -> Wire {
   Wire.for_each_chooser(gateways(@is_scattered), [Options { reconnect_timeout: 1h }; 2])
@@ -102,18 +103,7 @@ fn Story.play(self, take wire: Wire) -> MonotonicTime {
   expect wire.connect(0s).attempt == 1
   wire.copies_due = none
   wire.call.network.restart_gateway(:customer)
-  for fault in @faults {
-    match fault {
-      :restart(side) => wire.call.network.restart_gateway(side)
-      :cut_off(side, seconds) => wire.call.network.cut_off(side, 1s * seconds)
-      :sleep(side, seconds) => {
-        wire.is_asleep[Int(side)] = true
-        wire.run_for(1s * seconds)
-        wire.is_asleep[Int(side)] = false
-      }
-    }
-  }
-
+  for (fault, seconds) in first_wanted(@faults, 3, is_outage) { suffer(edit wire, fault, seconds) }
   wire.run_for(6m)
   expect wire.connect(0s).attempt > 1
   max(wire.last_report(:technician).at, wire.last_report(:customer).at)

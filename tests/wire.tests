@@ -2,13 +2,11 @@
 
 import addr { Endpoint }
 import ../call { Call, Sent }
-import ../gateway { Behavior }
 import ../holepunch { Interval, Options, Outbox, Path, Route, Side, Status }
 import ../network { Delivery, Scenario, Weather }
 import ./packets { Kind, kind_of }
 
 pub const patient = Options { reconnect_timeout: 5m }
-pub const scattered = Behavior { mapping: :random }
 
 pub data Report { at: MonotonicTime, status: Status }
 
