@@ -107,11 +107,9 @@ test "junk after a real header is ignored" (pick: u8, junk: List<u8>) {
 
 // A call in the middle of a search that will fail. Its secret is always the same.
 fn searching(technician_ticket: u64) -> Wire {
-  var wire = Wire {
-    call: Call(hopeless, (edit setup) => {
-      if setup.side is :technician { setup.ticket = technician_ticket }
-    }),
-  }
+  var wire = Wire.adjusted(hopeless, (edit setup) => {
+    if setup.side is :technician { setup.ticket = technician_ticket }
+  })
 
   wire.run_for(200ms)
   wire

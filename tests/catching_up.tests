@@ -5,7 +5,9 @@ import ../holepunch { Options, Route, Side }
 import ../network { Delivery, Scenario }
 import ./homes { scattered }
 import ./packets { kind_of, room_of }
-import ./wire { Wire, patient }
+import ./wire { Wire, reconnects }
+
+fn reconnecting_call() -> Wire { Wire(options: [reconnects; 2]) }
 
 // Runs until an end has made a new offer. The peer's own offer may be kept from it.
 fn run_until_offer(edit wire: Wire, side: Side, hears_offer: Bool) {
@@ -24,10 +26,10 @@ fn is_offer_for(side: Side, packet: Delivery) -> Bool {
 
 test "the ends meet again though one hears nothing for a minute after its new offer" {
   (deaf, restarted) = (each(Side.all), each(Side.all))
-  var wire = Wire()
+  var wire = reconnecting_call()
   _ = wire.connect()
   wire.run_for(5s)
-  wire.call.network.restart_gateway(restarted)
+  wire.network.restart_gateway(restarted)
   run_until_offer(edit wire, deaf, hears_offer: each(true, false))
   wire.run_with(60s, got => got.side != deaf)
   expect wire.connect(1s).attempt == 3
@@ -38,7 +40,7 @@ test "the ends meet again though one hears nothing for a minute after its new of
 
 test "an end left behind in its first attempt reports no_path, and outlasts meeting_timeout" {
   gateway = each(Behavior {}, scattered)
-  options = Options { ..patient, meeting_timeout: 30s }
+  options = Options { ..reconnects, meeting_timeout: 30s }
   var wire = Wire(Scenario { technician: gateway, customer: gateway }, [options; 2])
   wire.run_with(40s, got => not is_offer_for(:customer, got))
   expect wire.reports[1].map(report => report.status) == [:meeting, :reconnecting(:no_path)]
@@ -46,7 +48,7 @@ test "an end left behind in its first attempt reports no_path, and outlasts meet
 }
 
 test "an end that makes one attempt isn't drawn into a second" {
-  var wire = Wire(options: [patient, Options {}])
+  var wire = Wire(options: [reconnects, Options {}])
   wire.run_with(3m, got => not is_offer_for(:customer, got))
   expect wire.reports[1].map(report => report.status) == [:meeting, :failed(:peer_never_came)]
   rooms = wire.sent.filter(sent => sent.side is :customer).map(sent => room_of(sent.bytes))
@@ -54,26 +56,26 @@ test "an end that makes one attempt isn't drawn into a second" {
 }
 
 test "a restart during the attempt that fails doesn't keep the ends apart" {
-  var wire = Wire()
+  var wire = reconnecting_call()
   lead = each(5s, 15s, 26s)
   wire.run_with(lead, got => not is_offer_for(:customer, got))
-  expect wire.call.status(:technician) == :checking and wire.call.status(:customer) == :meeting
-  wire.call.network.restart_gateway(each(Side.all))
+  expect wire.status(:technician) == :checking and wire.status(:customer) == :meeting
+  wire.network.restart_gateway(each(Side.all))
   wire.run_with(26.5s - lead, got => not is_offer_for(:customer, got))
   expect wire.connect(2s).attempt == 2
 }
 
 test "an end that was stuck itself, at an old address, can still tell its peer to move on" {
-  var wire = Wire()
+  var wire = reconnecting_call()
   wire.run_with(15s, got => kind_of(got.bytes) is not :offer)
   wire.run_with(1s, got => not is_offer_for(:customer, got))
-  expect wire.call.status(:technician) == :checking
-  wire.call.network.restart_gateway(:technician)
+  expect wire.status(:technician) == :checking
+  wire.network.restart_gateway(:technician)
   expect wire.connect(30s).attempt == 2
 }
 
 test "two ends that are both stuck don't send each other on" {
-  var wire = Wire()
+  var wire = reconnecting_call()
   wire.run_with(1m, got => kind_of(got.bytes) is not :offer)
 
   // The server passes on no knock here, but someone on the wire could.
@@ -81,7 +83,7 @@ test "two ends that are both stuck don't send each other on" {
   expect Side.all.all(side => knocks.any(sent => sent.side == side))
   for knock in knocks {
     side = knock.side.other()
-    route = Route { ..knock.route, local: wire.call.network.sockets(side)[0] }
+    route = Route { ..knock.route, local: wire.network.sockets(side)[0] }
     wire.hand_over(Delivery {
       at: wire.now(),
       side,
@@ -95,16 +97,16 @@ test "two ends that are both stuck don't send each other on" {
 }
 
 test "a knock doesn't delay the attempt after a later loss" {
-  var wire = Wire()
+  var wire = reconnecting_call()
   wire.run_with(15s, got => kind_of(got.bytes) is not :offer)
   _ = wire.connect()
-  wire.call.network.restart_gateway(each(Side.all))
+  wire.network.restart_gateway(each(Side.all))
   wire.run_for(31s)
   expect wire.shared_path()?.attempt == 2
 }
 
 test "the news that the peer has left moves an end on only once, and only if it's genuine" {
-  var wire = Wire()
+  var wire = reconnecting_call()
   wire.run_with(26s, got => not is_offer_for(:customer, got))
   stuck = copy wire
   wire.run_with(10s, got => not is_offer_for(:customer, got))
@@ -128,19 +130,19 @@ test "the news that the peer has left moves an end on only once, and only if it'
     if own.side is :customer { fooled.hand_over(Delivery { ..news, bytes: own.bytes }) }
   }
 
-  expect fooled.call.status(:customer) == :meeting
+  expect fooled.status(:customer) == :meeting
   fooled.hand_over(news)
-  expect fooled.call.status(:customer) == :reconnecting(:no_path)
+  expect fooled.status(:customer) == :reconnecting(:no_path)
 }
 
 test "an end whose address changes again while it's reconnecting waits out seat_timeout" {
-  var wire = Wire()
+  var wire = reconnecting_call()
   _ = wire.connect()
   wire.is_asleep[0] = true
   wire.run_for(40s)
-  wire.call.network.restart_gateway(:customer)
+  wire.network.restart_gateway(:customer)
   wire.is_asleep[0] = false
   wire.run_for(119s)
-  expect wire.call.status(each(Side.all)) == :reconnecting(:path_lost)
+  expect wire.status(each(Side.all)) == :reconnecting(:path_lost)
   expect wire.connect(2s).attempt == 2
 }

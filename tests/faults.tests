@@ -41,7 +41,7 @@ fn Setting.wire(self) -> Wire {
 fn talk_through(edit wire: Wire, faults: [(Fault, Seconds)]) {
   for (fault, seconds) in faults {
     for side in Side.all {
-      if wire.call.status(side) is :connected(_) { expect wire.send(side, "hello") }
+      if wire.status(side) is :connected(_) { expect wire.send(side, "hello") }
     }
 
     suffer(edit wire, fault, seconds)
@@ -89,7 +89,7 @@ test "the rules hold through any faults, and the call comes back once they stop"
   talk_through(edit wire, faults)
 
   // That's time enough for a cut to end, a seat to be freed and a few attempts to run.
-  wire.call.network.weather = Weather {}
+  wire.network.weather = Weather {}
   wire.run_for(5m)
   expect wire.shared_path() is not none
   for side in Side.all { audit(wire, side, setting.ends[Int(side)].options()) }
@@ -112,7 +112,7 @@ test "an end that asks for the relay never probes directly again, and the call s
 
   wire.ask_for_relay(asker)
   talk_through(edit wire, after)
-  wire.call.network.weather = Weather {}
+  wire.network.weather = Weather {}
   wire.run_for(5m)
   expect wire.shared_path() is not none
   for side in Side.all { audit(wire, side, setting.ends[Int(side)].options()) }
@@ -154,12 +154,12 @@ test "an end that hangs up, at any point, is never heard from again" (
 ) {
   var wire = setting.wire()
   talk_through(edit wire, before)
-  goodbyes = if wire.call.status(side) is :connected(_) { 3 } else { 0 }
+  goodbyes = if wire.status(side) is :connected(_) { 3 } else { 0 }
   (sent, payloads) = (wire.sent.size, wire.payloads.size)
   wire.hang_up(side)
   talk_through(edit wire, after)
   for packet in wire.delivered.filter(got => got.side == side) { wire.hand_over(packet) }
-  expect wire.call.status(side) == :failed(:hung_up)
+  expect wire.status(side) == :failed(:hung_up)
   expect wire.sent[sent..].count(one => one.side == side) == goodbyes
   expect wire.payloads[payloads..].all(((receiver, _)) => receiver != side)
 }

@@ -10,7 +10,7 @@ test "a relayed path is kept alive once a minute, and a direct one as seldom as 
   (mapping, keepalive) = each((Mapping.random, 1m), (Mapping.stable, 150s))
   gateway = Behavior { mapping, idle_timeout: 5m }
   scenario = Scenario { technician: gateway, customer: gateway }
-  var wire = Wire.for_each_chooser(scenario, [Options { keepalive: 150s }; 2])
+  var wire = Wire(scenario, [Options { keepalive: 150s }; 2], chooser: each(Side.all))
   path = wire.connect()
   for pause in [130s, 149s, 280s] {
     wire.run_for(pause)
@@ -30,10 +30,8 @@ test "with any keepalives, payloads cross after any pause, and each end pings as
 ) {
   gateway = Behavior { mapping: if is_relayed { :random } else { :stable }, idle_timeout: 11m }
   options = keepalives.map(seconds => Options { keepalive: 1s * seconds })
-  var wire = Wire.for_each_chooser(Scenario { technician: gateway, customer: gateway }, [
-    options[0],
-    options[1],
-  ])
+  scenario = Scenario { technician: gateway, customer: gateway }
+  var wire = Wire(scenario, [options[0], options[1]], chooser: each(Side.all))
   path = wire.connect()
   for seconds in pauses + [600] {
     wire.run_for(1s * seconds)

@@ -1,39 +1,34 @@
 // Two ends with different options meet at the relay, though their ticks come late.
 
-import ../holepunch { Options }
+import ../holepunch { Options, Side }
 import ../network { Scenario, servers }
 import ./homes { hopeless, scattered, sequential }
 import ./wire { Timer, Wire }
 
-fn expect_relayed(edit wire: Wire) {
-  path = wire.connect(10m)
-  expect path.is_relayed and path.attempt == 1
-}
-
-test "a patient end whose timer fires on whole seconds is relayed" {
+test "an end with a long search whose timer fires on whole seconds is relayed" {
   slow = Options { probe_budget: 40, rounds: 20, direct_timeout: 1m }
-  var wire = Wire.for_each_chooser(hopeless, [slow, Options {}])
+  var wire = Wire(hopeless, [slow, Options {}], chooser: each(Side.all))
   wire.timers[0] = :in_steps(1s)
-  expect_relayed(edit wire)
+  wire.expect_relayed()
 }
 
 test "an end whose retry is shorter than its timer's step is relayed" {
   eager = Options { rounds: 255, retry: 50ms, direct_timeout: 1m }
-  var wire = Wire.for_each_chooser(hopeless, [eager, Options {}])
+  var wire = Wire(hopeless, [eager, Options {}], chooser: each(Side.all))
   wire.timers = [:in_steps(100ms), :in_steps(100ms)]
-  expect_relayed(edit wire)
+  wire.expect_relayed()
 }
 
 test "a late end comes to the relay before its own time is up, though its peer would wait longer" {
   slow = Options { probe_budget: 8, pace: 15s, reply_timeout: 100ms, direct_timeout: 3m }
   waiting = Options { probe_budget: 1, reply_timeout: 10s, direct_timeout: 3m }
-  var wire = Wire.for_each_chooser(hopeless, [slow, waiting])
+  var wire = Wire(hopeless, [slow, waiting], chooser: each(Side.all))
   wire.timers[0] = :late_by(14s)
-  expect_relayed(edit wire)
+  wire.expect_relayed()
 }
 
 test "a late end keeps its direct path, if the peer's options give it time" {
-  var wire = Wire.for_each_chooser(Scenario {}, [Options { probe_budget: 3 }; 2])
+  var wire = Wire(options: [Options { probe_budget: 3 }; 2], chooser: each(Side.all))
   wire.timers = [:in_steps(2s), :in_steps(2s)]
   expect not wire.connect().is_relayed
 }
@@ -78,11 +73,9 @@ test "any two sets of options meet at the relay, unless a tick is nearly peer_ti
 ) {
   customer = if has_ports_to_sweep { sequential } else { scattered }
   scenario = Scenario { technician: scattered, customer }
-  var wire = Wire.for_each_chooser(scenario, [ends[0].options(), ends[1].options()])
+  var wire = Wire(scenario, [ends[0].options(), ends[1].options()], chooser: each(Side.all))
   wire.timers = [ends[0].timer(), ends[1].timer()]
-  if is_mirror_down {
-    _ = wire.call.network.running.swap_remove(servers.mirrors[0])
-  }
+  if is_mirror_down { _ = wire.network.running.swap_remove(servers.mirrors[0]) }
 
-  expect_relayed(edit wire)
+  wire.expect_relayed()
 }

@@ -10,14 +10,14 @@ fn striding(stride: i16) -> Behavior { Behavior { mapping: :sequential(stride) }
 
 test "a sequential gateway is punched though a first request is lost inside the home" {
   scenario = Scenario { customer: striding(each(1, -1, 2, 10)) }
-  var wire = Wire.for_each_chooser(scenario, has_relay: each(true, false))
+  var wire = Wire(scenario, chooser: each(Side.all), has_relay: each(true, false))
   wire.mishaps = [Mishap { side: :customer, to: servers.mirrors[each(0..3)], fate: :lost_at_home }]
   expect not wire.connect(1s).is_relayed and wire.mishaps.is_empty()
 }
 
 test "two sequential gateways are punched though either end's first request is lost, anywhere" {
   scenario = Scenario { technician: sequential, customer: striding(each(1, -1, 2, 10)) }
-  var wire = Wire.for_each_chooser(scenario, has_relay: each(true, false))
+  var wire = Wire(scenario, chooser: each(Side.all), has_relay: each(true, false))
   fate = each(Fate.lost_at_home, :lost_outside)
   wire.mishaps = [Mishap { side: each(Side.all), to: servers.mirrors[each(0..3)], fate }]
   expect not wire.connect(1s).is_relayed and wire.mishaps.is_empty()
@@ -37,7 +37,7 @@ fn Quiet.wire(self, options: Options) -> Wire {
     seed: @seed,
   }
 
-  Wire.for_each_chooser(scenario, [options; 2])
+  Wire(scenario, [options; 2], chooser: each(Side.all))
 }
 
 fn loss(is_at_home: Bool) -> Fate {

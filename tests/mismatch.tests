@@ -5,6 +5,7 @@ import ../holepunch { Options, Side }
 import ../network { Scenario, Weather, servers }
 import ./homes { hopeless }
 import ./packets { is_direct_probe }
+import ./wire { persistent }
 
 // A call that has no direct path, in which the technician's options are the first.
 fn hopeless_call(options: [Options; 2], chooser: Side, weather: Weather = Weather {}) -> Call {
@@ -18,8 +19,6 @@ fn is_relayed(take call: Call) -> Bool {
   call.connect()
   Side.all.all(side => call.status(side) is :connected(path) and path.is_relayed)
 }
-
-const persistent = Options { rounds: 255, direct_timeout: 30s }
 
 test "an end waits at the relay for a peer that probes for longer" {
   weather = Weather { loss: each(0.0, 0.1) }

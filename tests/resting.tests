@@ -2,7 +2,7 @@
 // showing the mirrors the ports that it gave them before.
 
 import ../gateway { Behavior }
-import ../holepunch { Options, Route }
+import ../holepunch { Options, Route, Side }
 import ../network { Delivery, Scenario, Weather, servers }
 import ./homes { PredictableHome, scattered, sequential }
 import ./packets { is_from_server, room_of }
@@ -20,10 +20,10 @@ fn restarted(options: Options) -> Wire {
     weather: Weather { latency: 100ms },
   }
 
-  var wire = Wire.for_each_chooser(scenario, [options; 2], has_relay: false)
+  var wire = Wire(scenario, [options; 2], chooser: each(Side.all), has_relay: false)
   expect wire.connect().attempt == 1
   wire.run_for(5s)
-  wire.call.network.restart_gateway(:technician)
+  wire.network.restart_gateway(:technician)
   wire
 }
 
@@ -37,9 +37,9 @@ test "a call between quiet sequential gateways comes back after a restart" {
 test "quiet sequential gateways connect though one restarts during the first search" {
   has_relay = each(false, true)
   scenario = Scenario { technician: sequential, customer: sequential }
-  var wire = Wire.for_each_chooser(scenario, [hour; 2], has_relay)
+  var wire = Wire(scenario, [hour; 2], chooser: each(Side.all), has_relay: has_relay)
   wire.run_for(200ms)
-  wire.call.network.restart_gateway(:customer)
+  wire.network.restart_gateway(:customer)
   expect wire.connect(if has_relay { 5.8s } else { 10m }).is_relayed == has_relay
 }
 
@@ -53,7 +53,7 @@ test "a rest is cut short to leave time for a last attempt" {
 // Runs a call in which only the servers can be reached, and returns how long the customer was
 // silent at the start of each later attempt.
 fn rests(scenario: Scenario, has_relay: Bool) -> List<Int> {
-  var wire = Wire.for_each_chooser(scenario, [hour; 2], has_relay)
+  var wire = Wire(scenario, [hour; 2], chooser: each(Side.all), has_relay: has_relay)
   wire.run_with(
     10m,
     got => got.route.remote == servers.meeting or servers.mirrors.has(got.route.remote),
@@ -74,10 +74,11 @@ test "only a call with a sequential gateway and no relay rests, and each rest is
 
 // The meeting server passes none on, unless a late knock has got the resting end a seat.
 test "a greeting doesn't end a rest" {
-  var wire = Wire.for_each_chooser(Scenario { technician: sequential }, [hour; 2], has_relay: false)
+  var wire =
+    Wire(Scenario { technician: sequential }, [hour; 2], chooser: each(Side.all), has_relay: false)
   wire.run_with(1m, is_from_server)
   hello = copy (wire.sent.last() else panic("the customer is waiting"))
-  route = Route { ..hello.route, local: wire.call.network.sockets(:technician)[0] }
+  route = Route { ..hello.route, local: wire.network.sockets(:technician)[0] }
   already_sent = wire.sent.size
   wire.hand_over(Delivery {
     at: wire.now(),
@@ -96,7 +97,7 @@ test "a path puts an end to the resting" {
   var wire = restarted(hour)
   wire.run_for(10m)
   first = wire.connect(0s)
-  wire.call.network.restart_gateway(:customer)
+  wire.network.restart_gateway(:customer)
   wire.run_for(31s)
   expect wire.shared_path()?.attempt == first.attempt + 1
 }
@@ -128,7 +129,7 @@ test "gateways that could be punched once are punched again, after any faults" (
   }
 
   options = Options { reconnect_timeout: 24h, meeting_timeout: 24h }
-  var wire = Wire.for_each_chooser(scenario, [options; 2], has_relay: false)
+  var wire = Wire(scenario, [options; 2], chooser: each(Side.all), has_relay: false)
   for (fault, seconds) in first_wanted(faults, 6, is_played) { suffer(edit wire, fault, seconds) }
 
   // By then any cut is over, and a dead path has been noticed.

@@ -37,7 +37,7 @@ fn audit_probes(call: Call, side: Side, options: Options) {
 }
 
 // An end that settles for the relay has waited for the reply to each of its direct probes.
-fn audit_patience(call: Call, side: Side, settled_at: MonotonicTime, options: Options) {
+fn audit_wait_for_replies(call: Call, side: Side, settled_at: MonotonicTime, options: Options) {
   for sent in call.sent {
     if sent.side == side and is_direct_probe(sent) {
       expect settled_at - sent.at >= options.reply_timeout
@@ -65,8 +65,8 @@ fn audit_path(call: Call, side: Side, options: Options) {
   conceded_at = first_sent(call, chooser.other(), :concede) else panic("nobody conceded")
   expect not verified_direct_before(call, chosen_at, chooser)
   expect not verified_direct_before(call, conceded_at, chooser.other())
-  audit_patience(call, chooser, chosen_at, options)
-  audit_patience(call, chooser.other(), conceded_at, options)
+  audit_wait_for_replies(call, chooser, chosen_at, options)
+  audit_wait_for_replies(call, chooser.other(), conceded_at, options)
 }
 
 // Returns whether both ends connected.
@@ -122,7 +122,7 @@ test "the rules hold whenever either end asks for the relay, or both do" (
   _ = connect_and_audit(edit call, Options {})
 }
 
-// With so little patience, direct replies race against the relay.
+// With so short a `reply_timeout`, direct replies race against the relay.
 test "the rules hold when replies come after an end has given up" {
   options = Options { rounds: 1, reply_timeout: 150ms, retry: 20ms }
   weather = Weather { loss: 0.3, jitter: 120ms }

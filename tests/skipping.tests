@@ -1,35 +1,27 @@
 // Either end may ask for the relay, and then neither goes on with its search.
 
-import ../call { Call }
 import ../holepunch { NoRelay, Options, Side }
 import ../network { Scenario, servers }
 import ./homes { bind_sockets, hopeless, scattered, sequential }
 import ./packets { is_direct_probe, kind_of }
-import ./wire { Wire, patient }
-
-const persistent = Options { rounds: 255, direct_timeout: 30s }
+import ./wire { Wire, persistent, reconnects }
 
 // The technician's options are the first. A test that calls this runs with each end as the chooser.
 fn start(options: [Options; 2] = [Options {}; 2], scenario: Scenario = hopeless) -> Wire {
-  Wire.for_each_chooser(scenario, options)
-}
-
-fn expect_relayed(edit wire: Wire, limit: Duration, attempt: u64 = 1) {
-  path = wire.connect(limit)
-  expect path.is_relayed and path.attempt == attempt
+  Wire(scenario, options, chooser: each(Side.all))
 }
 
 test "a request before the first tick skips the search, even where it would have worked" {
   var wire = start(scenario: each(hopeless, Scenario {}))
   wire.ask_for_relay(each(Side.all))
-  expect_relayed(edit wire, 1s)
+  wire.expect_relayed(1s)
   expect not wire.sent.any(is_direct_probe)
 }
 
-test "a request before the first tick skips a patient peer's search" {
+test "a request before the first tick skips a persistent peer's search" {
   var wire = start([persistent, Options {}])
   wire.ask_for_relay(:customer)
-  expect_relayed(edit wire, 1s)
+  wire.expect_relayed(1s)
   expect not wire.sent.any(is_direct_probe)
 }
 
@@ -43,20 +35,20 @@ test "a request in the pause between rounds ends both searches, and a second cha
   once.run_for(100ms)
   var twice = copy once
   twice.ask_for_relay(:technician)
-  expect_relayed(edit twice, 900ms)
+  twice.expect_relayed(900ms)
   expect not twice.sent[already_sent..].any(is_direct_probe)
-  expect_relayed(edit once, 900ms)
+  once.expect_relayed(900ms)
   expect twice.sent == once.sent
 }
 
 test "if word never reaches the peer, the ends meet once its own search is over" {
   var wire = start([unhurried; 2])
   wire.run_for(2s)
-  _ = wire.call.network.running.swap_remove(servers.meeting)
+  _ = wire.network.running.swap_remove(servers.meeting)
   wire.run_for(1s)
   already_sent = wire.sent.size
   wire.ask_for_relay(:technician)
-  expect_relayed(edit wire, 12s)
+  wire.expect_relayed(12s)
   later = wire.sent[already_sent..].filter(is_direct_probe)
   expect not later.is_empty() and later.all(sent => sent.side is :customer)
 }
@@ -67,7 +59,7 @@ test "a request is repeated once in each retry, until the end that made it conne
   (asked_at, already_sent) = (wire.now(), wire.sent.size)
   wire.ask_for_relay(:technician)
   wire.run_with(900ms, got => kind_of(got.bytes) is not :offer)
-  expect_relayed(edit wire, 2s)
+  wire.expect_relayed(2s)
   connected_at = wire.last_report(:technician).at
   wire.run_for(1m)
   requests = wire.sent[already_sent..].filter(sent => kind_of(sent.bytes) is :offer)
@@ -81,11 +73,11 @@ test "a request is repeated once in each retry, until the end that made it conne
 test "an end that's still waiting for its peer's offer can stop the peer's search" {
   var wire = start([persistent, unhurried])
   wire.run_with(3s, got => got.side is :technician or kind_of(got.bytes) is not :offer)
-  expect wire.call.status(:technician) == :checking and wire.call.status(:customer) == :meeting
+  expect wire.status(:technician) == :checking and wire.status(:customer) == :meeting
   wire.ask_for_relay(:customer)
   wire.run_for(41ms)
   already_sent = wire.sent.size
-  expect_relayed(edit wire, 3s)
+  wire.expect_relayed(3s)
   expect not wire.sent[already_sent..].any(is_direct_probe)
 }
 
@@ -105,32 +97,31 @@ test "a peer whose gateway has closed to the meeting server is met after its own
   wire.run_for(40s)
   wire.ask_for_relay(:technician)
   wire.run_for(20s)
-  expect wire.call.status(:customer) == :checking
-  expect_relayed(edit wire, 2s)
+  expect wire.status(:customer) == :checking
+  wire.expect_relayed(2s)
 }
 
 test "a request ends the largest search that the options allow" {
-  var wire = Wire {
-    call: Call(Scenario { technician: scattered, customer: sequential }, (edit setup) => {
-      bind_sockets(edit setup, 16)
-      setup.options = Options {
-        probe_budget: u32.max_value(),
-        rounds: 255,
-        drift: 255,
-        direct_timeout: 100_000h,
-      }
-    }),
-  }
+  scenario = Scenario { technician: scattered, customer: sequential }
+  var wire = Wire.adjusted(scenario, (edit setup) => {
+    bind_sockets(edit setup, 16)
+    setup.options = Options {
+      probe_budget: u32.max_value(),
+      rounds: 255,
+      drift: 255,
+      direct_timeout: 100_000h,
+    }
+  })
 
   wire.run_for(20s)
   wire.ask_for_relay(each(Side.all))
-  expect_relayed(edit wire, 2s)
+  wire.expect_relayed(2s)
   expect wire.sent.all(sent => sent.bytes.size <= 508)
 }
 
 test "a connected end keeps its path, and skips the search once that's lost" {
   scenario = each(hopeless, Scenario {})
-  var wire = start([patient; 2], scenario)
+  var wire = start([reconnects; 2], scenario)
   first = wire.connect()
   expect first.attempt == 1 and first.is_relayed == (scenario == hopeless)
   wire.ask_for_relay(:customer)
@@ -140,24 +131,17 @@ test "a connected end keeps its path, and skips the search once that's lost" {
   expect wire.payloads == [(:customer, copy "hello".bytes), (:technician, copy "hi".bytes)]
 
   already_sent = wire.sent.size
-  wire.call.network.restart_gateway(:customer)
+  wire.network.restart_gateway(:customer)
   wire.run_for(27s)
-  expect_relayed(edit wire, 0s, attempt: 2)
-  wire.call.network.restart_gateway(:technician)
+  wire.expect_relayed(0s, attempt: 2)
+  wire.network.restart_gateway(:technician)
   wire.run_for(31s)
-  expect_relayed(edit wire, 0s, attempt: 3)
+  wire.expect_relayed(0s, attempt: 3)
   expect not wire.sent[already_sent..].any(is_direct_probe)
 }
 
 test "an end with no relay refuses the request, and carries on unchanged" {
-  chooser = each(Side.all)
-  var left_alone = Wire {
-    call: Call(Scenario {}, (edit setup) => {
-      setup.servers.relay = none
-      setup.ticket = if setup.side == chooser { 1 } else { 0 }
-    }),
-  }
-
+  var left_alone = Wire(chooser: each(Side.all), has_relay: false)
   var refused = copy left_alone
   expect refused.ask_for_relay(:technician) fails NoRelay {}
   expect not refused.connect().is_relayed
@@ -166,11 +150,9 @@ test "an end with no relay refuses the request, and carries on unchanged" {
 }
 
 test "an end with no relay goes on searching, whatever its peer has asked" {
-  var wire = Wire {
-    call: Call(Scenario { is_same_home: true }, (edit setup) => {
-      if setup.side is :customer { setup.servers.relay = none }
-    }),
-  }
+  var wire = Wire.adjusted(Scenario { is_same_home: true }, (edit setup) => {
+    if setup.side is :customer { setup.servers.relay = none }
+  })
 
   wire.ask_for_relay(:technician)
   expect not wire.connect(1s).is_relayed
@@ -179,13 +161,13 @@ test "an end with no relay goes on searching, whatever its peer has asked" {
 
 test "with the relay down, both ends fail when they would have without the request" {
   var left_alone = start()
-  _ = left_alone.call.network.running.swap_remove(servers.relay else panic("there's a relay"))
+  _ = left_alone.network.running.swap_remove(servers.relay else panic("there's a relay"))
   var wire = copy left_alone
   wire.ask_for_relay(:technician)
   wire.run_for(26s)
-  expect Side.all.all(side => wire.call.status(side) == :checking)
+  expect Side.all.all(side => wire.status(side) == :checking)
   wire.run_for(1s)
-  expect Side.all.all(side => wire.call.status(side) == :failed(:no_path))
+  expect Side.all.all(side => wire.status(side) == :failed(:no_path))
   expect not wire.sent.any(is_direct_probe)
   left_alone.run_for(27s)
   expect wire.reports == left_alone.reports
@@ -196,6 +178,6 @@ test "a request after hanging up sends nothing" {
   wire.hang_up(:technician)
   wire.ask_for_relay(:technician)
   wire.run_for(1m)
-  expect wire.call.status(:technician) == :failed(:hung_up)
+  expect wire.status(:technician) == :failed(:hung_up)
   expect wire.sent.all(sent => sent.side is :customer)
 }

@@ -6,7 +6,7 @@ import ../network { Scenario, servers }
 import ./homes { scattered }
 import ./packets { kind_of }
 import ./trouble { Fault, first_wanted, suffer }
-import ./wire { Fate, Mishap, Wire, patient }
+import ./wire { Fate, Mishap, Wire, reconnects }
 
 // Runs a call in which the customer has to knock, and later sleeps through a restart. Returns at
 // the moment that they wake.
@@ -15,7 +15,7 @@ fn sleep_after_knocking(take wire: Wire, first_knock: Fate) -> Wire {
   wire.run_with(13s, got => got.side is :technician or kind_of(got.bytes) is not :offer)
   expect wire.connect(500ms).attempt == 1 and wire.mishaps.is_empty()
   wire.run_for(5s)
-  wire.call.network.restart_gateway(:customer)
+  wire.network.restart_gateway(:customer)
   wire.is_asleep[1] = true
   wire.run_for(40s)
   wire.is_asleep[1] = false
@@ -23,7 +23,7 @@ fn sleep_after_knocking(take wire: Wire, first_knock: Fate) -> Wire {
 }
 
 test "a knock that arrives from an old address doesn't keep its sender out of the next attempt" {
-  start = Wire.for_each_chooser(Scenario {}, [patient; 2])
+  start = Wire(options: [reconnects; 2], chooser: each(Side.all))
   woken_at = sleep_after_knocking(start, :lost_outside).now()
   var wire = sleep_after_knocking(start, :held_until(woken_at - 1s))
   expect wire.now() == woken_at and wire.connect(16s).attempt == 2
@@ -34,19 +34,20 @@ test "a knock that arrives from an old address doesn't keep its sender out of th
 fn leave_unheard(take wire: Wire, side: Side, first_offer: Fate, cut: Duration) -> Wire {
   wire.mishaps = [Mishap { side, to: servers.meeting, fate: first_offer, kind: :offer }]
   wire.run_with(5s, got => got.side == side or kind_of(got.bytes) is not :offer)
-  wire.call.network.cut_off(side, cut)
+  wire.network.cut_off(side, cut)
   wire.run_for(cut)
   wire
 }
 
 test "an offer from an attempt that its sender has left doesn't keep the peer there" {
-  start = Wire.for_each_chooser(Scenario {}, [patient; 2])
+  start = Wire(options: [reconnects; 2], chooser: each(Side.all))
   var wire = leave_unheard(start, :technician, :held_until(start.now() + 30s), 30s)
   expect wire.connect(1s).attempt == 2
 }
 
 test "an offer that comes while its sender must still be there starts an attempt of full length" {
-  var wire = Wire.for_each_chooser(gateways([true, true]), [patient; 2], has_relay: false)
+  var wire =
+    Wire(gateways([true, true]), [reconnects; 2], chooser: each(Side.all), has_relay: false)
   start = wire.now()
   wire.run_with(26s, got => got.side is :technician or kind_of(got.bytes) is not :offer)
   wire.run_for(1m)
@@ -55,7 +56,7 @@ test "an offer that comes while its sender must still be there starts an attempt
 }
 
 test "ends whose offers both come late stop knocking once they connect" {
-  var wire = Wire.for_each_chooser(gateways([true, true]), [patient; 2])
+  var wire = Wire(gateways([true, true]), [reconnects; 2], chooser: each(Side.all))
   wire.run_with(1m, got => kind_of(got.bytes) is not :offer)
   expect wire.connect().attempt == 1
   already_sent = wire.sent.size
@@ -77,8 +78,8 @@ test "however late that offer comes, and however long each end waits, the call i
   lateness: u8,
   longer_cut: Seconds,
 ) {
-  options = timeouts.map(seconds => Options { ..patient, peer_timeout: 1s + 1s * seconds })
-  start = Wire.for_each_chooser(gateways(is_scattered), [options[0], options[1]])
+  options = timeouts.map(seconds => Options { ..reconnects, peer_timeout: 1s + 1s * seconds })
+  start = Wire(gateways(is_scattered), [options[0], options[1]], chooser: each(Side.all))
   left_after = 12s + options[Int(side)].peer_timeout
   cut = left_after + 250ms * longer_cut
   var left_alone = leave_unheard(start, side, :lost_outside, cut)
@@ -93,7 +94,7 @@ data Story { is_scattered: [Bool; 2], hears_offers: [Bool; 2], faults: List<(Fau
 fn is_outage(fault: Fault) -> Bool { fault is :restart(_) | :cut_off(_) | :sleep(_) }
 
 fn Story.start(self) -> Wire {
-  Wire.for_each_chooser(gateways(@is_scattered), [Options { reconnect_timeout: 1h }; 2])
+  Wire(gateways(@is_scattered), [Options { reconnect_timeout: 1h }; 2], chooser: each(Side.all))
 }
 
 // Returns when the call came back for the last time.
@@ -102,7 +103,7 @@ fn Story.play(self, take wire: Wire) -> MonotonicTime {
   wire.run_for(7s)
   expect wire.connect(0s).attempt == 1
   wire.copies_due = none
-  wire.call.network.restart_gateway(:customer)
+  wire.network.restart_gateway(:customer)
   for (fault, seconds) in first_wanted(@faults, 3, is_outage) { suffer(edit wire, fault, seconds) }
   wire.run_for(6m)
   expect wire.connect(0s).attempt > 1

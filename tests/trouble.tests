@@ -22,8 +22,8 @@ pub fn suffer(edit wire: Wire, fault: Fault, seconds: u8) {
   match fault {
     :wait => wire.run_for(length)
     :wait_briefly => wire.run_for(length / 1000)
-    :restart(side) => wire.call.network.restart_gateway(side)
-    :cut_off(side) => wire.call.network.cut_off(side, length)
+    :restart(side) => wire.network.restart_gateway(side)
+    :cut_off(side) => wire.network.cut_off(side, length)
     :sleep(side) => {
       wire.is_asleep[Int(side)] = true
       wire.run_for(length)

@@ -2,11 +2,12 @@
 
 import addr { Endpoint }
 import ../call { Call, Sent }
-import ../holepunch { Interval, Options, Outbox, Path, Route, Side, Status }
-import ../network { Delivery, Scenario, Weather }
+import ../holepunch { Interval, Options, Outbox, Path, Route, Session, Setup, Side, Status }
+import ../network { Delivery, Network, Scenario, Weather }
 import ./packets { Kind, kind_of }
 
-pub const patient = Options { reconnect_timeout: 5m }
+pub const reconnects = Options { reconnect_timeout: 5m }
+pub const persistent = Options { rounds: 255, direct_timeout: 30s }
 
 pub data Report { at: MonotonicTime, status: Status }
 
@@ -21,7 +22,8 @@ pub data Mishap { side: Side, to: Endpoint, fate: Fate, kind: Kind? = none }
 pub type Timer = on_time | in_steps(Interval) | late_by(Interval)
 
 pub data Wire {
-  call: Call,
+  network: Network,
+  sessions: [Session; 2],
   // An end that's asleep isn't called, and packets for it are lost.
   is_asleep: [Bool; 2] = [false, false],
   timers: [Timer; 2] = [:on_time, :on_time],
@@ -35,28 +37,32 @@ pub data Wire {
   payloads: List<(Side, List<u8>)> = [],
 }
 
-// The technician's options are the first.
-pub fn Wire.new(scenario: Scenario = Scenario {}, options: [Options; 2] = [patient; 2]) -> Wire {
-  Wire { call: Call(scenario, (edit setup) => { setup.options = options[Int(setup.side)] }) }
-}
-
-// A test that calls this runs with each end as the chooser.
-pub fn Wire.for_each_chooser(
-  scenario: Scenario,
+// The technician's options are the first. Without a `chooser`, the scenario's seed picks one.
+pub fn Wire.new(
+  scenario: Scenario = Scenario {},
   options: [Options; 2] = [Options {}; 2],
+  chooser: Side? = none,
   has_relay: Bool = true,
 ) -> Wire {
-  chooser = each(Side.all)
-  Wire {
-    call: Call(scenario, (edit setup) => {
-      setup.options = options[Int(setup.side)]
-      setup.ticket = if setup.side == chooser { 1 } else { 0 }
-      if not has_relay { setup.servers.relay = none }
-    }),
-  }
+  Wire.adjusted(scenario, (edit setup) => {
+    setup.options = options[Int(setup.side)]
+    if chooser is some(side) {
+      setup.ticket = if setup.side == side { 1 } else { 0 }
+    }
+
+    if not has_relay { setup.servers.relay = none }
+  })
 }
 
-pub fn Wire.now(self) -> MonotonicTime { @call.network.now }
+// Starts both ends as a Call would. `adjust` may change each one's Setup first.
+pub fn Wire.adjusted(scenario: Scenario, adjust: fn(edit Setup)) -> Wire {
+  call = Call(scenario, adjust)
+  Wire { network: call.network, sessions: call.sessions }
+}
+
+pub fn Wire.status(self, side: Side) -> Status { @sessions[Int(side)].status() }
+
+pub fn Wire.now(self) -> MonotonicTime { @network.now }
 
 pub fn Wire.last_report(self, side: Side) -> Report {
   @reports[Int(side)].last() else panic("the end has run")
@@ -64,8 +70,8 @@ pub fn Wire.last_report(self, side: Side) -> Report {
 
 // The technician's path, if the customer reports the same one.
 pub fn Wire.shared_path(self) -> Path? {
-  :connected(ours) = @call.status(:technician) else return none
-  :connected(theirs) = @call.status(:customer) else return none
+  :connected(ours) = @status(:technician) else return none
+  :connected(theirs) = @status(:customer) else return none
   if theirs == Path { ..ours, pair: ours.pair.flipped() } { ours } else { none }
 }
 
@@ -73,7 +79,13 @@ pub fn Wire.shared_path(self) -> Path? {
 pub fn Wire.connect(edit self, limit: Duration = 10s) -> Path {
   finish = @now() + limit
   while @shared_path() is none and @now() < finish { @step(finish, _ => true) }
-  @shared_path() else panic("no path: {@call.status(:technician)} and {@call.status(:customer)}")
+  @shared_path() else panic("no path: {@status(:technician)} and {@status(:customer)}")
+}
+
+// Runs until both ends report the same relayed path, which has to be within this time.
+pub fn Wire.expect_relayed(edit self, limit: Duration = 10m, attempt: u64 = 1) {
+  path = @connect(limit)
+  expect path.is_relayed and path.attempt == attempt
 }
 
 pub fn Wire.run_for(edit self, length: Duration) { @run_with(length, _ => true) }
@@ -90,7 +102,7 @@ pub fn Wire.step(edit self, limit: MonotonicTime, arrives: fn(Delivery) -> Bool)
     if not @is_asleep[Int(side)] { wake = min(wake, @next_tick(side)) }
   }
 
-  if @call.network.next_delivery(wake) is some(packet) {
+  if @network.next_delivery(wake) is some(packet) {
     if @is_asleep[Int(packet.side)] or not arrives(packet) { return }
     @hand_over(packet)
     @delivered.push(packet)
@@ -100,14 +112,14 @@ pub fn Wire.step(edit self, limit: MonotonicTime, arrives: fn(Delivery) -> Bool)
   for side in Side.all {
     if @is_asleep[Int(side)] or @next_tick(side) > @now() { continue }
     var outbox = Outbox()
-    @call.sessions[Int(side)].tick(@now(), edit outbox)
-    expect @call.sessions[Int(side)].wake_at() > @now()
+    @sessions[Int(side)].tick(@now(), edit outbox)
+    expect @sessions[Int(side)].wake_at() > @now()
     @flush(side, outbox)
   }
 }
 
 fn Wire.next_tick(self, side: Side) -> MonotonicTime {
-  asked = @call.sessions[Int(side)].wake_at()
+  asked = @sessions[Int(side)].wake_at()
   start = MonotonicTime.distant_past()
   match @timers[Int(side)] {
     :on_time => asked
@@ -119,7 +131,7 @@ fn Wire.next_tick(self, side: Side) -> MonotonicTime {
 pub fn Wire.hand_over(edit self, packet: Delivery) {
   var outbox = Outbox()
   now = @now()
-  edit session = @call.sessions[Int(packet.side)]
+  edit session = @sessions[Int(packet.side)]
   if session.receive(now, packet.route, packet.bytes, edit outbox) is some(payload) {
     @payloads.push((packet.side, copy payload))
   }
@@ -130,7 +142,7 @@ pub fn Wire.hand_over(edit self, packet: Delivery) {
 // Returns false if sending was refused.
 pub fn Wire.send(edit self, side: Side, payload: [u8]) -> Bool {
   var outbox = Outbox()
-  @call.sessions[Int(side)].send(payload, edit outbox) catch _ { return false }
+  @sessions[Int(side)].send(payload, edit outbox) catch _ { return false }
   @flush(side, outbox)
   true
 }
@@ -144,11 +156,11 @@ pub fn Wire.expect_payloads_to_cross(edit self, payload: [u8]) {
 
 pub fn Wire.hang_up(edit self, side: Side) {
   var outbox = Outbox()
-  @call.sessions[Int(side)].hang_up(edit outbox)
+  @sessions[Int(side)].hang_up(edit outbox)
   @flush(side, outbox)
 }
 
-pub fn Wire.ask_for_relay(edit self, side: Side) { @call.sessions[Int(side)].ask_for_relay() }
+pub fn Wire.ask_for_relay(edit self, side: Side) { @sessions[Int(side)].ask_for_relay() }
 
 fn Wire.flush(edit self, side: Side, take outbox: Outbox) {
   outbox.drain((route, bytes) => {
@@ -156,30 +168,35 @@ fn Wire.flush(edit self, side: Side, take outbox: Outbox) {
     @transmit(side, route, bytes)
   })
 
-  report = Report { at: @now(), status: @call.status(side) }
+  report = Report { at: @now(), status: @status(side) }
   if @reports[Int(side)].last()?.status != report.status { @reports[Int(side)].push(report) }
 }
 
 fn Wire.transmit(edit self, side: Side, route: Route, bytes: [u8]) {
-  usual = @call.network.weather
-  if @copies_due is some(arrival) and @call.network.running.has(route.remote) {
-    @call.network.weather = Weather { latency: arrival - @now() }
-    @call.network.send(side, route, bytes)
-    @call.network.weather = usual
+  if @copies_due is some(arrival) and @network.running.has(route.remote) {
+    @send_with_fate(:held_until(arrival), side, route, bytes)
   }
 
-  if @mishaps.find_where(
+  due = @mishaps.find_where(
     mishap => mishap.side == side
       and mishap.to == route.remote
       and (mishap.kind is none or mishap.kind == kind_of(bytes))
-  ) is some(at) {
-    match @mishaps.remove(at).fate {
-      :lost_at_home => return
-      :lost_outside => @call.network.weather = Weather { loss: 1.0 }
-      :held_until(arrival) => @call.network.weather = Weather { latency: arrival - @now() }
-    }
+  )
+
+  at = due else return @network.send(side, route, bytes)
+  @send_with_fate(@mishaps.remove(at).fate, side, route, bytes)
+}
+
+// A Network can't be told to lose or hold one packet. But it settles a packet's first hop by the
+// weather as it's sent, so weather that lasts for just that `send` affects no other packet.
+fn Wire.send_with_fate(edit self, fate: Fate, side: Side, route: Route, bytes: [u8]) {
+  usual = @network.weather
+  @network.weather = match fate {
+    :lost_at_home => return
+    :lost_outside => Weather { loss: 1.0 }
+    :held_until(arrival) => Weather { latency: arrival - @now() }
   }
 
-  @call.network.send(side, route, bytes)
-  @call.network.weather = usual
+  @network.send(side, route, bytes)
+  @network.weather = usual
 }
