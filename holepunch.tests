@@ -159,3 +159,14 @@ test "nothing can be sent before there's a path" {
   var call = Call(Scenario {}, (edit _) => {})
   expect call.send(:customer, "hello") fails NotConnected {}
 }
+
+test "a simulated call ends at both ends when either hangs up" {
+  side = each(Side.all)
+  var call = connected(Scenario { technician: each(Behavior {}, scattered) })
+  already_sent = call.sent.size
+  call.hang_up(side)
+  expect call.status(side) == :failed(:hung_up) and call.sent.size == already_sent + 3
+  call.run_for(1s)
+  expect call.status(side.other()) == :failed(:peer_hung_up)
+  expect call.send(each(Side.all), "hello") fails NotConnected {}
+}

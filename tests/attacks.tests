@@ -1,108 +1,102 @@
 // What someone can do who sees every packet, but doesn't know the secret.
 
-import ../call { Call }
 import ../core/samples { at }
-import ../holepunch { Outbox, Route, Side }
+import ../holepunch { Route, Side }
 import ../network { Delivery, Scenario, Weather }
 import ./homes { hopeless }
 import ./packets { header_size, is_direct_probe, kind_of, side_offset }
-import ./wire { Wire }
+import ./wire { Wire, connected_call }
 
-fn finished_call() -> Call {
-  var call = Call(Scenario {}, (edit _) => {})
-  call.connect()
-  call.send(:technician, "reboot")
-  call.run_for(1s)
-  call
+fn finished_call() -> Wire {
+  var wire = connected_call(is_relayed: false)
+  expect wire.send(:technician, "reboot")
+  wire.run_for(1s)
+  wire
 }
 
-// Hands a packet to the customer, and returns whether it drew an answer or yielded a payload.
-fn is_heeded(edit call: Call, route: Route, bytes: [u8]) -> Bool {
-  var outbox = Outbox()
-  call.sessions[1].tick(call.network.now, edit outbox)
-  outbox.drain((_, _) => {})
-  var heeded = call.sessions[1].receive(call.network.now, route, bytes, edit outbox) is not none
-  outbox.drain((_, _) => { heeded = true })
-  heeded
+// The customer is ticked first, so that nothing which was due anyway passes for an answer.
+fn customer_heeds(edit wire: Wire, route: Route, bytes: [u8]) -> Bool {
+  wire.tick(:customer)
+  wire.is_heeded(Delivery { at: wire.now(), side: :customer, route, bytes, sent_on: route })
 }
 
 test "a payload is refused if it's altered, reflected or from another address" {
-  var call = finished_call()
-  packet = copy (call.delivered.first_where(got => got.bytes.contains("reboot"))
+  var wire = finished_call()
+  packet = copy (wire.delivered.first_where(got => got.bytes.contains("reboot"))
     else panic("the payload arrived"))
-  expect is_heeded(edit call, packet.route, packet.bytes)
-  expect not is_heeded(edit call, Route { ..packet.route, remote: at("192.0.2.1:1") }, packet.bytes)
+  expect customer_heeds(edit wire, packet.route, packet.bytes)
+  elsewhere = Route { ..packet.route, remote: at("192.0.2.1:1") }
+  expect not customer_heeds(edit wire, elsewhere, packet.bytes)
   for i in 0..packet.bytes.size {
     var altered = copy packet.bytes
     altered[i] ^= 1
-    expect not is_heeded(edit call, packet.route, altered)
+    expect not customer_heeds(edit wire, packet.route, altered)
   }
 
-  call.send(:customer, "done")
-  own = copy (call.sent.last() else panic("it was sent"))
-  expect not is_heeded(edit call, packet.route, own.bytes)
+  expect wire.send(:customer, "done")
+  own = copy (wire.sent.last() else panic("it was sent"))
+  expect not customer_heeds(edit wire, packet.route, own.bytes)
 }
 
 test "replaying a whole call from another address changes nothing" {
-  var call = finished_call()
-  before = call.status(:customer)
-  for sent in copy call.sent {
-    _ = is_heeded(
-      edit call,
+  var wire = finished_call()
+  before = wire.status(:customer)
+  for sent in copy wire.sent {
+    _ = customer_heeds(
+      edit wire,
       Route { local: at("192.168.1.20:5000"), remote: at("192.0.2.1:1") },
       sent.bytes,
     )
   }
 
-  expect before is :connected(_) and call.status(:customer) == before
+  expect before is :connected(_) and wire.status(:customer) == before
 }
 
 test "an old call can't be replayed to a new session with the same secret" {
   old_call = finished_call()
   ticket = each(u64(0), u64.max_value())  // The new customer follows, and then it chooses.
-  var call = Call(Scenario {}, (edit setup) => { setup.ticket = ticket })
+  var wire = Wire.adjusted(Scenario {}, (edit setup) => { setup.ticket = ticket })
   for got in old_call.delivered + old_call.delivered {
-    if got.side is :customer { _ = is_heeded(edit call, got.route, got.bytes) }
+    if got.side is :customer { _ = customer_heeds(edit wire, got.route, got.bytes) }
   }
 
-  expect call.status(:customer) == :checking
+  expect wire.status(:customer) == :checking
 }
 
 test "a pong that comes by another route doesn't keep a dead path alive" {
-  var call = finished_call()
-  pong = copy (call.delivered.first_where(
+  var wire = finished_call()
+  pong = copy (wire.delivered.first_where(
     got => got.side is :customer and kind_of(got.bytes) is :pong
   ) else panic("a pong arrived"))
   elsewhere = at("192.0.2.1:1")
   route = each(Route { ..pong.route, remote: elsewhere }, Route { ..pong.route, local: elsewhere })
-  call.network.weather = Weather { loss: 1.0 }
+  wire.network.weather = Weather { loss: 1.0 }
   for _ in 0..30 {
-    call.run_for(1s)
-    _ = is_heeded(edit call, route, pong.bytes)
+    wire.run_for(1s)
+    _ = customer_heeds(edit wire, route, pong.bytes)
   }
 
-  expect call.status(:customer) == :failed(:path_lost)
+  expect wire.status(:customer) == :failed(:path_lost)
 }
 
 test "nothing else that comes by the chosen route keeps a dead path alive" {
-  var call = finished_call()
-  others =
-    call.delivered.filter(got => { got.side is :customer and kind_of(got.bytes) is not :pong })
+  var wire = finished_call()
+  others = wire.delivered.filter(got => got.side is :customer and kind_of(got.bytes) is not :pong)
 
-  call.network.weather = Weather { loss: 1.0 }
+  wire.network.weather = Weather { loss: 1.0 }
   for _ in 0..30 {
-    call.run_for(1s)
-    for got in others { _ = is_heeded(edit call, got.route, got.bytes) }
+    wire.run_for(1s)
+    for got in others { _ = customer_heeds(edit wire, got.route, got.bytes) }
   }
 
-  expect call.status(:customer) == :failed(:path_lost)
+  expect wire.status(:customer) == :failed(:path_lost)
 }
 
 test "junk after a real header is ignored" (pick: u8, junk: List<u8>) {
-  var call = finished_call()
-  real = copy call.delivered[Int(pick) % call.delivered.size]
-  expect not is_heeded(edit call, real.route, concat([real.bytes[..header_size], junk]))
-  for side in Side.all { expect call.status(side) is :connected(_) }
+  var wire = finished_call()
+  real = copy wire.delivered[Int(pick) % wire.delivered.size]
+  expect not customer_heeds(edit wire, real.route, concat([real.bytes[..header_size], junk]))
+  for side in Side.all { expect wire.status(side) is :connected(_) }
 }
 
 // A call in the middle of a search that will fail. Its secret is always the same.

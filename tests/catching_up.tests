@@ -1,7 +1,7 @@
 // The ends find each other though one fails an attempt that the other never got going.
 
 import ../gateway { Behavior }
-import ../holepunch { Options, Route, Side }
+import ../holepunch { Options, Side }
 import ../network { Delivery, Scenario }
 import ./homes { scattered }
 import ./packets { kind_of, room_of }
@@ -81,18 +81,7 @@ test "two ends that are both stuck don't send each other on" {
   // The server passes on no knock here, but someone on the wire could.
   knocks = wire.sent.filter(sent => kind_of(sent.bytes) is :knock)
   expect Side.all.all(side => knocks.any(sent => sent.side == side))
-  for knock in knocks {
-    side = knock.side.other()
-    route = Route { ..knock.route, local: wire.network.sockets(side)[0] }
-    wire.hand_over(Delivery {
-      at: wire.now(),
-      side,
-      route,
-      bytes: knock.bytes,
-      sent_on: knock.route,
-    })
-  }
-
+  for knock in knocks { wire.pass_on(knock) }
   expect wire.connect(1s).attempt == 1
 }
 

@@ -1,141 +1,96 @@
 // Which pongs keep a path alive.
 
-import ../call { Call, Sent }
-import ../gateway { Behavior }
+import ../call { Sent }
 import ../holepunch { Options, Outbox, Pair, Route, Session, Side }
-import ../network { Delivery, Scenario, Weather }
-import ./homes { scattered }
+import ../network { Delivery, Weather }
 import ./packets { Kind, header_size, kind_of, tag_size }
+import ./wire { Timer, Wire, connected_call }
 
-fn connected_call(is_relayed: Bool, options: Options = Options {}) -> Call {
-  gateway = if is_relayed { scattered } else { Behavior {} }
-  var call = Call(Scenario { technician: gateway, customer: gateway }, (edit setup) => {
-    setup.options = options
-  })
-
-  call.connect()
-  for side in Side.all {
-    expect call.status(side) is :connected(path) and path.is_relayed == is_relayed
-  }
-
-  call
+// A call that has been idle for 61s. A test that calls this runs with and without early ticks.
+fn idle_call(is_relayed: Bool) -> Wire {
+  var wire = connected_call(is_relayed)
+  wire.run_for(61s)
+  wire.timers = [each(Timer.on_time, :eager); 2]
+  wire
 }
 
-// A call that has been idle for 61s, with someone on the wire who can stop packets and hand them
-// over.
-type Tap { call: Call, stopped: List<Delivery> = [], lost_at: [MonotonicTime?; 2] = [none, none] }
-
-fn Tap.new(is_relayed: Bool) -> Tap {
-  var call = connected_call(is_relayed)
-  call.run_for(61s)
-  Tap { call }
-}
-
-fn Tap.now(self) -> MonotonicTime { @call.network.now }
-
-fn Tap.last_received(self, side: Side, kind: Kind) -> Delivery {
-  @call.delivered.last_where(got => got.side == side and kind_of(got.bytes) == kind)
+fn last_received(wire: Wire, side: Side, kind: Kind) -> Delivery {
+  wire.delivered.last_where(got => got.side == side and kind_of(got.bytes) == kind)
     else panic("one arrived")
-}
-
-fn Tap.hand_over(edit self, packet: Delivery) {
-  var outbox = Outbox()
-  _ = @call.sessions[Int(packet.side)].receive(@now(), packet.route, packet.bytes, edit outbox)
-  outbox.drain((route, bytes) => @call.network.send(packet.side, route, bytes))
-}
-
-fn Tap.run_for(edit self, length: Duration, arrives: fn(Delivery) -> Bool) {
-  finish = @now() + length
-  while @now() < finish {
-    wake = min(finish, min(@call.sessions[0].wake_at(), @call.sessions[1].wake_at()))
-    if @call.network.next_delivery(wake) is some(packet) {
-      if arrives(packet) { @hand_over(packet) } else { @stopped.push(packet) }
-    }
-
-    for side in Side.all {
-      var outbox = Outbox()
-      @call.sessions[Int(side)].tick(@now(), edit outbox)
-      outbox.drain((route, bytes) => @call.network.send(side, route, bytes))
-      if @lost_at[Int(side)] is none and @call.status(side) == :failed(:path_lost) {
-        @lost_at[Int(side)] = @now()
-      }
-    }
-  }
 }
 
 // Cuts the network, hands over these packets each second, and returns how long an end took to
 // report it.
-fn time_to_notice(take tap: Tap, side: Side, copies: [Delivery]) -> Duration? {
-  cut_at = tap.now()
+fn time_to_notice(take wire: Wire, side: Side, copies: [Delivery]) -> Duration? {
+  cut_at = wire.now()
   for _ in 0..60 {
-    tap.run_for(1s, _ => false)
-    for packet in copies { tap.hand_over(packet) }
+    wire.run_with(1s, _ => false)
+    for packet in copies { wire.hand_over(packet) }
   }
 
-  (try tap.lost_at[Int(side)]) - cut_at
+  report = wire.last_report(side)
+  if report.status == :failed(:path_lost) { report.at - cut_at } else { none }
 }
 
 test "copies of the last pong don't keep a dead path alive" {
-  tap = Tap(each(false, true))
-  taken = time_to_notice(tap, :technician, [tap.last_received(:technician, :pong)])
+  wire = idle_call(each(false, true))
+  taken = time_to_notice(wire, :technician, [last_received(wire, :technician, :pong)])
   expect taken is some(delay) and delay <= 30s
-  expect taken == time_to_notice(tap, :technician, [])
+  expect taken == time_to_notice(wire, :technician, [])
 }
 
 test "copies of every packet that an end ever received don't keep a dead path alive" {
-  tap = Tap(each(true, false))
-  taken = time_to_notice(tap, :customer, tap.call.delivered.filter(got => got.side is :customer))
+  wire = idle_call(each(true, false))
+  taken = time_to_notice(wire, :customer, wire.delivered.filter(got => got.side is :customer))
   expect taken is not none
-  expect taken == time_to_notice(tap, :customer, [])
+  expect taken == time_to_notice(wire, :customer, [])
 }
 
 test "fresh answers to a copy of an old ping don't keep a one-way path alive" {
-  var tap = Tap(each(false, true))
-  ping = tap.last_received(:customer, :ping)
+  var wire = idle_call(each(false, true))
+  ping = last_received(wire, :customer, :ping)
   for _ in 0..30 {
-    tap.hand_over(ping)
-    tap.run_for(1s, got => got.side is :technician)
+    wire.hand_over(ping)
+    wire.run_with(1s, got => got.side is :technician)
   }
 
-  expect tap.call.status(:technician) == :failed(:path_lost)
+  expect wire.status(:technician) == :failed(:path_lost)
 }
 
 test "of the pongs that were held back, only the first counts" {
-  var tap = Tap(each(false, true))
-  tap.run_for(tap.call.sessions[0].wake_at() - tap.now(), _ => true)
-  tap.run_for(10s, got => not (got.side is :technician and kind_of(got.bytes) is :pong))
-  held = copy tap.stopped
+  var wire = idle_call(each(false, true))
+  wire.run_for(wire.sessions[0].wake_at() - wire.now())
+  wire.run_with(10s, got => not (got.side is :technician and kind_of(got.bytes) is :pong))
+  held = copy wire.stopped
   expect held.size == 40
 
   for second, pong in held[..30] {
-    if second == 20 { expect tap.call.status(:technician) is :connected(_) }
-    tap.hand_over(pong)
-    tap.run_for(1s, _ => false)
+    if second == 20 { expect wire.status(:technician) is :connected(_) }
+    wire.hand_over(pong)
+    wire.run_with(1s, _ => false)
   }
 
-  expect tap.call.status(:technician) == :failed(:path_lost)
+  expect wire.status(:technician) == :failed(:path_lost)
 }
 
 test "a path stays up when its round trip grows" {
   (keepalive, round_trip) = each((15s, 10s), (1s, 2s))
   is_relayed = each(false, true)
-  var call = connected_call(is_relayed, Options { keepalive })
-  call.network.weather = Weather { latency: round_trip / if is_relayed { 4 } else { 2 } }
-  call.run_for(10m)
-  for side in Side.all { expect call.status(side) is :connected(_) }
+  var wire = connected_call(is_relayed, Options { keepalive })
+  wire.network.weather = Weather { latency: round_trip / if is_relayed { 4 } else { 2 } }
+  wire.run_for(10m)
+  for side in Side.all { expect wire.status(side) is :connected(_) }
 }
 
 test "a payload that comes twice is returned twice" {
-  var call = connected_call(each(false, true)), outbox = Outbox()
-  call.send(:technician, "reboot")
-  call.run_for(1s)
-  packet = copy (call.delivered.first_where(got => got.bytes.contains("reboot"))
+  var wire = connected_call(each(false, true))
+  expect wire.send(:technician, "reboot")
+  wire.run_for(1s)
+  packet = copy (wire.delivered.first_where(got => got.bytes.contains("reboot"))
     else panic("the payload arrived"))
   expect packet.bytes.size == "reboot".size + header_size + tag_size
-  for _ in 0..2 {
-    payload = call.sessions[1].receive(call.network.now, packet.route, packet.bytes, edit outbox)
-    expect payload == "reboot".bytes
-  }
+  for _ in 0..2 { wire.hand_over(packet) }
+  expect wire.payloads == List.filled(3, (Side.customer, copy "reboot".bytes))
 }
 
 // The rule for pongs, with no packets in it. A ping is known by its position in `pings`.
@@ -189,17 +144,17 @@ fn Setting.options(self) -> Options {
 // Every ping so far has been answered.
 fn Watched.new(setting: Setting) -> Watched {
   side = setting.side
-  var call = connected_call(setting.is_relayed, setting.options())
-  call.run_for(20.5s)
-  :connected(path) = call.status(side) else panic("an idle path stays up")
+  var wire = connected_call(setting.is_relayed, setting.options())
+  wire.run_for(20.5s)
+  :connected(path) = wire.status(side) else panic("an idle path stays up")
   Watched {
     side,
-    session: call.sessions[Int(side)],
-    peer: call.sessions[Int(side.other())],
+    session: wire.sessions[Int(side)],
+    peer: wire.sessions[Int(side.other())],
     pair: path.pair,
-    now: call.network.now,
-    pings: call.sent.filter(sent => sent.side == side and kind_of(sent.bytes) is :ping),
-    received: call.delivered.filter(got => got.side == side).map(got => (got.route, got.bytes)),
+    now: wire.now(),
+    pings: wire.sent.filter(sent => sent.side == side and kind_of(sent.bytes) is :ping),
+    received: wire.delivered.filter(got => got.side == side).map(got => (got.route, got.bytes)),
   }
 }
 

@@ -1,88 +1,78 @@
 // The two ends' options don't have to match, and a relay that works still has to connect them.
 
-import ../call { Call }
 import ../holepunch { Options, Side }
 import ../network { Scenario, Weather, servers }
 import ./homes { hopeless }
 import ./packets { is_direct_probe }
-import ./wire { persistent }
-
-// A call that has no direct path, in which the technician's options are the first.
-fn hopeless_call(options: [Options; 2], chooser: Side, weather: Weather = Weather {}) -> Call {
-  Call(Scenario { ..hopeless, weather }, (edit setup) => {
-    setup.options = options[Int(setup.side)]
-    setup.ticket = if setup.side == chooser { 1 } else { 0 }
-  })
-}
-
-fn is_relayed(take call: Call) -> Bool {
-  call.connect()
-  Side.all.all(side => call.status(side) is :connected(path) and path.is_relayed)
-}
+import ./wire { Wire, persistent }
 
 test "an end waits at the relay for a peer that probes for longer" {
   weather = Weather { loss: each(0.0, 0.1) }
-  expect is_relayed(hopeless_call([persistent, Options {}], each(Side.all), weather))
+  var wire = Wire(Scenario { ..hopeless, weather }, [persistent, Options {}], each(Side.all))
+  wire.expect_relayed()
 }
 
 test "an end waits at the relay for a peer that's slow in any other way" {
   slow = each(Options { reply_timeout: 1m }, Options { pace: 28s }, Options { retry: 28s })
-  expect is_relayed(hopeless_call([slow, each(slow, Options {})], each(Side.all)))
+  var wire = Wire(hopeless, [slow, each(slow, Options {})], each(Side.all))
+  wire.expect_relayed()
 }
 
 test "an end with only one relay probe is still there for a late peer" {
   late = Options { rounds: 255, direct_timeout: 1m }
-  expect is_relayed(hopeless_call([late, Options { probe_budget: each(1, 2, 8) }], each(Side.all)))
+  var wire = Wire(hopeless, [late, Options { probe_budget: each(1, 2, 8) }], each(Side.all))
+  wire.expect_relayed()
 }
 
 test "an end with few probes doesn't let its gateway close and lose its seat at the relay" {
   late = Options { probe_budget: 1, retry: 20s, reply_timeout: 90s, keepalive: 29s }
   sparing = Options { probe_budget: 20, rounds: 255, keepalive: 29s }
-  expect is_relayed(hopeless_call([late, sparing], each(Side.all)))
+  var wire = Wire(hopeless, [late, sparing], each(Side.all))
+  wire.expect_relayed()
 }
 
 test "a peer that's limited only by its rounds doesn't hold up the relay" {
   unlimited = Options { direct_timeout: 100_000h, probe_budget: u32.max_value() }
-  var call = hopeless_call([unlimited, Options {}], :customer)
-  call.run_for(500ms)
-  call.network.weather = Weather { loss: 1.0 }
-  call.run_for(5s)
-  call.network.weather = Weather {}
-  call.run_for(15s)
-  expect call.status(each(Side.all)) is :connected(_)
+  var wire = Wire(hopeless, [unlimited, Options {}], :customer)
+  wire.run_for(500ms)
+  wire.network.weather = Weather { loss: 1.0 }
+  wire.run_for(5s)
+  wire.network.weather = Weather {}
+  wire.run_for(15s)
+  expect wire.status(each(Side.all)) is :connected(_)
 }
 
 test "a peer that might have searched for a day, but took a minute, is met after a minute" {
   tireless = Options { rounds: 255, direct_timeout: 100_000h, probe_budget: u32.max_value() }
-  var call = hopeless_call([tireless, Options {}], each(Side.all))
-  call.run_for(70s)
-  expect call.status(each(Side.all)) is :connected(_)
+  var wire = Wire(hopeless, [tireless, Options {}], each(Side.all))
+  wire.run_for(70s)
+  expect wire.status(each(Side.all)) is :connected(_)
 }
 
 test "with the relay down, each end fails peer_timeout after the longer search" {
-  var call = hopeless_call([persistent, Options { peer_timeout: 5s }], each(Side.all))
-  _ = call.network.running.swap_remove(servers.relay else panic("there's a relay"))
-  call.run_for(36.5s)
-  expect call.status(:customer) == :checking
-  call.run_for(1s)
-  expect call.status(:customer) == :failed(:no_path)
-  call.run_for(9s)
-  expect call.status(:technician) == :checking
-  call.run_for(1s)
-  expect call.status(:technician) == :failed(:no_path)
+  var wire = Wire(hopeless, [persistent, Options { peer_timeout: 5s }], each(Side.all))
+  _ = wire.network.running.swap_remove(servers.relay else panic("there's a relay"))
+  wire.run_for(36.5s)
+  expect wire.status(:customer) == :checking
+  wire.run_for(1s)
+  expect wire.status(:customer) == :failed(:no_path)
+  wire.run_for(9s)
+  expect wire.status(:technician) == :checking
+  wire.run_for(1s)
+  expect wire.status(:technician) == :failed(:no_path)
 }
 
 test "an end that waits long for a silent mirror still gets its offer through" {
-  var call = hopeless_call([Options { reply_timeout: 1m }, Options {}], each(Side.all))
-  _ = call.network.running.swap_remove(servers.mirrors[0])
-  expect is_relayed(call)
+  var wire = Wire(hopeless, [Options { reply_timeout: 1m }, Options {}], each(Side.all))
+  _ = wire.network.running.swap_remove(servers.mirrors[0])
+  wire.expect_relayed()
 }
 
 test "an offer that comes within meeting_timeout counts, though a mirror is still awaited" {
   waiting = Options { meeting_timeout: 4s, reply_timeout: 5s }
-  var call = hopeless_call([waiting, Options {}], each(Side.all))
-  _ = call.network.running.swap_remove(servers.mirrors[0])
-  expect is_relayed(call)
+  var wire = Wire(hopeless, [waiting, Options {}], each(Side.all))
+  _ = wire.network.running.swap_remove(servers.mirrors[0])
+  wire.expect_relayed()
 }
 
 type Level = low | usual | high
@@ -116,12 +106,13 @@ fn Levels.options(self) -> Options {
 }
 
 test "any two sets of options meet at the relay" (first: Levels, second: Levels, chooser: Side) {
-  expect is_relayed(hopeless_call([first.options(), second.options()], chooser))
+  var wire = Wire(hopeless, [first.options(), second.options()], chooser)
+  wire.expect_relayed()
 }
 
 // When an end had waited out its last packet to anyone but the relay, by the recorded traffic.
-fn search_ended(call: Call, side: Side, options: Options) -> MonotonicTime {
-  last = call.sent.last_where(sent => sent.side == side and sent.route.remote != servers.relay)
+fn search_ended(wire: Wire, side: Side, options: Options) -> MonotonicTime {
+  last = wire.sent.last_where(sent => sent.side == side and sent.route.remote != servers.relay)
     else panic("each end greets its peer")
   last.at + max(options.pace, options.retry) + options.reply_timeout
 }
@@ -131,12 +122,11 @@ test "they meet there within a second of when both have really stopped searching
   second: Levels,
   chooser: Side,
 ) {
-  var call = hopeless_call([first.options(), second.options()], chooser)
-  call.connect()
-  technician = search_ended(call, :technician, first.options())
-  customer = search_ended(call, :customer, second.options())
-  expect call.network.now - max(technician, customer) <= 1s
-  expect is_relayed(call)
+  var wire = Wire(hopeless, [first.options(), second.options()], chooser)
+  wire.expect_relayed()
+  technician = search_ended(wire, :technician, first.options())
+  customer = search_ended(wire, :customer, second.options())
+  expect wire.now() - max(technician, customer) <= 1s
 }
 
 test "they meet there whichever mirrors are down" (
@@ -145,12 +135,12 @@ test "they meet there whichever mirrors are down" (
   chooser: Side,
   is_down: [Bool; 3],
 ) {
-  var call = hopeless_call([first.options(), second.options()], chooser)
+  var wire = Wire(hopeless, [first.options(), second.options()], chooser)
   for i, mirror in servers.mirrors {
-    if is_down[i] { _ = call.network.running.swap_remove(mirror) }
+    if is_down[i] { _ = wire.network.running.swap_remove(mirror) }
   }
 
-  expect is_relayed(call)
+  wire.expect_relayed()
 }
 
 // Until then, both gateways are still open to the meeting server.
@@ -163,21 +153,20 @@ test "a request for the relay waits only for the pace, and for replies to the pr
   asked_ms: EarlyMs,
 ) {
   options = [levels[0].options(), levels[1].options()]
-  var call = hopeless_call(options, chooser)
-  call.run_for(1ms * asked_ms)
-  asked_at = call.network.now
-  call.sessions[Int(asker)].ask_for_relay()
-  call.connect()
+  var wire = Wire(hopeless, options, chooser)
+  wire.run_for(1ms * asked_ms)
+  asked_at = wire.now()
+  wire.ask_for_relay(asker)
+  wire.expect_relayed()
 
   var ready_at = asked_at
-  for probe in call.sent.filter(is_direct_probe) {
+  for probe in wire.sent.filter(is_direct_probe) {
     expect probe.at <= asked_at + 40ms  // Word takes two hops.
     own = options[Int(probe.side)]
     ready_at = max(ready_at, probe.at + max(own.pace, own.reply_timeout))
   }
 
-  expect call.network.now - ready_at <= 1s
-  expect is_relayed(call)
+  expect wire.now() - ready_at <= 1s
 }
 
 test "they meet at the relay though word of a request never arrives" (
@@ -186,10 +175,10 @@ test "they meet at the relay though word of a request never arrives" (
   asker: Side,
   asked_ms: u16,
 ) {
-  var call = hopeless_call([levels[0].options(), levels[1].options()], chooser)
-  call.run_for(200ms)
-  _ = call.network.running.swap_remove(servers.meeting)
-  call.run_for(1ms * asked_ms)
-  call.sessions[Int(asker)].ask_for_relay()
-  expect is_relayed(call)
+  var wire = Wire(hopeless, [levels[0].options(), levels[1].options()], chooser)
+  wire.run_for(200ms)
+  _ = wire.network.running.swap_remove(servers.meeting)
+  wire.run_for(1ms * asked_ms)
+  wire.ask_for_relay(asker)
+  wire.expect_relayed()
 }

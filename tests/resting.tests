@@ -2,8 +2,8 @@
 // showing the mirrors the ports that it gave them before.
 
 import ../gateway { Behavior }
-import ../holepunch { Options, Route, Side }
-import ../network { Delivery, Scenario, Weather, servers }
+import ../holepunch { Options, Side }
+import ../network { Scenario, Weather, servers }
 import ./homes { PredictableHome, scattered, sequential }
 import ./packets { is_from_server, room_of }
 import ./trouble { Fault, first_wanted, suffer }
@@ -78,16 +78,8 @@ test "a greeting doesn't end a rest" {
     Wire(Scenario { technician: sequential }, [hour; 2], chooser: each(Side.all), has_relay: false)
   wire.run_with(1m, is_from_server)
   hello = copy (wire.sent.last() else panic("the customer is waiting"))
-  route = Route { ..hello.route, local: wire.network.sockets(:technician)[0] }
   already_sent = wire.sent.size
-  wire.hand_over(Delivery {
-    at: wire.now(),
-    side: :technician,
-    route,
-    bytes: hello.bytes,
-    sent_on: hello.route,
-  })
-
+  wire.pass_on(hello)
   wire.run_for(20s)
   expect wire.sent[already_sent..].all(sent => sent.side is :customer)
   expect wire.connect(5s).attempt == 3

@@ -4,6 +4,7 @@ import addr { Endpoint }
 import ../call { Call, Sent }
 import ../holepunch { Interval, Options, Outbox, Path, Route, Session, Setup, Side, Status }
 import ../network { Delivery, Network, Scenario, Weather }
+import ./homes { hopeless }
 import ./packets { Kind, kind_of }
 
 pub const reconnects = Options { reconnect_timeout: 5m }
@@ -18,8 +19,9 @@ pub type Fate = lost_at_home | lost_outside | held_until(MonotonicTime)
 // What happens to the next packet that `side` sends to `to`, or the next of that kind.
 pub data Mishap { side: Side, to: Endpoint, fate: Fate, kind: Kind? = none }
 
-// When an end's ticks come. `in_steps` puts each off to the next multiple of its step.
-pub type Timer = on_time | in_steps(Interval) | late_by(Interval)
+// When an end's ticks come. `in_steps` puts each off to the next multiple of its step. `eager` is
+// on time, and adds a tick after every step of the call.
+pub type Timer = on_time | in_steps(Interval) | late_by(Interval) | eager
 
 pub data Wire {
   network: Network,
@@ -34,6 +36,8 @@ pub data Wire {
   reports: [List<Report>; 2] = [[], []],
   sent: List<Sent> = [],
   delivered: List<Delivery> = [],
+  // The packets that `arrives` turned away.
+  stopped: List<Delivery> = [],
   payloads: List<(Side, List<u8>)> = [],
 }
 
@@ -58,6 +62,17 @@ pub fn Wire.new(
 pub fn Wire.adjusted(scenario: Scenario, adjust: fn(edit Setup)) -> Wire {
   call = Call(scenario, adjust)
   Wire { network: call.network, sessions: call.sessions }
+}
+
+// A call that has just connected, by a path of this kind.
+pub fn connected_call(
+  is_relayed: Bool,
+  options: Options = Options {},
+  chooser: Side? = none,
+) -> Wire {
+  var wire = Wire(if is_relayed { hopeless } else { Scenario {} }, [options; 2], chooser)
+  expect wire.connect(1m).is_relayed == is_relayed
+  wire
 }
 
 pub fn Wire.status(self, side: Side) -> Status { @sessions[Int(side)].status() }
@@ -102,27 +117,35 @@ pub fn Wire.step(edit self, limit: MonotonicTime, arrives: fn(Delivery) -> Bool)
     if not @is_asleep[Int(side)] { wake = min(wake, @next_tick(side)) }
   }
 
-  if @network.next_delivery(wake) is some(packet) {
-    if @is_asleep[Int(packet.side)] or not arrives(packet) { return }
-    @hand_over(packet)
-    @delivered.push(packet)
-    return
+  delivery = @network.next_delivery(wake)
+  if delivery is some(packet) and not @is_asleep[Int(packet.side)] {
+    if arrives(packet) {
+      @hand_over(packet)
+      @delivered.push(packet)
+    } else {
+      @stopped.push(packet)
+    }
   }
 
   for side in Side.all {
-    if @is_asleep[Int(side)] or @next_tick(side) > @now() { continue }
-    var outbox = Outbox()
-    @sessions[Int(side)].tick(@now(), edit outbox)
-    expect @sessions[Int(side)].wake_at() > @now()
-    @flush(side, outbox)
+    if @is_asleep[Int(side)] { continue }
+    is_due = delivery is none and @next_tick(side) <= @now()
+    if is_due or @timers[Int(side)] is :eager { @tick(side) }
   }
+}
+
+pub fn Wire.tick(edit self, side: Side) {
+  var outbox = Outbox()
+  @sessions[Int(side)].tick(@now(), edit outbox)
+  expect @sessions[Int(side)].wake_at() > @now()
+  @flush(side, outbox)
 }
 
 fn Wire.next_tick(self, side: Side) -> MonotonicTime {
   asked = @sessions[Int(side)].wake_at()
   start = MonotonicTime.distant_past()
   match @timers[Int(side)] {
-    :on_time => asked
+    :on_time | :eager => asked
     :in_steps(step) => start + (asked - start).round_up(step)
     :late_by(delay) => asked + delay
   }
@@ -137,6 +160,20 @@ pub fn Wire.hand_over(edit self, packet: Delivery) {
   }
 
   @flush(packet.side, outbox)
+}
+
+// Hands a packet over, and returns whether it drew an answer or yielded a payload.
+pub fn Wire.is_heeded(edit self, packet: Delivery) -> Bool {
+  before = (@sent.size, @payloads.size)
+  @hand_over(packet)
+  (@sent.size, @payloads.size) != before
+}
+
+// Hands one end's packet straight to the other, as if a server had passed it on.
+pub fn Wire.pass_on(edit self, sent: Sent) {
+  side = sent.side.other()
+  route = Route { ..sent.route, local: @network.sockets(side)[0] }
+  @hand_over(Delivery { at: @now(), side, route, bytes: sent.bytes, sent_on: sent.route })
 }
 
 // Returns false if sending was refused.
