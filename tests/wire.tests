@@ -50,12 +50,14 @@ pub fn Wire.new(
 ) -> Wire {
   Wire.adjusted(scenario, (edit setup) => {
     setup.options = options[Int(setup.side)]
-    if chooser is some(side) {
-      setup.ticket = if setup.side == side { 1 } else { 0 }
-    }
+    if chooser is some(side) { setup.ticket = ticket_of(setup.side, side) }
 
     if not has_relay { setup.servers.relay = none }
   })
+}
+
+pub fn ticket_of(side: Side, chooser: Side) -> u64 {
+  if side == chooser { 1 } else { 0 }
 }
 
 // Starts both ends as a Call would. `adjust` may change each one's Setup first.
