@@ -14,7 +14,7 @@ import ./core/agreement { Agreement }
 import ./core/conduct { Reaction, behaves, goodbyes, has_answered, only_meets }
 import ./core/heartbeat { Heartbeat, after_pong }
 import ./core/link {
-  Link, call_key, is_goodbye_on_path, is_patient, is_sparing, keeps_beat, pong_on_path,
+  Link, call_key, is_goodbye_on_path, allows_for_replies, is_sparing, keeps_beat, pong_on_path,
   react_to_payload, react_to_signal,
 }
 import ./core/offer { settle_role }
@@ -187,7 +187,9 @@ pub fn Session.wake_at(self) -> MonotonicTime {
 // same attempt and has stopped probing too.
 fn Session.seeks_path(self) -> Bool { @failure is none and @link?.agreement.is_committed != true }
 
-// Does whatever is due. It's safe to call this early or late.
+// Does whatever is due, so an early call does no harm. A late one never sends a burst, but can cost
+// the direct path. It can cost the call if it's nearly as late as either end's `peer_timeout`, or
+// late enough to let the gateway close.
 pub fn Session.tick(edit self, now: MonotonicTime, edit outbox: Outbox) {
   claim never panics
   claim keeps_limits(old self, self, now, old outbox, outbox)
@@ -278,7 +280,8 @@ fn Session.meet(edit self, now: MonotonicTime, edit outbox: Outbox) {
 }
 
 // Takes a packet that came from `arrival.remote` to the socket `arrival.local`, and returns its
-// payload if it has one. A packet that isn't for this session's current attempt is ignored.
+// payload if it has one. A packet from any other attempt than the current one is ignored, except
+// the peer's greeting from the next, which can move on an end that has been left behind.
 pub fn Session.receive(
   edit self,
   now: MonotonicTime,
@@ -454,7 +457,7 @@ internal spec fn keeps_limits(
   }
 
   is_paced(pacer_of(before), pacer_of(after), now, probe_count(to) - probe_count(from))
-    and is_patient(before.link, after.link, now, from, to)
+    and allows_for_replies(before.link, after.link, now, from, to)
     and is_sparing(before.link, after.link, now, hold_count(to) - hold_count(from))
 }
 

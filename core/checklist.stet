@@ -178,8 +178,9 @@ fn Checklist.relay_pause(self, now: MonotonicTime) -> Duration {
   max(min(spread, @options.keepalive), max(@options.pace, @options.retry))
 }
 
-// Whether this is a direct route, and its first turn has come.
-pub fn Checklist.has_reached(self, route: Route) -> Bool {
+// Whether this is one of the first n direct routes, where n probes have been sent. Probes of the
+// relay count too, so after a search that was cut short, the route may never have been probed.
+pub fn Checklist.is_within_probe_count(self, route: Route) -> Bool {
   @direct.first_items(@pacer.sent).has(route)
 }
 

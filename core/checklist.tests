@@ -131,9 +131,16 @@ test "skipping doesn't hurry an end that's already at the relay" {
   expect list.wake_at() == before.wake_at() and list.give_up_at() == before.give_up_at()
 }
 
-test "a skipped route's turn never comes" {
+test "a skipped route never comes within the count of probes" {
   var list = after_probes(Options {}, 1)
   list.skip_direct()
   _ = list.run()
-  expect list.has_reached(route(1)) and not list.has_reached(route(2))
+  expect list.is_within_probe_count(route(1)) and not list.is_within_probe_count(route(2))
+}
+
+test "probes of the relay bring a route that was never probed within the count" {
+  var list = after_probes(Options { pace: 1s, direct_timeout: 1s }, 1)
+  expect not list.is_within_probe_count(route(2))
+  expect list.next_probe(list.wake_at()) == route(relay_port)
+  expect list.is_within_probe_count(route(2))
 }

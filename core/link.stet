@@ -142,7 +142,7 @@ pub fn Link.tick(edit self, now: MonotonicTime, skips_to_relay: Bool, edit outbo
     now,
     probe_count(outbox) - probe_count(old outbox),
   )
-  claim is_patient(old self, self, now, old outbox, outbox)
+  claim allows_for_replies(old self, self, now, old outbox, outbox)
   claim behaves(Reaction { agreement: old @agreement }, @agreement, old outbox, outbox)
   claim if skips_to_relay { adds_no_direct_probe(old outbox, outbox, @agreement.relay) }
   claim if now < (old self).deadline() {
@@ -172,7 +172,7 @@ pub fn Link.tick(edit self, now: MonotonicTime, skips_to_relay: Bool, edit outbo
 fn Link.search(edit self, now: MonotonicTime, skips_to_relay: Bool, edit outbox: Outbox) {
   proved require @agreement.is_searching()
   claim if skips_to_relay { adds_no_direct_probe(old outbox, outbox, @agreement.relay) }
-  claim is_patient(old self, self, now, old outbox, outbox)
+  claim allows_for_replies(old self, self, now, old outbox, outbox)
   claim if now < @checklist.deadline {
     is_sparing(old self, self, now, hold_count(outbox) - hold_count(old outbox))
   }
@@ -227,13 +227,14 @@ pub fn Link.receive_signal(
 
 // A gateway that checks only the address also lets in the probes of a sweep that missed. If it's
 // sequential, a reply to one would leave from a new port. That would verify nothing, and would move
-// this end's ports away as fast as the peer's sweep gains on them.
+// this end's ports away as fast as the peer's sweep gains on them. So a probe is stray if it's
+// further along this end's routes than the number of probes that this end has sent.
 fn Link.is_stray_probe(self, signal: Signal, arrival: Route) -> Bool {
   signal is :probe(_)
     and @mutual_sweep is some(sweep)
     and arrival.local == sweep.local
     and arrival.remote.address == sweep.remote.address
-    and not @checklist.has_reached(arrival)
+    and not @checklist.is_within_probe_count(arrival)
 }
 
 // Returns false if this end hasn't committed to a path.
@@ -305,7 +306,7 @@ pub spec fn react_to_payload(link: Link, arrival: Route, header: Header, bytes: 
 
 // Whether a call noted the time of any direct probe that it wrote, and gave up on them no sooner
 // than `reply_timeout` after `direct_end`. proved.stet shows that no probe is then given less time.
-pub spec fn is_patient(
+pub spec fn allows_for_replies(
   before: Link?,
   after: Link?,
   now: MonotonicTime,
