@@ -1,13 +1,13 @@
 import ../gateway { Behavior, Gateway, Mapping }
 import ./prediction { Public, Sighting, measure }
 import ./samples { at, time }
+import ./timing { Waits }
 
 fn offer_of(sockets: [Str], public: Public?) -> Offer {
   Offer {
     ticket: 0,
     keepalive_ms: 1,
-    search_time: 1s,
-    patience: 1s,
+    waits: Waits { search_time: 1s, patience: 1s },
     peer_timeout: 1s,
     sockets: sockets.map(socket => at(socket)),
     public,
@@ -61,8 +61,7 @@ fn Home.new(number: u8, mapping: Mapping, drift: Int) -> Home {
   offer = Offer {
     ticket: 0,
     keepalive_ms: 1,
-    search_time: 1s,
-    patience: 1s,
+    waits: Waits { search_time: 1s, patience: 1s },
     peer_timeout: 1s,
     sockets: [socket],
     public: measure(seen),

@@ -3,6 +3,7 @@
 import ./options { Options }
 import ./pacer { Pacer }
 import ./routes { Route }
+import ./timing { Timing, Waits }
 
 // One probe in this many is kept for the relay.
 const relay_share = 8
@@ -43,7 +44,8 @@ pub spec fn is_no_later(first: MonotonicTime?, second: MonotonicTime?) -> Bool {
   second is some(limit) and at <= limit
 }
 
-// The least time from a probe or a hold to the next hold.
+// The least time from a probe or a hold to the next hold. It doesn't call `round_pause`, since it
+// checks the code that does.
 pub spec fn hold_gap(options: Options) -> Duration {
   max(options.keepalive, max(options.pace, options.retry))
 }
@@ -60,8 +62,7 @@ pub spec fn first_hold_waits(list: Checklist) -> Bool {
 pub fn Checklist.new(
   now: MonotonicTime,
   options: Options,
-  peer_search_time: Duration,
-  peer_patience: Duration,
+  peer: Waits,
   take direct: List<Route>,
   relay: Route?,
   last_probe: MonotonicTime? = none,
@@ -73,30 +74,22 @@ pub fn Checklist.new(
 
   // However late its ticks, an end is due to give up on direct routes while its peer still waits.
   claim if relay is not none {
-    result.give_up_at() <= now + max(options.search_time(), peer_patience)
+    result.give_up_at() <= now + max(options.search_time(), peer.patience)
   }
 
   budget = Int(options.probe_budget)
   reserved = if relay is none { 0 } else { budget.ceil_div(relay_share) }
   direct_limit = Int(min(i128(direct.size) * i128(options.rounds), i128(budget - reserved)))
-
-  // Late ticks drag the direct probes out, so they stop in time for whichever end waits less.
-  own_wait = max(options.patience(), peer_search_time)
-  probing_limit = if relay is none {
-    options.direct_timeout
-  } else {
-    options.probing_limit(min(own_wait, peer_patience))
-  }
-
+  schedule = Timing(options).schedule(now, peer, has_relay: relay is not none)
   Checklist {
     options,
     direct,
     relay,
     pacer: Pacer.new(options.probe_budget, options.pace, last_probe),
     direct_limit,
-    direct_end: if direct_limit == 0 { now } else { now + probing_limit },
+    direct_end: if direct_limit == 0 { now } else { schedule.direct_end },
     next_at: if last_probe is some(last) { max(now, last + options.pace) } else { now },
-    deadline: now + own_wait + options.peer_timeout,
+    deadline: schedule.deadline,
   }
 }
 
@@ -134,7 +127,7 @@ fn Checklist.probe_direct(edit self, now: MonotonicTime) -> Route? {
   @last_direct = now
   if @pacer.sent == @direct_limit { @direct_end = now }
   ends_round = position == @direct.size - 1
-  @next_at = now + if ends_round { max(@options.pace, @options.retry) } else { @options.pace }
+  @next_at = now + if ends_round { @options.round_pause() } else { @options.pace }
   @direct[position]
 }
 
@@ -175,7 +168,7 @@ pub spec fn is_hold_due(before: Checklist?, after: Checklist, now: MonotonicTime
 // never so thinly that the gateway closes in between.
 fn Checklist.relay_pause(self, now: MonotonicTime) -> Duration {
   spread = (@deadline - now) / (Int(@pacer.budget) - Int(@pacer.sent) + 1)
-  max(min(spread, @options.keepalive), max(@options.pace, @options.retry))
+  max(min(spread, @options.keepalive), @options.round_pause())
 }
 
 // Whether this is one of the first n direct routes, where n probes have been sent. Probes of the

@@ -11,8 +11,7 @@ fn checklist(options: Options, count: Size, has_relay: Bool) -> Checklist {
   Checklist.new(
     time(0s),
     options,
-    options.search_time(),
-    options.patience(),
+    Timing(options).waits,
     List.filled_by(count, i => route(i + 1)),
     relay,
   )
@@ -93,10 +92,10 @@ test "a small budget doesn't shorten the time that a late caller has" {
 test "a late caller's direct probes stop when the peer's patience requires, and no sooner" {
   // On time, its 40 probes would be over within 10s.
   options = Options { probe_budget: 40, direct_timeout: 1m }
-  (peer_patience, has_relay, give_up_at) =
+  (patience, has_relay, give_up_at) =
     each((2s, true, 11.5s), (30s, true, 30s), (1h, true, 61.5s), (2s, false, 61.5s))
   relay = if has_relay { some(route(relay_port)) } else { none }
-  list = Checklist(time(0s), options, 2s, peer_patience, [route(1)], relay)
+  list = Checklist(time(0s), options, Waits { search_time: 2s, patience }, [route(1)], relay)
   expect list.give_up_at() == time(give_up_at) and list.deadline == time(76.5s)
 }
 

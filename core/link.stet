@@ -99,9 +99,7 @@ pub fn Link.new(
     agreement: Agreement(role, setup.servers.relay),
     keepalive: 1ms * min(mine.keepalive_ms, theirs.keepalive_ms),
     heartbeat: Heartbeat(now),
-    checklist: Checklist(
-      now, setup.options, theirs.search_time, theirs.patience, direct, relay, last_probe,
-    ),
+    checklist: Checklist(now, setup.options, theirs.waits, direct, relay, last_probe),
     mutual_sweep: mutual_sweep(mine, theirs, primary),
     next_repeat: now,
   }

@@ -17,6 +17,7 @@ import addr { Endpoint }
 import ./packet { endpoint_bytes, endpoint_size, read_endpoint }
 import ./prediction { Public }
 import ./routes { Side }
+import ./timing { Waits }
 
 // With this many, an offer's packet is still under the 508 bytes that any IPv4 host accepts.
 pub const max_sockets = 16
@@ -33,8 +34,7 @@ pub type KeepaliveMs = u32 where it >= 1
 pub data Offer {
   ticket: u64,
   keepalive_ms: KeepaliveMs,
-  search_time: Duration,
-  patience: Duration,
+  waits: Waits,
   peer_timeout: Duration,
   sockets: Sockets,
   public: Public?,
@@ -60,8 +60,8 @@ pub fn offer_bytes(offer: Offer) -> List<u8> {
   var out = List<u8>()
   out.put_be64(offer.ticket)
   out.put_be32(offer.keepalive_ms)
-  out.put_be64(u64.wrap(offer.search_time.micros()))
-  out.put_be64(u64.wrap(offer.patience.micros()))
+  out.put_be64(u64.wrap(offer.waits.search_time.micros()))
+  out.put_be64(u64.wrap(offer.waits.patience.micros()))
   out.put_be64(u64.wrap(offer.peer_timeout.micros()))
   if offer.public is some(public) {
     out.extend([1, u8.wrap(public.stride)])
@@ -95,8 +95,10 @@ pub fn read_offer(bytes: [u8]) -> Offer? {
   Offer {
     ticket: bytes.load_be64(0),
     keepalive_ms: try KeepaliveMs.of(bytes.load_be32(8)),
-    search_time: 1us * Int.wrap(bytes.load_be64(12)),
-    patience: 1us * Int.wrap(bytes.load_be64(20)),
+    waits: Waits {
+      search_time: 1us * Int.wrap(bytes.load_be64(12)),
+      patience: 1us * Int.wrap(bytes.load_be64(20)),
+    },
     peer_timeout: 1us * Int.wrap(bytes.load_be64(28)),
     sockets,
     public,

@@ -7,8 +7,7 @@ test "an offer with no sockets, too many, part of one or no keepalive is refused
   var bytes = offer_bytes(Offer {
     ticket: 7,
     keepalive_ms: 1,
-    search_time: 1s,
-    patience: 1s,
+    waits: Waits { search_time: 1s, patience: 1s },
     peer_timeout: 1s,
     sockets,
     public: none,

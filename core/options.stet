@@ -1,11 +1,11 @@
 // The settings of one end.
 
 import addr { Endpoint }
-import ./candidates { max_routes }
 import ./offer { Sockets }
 import ./packet { Key }
 import ./prediction { mirror_count }
 import ./routes { Side }
+import ./timing { Timing }
 
 // Both ends have to name the same meeting server and relay. All five endpoints should differ, since
 // a sequential gateway only shows its stride when it's sent to a new one.
@@ -46,27 +46,19 @@ pub data Options {
   reconnect_timeout: Interval? = none,
 }
 
+// The pause after a round of probes, which also has to keep the pace. Each probe of the relay is a
+// round of its own.
+internal fn Options.round_pause(self) -> Duration { max(@pace, @retry) }
+
 // The longest that an end may take, from the swap, to give up on direct routes and probe the relay.
-pub fn Options.search_time(self) -> Duration { @probing_time() + @time_to_relay() }
+// This and the next two are for callers. timing.stet works them out, and shows how they're used.
+pub fn Options.search_time(self) -> Duration { Timing(self).waits.search_time }
 
 // How long an end waits from the swap, however quick its peer, before `peer_timeout` begins.
-pub fn Options.patience(self) -> Duration { max(@search_time(), @direct_timeout + @reply_timeout) }
+pub fn Options.patience(self) -> Duration { Timing(self).waits.patience }
 
-// How long direct probes may go on, if the end is to reach the relay within `wait`. Both ends also
-// wait for its `search_time`, so probes that are on time are never cut short.
-pub fn Options.probing_limit(self, wait: Duration) -> Duration {
-  min(@direct_timeout, max(@probing_time(), wait - @time_to_relay()))
-}
-
-// The longest that direct probes may take if they're on time. A small budget or few rounds can end
-// them long before `direct_timeout` does.
-fn Options.probing_time(self) -> Duration {
-  most_probes = min(Int(@probe_budget), Int(@rounds) * max_routes)
-  min(@direct_timeout, max(@pace, @retry) * most_probes)
-}
-
-// The longest that it may take, from the last direct probe, to give up and probe the relay.
-fn Options.time_to_relay(self) -> Duration { max(@reply_timeout, max(@pace, @retry)) }
+// How long direct probes may go on, if the end is to reach the relay within `wait`.
+pub fn Options.probing_limit(self, wait: Duration) -> Duration { Timing(self).probing_limit(wait) }
 
 pub data Setup {
   side: Side,

@@ -29,6 +29,7 @@ import ./outbox { Outbox, adds_no_upkeep, probes }
 import ./packet { Header, endpoint_size, header_size, is_sealed_by, room_of }
 import ./prediction { Sighting, measure, mirror_count }
 import ./routes { Route }
+import ./timing { Timing }
 
 // With a second copy right behind it, one lost request can't change the order of the ports. A
 // repeat after `retry` may come too late, or be answered too soon to show that it was one.
@@ -185,7 +186,7 @@ pub fn Rendezvous.tick(edit self, now: MonotonicTime, edit outbox: Outbox) {
     mine = @make_offer()
     @stage = :offering(mine)
     if mine.is_sequential() { @is_sequential = true }
-    @stuck_at = now + @setup.options.search_time()
+    @stuck_at = now + mine.waits.search_time
     @send_offer(edit outbox)
   }
 
@@ -300,8 +301,7 @@ fn Rendezvous.make_offer(self) -> Offer {
   Offer {
     ticket: @setup.ticket,
     keepalive_ms: u32(@setup.options.keepalive.ms()),
-    search_time: @setup.options.search_time(),
-    patience: @setup.options.patience(),
+    waits: Timing(@setup.options).waits,
     peer_timeout: @setup.options.peer_timeout,
     sockets: @setup.sockets,
     public: measure(@seen),
