@@ -9,22 +9,18 @@ pub module
 
 must only panic explicitly
 
+// The spec functions that the claims below call.
+part laws/session
+
 import addr { Endpoint }
-import ./core/agreement { Agreement }
 import ./core/conduct { Reaction, behaves, goodbyes, has_answered, only_meets }
-import ./core/heartbeat { Heartbeat, after_pong }
-import ./core/link {
-  Link, call_key, is_goodbye_on_path, allows_for_replies, is_sparing, keeps_beat, pong_on_path,
-  react_to_payload, react_to_signal,
-}
+import ./core/heartbeat { after_pong }
+import ./core/link { Link, call_key, keeps_beat }
 import ./core/offer { settle_role }
 import ./core/options
-import ./core/outbox {
-  Written, adds_no_direct_probe, adds_no_upkeep, hold_count, probe_count, probes, written,
-}
-import ./core/pacer { Pacer, is_paced }
+import ./core/outbox { Written, adds_no_upkeep, probes, written }
 import ./core/packet
-import ./core/rendezvous { Rendezvous, is_request }
+import ./core/rendezvous { Rendezvous }
 import ./core/routes { is_same_family }
 
 pub type Side = routes.Side
@@ -129,25 +125,12 @@ pub type Session {
   }
   claim every method { @rendezvous.setup == old @rendezvous.setup }
 
-// Until there's a link, none of the budget has been spent.
-internal spec fn pacer_of(session: Session) -> Pacer {
-  options = session.rendezvous.setup.options
-  session.link?.checklist.pacer
-    else Pacer.new(options.probe_budget, options.pace, session.last_probe)
-}
-
 pub fn Session.new(now: MonotonicTime, take setup: Setup) -> Session fails ServersUnreachable {
   claim never panics
 
   primary = setup.sockets.first_where(socket => can_reach(socket, setup.servers))
     else fail ServersUnreachable {}
   Session { rendezvous: Rendezvous(now, setup, primary) }
-}
-
-fn can_reach(socket: Endpoint, servers: Servers) -> Bool {
-  is_same_family(socket, servers.meeting)
-    and servers.mirrors.all(mirror => is_same_family(socket, mirror))
-    and is_same_family(socket, servers.relay else socket)
 }
 
 pub fn Session.status(self) -> Status {
@@ -182,10 +165,6 @@ pub fn Session.wake_at(self) -> MonotonicTime {
   wake = if @link is some(link) { link.wake_at() } else { @rendezvous.wake_at() }
   if @seeks_path() { min(wake, @rendezvous.follow_up_at()) } else { wake }
 }
-
-// The meeting server is used only while this holds. Once this end is connected, the peer is in the
-// same attempt and has stopped probing too.
-fn Session.seeks_path(self) -> Bool { @failure is none and @link?.agreement.is_committed != true }
 
 // Does whatever is due, so an early call does no harm. A late one never sends a burst, but can cost
 // the direct path. It can cost the call if it's nearly as late as either end's `peer_timeout`, or
@@ -230,53 +209,6 @@ pub fn Session.tick(edit self, now: MonotonicTime, edit outbox: Outbox) {
   }
 
   if @seeks_path() { @rendezvous.follow_up(now, edit outbox) }
-}
-
-// Begins the next attempt if there's time for one, and otherwise fails.
-fn Session.end_attempt(edit self, now: MonotonicTime, edit outbox: Outbox) {
-  proved require @failure is none
-  claim only_meets(old outbox, outbox)
-  claim probes(outbox) == probes(old outbox) and adds_no_upkeep(old outbox, outbox)
-  claim reconnects_by_rule(old self, self, now)
-  claim if has_moved_on(old self, self) {
-    now < @rendezvous.offer_due
-      and @rendezvous.wants_relay == old @rendezvous.wants_relay
-      and not @rendezvous.peer_wants_relay
-      and @last_probe == pacer_of(old self).last_sent
-      and @status() == :reconnecting(reason_to_end(old self))
-  } else {
-    identical(self, Session { ..old self, failure: reason_to_end(old self) })
-  }
-
-  timeout = @rendezvous.setup.options.reconnect_timeout else 0s
-  (why, offer_due) = match @status() {
-    :reconnecting(reported) => (reported, @rendezvous.offer_due)
-    :connected(_) => (Failure.path_lost, now + timeout)
-    else => (Failure.no_path, now + timeout)
-  }
-
-  rendezvous = @rendezvous.next(now, offer_due, had_path: @status() is :connected(_)) else {
-    @failure = why
-    return
-  }
-
-  last_probe = if @link is some(link) { link.checklist.pacer.last_sent } else { @last_probe }
-  self = Session { rendezvous, loss: why, last_probe }
-  @rendezvous.tick(now, edit outbox)
-}
-
-fn Session.meet(edit self, now: MonotonicTime, edit outbox: Outbox) {
-  proved require @link is none and @failure is none
-
-  if @rendezvous.is_overdue(now) {
-    @failure = @loss else :peer_never_came
-    return
-  }
-
-  @rendezvous.tick(now, edit outbox)
-  (mine, theirs) = @rendezvous.offers() else return
-  room = @rendezvous.channel.room
-  @link = Link(now, @rendezvous.setup, @rendezvous.primary, mine, theirs, room, @last_probe)
 }
 
 // Takes a packet that came from `arrival.remote` to the socket `arrival.local`, and returns its
@@ -429,170 +361,61 @@ pub fn Session.hang_up(edit self, edit outbox: Outbox) {
   @failure = :hung_up
 }
 
-internal spec fn has_moved_on(before: Session, after: Session) -> Bool {
-  after.rendezvous.attempt != before.rendezvous.attempt
+// ## The steps behind those calls
+
+fn can_reach(socket: Endpoint, servers: Servers) -> Bool {
+  is_same_family(socket, servers.meeting)
+    and servers.mirrors.all(mirror => is_same_family(socket, mirror))
+    and is_same_family(socket, servers.relay else socket)
 }
 
-spec fn reason_to_end(session: Session) -> Failure {
-  if session.status() is :connected(_) { :path_lost } else { session.loss else :no_path }
-}
+// The meeting server is used only while this holds. Once this end is connected, the peer is in the
+// same attempt and has stopped probing too.
+fn Session.seeks_path(self) -> Bool { @failure is none and @link?.agreement.is_committed != true }
 
-spec fn has_run_out(session: Session, now: MonotonicTime) -> Bool {
-  session.link is some(link) and now >= link.deadline()
-}
+fn Session.meet(edit self, now: MonotonicTime, edit outbox: Outbox) {
+  proved require @link is none and @failure is none
 
-// Whether a call kept to its attempt's limits on probes and holds. One that begins an attempt
-// writes neither, and remembers the last probe.
-internal spec fn keeps_limits(
-  before: Session,
-  after: Session,
-  now: MonotonicTime,
-  from: Outbox,
-  to: Outbox,
-) -> Bool {
-  if has_moved_on(before, after) {
-    return after.last_probe == pacer_of(before).last_sent
-      and probes(to) == probes(from)
-      and adds_no_upkeep(from, to)
+  if @rendezvous.is_overdue(now) {
+    @failure = @loss else :peer_never_came
+    return
   }
 
-  is_paced(pacer_of(before), pacer_of(after), now, probe_count(to) - probe_count(from))
-    and allows_for_replies(before.link, after.link, now, from, to)
-    and is_sparing(before.link, after.link, now, hold_count(to) - hold_count(from))
+  @rendezvous.tick(now, edit outbox)
+  (mine, theirs) = @rendezvous.offers() else return
+  room = @rendezvous.channel.room
+  @link = Link(now, @rendezvous.setup, @rendezvous.primary, mine, theirs, room, @last_probe)
 }
 
-// Whether a call kept this end's request for the relay for good, and the peer's for the attempt,
-// made up neither, and wrote no direct probe if there's one.
-internal spec fn heeds_requests(
-  before: Session,
-  after: Session,
-  hears_request: Bool,
-  from: Outbox,
-  to: Outbox,
-) -> Bool {
-  relay = before.rendezvous.setup.servers.relay
-  has_asked = before.rendezvous.wants_relay
-  has_heard = before.rendezvous.peer_wants_relay or hears_request
-  after.rendezvous.wants_relay == has_asked
-    and after.rendezvous.peer_wants_relay == (has_heard and not has_moved_on(before, after))
-    and (relay is none or not (has_asked or has_heard) or adds_no_direct_probe(from, to, relay))
-}
-
-internal spec fn is_peers_request(session: Session, bytes: [u8]) -> Bool {
-  if session.failure is not none or bytes.size > 1 << 48 { return false }
-  header = packet.read_header(bytes) else return false
-  header.kind is :offer and is_request(session.rendezvous, header, bytes)
-}
-
-// Whether a call behaved in the attempt that it began in.
-internal spec fn acts_on(
-  reaction: Reaction,
-  before: Session,
-  after: Session,
-  from: Outbox,
-  to: Outbox,
-) -> Bool {
-  behaves(reaction, last_agreement(reaction, before, after), from, to)
-}
-
-// The Agreement of the attempt that a call began in, as the call left it.
-internal spec fn last_agreement(reaction: Reaction, before: Session, after: Session) -> Agreement? {
-  if has_moved_on(before, after) { reaction.agreement } else { after.link?.agreement }
-}
-
-// Whether a call began to reconnect, went on or gave up as `reconnect_timeout` says. That's left
-// open once the clock or the numbers have run out.
-spec fn reconnects_by_rule(before: Session, after: Session, now: MonotonicTime) -> Bool {
-  if now == MonotonicTime.distant_future() or before.rendezvous.attempt == u64.max_value() {
-    return true
+// Begins the next attempt if there's time for one, and otherwise fails.
+fn Session.end_attempt(edit self, now: MonotonicTime, edit outbox: Outbox) {
+  proved require @failure is none
+  claim only_meets(old outbox, outbox)
+  claim probes(outbox) == probes(old outbox) and adds_no_upkeep(old outbox, outbox)
+  claim reconnects_by_rule(old self, self, now)
+  claim if has_moved_on(old self, self) {
+    now < @rendezvous.offer_due
+      and @rendezvous.wants_relay == old @rendezvous.wants_relay
+      and not @rendezvous.peer_wants_relay
+      and @last_probe == pacer_of(old self).last_sent
+      and @status() == :reconnecting(reason_to_end(old self))
+  } else {
+    identical(self, Session { ..old self, failure: reason_to_end(old self) })
   }
 
-  timeout = before.rendezvous.setup.options.reconnect_timeout
-  due = before.rendezvous.offer_due
-  match (before.status(), after.status()) {
-    (:failed(_), _) | (_, :connected(_) | :failed(:peer_hung_up)) => true
-    (:reconnecting(why), :reconnecting(still)) => still == why
-      and after.rendezvous.offer_due == due
-      and (now < due or not has_moved_on(before, after))
-    (:reconnecting(why), status) => status == :failed(why) and now >= due
-    (_, :reconnecting(_)) => timeout is some(length) and after.rendezvous.offer_due == now + length
-    (_, :failed(:path_lost | :no_path)) => timeout is none
-    else => true
+  timeout = @rendezvous.setup.options.reconnect_timeout else 0s
+  (why, offer_due) = match @status() {
+    :reconnecting(reported) => (reported, @rendezvous.offer_due)
+    :connected(_) => (Failure.path_lost, now + timeout)
+    else => (Failure.no_path, now + timeout)
   }
-}
 
-internal spec fn reports_loss(session: Session) -> Bool {
-  session.status() is :failed(:path_lost) | :reconnecting(:path_lost)
-}
-
-// What a packet does to a Session's Agreement, before the tick that follows it.
-internal spec fn react(session: Session, arrival: Route, bytes: [u8]) -> Reaction {
-  ignored = Reaction { agreement: session.link?.agreement }
-  if session.failure is not none or bytes.size > 1 << 48 { return ignored }
-  link = session.link else return ignored
-  header = packet.read_header(bytes) else return ignored
-  match header.kind {
-    :locate | :hello | :offer | :knock => ignored
-    :signal => react_to_signal(link, arrival, header, bytes)
-    :payload => react_to_payload(link, arrival, header, bytes)
+  rendezvous = @rendezvous.next(now, offer_due, had_path: @status() is :connected(_)) else {
+    @failure = why
+    return
   }
-}
 
-// When the path will count as lost, unless a pong comes first.
-spec fn lost_at(session: Session) -> MonotonicTime {
-  loss_time(session.link?.heartbeat, session.rendezvous.setup.options)
-}
-
-internal spec fn loss_time(heartbeat: Heartbeat?, options: Options) -> MonotonicTime {
-  since = heartbeat?.unanswered_since else return MonotonicTime.distant_future()
-  since + options.peer_timeout
-}
-
-// A packet's stamp, if it's a pong that came over the session's path.
-internal spec fn pong_in(session: Session, arrival: Route, bytes: [u8]) -> Duration? {
-  if session.failure is not none or bytes.size > 1 << 48 { return none }
-  header = try packet.read_header(bytes)
-  if header.kind is not :signal { return none }
-  pong_on_path(try session.link, arrival, header, bytes)
-}
-
-internal spec fn is_goodbye(session: Session, arrival: Route, bytes: [u8]) -> Bool {
-  if session.failure is not none or bytes.size > 1 << 48 { return false }
-  header = packet.read_header(bytes) else return false
-  header.kind is :signal
-    and session.link is some(link)
-    and is_goodbye_on_path(link, arrival, header, bytes)
-}
-
-// A knock has the room of the attempt after its sender's.
-spec fn is_for_attempt(session: Session, bytes: [u8]) -> Bool {
-  bytes.size <= 1 << 48
-    and packet.read_header(bytes) is some(header)
-    and header.kind is not :knock
-    and header.room == packet.room_of(session.rendezvous.setup.secret, session.rendezvous.attempt)
-}
-
-// Whether this is a hello that the peer sealed for the next attempt.
-spec fn says_peer_left(session: Session, bytes: [u8]) -> Bool {
-  setup = session.rendezvous.setup
-  next = session.rendezvous.attempt.checked_add(1) else return false
-  bytes.size <= 1 << 48
-    and packet.read_header(bytes) is some(header)
-    and header.kind is :hello
-    and header.room == packet.room_of(setup.secret, next)
-    and packet.is_sealed_by(setup.side.other(), setup.secret, header, bytes)
-}
-
-// Whether a packet names the other side, and has the tag that the secret and the tickets give it.
-spec fn is_authentic(session: Session, bytes: [u8]) -> Bool {
-  setup = session.rendezvous.setup
-  if bytes.size > 1 << 48 { return false }
-  header = packet.read_header(bytes) else return false
-  peer = setup.side.other()
-  match header.kind {
-    :locate | :knock => false
-    :hello | :offer => packet.is_sealed_by(peer, setup.secret, header, bytes)
-    :signal | :payload => session.rendezvous.theirs is some(offer)
-      and packet.is_sealed_by(peer, call_key(setup, offer.ticket), header, bytes)
-  }
+  last_probe = if @link is some(link) { link.checklist.pacer.last_sent } else { @last_probe }
+  self = Session { rendezvous, loss: why, last_probe }
+  @rendezvous.tick(now, edit outbox)
 }

@@ -8,11 +8,10 @@ import ./core/heartbeat { after_pong }
 import ./core/link { keeps_beat, signal_in, unsealed }
 import ./core/offer { settle_role }
 import ./core/outbox { Written, direct_probe_count, hold_count, ping_stamps, probe_count, written }
-import ./core/packet { read_header }
 import ./holepunch {
-  Options, Outbox, Pair, Path, Route, Session, Setup, Side, acts_on, has_moved_on, heeds_requests,
-  is_goodbye, is_peers_request, keeps_limits, last_agreement, loss_time, pacer_of, pong_in, react,
-  reports_loss,
+  Options, Outbox, Pair, Path, Route, Session, Setup, Side, acts_on, has_moved_on, header_in,
+  heeds_requests, is_goodbye, is_peers_request, keeps_limits, last_agreement, loss_time, pacer_of,
+  pong_in, react, reports_loss,
 }
 import ./laws/pings {
   after_answer, after_writing, answering_keeps_track, is_waiting_for, no_pings, overdue_at,
@@ -480,10 +479,9 @@ spec fn knows_ticket(end: End, peer: End) -> Bool {
 // The signal or the payload that a step brings, in the recorded attempt, if its tag is right.
 spec fn taken(step: Step, end: End) -> Written? {
   :receive(_, bytes) = step.request else return none
-  if bytes.size > 1 << 48 or end.session.status() is :failed(_) { return none }
   if not is_current(end) { return none }
   link = try end.session.link
-  header = try read_header(bytes)
+  header = try header_in(end.session, bytes)
   match header.kind {
     :locate | :hello | :offer | :knock => none
     :signal => Written {

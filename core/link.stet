@@ -15,7 +15,7 @@ import ./outbox {
   probes, written,
 }
 import ./pacer { is_paced }
-import ./packet { Header, Key, link_key }
+import ./packet { Header, Key, link_key, max_buffer_size }
 import ./routes { Pair, Route }
 import ./signal { Signal, read_signal, signal_bytes }
 
@@ -270,7 +270,7 @@ pub spec fn call_key(setup: Setup, their_ticket: u64) -> Key {
 
 // The body of a packet, if the peer sealed it.
 pub spec fn unsealed(link: Link, header: Header, bytes: [u8]) -> [u8]? {
-  if bytes.size <= 1 << 48 { link.transmitter.channel.open(header, bytes) } else { none }
+  if bytes.size <= max_buffer_size { link.transmitter.channel.open(header, bytes) } else { none }
 }
 
 pub spec fn signal_in(link: Link, header: Header, bytes: [u8]) -> Signal? {

@@ -1,7 +1,7 @@
 // Holds the packets that are waiting for the caller to send them.
 
 import addr { Endpoint }
-import ./packet { Header, Key, Kind, header_size, tag_size }
+import ./packet { Header, Key, Kind, header_size, max_buffer_size, tag_size }
 import ./routes { Route }
 import ./signal { Signal, read_signal }
 
@@ -50,11 +50,10 @@ pub spec fn adds_no_upkeep(from: Outbox, to: Outbox) -> Bool {
   ping_stamps(to) == ping_stamps(from) and hold_count(to) == hold_count(from)
 }
 
-// No real buffer has more than 2^48 bytes, but a spec has to say so before it calls a decoder.
 spec fn read_back(entry: Entry, buffer: [u8]) -> Written {
   opaque
 
-  if not entry.start <= entry.end <= buffer.size <= 1 << 48 {
+  if not entry.start <= entry.end <= buffer.size <= max_buffer_size {
     return Written { route: entry.route, kind: none, signal: none }
   }
 

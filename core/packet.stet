@@ -20,6 +20,10 @@ pub const header_size = 11
 pub const tag_size = 8
 pub const endpoint_size = 19
 
+// No real buffer is larger. But a spec's lists have no limit on their size, so a spec has to rule
+// out a larger one before it calls a decoder.
+pub const max_buffer_size = 1 << 48
+
 const from_an_end: u8 = 0xd1
 const from_a_server: u8 = 0xd2
 
@@ -83,6 +87,11 @@ pub fn read_header(packet: [u8]) -> Header? {
   Header { kind, side, room: packet.load_be64(3) }
 }
 
+// `read_header`, for a spec.
+pub spec fn header_of(packet: [u8]) -> Header? {
+  if packet.size <= max_buffer_size { read_header(packet) } else { none }
+}
+
 // Marks a packet as passed on by a server, and returns false if it had been already. Without this,
 // forged source addresses could send one packet around a ring of servers forever.
 pub fn mark_as_passed_on(edit packet: [u8]) -> Bool {
@@ -116,7 +125,7 @@ pub fn open(packet: [u8], key: Key) -> [u8]? {
 // The tag covers the whole packet, apart from the byte that a server changes.
 pub spec fn has_right_tag(packet: [u8], key: Key) -> Bool {
   end = packet.size - tag_size
-  1 <= end <= 1 << 48 and packet.load_be64(end) == siphash(key, packet[1..end])
+  1 <= end <= max_buffer_size and packet.load_be64(end) == siphash(key, packet[1..end])
 }
 
 pub spec fn is_sealed_by(side: Side, key: Key, header: Header, packet: [u8]) -> Bool {

@@ -26,7 +26,7 @@ import ./conduct { only_meets }
 import ./offer { Offer, offer_bytes, read_offer }
 import ./options { Setup }
 import ./outbox { Outbox, adds_no_upkeep, probes }
-import ./packet { Header, endpoint_size, header_size, is_sealed_by, room_of }
+import ./packet { Header, endpoint_size, header_size, is_sealed_by, max_buffer_size, room_of }
 import ./prediction { Sighting, measure, mirror_count }
 import ./routes { Route }
 import ./timing { Timing }
@@ -262,7 +262,7 @@ pub fn Rendezvous.receive(
 
 // Whether the peer sealed an offer that asks for the relay, with the ticket of its first offer.
 pub spec fn is_request(rendezvous: Rendezvous, header: Header, bytes: [u8]) -> Bool {
-  if bytes.size > 1 << 48 { return false }
+  if bytes.size > max_buffer_size { return false }
   body = rendezvous.channel.open(header, bytes) else return false
   offer = read_offer(body) else return false
   offer.wants_relay and offer.ticket == (rendezvous.theirs else offer).ticket
