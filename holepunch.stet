@@ -21,6 +21,7 @@ import ./core/options
 import ./core/outbox { Written, adds_no_upkeep, probes, written }
 import ./core/packet
 import ./core/rendezvous { Rendezvous }
+import ./core/repeater { Repeater }
 import ./core/routes { is_same_family }
 
 pub type Side = routes.Side
@@ -80,16 +81,26 @@ NoRelay is Shown {
   fn text(self) -> Text { "the session's servers don't include a relay" }
 }
 
-// One end of one call. The rendezvous and the link are those of its current attempt.
-pub type Session {
-  internal readonly rendezvous: Rendezvous,
-  internal readonly link: Link? = none,
-  // What `reconnecting` reports in this attempt. The first attempt has nothing to report.
+// All that an end carries from one attempt into the next.
+internal data History {
+  wants_relay: Bool = false,
+  // What `reconnecting` reports. The first attempt has nothing to report.
   loss: Failure? = none,
   // When the last probe of an earlier attempt went out.
   last_probe: MonotonicTime? = none,
-  failure: Failure? = none,
 }
+
+// One end of one call.
+pub type Session {
+  internal readonly history: History = History {},
+  failure: Failure? = none,
+  // The other fields belong to the current attempt.
+  internal readonly rendezvous: Rendezvous,
+  // Sends this end's offer again, if it asked for the relay after the offer had gone out.
+  request: Repeater = Repeater.stopped(),
+  internal readonly link: Link? = none,
+}
+  claim if @rendezvous.mine() is some(mine) { mine.wants_relay == @history.wants_relay }
   claim if @link is some(link) { link.options == @rendezvous.setup.options }
   claim if @link is some(link) { link.agreement.relay == @rendezvous.setup.servers.relay }
   claim if @link is some(link) {
@@ -100,8 +111,12 @@ pub type Session {
       and link.transmitter.channel.key == call_key(@rendezvous.setup, theirs.ticket)
   }
   claim if @link is some(link) { link.transmitter.channel.room == @rendezvous.channel.room }
-  claim @last_probe is none or @rendezvous.setup.options.probe_budget > 0
-  claim if @rendezvous.attempt == 1 { @loss is none } else { @loss is some(:path_lost | :no_path) }
+  claim @history.last_probe is none or @rendezvous.setup.options.probe_budget > 0
+  claim if @rendezvous.attempt == 1 {
+    @history.loss is none
+  } else {
+    @history.loss is some(:path_lost | :no_path)
+  }
   // Without the option, there's only one attempt.
   claim @rendezvous.attempt == 1 or @rendezvous.setup.options.reconnect_timeout is not none
   // A peer whose offer has come, in any attempt, is never reported absent.
@@ -143,7 +158,7 @@ pub fn Session.status(self) -> Status {
     return :connected(Path { pair, is_relayed, keepalive, attempt: @rendezvous.attempt })
   }
 
-  if @loss is some(why) { return :reconnecting(why) }
+  if @history.loss is some(why) { return :reconnecting(why) }
   if @link is none { :meeting } else { :checking }
 }
 
@@ -163,7 +178,11 @@ pub fn Session.probes_sent(self) -> Size {
 pub fn Session.wake_at(self) -> MonotonicTime {
   if @failure is not none { return MonotonicTime.distant_future() }
   wake = if @link is some(link) { link.wake_at() } else { @rendezvous.wake_at() }
-  if @seeks_path() { min(wake, @rendezvous.follow_up_at()) } else { wake }
+  if @seeks_path() {
+    min(wake, min(@rendezvous.follow_up_at(), @request.wake_at()))
+  } else {
+    wake
+  }
 }
 
 // Does whatever is due, so an early call does no harm. A late one never sends a burst, but can cost
@@ -203,12 +222,17 @@ pub fn Session.tick(edit self, now: MonotonicTime, edit outbox: Outbox) {
 
   if @failure is not none { return }
   if @link is none { @meet(now, edit outbox) }
+  skips_to_relay = @skips_to_relay()
   if edit @link is some(link) {
     if now >= link.deadline() { return @end_attempt(now, edit outbox) }
-    link.tick(now, @rendezvous.skips_to_relay(), edit outbox)
+    link.tick(now, skips_to_relay, edit outbox)
   }
 
-  if @seeks_path() { @rendezvous.follow_up(now, edit outbox) }
+  if not @seeks_path() { return }
+  @rendezvous.follow_up(now, edit outbox)
+  if @request.take_turn(now, @rendezvous.setup.options.retry) {
+    @rendezvous.send_offer(edit outbox)
+  }
 }
 
 // Takes a packet that came from `arrival.remote` to the socket `arrival.local`, and returns its
@@ -330,18 +354,27 @@ pub fn Session.send(self, payload: [u8], edit outbox: Outbox) fails NotConnected
 pub fn Session.ask_for_relay(edit self) fails NoRelay {
   claim never panics
   claim fails == (@rendezvous.setup.servers.relay is none)
-  claim if fails or old @failure is not none or old @rendezvous.wants_relay {
+  claim if fails or old @failure is not none or old @history.wants_relay {
     identical(self, old self)
   } else {
-    @rendezvous.wants_relay
+    @history.wants_relay
   }
 
-  claim identical(self, Session { ..old self, rendezvous: @rendezvous })
+  claim @history == History { ..old @history, wants_relay: @history.wants_relay }
+  claim identical(self, Session {
+    ..old self,
+    history: @history,
+    rendezvous: @rendezvous,
+    request: @request,
+  })
+
   claim @status() == (old self).status() and not has_moved_on(old self, self)
   claim @rendezvous.peer_wants_relay == old @rendezvous.peer_wants_relay
 
   if @rendezvous.setup.servers.relay is none { fail NoRelay {} }
-  if @failure is none { @rendezvous.ask_for_relay() }
+  if @failure is not none or @history.wants_relay { return }
+  @history.wants_relay = true
+  if @rendezvous.add_request() { @request = Repeater.starting(MonotonicTime.distant_past()) }
 }
 
 // Ends the call for good. If there's a path, the peer is told over it, and the program can exit as
@@ -373,18 +406,24 @@ fn can_reach(socket: Endpoint, servers: Servers) -> Bool {
 // same attempt and has stopped probing too.
 fn Session.seeks_path(self) -> Bool { @failure is none and @link?.agreement.is_committed != true }
 
+// Whether either end has asked for the relay, and this one has a relay to go to.
+fn Session.skips_to_relay(self) -> Bool {
+  @rendezvous.setup.servers.relay is not none
+    and (@history.wants_relay or @rendezvous.peer_wants_relay)
+}
+
 fn Session.meet(edit self, now: MonotonicTime, edit outbox: Outbox) {
   proved require @link is none and @failure is none
 
   if @rendezvous.is_overdue(now) {
-    @failure = @loss else :peer_never_came
+    @failure = @history.loss else :peer_never_came
     return
   }
 
-  @rendezvous.tick(now, edit outbox)
+  @rendezvous.tick(now, @history.wants_relay, edit outbox)
   (mine, theirs) = @rendezvous.offers() else return
   room = @rendezvous.channel.room
-  @link = Link(now, @rendezvous.setup, @rendezvous.primary, mine, theirs, room, @last_probe)
+  @link = Link(now, @rendezvous.setup, @rendezvous.primary, mine, theirs, room, @history.last_probe)
 }
 
 // Begins the next attempt if there's time for one, and otherwise fails.
@@ -395,9 +434,9 @@ fn Session.end_attempt(edit self, now: MonotonicTime, edit outbox: Outbox) {
   claim reconnects_by_rule(old self, self, now)
   claim if has_moved_on(old self, self) {
     now < @rendezvous.offer_due
-      and @rendezvous.wants_relay == old @rendezvous.wants_relay
+      and @history.wants_relay == old @history.wants_relay
       and not @rendezvous.peer_wants_relay
-      and @last_probe == pacer_of(old self).last_sent
+      and @history.last_probe == pacer_of(old self).last_sent
       and @status() == :reconnecting(reason_to_end(old self))
   } else {
     identical(self, Session { ..old self, failure: reason_to_end(old self) })
@@ -415,7 +454,12 @@ fn Session.end_attempt(edit self, now: MonotonicTime, edit outbox: Outbox) {
     return
   }
 
-  last_probe = if @link is some(link) { link.checklist.pacer.last_sent } else { @last_probe }
-  self = Session { rendezvous, loss: why, last_probe }
-  @rendezvous.tick(now, edit outbox)
+  last_probe = if @link is some(link) {
+    link.checklist.pacer.last_sent
+  } else {
+    @history.last_probe
+  }
+
+  self = Session { history: History { ..@history, loss: why, last_probe }, rendezvous }
+  @rendezvous.tick(now, @history.wants_relay, edit outbox)
 }

@@ -46,8 +46,8 @@ fn perform(edit session: Session, now: MonotonicTime, request: Request, edit out
     identical(outbox, old outbox)
       and session.rendezvous.peer_wants_relay == old session.rendezvous.peer_wants_relay
       and not has_moved_on(old session, session)
-      and session.rendezvous.wants_relay
-        == (old session.rendezvous.wants_relay or is_accepted(request, old session))
+      and session.history.wants_relay
+        == (old session.history.wants_relay or is_accepted(request, old session))
   } else {
     heeds_requests(
       old session,
@@ -241,7 +241,7 @@ pub fn stops_searching(
   for (now, request) in requests {
     invariant is_right and session.rendezvous.setup == setup
     invariant if has_asked {
-      session.rendezvous.wants_relay or session.status() is :failed(_)
+      session.history.wants_relay or session.status() is :failed(_)
     }
 
     invariant has_heard == session.rendezvous.peer_wants_relay

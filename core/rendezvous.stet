@@ -55,11 +55,7 @@ pub type Rendezvous {
   stage: Stage = :waiting,
   seen: [Sighting?; mirror_count] = [none; mirror_count],
   pub readonly theirs: Offer? = none,
-  // Whether this end has asked for the relay, in this attempt or an earlier one.
-  pub readonly wants_relay: Bool,
   pub readonly peer_wants_relay: Bool = false,
-  // When to send the offer again, if the request came after it had gone out.
-  next_request: MonotonicTime? = none,
   next_retry: MonotonicTime,
   // The peer can't have given up on this attempt before then.
   stuck_at: MonotonicTime = MonotonicTime.distant_future(),
@@ -72,9 +68,7 @@ pub type Rendezvous {
 }
   claim @channel.side == @setup.side and @channel.key == @setup.secret
   claim @attempt >= 1 and @channel.room == room_of(@setup.secret, @attempt)
-  claim if @stage is :offering(mine) {
-    mine.ticket == @setup.ticket and mine.wants_relay == @wants_relay
-  }
+  claim if @stage is :offering(mine) { mine.ticket == @setup.ticket }
   claim every method {
     @setup == old @setup and @attempt == old @attempt and @offer_due == old @offer_due
   }
@@ -82,7 +76,7 @@ pub type Rendezvous {
   claim if @theirs is some(offer) and offer.wants_relay { @peer_wants_relay }
 
 pub fn Rendezvous.new(now: MonotonicTime, take setup: Setup, primary: Endpoint) -> Rendezvous {
-  begin(now, setup, primary, 1, now + setup.options.meeting_timeout, wants_relay: false)
+  begin(now, setup, primary, 1, now + setup.options.meeting_timeout)
 }
 
 // Returns the next attempt's Rendezvous, unless no time or no number is left for one.
@@ -98,7 +92,7 @@ pub fn Rendezvous.next(
   // A rest is cut short to leave time for a last swap.
   start = max(now, min(now + rest, offer_due - @setup.options.peer_timeout))
   Rendezvous {
-    ..begin(start, @setup, @primary, try @attempt.checked_add(1), offer_due, @wants_relay),
+    ..begin(start, @setup, @primary, try @attempt.checked_add(1), offer_due),
     stage: if start > now { :resting } else { :waiting },
     is_sequential: @is_sequential,
     next_rest: max(first_rest, rest * 2),
@@ -118,12 +112,16 @@ fn begin(
   primary: Endpoint,
   attempt: u64,
   offer_due: MonotonicTime,
-  wants_relay: Bool,
 ) -> Rendezvous {
   proved require attempt >= 1
 
   channel = Channel { side: setup.side, room: room_of(setup.secret, attempt), key: setup.secret }
-  Rendezvous { setup, primary, attempt, offer_due, channel, wants_relay, next_retry: now }
+  Rendezvous { setup, primary, attempt, offer_due, channel, next_retry: now }
+}
+
+// This end's offer, once it has gone out.
+pub fn Rendezvous.mine(self) -> Offer? {
+  if @stage is :offering(mine) { mine } else { none }
 }
 
 // Returns this end's offer and the peer's, once it has both.
@@ -132,16 +130,14 @@ pub fn Rendezvous.offers(self) -> (Offer, Offer)? {
   (mine, try @theirs)
 }
 
-pub fn Rendezvous.ask_for_relay(edit self) {
-  if @wants_relay { return }
-  @wants_relay = true
-  :offering(mine) = @stage else return
+// Adds a request for the relay to the offer that has gone out. Returns false if none has yet.
+pub fn Rendezvous.add_request(edit self) -> Bool {
+  :offering(mine) = @stage else return false
   @stage = :offering(Offer { ..mine, wants_relay: true })
-  @next_request = MonotonicTime.distant_past()
+  true
 }
 
-// Sends what may still be due after the swap: a knock, or a request that the peer's copy of the
-// offer may lack.
+// Sends a knock, if one is still due after the swap.
 pub fn Rendezvous.follow_up(edit self, now: MonotonicTime, edit outbox: Outbox) {
   claim probes(outbox) == probes(old outbox) and only_meets(old outbox, outbox)
   claim adds_no_upkeep(old outbox, outbox)
@@ -150,21 +146,10 @@ pub fn Rendezvous.follow_up(edit self, now: MonotonicTime, edit outbox: Outbox) 
     @next_retry = now + @setup.options.retry
     @knock(edit outbox)
   }
-
-  if @next_request is some(due) and now >= due {
-    @next_request = now + @setup.options.retry
-    @send_offer(edit outbox)
-  }
 }
 
 pub fn Rendezvous.follow_up_at(self) -> MonotonicTime {
-  request_due = @next_request else MonotonicTime.distant_future()
-  if @is_offer_late { min(request_due, @next_retry) } else { request_due }
-}
-
-// Whether either end has asked for the relay, and this one has a relay to go to.
-pub fn Rendezvous.skips_to_relay(self) -> Bool {
-  @setup.servers.relay is not none and (@wants_relay or @peer_wants_relay)
+  if @is_offer_late { @next_retry } else { MonotonicTime.distant_future() }
 }
 
 // Whether the peer's offer is too late. Once it has come, this end's own takes at most
@@ -178,12 +163,12 @@ pub fn Rendezvous.wake_at(self) -> MonotonicTime {
   if @stage is :gathering(until) { min(next, until) } else { next }
 }
 
-pub fn Rendezvous.tick(edit self, now: MonotonicTime, edit outbox: Outbox) {
+pub fn Rendezvous.tick(edit self, now: MonotonicTime, wants_relay: Bool, edit outbox: Outbox) {
   claim probes(outbox) == probes(old outbox) and only_meets(old outbox, outbox)
   claim adds_no_upkeep(old outbox, outbox)
 
   if @stage is :gathering(until) and (now >= until or @seen.all(seen => seen is not none)) {
-    mine = @make_offer()
+    mine = @make_offer(wants_relay)
     @stage = :offering(mine)
     if mine.is_sequential() { @is_sequential = true }
     @stuck_at = now + mine.waits.search_time
@@ -235,7 +220,7 @@ pub fn Rendezvous.receive(
     identical(self, old self) and identical(outbox, old outbox)
   }
 
-  claim @wants_relay == old @wants_relay
+  claim @mine() == (old self).mine()
   claim @peer_wants_relay
     == (old @peer_wants_relay
       or (header.kind is not :locate | :hello and is_request(old self, header, bytes)))
@@ -297,7 +282,7 @@ fn Rendezvous.hear_mirror(
   }
 }
 
-fn Rendezvous.make_offer(self) -> Offer {
+fn Rendezvous.make_offer(self, wants_relay: Bool) -> Offer {
   Offer {
     ticket: @setup.ticket,
     keepalive_ms: u32(@setup.options.keepalive.ms()),
@@ -305,11 +290,15 @@ fn Rendezvous.make_offer(self) -> Offer {
     peer_timeout: @setup.options.peer_timeout,
     sockets: @setup.sockets,
     public: measure(@seen),
-    wants_relay: @wants_relay,
+    wants_relay,
   }
 }
 
-fn Rendezvous.send_offer(self, edit outbox: Outbox) {
+// Sends this end's offer, if it has been made.
+pub fn Rendezvous.send_offer(self, edit outbox: Outbox) {
+  claim probes(outbox) == probes(old outbox) and only_meets(old outbox, outbox)
+  claim adds_no_upkeep(old outbox, outbox)
+
   :offering(mine) = @stage else return
   @channel.send(:offer, @meeting_route(), offer_bytes(mine), edit outbox)
 }

@@ -19,7 +19,7 @@ fn run(edit net: Network, edit ends: [Rendezvous], length: Duration) {
   while net.now < finish {
     var wake = finish
     for edit end in ends {
-      end.tick(net.now, edit outbox)
+      end.tick(net.now, false, edit outbox)
       outbox.drain((route, bytes) => net.send(end.setup.side, route, bytes))
       wake = min(wake, end.wake_at())
     }

@@ -23,7 +23,7 @@ spec fn has_run_out(session: Session, now: MonotonicTime) -> Bool {
 }
 
 spec fn reason_to_end(session: Session) -> Failure {
-  if session.status() is :connected(_) { :path_lost } else { session.loss else :no_path }
+  if session.status() is :connected(_) { :path_lost } else { session.history.loss else :no_path }
 }
 
 // Whether a call began to reconnect, went on or gave up as `reconnect_timeout` says. That's left
@@ -127,7 +127,7 @@ internal spec fn last_agreement(reaction: Reaction, before: Session, after: Sess
 internal spec fn pacer_of(session: Session) -> Pacer {
   options = session.rendezvous.setup.options
   session.link?.checklist.pacer
-    else Pacer.new(options.probe_budget, options.pace, session.last_probe)
+    else Pacer.new(options.probe_budget, options.pace, session.history.last_probe)
 }
 
 // Whether a call kept to its attempt's limits on probes and holds. One that begins an attempt
@@ -140,7 +140,7 @@ internal spec fn keeps_limits(
   to: Outbox,
 ) -> Bool {
   if has_moved_on(before, after) {
-    return after.last_probe == pacer_of(before).last_sent
+    return after.history.last_probe == pacer_of(before).last_sent
       and probes(to) == probes(from)
       and adds_no_upkeep(from, to)
   }
@@ -165,9 +165,9 @@ internal spec fn heeds_requests(
   to: Outbox,
 ) -> Bool {
   relay = before.rendezvous.setup.servers.relay
-  has_asked = before.rendezvous.wants_relay
+  has_asked = before.history.wants_relay
   has_heard = before.rendezvous.peer_wants_relay or hears_request
-  after.rendezvous.wants_relay == has_asked
+  after.history.wants_relay == has_asked
     and after.rendezvous.peer_wants_relay == (has_heard and not has_moved_on(before, after))
     and (relay is none or not (has_asked or has_heard) or adds_no_direct_probe(from, to, relay))
 }
