@@ -15,6 +15,7 @@ part laws/session
 import addr { Endpoint }
 import ./core/conduct { Reaction, behaves, goodbyes, has_answered, only_meets }
 import ./core/heartbeat { after_pong }
+import ./core/knocker { Knocker }
 import ./core/link { Link, call_key, keeps_beat }
 import ./core/offer { settle_role }
 import ./core/options
@@ -96,6 +97,7 @@ pub type Session {
   failure: Failure? = none,
   // The other fields belong to the current attempt.
   internal readonly rendezvous: Rendezvous,
+  knocker: Knocker = Knocker(),
   // Sends this end's offer again, if it asked for the relay after the offer had gone out.
   request: Repeater = Repeater.stopped(),
   internal readonly link: Link? = none,
@@ -178,11 +180,7 @@ pub fn Session.probes_sent(self) -> Size {
 pub fn Session.wake_at(self) -> MonotonicTime {
   if @failure is not none { return MonotonicTime.distant_future() }
   wake = if @link is some(link) { link.wake_at() } else { @rendezvous.wake_at() }
-  if @seeks_path() {
-    min(wake, min(@rendezvous.follow_up_at(), @request.wake_at()))
-  } else {
-    wake
-  }
+  if @seeks_path() { min(wake, min(@knocker.wake_at(), @request.wake_at())) } else { wake }
 }
 
 // Does whatever is due, so an early call does no harm. A late one never sends a burst, but can cost
@@ -221,16 +219,13 @@ pub fn Session.tick(edit self, now: MonotonicTime, edit outbox: Outbox) {
   }
 
   if @failure is not none { return }
-  if @link is none { @meet(now, edit outbox) }
-  skips_to_relay = @skips_to_relay()
-  if edit @link is some(link) {
-    if now >= link.deadline() { return @end_attempt(now, edit outbox) }
-    link.tick(now, skips_to_relay, edit outbox)
-  }
-
+  if @link is none { @meet(now, edit outbox) } else { @tick_link(now, edit outbox) }
   if not @seeks_path() { return }
-  @rendezvous.follow_up(now, edit outbox)
-  if @request.take_turn(now, @rendezvous.setup.options.retry) {
+
+  // A knock that's due as the offers are swapped goes ahead of the first probe.
+  @knocker.tick(now, @rendezvous, @link is not none, edit outbox)
+  if @link is none { @start_link_if_ready(now, edit outbox) }
+  if @failure is none and @request.take_turn(now, @rendezvous.setup.options.retry) {
     @rendezvous.send_offer(edit outbox)
   }
 }
@@ -265,7 +260,7 @@ pub fn Session.receive(
   claim if has_moved_on(old self, self) {
     has_run_out(old self, now)
       or (says_peer_left(old self, bytes)
-        and (old @link is none or old @rendezvous.is_offer_late)
+        and (old @link is none or old @knocker.is_offer_late)
         and (old self).status() is not :connected(_))
   }
 
@@ -290,6 +285,7 @@ pub fn Session.receive(
     acts_on(Reaction { agreement: old @link?.agreement }, old self, self, old outbox, outbox)
       and (has_moved_on(old self, self)
         or (@rendezvous.theirs == old @rendezvous.theirs
+          and @knocker.is_offer_late == old @knocker.is_offer_late
           and ((old self).status() is not :connected(_) or lost_at(self) <= lost_at(old self))))
   }
 
@@ -309,7 +305,7 @@ pub fn Session.receive(
   if @failure is not none { return none }
   header = try packet.read_header(bytes)
   if header.room != @rendezvous.channel.room {
-    if @seeks_path() and @rendezvous.is_left_behind(header, bytes) {
+    if @seeks_path() and @knocker.is_left_behind(@rendezvous, header, bytes) {
       @end_attempt(now, edit outbox)
     }
 
@@ -317,8 +313,15 @@ pub fn Session.receive(
   }
 
   match header.kind {
-    :locate | :hello | :offer =>
-      @rendezvous.receive(now, arrival.remote, header, bytes, edit outbox)
+    :locate | :hello | :offer => if @rendezvous.receive(
+      now,
+      arrival.remote,
+      header,
+      bytes,
+      edit outbox,
+    ) is some(theirs) {
+      @knocker.hear_offer(now, theirs)
+    }
     :signal => if edit @link is some(link) {
       if link.receive_signal(arrival, header, bytes, edit outbox) { @failure = :peer_hung_up }
     }
@@ -420,10 +423,29 @@ fn Session.meet(edit self, now: MonotonicTime, edit outbox: Outbox) {
     return
   }
 
-  @rendezvous.tick(now, @history.wants_relay, edit outbox)
+  if @rendezvous.offer_if_ready(now, @history.wants_relay, edit outbox) is some(mine) {
+    @knocker.start(now, mine, @rendezvous.greetings)
+  }
+
+  @rendezvous.greet_if_due(now, edit outbox)
+}
+
+fn Session.start_link_if_ready(edit self, now: MonotonicTime, edit outbox: Outbox) {
+  proved require @link is none and @failure is none
+
   (mine, theirs) = @rendezvous.offers() else return
   room = @rendezvous.channel.room
   @link = Link(now, @rendezvous.setup, @rendezvous.primary, mine, theirs, room, @history.last_probe)
+  @tick_link(now, edit outbox)
+}
+
+fn Session.tick_link(edit self, now: MonotonicTime, edit outbox: Outbox) {
+  proved require @failure is none
+
+  skips_to_relay = @skips_to_relay()
+  edit link = @link else return
+  if now >= link.deadline() { return @end_attempt(now, edit outbox) }
+  link.tick(now, skips_to_relay, edit outbox)
 }
 
 // Begins the next attempt if there's time for one, and otherwise fails.
@@ -449,7 +471,9 @@ fn Session.end_attempt(edit self, now: MonotonicTime, edit outbox: Outbox) {
     else => (Failure.no_path, now + timeout)
   }
 
-  rendezvous = @rendezvous.next(now, offer_due, had_path: @status() is :connected(_)) else {
+  // If the peer has left first, it's already waiting for this end.
+  needs_no_rest = @status() is :connected(_) or @knocker.may_be_left_behind(@rendezvous)
+  rendezvous = @rendezvous.next(now, offer_due, needs_no_rest) else {
     @failure = why
     return
   }
@@ -461,5 +485,5 @@ fn Session.end_attempt(edit self, now: MonotonicTime, edit outbox: Outbox) {
   }
 
   self = Session { history: History { ..@history, loss: why, last_probe }, rendezvous }
-  @rendezvous.tick(now, @history.wants_relay, edit outbox)
+  @rendezvous.greet_if_due(now, edit outbox)
 }

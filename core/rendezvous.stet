@@ -5,13 +5,6 @@
 // heard from the peer, since a customer may wait for minutes, and other devices would have used up
 // the predicted ports by then.
 //
-// An end leaves an attempt only once the peer has made an offer in it or has left it, so the two
-// are never more than one attempt apart. But the peer may never have got this end's offer, and
-// would wait for it in vain. So an end whose offer has gone unanswered also knocks at the next
-// attempt's room, and moves on if it's greeted from there. A knock is only lent a seat, so it
-// leaves none behind to delay the attempt after a later loss. If the offer comes so late that the
-// peer may have left since, the knocking goes on until there's a path.
-//
 // A sequential gateway keeps each destination's port for as long as it's used. Attempts that follow
 // each other closely keep the old ports alive, so that the mirrors don't see where the gateway has
 // got to, and the probes don't leave from there. With no relay to fall back on, an end therefore
@@ -28,6 +21,7 @@ import ./options { Setup }
 import ./outbox { Outbox, adds_no_upkeep, probes }
 import ./packet { Header, endpoint_size, header_size, is_sealed_by, max_buffer_size, room_of }
 import ./prediction { Sighting, measure, mirror_count }
+import ./repeater { Repeater }
 import ./routes { Route }
 import ./timing { Timing }
 
@@ -39,9 +33,9 @@ const locate_copies = 2
 // long as the last.
 const first_rest = 30s
 
-// `resting` lasts until `next_retry`. `gathering` holds the time at which to stop waiting for the
-// mirrors.
-type Stage = resting | waiting | gathering(MonotonicTime) | offering(Offer)
+// `resting` and `gathering` hold the time at which they end, though the mirrors' answers may end
+// the gathering sooner.
+type Stage = resting(MonotonicTime) | waiting | gathering(MonotonicTime) | offering(Offer)
 
 // Each attempt of a call has a Rendezvous of its own.
 pub type Rendezvous {
@@ -56,11 +50,7 @@ pub type Rendezvous {
   seen: [Sighting?; mirror_count] = [none; mirror_count],
   pub readonly theirs: Offer? = none,
   pub readonly peer_wants_relay: Bool = false,
-  next_retry: MonotonicTime,
-  // The peer can't have given up on this attempt before then.
-  stuck_at: MonotonicTime = MonotonicTime.distant_future(),
-  // Whether the peer's offer came so late that the peer may already have left this attempt.
-  pub readonly is_offer_late: Bool = false,
+  pub readonly greetings: Repeater,
   // Whether this attempt or an earlier one has found this end's gateway to be sequential.
   is_sequential: Bool = false,
   // How long to rest if this attempt finds no path.
@@ -84,27 +74,22 @@ pub fn Rendezvous.next(
   self,
   now: MonotonicTime,
   offer_due: MonotonicTime,
-  had_path: Bool,
+  needs_no_rest: Bool,
 ) -> Rendezvous? {
   if now >= offer_due { return none }
-  rest = if had_path or not @needs_rest() { 0s } else { @next_rest }
+  rest = if needs_no_rest or not @needs_rest() { 0s } else { @next_rest }
 
   // A rest is cut short to leave time for a last swap.
   start = max(now, min(now + rest, offer_due - @setup.options.peer_timeout))
   Rendezvous {
     ..begin(start, @setup, @primary, try @attempt.checked_add(1), offer_due),
-    stage: if start > now { :resting } else { :waiting },
+    stage: if start > now { :resting(start) } else { :waiting },
     is_sequential: @is_sequential,
     next_rest: max(first_rest, rest * 2),
   }
 }
 
-// If the peer has left first, it's already waiting for this end.
-fn Rendezvous.needs_rest(self) -> Bool {
-  @is_sequential and @setup.servers.relay is none and not @may_be_left_behind()
-}
-
-fn Rendezvous.may_be_left_behind(self) -> Bool { @theirs is none or @is_offer_late }
+fn Rendezvous.needs_rest(self) -> Bool { @is_sequential and @setup.servers.relay is none }
 
 fn begin(
   now: MonotonicTime,
@@ -116,13 +101,15 @@ fn begin(
   proved require attempt >= 1
 
   channel = Channel { side: setup.side, room: room_of(setup.secret, attempt), key: setup.secret }
-  Rendezvous { setup, primary, attempt, offer_due, channel, next_retry: now }
+  Rendezvous { setup, primary, attempt, offer_due, channel, greetings: Repeater.starting(now) }
 }
 
 // This end's offer, once it has gone out.
-pub fn Rendezvous.mine(self) -> Offer? {
+pub spec fn Rendezvous.mine(self) -> Offer? {
   if @stage is :offering(mine) { mine } else { none }
 }
+
+pub fn Rendezvous.has_offered(self) -> Bool { @stage is :offering(_) }
 
 // Returns this end's offer and the peer's, once it has both.
 pub fn Rendezvous.offers(self) -> (Offer, Offer)? {
@@ -137,21 +124,6 @@ pub fn Rendezvous.add_request(edit self) -> Bool {
   true
 }
 
-// Sends a knock, if one is still due after the swap.
-pub fn Rendezvous.follow_up(edit self, now: MonotonicTime, edit outbox: Outbox) {
-  claim probes(outbox) == probes(old outbox) and only_meets(old outbox, outbox)
-  claim adds_no_upkeep(old outbox, outbox)
-
-  if @is_offer_late and now >= @next_retry {
-    @next_retry = now + @setup.options.retry
-    @knock(edit outbox)
-  }
-}
-
-pub fn Rendezvous.follow_up_at(self) -> MonotonicTime {
-  if @is_offer_late { @next_retry } else { MonotonicTime.distant_future() }
-}
-
 // Whether the peer's offer is too late. Once it has come, this end's own takes at most
 // `reply_timeout`.
 pub fn Rendezvous.is_overdue(self, now: MonotonicTime) -> Bool {
@@ -159,49 +131,51 @@ pub fn Rendezvous.is_overdue(self, now: MonotonicTime) -> Bool {
 }
 
 pub fn Rendezvous.wake_at(self) -> MonotonicTime {
-  next = if @theirs is none { min(@next_retry, @offer_due) } else { @next_retry }
-  if @stage is :gathering(until) { min(next, until) } else { next }
+  next = match @stage {
+    :resting(until) => until
+    :gathering(until) => min(@greetings.wake_at(), until)
+    :waiting | :offering(_) => @greetings.wake_at()
+  }
+
+  if @theirs is none { min(next, @offer_due) } else { next }
 }
 
-pub fn Rendezvous.tick(edit self, now: MonotonicTime, wants_relay: Bool, edit outbox: Outbox) {
+// Sends this end's offer and returns it, if the gathering has just ended.
+pub fn Rendezvous.offer_if_ready(
+  edit self,
+  now: MonotonicTime,
+  wants_relay: Bool,
+  edit outbox: Outbox,
+) -> Offer? {
   claim probes(outbox) == probes(old outbox) and only_meets(old outbox, outbox)
   claim adds_no_upkeep(old outbox, outbox)
 
-  if @stage is :gathering(until) and (now >= until or @seen.all(seen => seen is not none)) {
-    mine = @make_offer(wants_relay)
-    @stage = :offering(mine)
-    if mine.is_sequential() { @is_sequential = true }
-    @stuck_at = now + mine.waits.search_time
-    @send_offer(edit outbox)
+  :gathering(until) = @stage else return none
+  if now < until and @seen.any(seen => seen is none) { return none }
+  mine = @make_offer(wants_relay)
+  @stage = :offering(mine)
+  if mine.is_sequential() { @is_sequential = true }
+  @send_offer(edit outbox)
+  mine
+}
+
+// Repeats the greeting, and the requests to any mirrors that are still awaited, if it's time to.
+pub fn Rendezvous.greet_if_due(edit self, now: MonotonicTime, edit outbox: Outbox) {
+  claim probes(outbox) == probes(old outbox) and only_meets(old outbox, outbox)
+  claim adds_no_upkeep(old outbox, outbox)
+
+  if @stage is :resting(until) {
+    if now < until { return }
+    @stage = :waiting
   }
 
-  if now < @next_retry { return }
-  if @stage is :resting { @stage = :waiting }
-  @next_retry = now + @setup.options.retry
+  if not @greetings.take_turn(now, @setup.options.retry) { return }
   if @offers() is none { @channel.send(:hello, @meeting_route(), [], edit outbox) }
-
   if @stage is :gathering(_) { @ask_mirrors(edit outbox) }
-  if now >= @stuck_at { @knock(edit outbox) }
 }
 
-fn Rendezvous.knock(self, edit outbox: Outbox) {
-  if @next_channel() is some(next) { next.send(:knock, @meeting_route(), [], edit outbox) }
-}
-
-// Whether a packet shows that the peer has left this attempt, so that its offer will never come or
-// came too late. A knock doesn't, since the peer may be stuck too.
-pub fn Rendezvous.is_left_behind(self, header: Header, bytes: [u8]) -> Bool {
-  header.kind is :hello and @next_channel() is some(next) and next.open(header, bytes) is not none
-}
-
-// The next attempt's channel, if the peer could have gone there and this end would follow.
-fn Rendezvous.next_channel(self) -> Channel? {
-  if @stage is not :offering(_) or not @may_be_left_behind() { return none }
-  if @setup.options.reconnect_timeout is none { return none }
-  Channel { ..@channel, room: room_of(@setup.secret, try @attempt.checked_add(1)) }
-}
-
-// Call `tick` after this.
+// Returns the peer's offer, if this packet is the first to bring it. Call `offer_if_ready` and
+// `greet_if_due` after this.
 pub fn Rendezvous.receive(
   edit self,
   now: MonotonicTime,
@@ -209,7 +183,7 @@ pub fn Rendezvous.receive(
   header: Header,
   bytes: [u8],
   edit outbox: Outbox,
-) {
+) -> Offer? {
   claim probes(outbox) == probes(old outbox) and only_meets(old outbox, outbox)
   claim adds_no_upkeep(old outbox, outbox)
 
@@ -220,20 +194,23 @@ pub fn Rendezvous.receive(
     identical(self, old self) and identical(outbox, old outbox)
   }
 
+  claim result == if old @theirs is none { @theirs } else { none }
   claim @mine() == (old self).mine()
   claim @peer_wants_relay
     == (old @peer_wants_relay
       or (header.kind is not :locate | :hello and is_request(old self, header, bytes)))
 
-  if header.kind is :locate { return @hear_mirror(now, from, header, bytes) }
-  body = @channel.open(header, bytes) else return
+  if header.kind is :locate {
+    @hear_mirror(now, from, header, bytes)
+    return none
+  }
+
+  body = try @channel.open(header, bytes)
+  had_offer = @theirs is not none
   if header.kind is :hello {
     @send_offer(edit outbox)
   } else if read_offer(body) is some(offer) {
-    if @theirs is none {
-      @theirs = offer
-      @is_offer_late = now >= @stuck_at + offer.peer_timeout
-    }
+    if not had_offer { @theirs = offer }
 
     // An offer with another ticket is from some other session.
     if offer.wants_relay and @theirs?.ticket == offer.ticket { @peer_wants_relay = true }
@@ -241,8 +218,10 @@ pub fn Rendezvous.receive(
 
   if @stage is :waiting {
     @stage = :gathering(now + @setup.options.reply_timeout)
-    @next_retry = now
+    @greetings = Repeater.starting(now)
   }
+
+  if had_offer { none } else { @theirs }
 }
 
 // Whether the peer sealed an offer that asks for the relay, with the ticket of its first offer.
@@ -303,6 +282,6 @@ pub fn Rendezvous.send_offer(self, edit outbox: Outbox) {
   @channel.send(:offer, @meeting_route(), offer_bytes(mine), edit outbox)
 }
 
-fn Rendezvous.meeting_route(self) -> Route {
+pub fn Rendezvous.meeting_route(self) -> Route {
   Route { local: @primary, remote: @setup.servers.meeting }
 }

@@ -19,14 +19,15 @@ fn run(edit net: Network, edit ends: [Rendezvous], length: Duration) {
   while net.now < finish {
     var wake = finish
     for edit end in ends {
-      end.tick(net.now, false, edit outbox)
+      _ = end.offer_if_ready(net.now, false, edit outbox)
+      end.greet_if_due(net.now, edit outbox)
       outbox.drain((route, bytes) => net.send(end.setup.side, route, bytes))
       wake = min(wake, end.wake_at())
     }
 
     delivery = net.next_delivery(wake) else continue
     header = packet.read_header(delivery.bytes) else panic("every packet has a header")
-    ends[Int(delivery.side)].receive(
+    _ = ends[Int(delivery.side)].receive(
       net.now,
       delivery.route.remote,
       header,
