@@ -23,6 +23,7 @@ import ./core/outbox { Written, adds_no_upkeep, probes, written }
 import ./core/packet
 import ./core/rendezvous { Rendezvous }
 import ./core/repeater { Repeater }
+import ./core/rests { Rests }
 import ./core/routes { is_same_family }
 
 pub type Side = routes.Side
@@ -89,6 +90,7 @@ internal data History {
   loss: Failure? = none,
   // When the last probe of an earlier attempt went out.
   last_probe: MonotonicTime? = none,
+  rests: Rests = Rests(),
 }
 
 // One end of one call.
@@ -471,19 +473,18 @@ fn Session.end_attempt(edit self, now: MonotonicTime, edit outbox: Outbox) {
     else => (Failure.no_path, now + timeout)
   }
 
-  // If the peer has left first, it's already waiting for this end.
-  needs_no_rest = @status() is :connected(_) or @knocker.may_be_left_behind(@rendezvous)
-  rendezvous = @rendezvous.next(now, offer_due, needs_no_rest) else {
+  var history = History { ..@history, loss: why }
+  if @link is some(link) { history.last_probe = link.checklist.pacer.last_sent }
+
+  // A peer who has left first is already waiting for this end, so a rest would only delay the call.
+  has_searched_in_vain =
+    @status() is not :connected(_) and not @knocker.may_be_left_behind(@rendezvous)
+  start = history.rests.next_start(now, @rendezvous, has_searched_in_vain, offer_due)
+  rendezvous = @rendezvous.next(now, start, offer_due) else {
     @failure = why
     return
   }
 
-  last_probe = if @link is some(link) {
-    link.checklist.pacer.last_sent
-  } else {
-    @history.last_probe
-  }
-
-  self = Session { history: History { ..@history, loss: why, last_probe }, rendezvous }
+  self = Session { history, rendezvous }
   @rendezvous.greet_if_due(now, edit outbox)
 }

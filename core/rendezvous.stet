@@ -5,11 +5,6 @@
 // heard from the peer, since a customer may wait for minutes, and other devices would have used up
 // the predicted ports by then.
 //
-// A sequential gateway keeps each destination's port for as long as it's used. Attempts that follow
-// each other closely keep the old ports alive, so that the mirrors don't see where the gateway has
-// got to, and the probes don't leave from there. With no relay to fall back on, an end therefore
-// rests between them. It sends nothing meanwhile, so its peer doesn't ask the mirrors either.
-//
 // An offer says whether its sender has asked for the relay. An end that asks after its offer has
 // gone out sends the offer again, so the meeting server needs to know nothing about requests.
 
@@ -29,13 +24,9 @@ import ./timing { Timing }
 // repeat after `retry` may come too late, or be answered too soon to show that it was one.
 const locate_copies = 2
 
-// Few gateways forget a port sooner. An end can't tell when its own does, so each rest is twice as
-// long as the last.
-const first_rest = 30s
-
-// `resting` and `gathering` hold the time at which they end, though the mirrors' answers may end
+// `postponed` and `gathering` hold the time at which they end, though the mirrors' answers may end
 // the gathering sooner.
-type Stage = resting(MonotonicTime) | waiting | gathering(MonotonicTime) | offering(Offer)
+type Stage = postponed(MonotonicTime) | waiting | gathering(MonotonicTime) | offering(Offer)
 
 // Each attempt of a call has a Rendezvous of its own.
 pub type Rendezvous {
@@ -46,15 +37,11 @@ pub type Rendezvous {
   pub readonly attempt: u64,
   pub readonly offer_due: MonotonicTime,
   pub readonly channel: Channel,
-  stage: Stage = :waiting,
+  stage: Stage,
   seen: [Sighting?; mirror_count] = [none; mirror_count],
   pub readonly theirs: Offer? = none,
   pub readonly peer_wants_relay: Bool = false,
   pub readonly greetings: Repeater,
-  // Whether this attempt or an earlier one has found this end's gateway to be sequential.
-  is_sequential: Bool = false,
-  // How long to rest if this attempt finds no path.
-  next_rest: Duration = 0s,
 }
   claim @channel.side == @setup.side and @channel.key == @setup.secret
   claim @attempt >= 1 and @channel.room == room_of(@setup.secret, @attempt)
@@ -66,33 +53,24 @@ pub type Rendezvous {
   claim if @theirs is some(offer) and offer.wants_relay { @peer_wants_relay }
 
 pub fn Rendezvous.new(now: MonotonicTime, take setup: Setup, primary: Endpoint) -> Rendezvous {
-  begin(now, setup, primary, 1, now + setup.options.meeting_timeout)
+  begin(now, now, setup, primary, 1, now + setup.options.meeting_timeout)
 }
 
-// Returns the next attempt's Rendezvous, unless no time or no number is left for one.
+// Returns the next attempt's Rendezvous, unless no time or no number is left for one. It sends
+// nothing before `start`.
 pub fn Rendezvous.next(
   self,
   now: MonotonicTime,
+  start: MonotonicTime,
   offer_due: MonotonicTime,
-  needs_no_rest: Bool,
 ) -> Rendezvous? {
   if now >= offer_due { return none }
-  rest = if needs_no_rest or not @needs_rest() { 0s } else { @next_rest }
-
-  // A rest is cut short to leave time for a last swap.
-  start = max(now, min(now + rest, offer_due - @setup.options.peer_timeout))
-  Rendezvous {
-    ..begin(start, @setup, @primary, try @attempt.checked_add(1), offer_due),
-    stage: if start > now { :resting(start) } else { :waiting },
-    is_sequential: @is_sequential,
-    next_rest: max(first_rest, rest * 2),
-  }
+  begin(now, start, @setup, @primary, try @attempt.checked_add(1), offer_due)
 }
-
-fn Rendezvous.needs_rest(self) -> Bool { @is_sequential and @setup.servers.relay is none }
 
 fn begin(
   now: MonotonicTime,
+  start: MonotonicTime,
   take setup: Setup,
   primary: Endpoint,
   attempt: u64,
@@ -101,7 +79,16 @@ fn begin(
   proved require attempt >= 1
 
   channel = Channel { side: setup.side, room: room_of(setup.secret, attempt), key: setup.secret }
-  Rendezvous { setup, primary, attempt, offer_due, channel, greetings: Repeater.starting(now) }
+  stage: Stage = if start > now { :postponed(start) } else { :waiting }
+  Rendezvous {
+    setup,
+    primary,
+    attempt,
+    offer_due,
+    channel,
+    stage,
+    greetings: Repeater.starting(now),
+  }
 }
 
 // This end's offer, once it has gone out.
@@ -110,6 +97,11 @@ pub spec fn Rendezvous.mine(self) -> Offer? {
 }
 
 pub fn Rendezvous.has_offered(self) -> Bool { @stage is :offering(_) }
+
+// Whether the mirrors showed that this end's gateway is sequential.
+pub fn Rendezvous.has_found_stride(self) -> Bool {
+  @stage is :offering(mine) and mine.is_sequential()
+}
 
 // Returns this end's offer and the peer's, once it has both.
 pub fn Rendezvous.offers(self) -> (Offer, Offer)? {
@@ -132,7 +124,7 @@ pub fn Rendezvous.is_overdue(self, now: MonotonicTime) -> Bool {
 
 pub fn Rendezvous.wake_at(self) -> MonotonicTime {
   next = match @stage {
-    :resting(until) => until
+    :postponed(until) => until
     :gathering(until) => min(@greetings.wake_at(), until)
     :waiting | :offering(_) => @greetings.wake_at()
   }
@@ -154,7 +146,6 @@ pub fn Rendezvous.offer_if_ready(
   if now < until and @seen.any(seen => seen is none) { return none }
   mine = @make_offer(wants_relay)
   @stage = :offering(mine)
-  if mine.is_sequential() { @is_sequential = true }
   @send_offer(edit outbox)
   mine
 }
@@ -164,7 +155,7 @@ pub fn Rendezvous.greet_if_due(edit self, now: MonotonicTime, edit outbox: Outbo
   claim probes(outbox) == probes(old outbox) and only_meets(old outbox, outbox)
   claim adds_no_upkeep(old outbox, outbox)
 
-  if @stage is :resting(until) {
+  if @stage is :postponed(until) {
     if now < until { return }
     @stage = :waiting
   }
