@@ -199,6 +199,7 @@ pub fn Session.tick(edit self, now: MonotonicTime, edit outbox: Outbox) {
   } else {
     keeps_beat(old @link?.heartbeat, @link, now, old outbox, outbox)
       and @rendezvous.theirs == old @rendezvous.theirs
+      and @knocker.is_offer_late == old @knocker.is_offer_late
   }
 
   claim if old @failure is none {
@@ -226,7 +227,9 @@ pub fn Session.tick(edit self, now: MonotonicTime, edit outbox: Outbox) {
 
   // A knock that's due as the offers are swapped goes ahead of the first probe.
   @knocker.tick(now, @rendezvous, @link is not none, edit outbox)
+  prove acts_on(Reaction { agreement: old @link?.agreement }, old self, self, old outbox, outbox)
   if @link is none { @start_link_if_ready(now, edit outbox) }
+  prove acts_on(Reaction { agreement: old @link?.agreement }, old self, self, old outbox, outbox)
   if @failure is none and @request.take_turn(now, @rendezvous.setup.options.retry) {
     @rendezvous.send_offer(edit outbox)
   }
@@ -417,8 +420,21 @@ fn Session.skips_to_relay(self) -> Bool {
     and (@history.wants_relay or @rendezvous.peer_wants_relay)
 }
 
+// Does what's due before the swap. Its claims save the proof of `tick` from reading it.
 fn Session.meet(edit self, now: MonotonicTime, edit outbox: Outbox) {
   proved require @link is none and @failure is none
+  claim only_meets(old outbox, outbox)
+  claim probes(outbox) == probes(old outbox) and adds_no_upkeep(old outbox, outbox)
+  claim @link is none and @history == old @history and not has_moved_on(old self, self)
+  claim @rendezvous.theirs == old @rendezvous.theirs
+  claim @rendezvous.offer_due == old @rendezvous.offer_due
+  claim @rendezvous.peer_wants_relay == old @rendezvous.peer_wants_relay
+  claim @knocker.is_offer_late == old @knocker.is_offer_late
+  claim if (old @rendezvous).is_overdue(now) {
+    @failure == (@history.loss else :peer_never_came)
+  } else {
+    @failure is none
+  }
 
   if @rendezvous.is_overdue(now) {
     @failure = @history.loss else :peer_never_came
@@ -432,6 +448,7 @@ fn Session.meet(edit self, now: MonotonicTime, edit outbox: Outbox) {
   @rendezvous.greet_if_due(now, edit outbox)
 }
 
+// Begins the search, once this end has both offers.
 fn Session.start_link_if_ready(edit self, now: MonotonicTime, edit outbox: Outbox) {
   proved require @link is none and @failure is none
 

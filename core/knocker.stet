@@ -42,6 +42,8 @@ pub fn Knocker.wake_at(self) -> MonotonicTime {
   if @is_offer_late { @turns.wake_at() } else { MonotonicTime.distant_future() }
 }
 
+// `is_searching` is whether an earlier tick has begun the search. From then on, only a late offer
+// is cause to knock.
 pub fn Knocker.tick(
   edit self,
   now: MonotonicTime,
@@ -51,6 +53,7 @@ pub fn Knocker.tick(
 ) {
   claim probes(outbox) == probes(old outbox) and only_meets(old outbox, outbox)
   claim adds_no_upkeep(old outbox, outbox)
+  claim @is_offer_late == old @is_offer_late
 
   if not @turns.take_turn(now, rendezvous.setup.options.retry) { return }
   has_cause = if is_searching { @is_offer_late } else { now >= @stuck_at }
