@@ -398,6 +398,7 @@ pub fn run(start: MonotonicTime, first: Setup, second: Setup, attempt: u64, step
     rules_follow(technician, customer)
   }
 
+  // This is the step above, from the other side.
   prove if is_genuine {
     keeps_rules(customer, technician) and answers_real_pings(customer, technician)
   } by {
