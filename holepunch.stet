@@ -181,8 +181,9 @@ pub fn Session.probes_sent(self) -> Size {
 // `ask_for_relay`.
 pub fn Session.wake_at(self) -> MonotonicTime {
   if @failure is not none { return MonotonicTime.distant_future() }
-  wake = if @link is some(link) { link.wake_at() } else { @rendezvous.wake_at() }
-  if @seeks_path() { min(wake, min(@knocker.wake_at(), @request.wake_at())) } else { wake }
+  link = @link else return min(@rendezvous.wake_at(), @request.wake_at())
+  if not @seeks_path() { return link.wake_at() }
+  min(link.wake_at(), min(@knocker.wake_at(), @request.wake_at()))
 }
 
 // Does whatever is due, so an early call does no harm. A late one never sends a burst, but can cost
@@ -228,7 +229,7 @@ pub fn Session.tick(edit self, now: MonotonicTime, edit outbox: Outbox) {
   // A knock that's due as the offers are swapped goes ahead of the first probe.
   @knocker.tick(now, @rendezvous, @link is not none, edit outbox)
   prove acts_on(Reaction { agreement: old @link?.agreement }, old self, self, old outbox, outbox)
-  if @link is none { @start_link_if_ready(now, edit outbox) }
+  if @link is none and @rendezvous.has_swapped() { @start_link(now, edit outbox) }
   prove acts_on(Reaction { agreement: old @link?.agreement }, old self, self, old outbox, outbox)
   if @failure is none and @request.take_turn(now, @rendezvous.setup.options.retry) {
     @rendezvous.send_offer(edit outbox)
@@ -318,14 +319,9 @@ pub fn Session.receive(
   }
 
   match header.kind {
-    :locate | :hello | :offer => if @rendezvous.receive(
-      now,
-      arrival.remote,
-      header,
-      bytes,
-      edit outbox,
-    ) is some(theirs) {
-      @knocker.hear_offer(now, theirs)
+    :locate | :hello | :offer => {
+      is_first = @rendezvous.receive(now, arrival.remote, header, bytes, edit outbox)
+      if is_first and @rendezvous.theirs is some(theirs) { @knocker.hear_offer(now, theirs) }
     }
     :signal => if edit @link is some(link) {
       if link.receive_signal(arrival, header, bytes, edit outbox) { @failure = :peer_hung_up }
@@ -416,8 +412,8 @@ fn Session.seeks_path(self) -> Bool { @failure is none and @link?.agreement.is_c
 
 // Whether either end has asked for the relay, and this one has a relay to go to.
 fn Session.skips_to_relay(self) -> Bool {
-  @rendezvous.setup.servers.relay is not none
-    and (@history.wants_relay or @rendezvous.peer_wants_relay)
+  (@history.wants_relay or @rendezvous.peer_wants_relay)
+    and @rendezvous.setup.servers.relay is not none
 }
 
 // Does what's due before the swap. Its claims save the proof of `tick` from reading it.
@@ -441,15 +437,15 @@ fn Session.meet(edit self, now: MonotonicTime, edit outbox: Outbox) {
     return
   }
 
-  if @rendezvous.offer_if_ready(now, @history.wants_relay, edit outbox) is some(mine) {
-    @knocker.start(now, mine, @rendezvous.greetings)
+  if @rendezvous.offer_if_ready(now, @history.wants_relay, edit outbox) {
+    @knocker.start(now, @rendezvous)
   }
 
   @rendezvous.greet_if_due(now, edit outbox)
 }
 
 // Begins the search, once this end has both offers.
-fn Session.start_link_if_ready(edit self, now: MonotonicTime, edit outbox: Outbox) {
+fn Session.start_link(edit self, now: MonotonicTime, edit outbox: Outbox) {
   proved require @link is none and @failure is none
 
   (mine, theirs) = @rendezvous.offers() else return

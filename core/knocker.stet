@@ -28,9 +28,9 @@ pub fn Knocker.new() -> Knocker { Knocker {} }
 
 // Call this as this end's offer goes out. The turns to knock keep time with the greetings, so they
 // need no tick of their own for as long as those last.
-pub fn Knocker.start(edit self, now: MonotonicTime, mine: Offer, greetings: Repeater) {
-  @stuck_at = now + mine.waits.search_time
-  @turns = greetings
+pub fn Knocker.start(edit self, now: MonotonicTime, rendezvous: Rendezvous) {
+  @stuck_at = now + rendezvous.setup.options.search_time()
+  @turns = rendezvous.greetings
 }
 
 // Call this as the peer's first offer comes.
@@ -57,9 +57,12 @@ pub fn Knocker.tick(
 
   if not @turns.take_turn(now, rendezvous.setup.options.retry) { return }
   has_cause = if is_searching { @is_offer_late } else { now >= @stuck_at }
-  if has_cause and @next_channel(rendezvous) is some(next) {
-    next.send(:knock, rendezvous.meeting_route(), [], edit outbox)
-  }
+  if has_cause { @knock(rendezvous, edit outbox) }
+}
+
+fn Knocker.knock(self, rendezvous: Rendezvous, edit outbox: Outbox) {
+  next = @next_channel(rendezvous) else return
+  next.send(:knock, rendezvous.meeting_route(), [], edit outbox)
 }
 
 pub fn Knocker.may_be_left_behind(self, rendezvous: Rendezvous) -> Bool {

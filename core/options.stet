@@ -51,7 +51,7 @@ pub data Options {
 internal fn Options.round_pause(self) -> Duration { max(@pace, @retry) }
 
 // The longest that an end may take, from the swap, to give up on direct routes and probe the relay.
-// This and the next two are for callers. timing.stet works them out, and shows how they're used.
+// timing.stet works out this and the next two, and shows how they're used.
 pub fn Options.search_time(self) -> Duration { Timing(self).waits.search_time }
 
 // How long an end waits from the swap, however quick its peer, before `peer_timeout` begins.

@@ -98,6 +98,8 @@ pub spec fn Rendezvous.mine(self) -> Offer? {
 
 pub fn Rendezvous.has_offered(self) -> Bool { @stage is :offering(_) }
 
+pub fn Rendezvous.has_swapped(self) -> Bool { @has_offered() and @theirs is not none }
+
 // Whether the mirrors showed that this end's gateway is sequential.
 pub fn Rendezvous.has_found_stride(self) -> Bool {
   @stage is :offering(mine) and mine.is_sequential()
@@ -132,22 +134,21 @@ pub fn Rendezvous.wake_at(self) -> MonotonicTime {
   if @theirs is none { min(next, @offer_due) } else { next }
 }
 
-// Sends this end's offer and returns it, if the gathering has just ended.
+// Sends this end's offer if the gathering has just ended, and returns whether it did.
 pub fn Rendezvous.offer_if_ready(
   edit self,
   now: MonotonicTime,
   wants_relay: Bool,
   edit outbox: Outbox,
-) -> Offer? {
+) -> Bool {
   claim probes(outbox) == probes(old outbox) and only_meets(old outbox, outbox)
   claim adds_no_upkeep(old outbox, outbox)
 
-  :gathering(until) = @stage else return none
-  if now < until and @seen.any(seen => seen is none) { return none }
-  mine = @make_offer(wants_relay)
-  @stage = :offering(mine)
+  :gathering(until) = @stage else return false
+  if now < until and @seen.any(seen => seen is none) { return false }
+  @stage = :offering(@make_offer(wants_relay))
   @send_offer(edit outbox)
-  mine
+  true
 }
 
 // Repeats the greeting, and the requests to any mirrors that are still awaited, if it's time to.
@@ -161,11 +162,11 @@ pub fn Rendezvous.greet_if_due(edit self, now: MonotonicTime, edit outbox: Outbo
   }
 
   if not @greetings.take_turn(now, @setup.options.retry) { return }
-  if @offers() is none { @channel.send(:hello, @meeting_route(), [], edit outbox) }
+  if not @has_swapped() { @channel.send(:hello, @meeting_route(), [], edit outbox) }
   if @stage is :gathering(_) { @ask_mirrors(edit outbox) }
 }
 
-// Returns the peer's offer, if this packet is the first to bring it. Call `offer_if_ready` and
+// Returns whether this packet is the first to bring the peer's offer. Call `offer_if_ready` and
 // `greet_if_due` after this.
 pub fn Rendezvous.receive(
   edit self,
@@ -174,7 +175,7 @@ pub fn Rendezvous.receive(
   header: Header,
   bytes: [u8],
   edit outbox: Outbox,
-) -> Offer? {
+) -> Bool {
   claim probes(outbox) == probes(old outbox) and only_meets(old outbox, outbox)
   claim adds_no_upkeep(old outbox, outbox)
 
@@ -185,7 +186,7 @@ pub fn Rendezvous.receive(
     identical(self, old self) and identical(outbox, old outbox)
   }
 
-  claim result == if old @theirs is none { @theirs } else { none }
+  claim result == (old @theirs is none and @theirs is not none)
   claim @mine() == (old self).mine()
   claim @peer_wants_relay
     == (old @peer_wants_relay
@@ -193,10 +194,10 @@ pub fn Rendezvous.receive(
 
   if header.kind is :locate {
     @hear_mirror(now, from, header, bytes)
-    return none
+    return false
   }
 
-  body = try @channel.open(header, bytes)
+  body = @channel.open(header, bytes) else return false
   had_offer = @theirs is not none
   if header.kind is :hello {
     @send_offer(edit outbox)
@@ -212,7 +213,7 @@ pub fn Rendezvous.receive(
     @greetings = Repeater.starting(now)
   }
 
-  if had_offer { none } else { @theirs }
+  not had_offer and @theirs is not none
 }
 
 // Whether the peer sealed an offer that asks for the relay, with the ticket of its first offer.

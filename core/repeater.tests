@@ -8,7 +8,8 @@ test "a turn is taken once, and the next is counted from when it was taken" {
   expect repeater.wake_at() == time(12s)
 }
 
-test "a stopped repeater never has a turn" {
+test "a stopped repeater has no turn before the clock's last moment" {
   var repeater = Repeater.stopped()
-  expect not repeater.take_turn(repeater.wake_at(), 2s)
+  expect repeater.wake_at() == MonotonicTime.distant_future()
+  expect not repeater.take_turn(repeater.wake_at() - 1us, 2s)
 }
