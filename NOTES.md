@@ -31,7 +31,6 @@ A call is a series of attempts. Rules 1, 3, 5 and 9 hold within each one.
 - Each end tells the other its search time: `direct_timeout`, or less if its budget or rounds must run out sooner, plus the longest of `reply_timeout`, `pace` and `retry`. It also tells its patience: its search time, or `direct_timeout` plus `reply_timeout` if that's longer.
 - An end fails with `no_path` once its own patience and the peer's search time have both passed since the swap, and then its own `peer_timeout`.
 - With a relay named, an end stops its direct probes in time to reach the relay before either end's `peer_timeout` begins. That cuts short only a search whose ticks are late.
-- To meet at the relay, each end needs a budget of at least one probe, a `peer_timeout` of a few round trips, and a `pace`, `retry` and `keepalive` that are shorter than its gateway's idle timeout and the relay's `seat_timeout`. If a mirror is silent, its `reply_timeout` also has to fit within the peer's `meeting_timeout`.
 
 ### Choosing
 - The end with the higher ticket makes the final choice, and the technician wins a tie. `role()` is none between attempts, until the offers have been swapped again.

@@ -1,46 +1,92 @@
 # holepunch
-Connects a support technician to a customer through two home gateways that admit packets only in answer to outgoing ones. Each end gathers its addresses, swaps them through a meeting server, and probes pairs in priority order: socket to socket, the public address, predicted ports, and last the relay. The result is one path that both ends agree on, with a keepalive interval. If it's lost, the call can come back by itself.
+This package connects a support technician to a customer when both are behind home gateways, which admit packets only in answer to outgoing ones. It finds a direct path if it can, and uses a relay if it can't. Both ends get the same path, and the package keeps it open. If the path is lost, the call can come back by itself.
 
-The package does no input or output and reads no clock. It comes with simulated gateways and a simulated network, and hasn't been tried on real ones. Its packets are its own, and aren't STUN, TURN or ICE.
+The package does no input or output and reads no clock, so your program owns the sockets and the timer. It comes with simulated gateways and a simulated network, and hasn't been tried on real ones. Its packets are its own, and aren't STUN, TURN or ICE. Read [Limits](#limits) before you rely on it.
 
-## Try it
-Add it with `stet add PATH/TO/THIS/FOLDER support/holepunch`. This program punches through two gateways that give each destination a new port:
+## Making a call
+Add the package with `stet add PATH/TO/THIS/FOLDER support/holepunch`. This program runs both ends of a call on the simulated network. It connects them, sends a message and hangs up.
 
 ```stet
-import support/holepunch/call { Call }
+import support/holepunch { Outbox, Session, Setup, Side }
 import support/holepunch/gateway { Behavior }
-import support/holepunch/network { Scenario }
+import support/holepunch/network { Network, Scenario, servers }
 
 fn main() {
-  sequential = Behavior { mapping: :sequential(1) }
-  var call = Call(Scenario { technician: sequential, customer: sequential }, (edit _) => {})
-  call.connect()
-  if call.status(:technician) is :connected(path) {
-    Console.print("{path.pair.near.remote}, relayed: {path.is_relayed}, keepalive: {path.keepalive}")
+  // These gateways give each destination a new port.
+  gateway = Behavior { mapping: :sequential(1) }
+  var net = Network(Scenario { technician: gateway, customer: gateway })
+
+  // Both ends know the secret, and each draws a ticket of its own.
+  var secret = [u8(0); 16]
+  secret.copy_from(Random.bytes(16))
+  var ends = Side.all.map(side => {
+    ticket = Random.bytes(8).load_le64(0)
+    Session(net.now, Setup { side, secret, ticket, sockets: net.sockets(side), servers })
+  })
+
+  run_for(edit net, edit ends, 5s)
+  if ends[0].status() is :connected(path) {
+    kind = if path.is_relayed { "relayed" } else { "direct" }
+    Console.print("The path is {kind}, with a keepalive every {path.keepalive}.")
+  }
+
+  var outbox = Outbox()
+  ends[0].send("May I see your screen?", edit outbox)
+  ends[0].hang_up(edit outbox)
+  outbox.drain((route, bytes) => net.send(:technician, route, bytes))
+  run_for(edit net, edit ends, 1s)
+  if ends[1].status() is :failed(why) { Console.print("The customer's call ended: {why}.") }
+}
+
+// Ticks each end when it asks, hands it its packets, and sends whatever it writes.
+fn run_for(edit net: Network, edit ends: [Session], length: Duration) {
+  var outbox = Outbox()
+  finish = net.now + length
+  while net.now < finish {
+    for side in Side.all {
+      ends[Int(side)].tick(net.now, edit outbox)
+      outbox.drain((route, bytes) => net.send(side, route, bytes))
+    }
+
+    wake = min(ends[0].wake_at(), ends[1].wake_at())
+    packet = net.next_delivery(min(wake, finish)) else continue
+    edit end = ends[Int(packet.side)]
+    if end.receive(net.now, packet.route, packet.bytes, edit outbox) is some(payload) {
+      Console.print("The {packet.side} received: {payload.utf8_lossy()}")
+    }
+
+    outbox.drain((route, bytes) => net.send(packet.side, route, bytes))
   }
 }
 ```
 
-To drive the ends yourself, start from demo/main.stet, which `stet run demo/main.stet` runs.
+It prints this:
 
-| Call | What it does |
-|-|-|
-| `Session(now, setup)` | Starts one end, from its side, a shared 16-byte secret, a random ticket, 1 to 16 sockets and the servers. |
-| `tick(now, edit outbox)` | Does what's due. Call it at `wake_at()`, for as long as you use the path. |
-| `receive(now, route, bytes, edit outbox)` | Takes a packet, and returns its payload if it has one. |
-| `status()` | `meeting`, `checking`, `connected(path)`, `reconnecting(why)` or `failed(why)`. |
-| `send(payload, edit outbox)` | Sends a datagram over the path. |
-| `ask_for_relay()` | Skips the search for a direct path, at both ends and for the rest of the call. |
-| `hang_up(edit outbox)` | Ends the call for good, and tells the peer if there's a path. |
-| `outbox.drain((route, bytes) => …)` | Hands you each packet to send from `route.local` to `route.remote`. |
+```text
+The path is direct, with a keepalive every 15s.
+The customer received: May I see your screen?
+The customer's call ended: the peer hung up.
+```
 
-One secret serves a whole call, and each call needs a new one. core/options.stet lists the probe budget (600), the pace (10 ms), the keepalive (15 s) and the timeouts. The two ends' options needn't match, and each waits at the relay for the slower one, with no cap. So a peer can make the wait very long: with the relay down, one with 255 rounds and no other limit keeps an end checking for 32 hours. A caller who wants a limit hangs up.
+A real program runs one end, in the same loop as `run_for`, with its own clock and UDP sockets in place of `net`. For a longer example, which includes a relayed call and one that reconnects, run `stet run demo/main.stet` in this folder.
 
-Payloads are authenticated but not encrypted, and can be repeated, so run a secure protocol over the path that refuses repeats.
+A `Session` is one end of one call. You use it in this order:
+1. `Session(now, setup)` starts it. The `Setup` has its side, a 16-byte secret, a random ticket, 1 to 16 sockets, the servers and the options. Both ends need the same secret, and each call needs a new one.
+2. `tick(now, edit outbox)` does whatever is due. Call it at `wake_at()`, for as long as you use the path.
+3. `receive(now, route, bytes, edit outbox)` takes each packet that arrives, and returns its payload if it has one.
+4. `outbox.drain((route, bytes) => …)` hands you each packet to send from `route.local` to `route.remote`. Drain the outbox after every call that takes it.
+5. `status()` returns `meeting`, `checking`, `connected(path)`, `reconnecting(why)` or `failed(why)`.
+6. `send(payload, edit outbox)` sends a datagram over the path, once there is one.
+7. `hang_up(edit outbox)` ends the call for good, and this end fails with `hung_up`. If it was connected, it writes three goodbyes, and the peer fails with `peer_hung_up` on the first to arrive. Otherwise, or if all three are lost, the peer finds out by its timeouts.
 
-`holepunch/server` has the services to run on the open internet: a meeting server, three mirrors that tell an end its public address, and a relay. They check no credential, so a stranger can fill the meeting server or the relay, or take a call's seat after seeing one of its packets.
+core/options.stet lists the options, such as the probe budget (600), the pace (10 ms), the keepalive (15 s) and the timeouts. The two ends' options needn't match. They both use the shorter keepalive, which is at most 1 minute on a relayed path, and `path.keepalive` reports it.
 
-A relayed path's keepalive is at most 1 minute, and `path.keepalive` is the interval that both ends use. So the relay's `seat_timeout` (2 minutes) has to be longer than a minute, with room for late ticks and for lost pings to be repeated. If it isn't, an idle path can read as connected and drop payloads. It also has to be longer than each end's own `keepalive`, `pace` and `retry`, since an end that waits at the relay for its peer may be quiet for that long.
+A call needs servers on the open internet, which `holepunch/server` provides. A meeting server introduces the ends, three mirrors tell each end its public address, and a relay carries the call if no direct path works. The relay is optional.
+
+### How the path is found
+Each end gathers its addresses, and sends them to its peer through the meeting server in an *offer*. It then sends *probes* to test pairs of addresses, in priority order: socket to socket, the peer's public address, the ports that the peer's gateway is predicted to assign, and last the relay. One end makes the final choice, and the other accepts it. All of this is one *attempt*.
+
+The path depends on how the two gateways assign ports. A *stable* gateway keeps one port for each socket, and a *sequential* or a *random* one gives each destination a new port.
 
 | Ports of the two gateways | Path |
 |-|-|
@@ -49,43 +95,62 @@ A relayed path's keepalive is at most 1 minute, and `path.keepalive` is the inte
 | Random, and anything else | Relayed |
 | Any, if the ends share a home or both have IPv6 | Direct |
 
-A sequential gateway needs answers from two mirrors, and other devices mustn't take more than `drift` of its ports during the search. Many sockets can use up the direct probes: with the defaults, two sequential gateways are relayed from 12 sockets at each end. Any direct path may lose to the relay if a round trip takes longer than `reply_timeout`.
+### Skipping to the relay
+Either end may call `ask_for_relay()` at any time. That end sends no more direct probes in the call, and its peer drops its own as soon as it hears. Both go to the relay, without waiting for their rounds, the pause between them or `direct_timeout`. The request travels in the end's offer, and isn't a probe. The call to `ask_for_relay` writes nothing itself, so ask `wake_at()` again afterward, or just `tick`.
 
-Each request to a mirror is sent twice, so losing one packet, inside the home or outside, does no harm. Two limits apply to a sequential gateway:
-- If several requests are lost, the answers may not settle how it counts. The ports are taken to be in the order that the mirrors were asked, if that fits. If it doesn't, then of the two outer ports, the one that was answered later is taken to be the newer. A wrong guess can cost the direct path.
+- If an end asks before it has sent its offer, neither end sends a direct probe. On the default simulated network, both are relayed within a second of the start.
+- If it asks during the search, the direct probes that are already out still get their `reply_timeout` (1.5 s from the last one). If one is answered, the path is direct after all, since the relay is never chosen over a verified direct path.
+- If it asks while it's connected, it keeps its path. Once that's lost, each later attempt skips the search.
+- If it asks again, or after the call has ended, nothing changes.
+- If its `Servers` has no relay, `ask_for_relay` fails with `NoRelay`, and the end carries on unchanged.
+
+### Reconnecting
+By default, a call has one attempt. If both ends set `reconnect_timeout`, it has a series of them, and the two values needn't match. Where an end would fail with `path_lost` or `no_path`, it then reports `reconnecting` with that reason, and gathers, swaps and probes afresh. Sending is refused meanwhile. The end waits for `reconnect_timeout` for the peer's offer, lets an attempt that has the offer run to its end, and then fails with the same reason.
+
+`path.attempt` counts from 1, so it tells you that the path has changed. Each attempt has the whole probe budget, and `probes_sent()` counts the current attempt's probes. To try this in the simulator, call `restart_gateway(side)` or `cut_off(side, length)` on the network.
+
+## Limits
+A *seat* is an end's place at the meeting server or the relay. The server holds it for that end's address until the address has been quiet for `seat_timeout`, which is 2 minutes by default.
+
+### Security
+- Payloads are authenticated but not encrypted, and can be repeated. So run a secure protocol over the path that refuses repeats.
+- The servers check no credential. A stranger can fill the meeting server or the relay, or take a call's seat after seeing one of its packets.
+- A mirror's answer isn't authenticated. A stranger who sees your packets can forge one, and so misdirect the peer's probes and force the call onto the relay.
+
+### What the peer's options can do to you
+- Each end waits at the relay for the slower one, with no cap. With the relay down, a peer with 255 rounds and no other limit keeps an end checking for 32 hours. If you want a limit, hang up.
+- A peer's short `keepalive` sets how much this end sends, outside the budget and the pace. At the least value, 1 ms, this end sends 2,000 packets a second on an idle call.
+
+### Finding a direct path
+- Any direct path may lose to the relay if a round trip takes longer than `reply_timeout`.
+- Many sockets can use up the direct probes. With the defaults, two sequential gateways are relayed from 12 sockets at each end.
+- An end behind a sequential gateway needs answers from two mirrors, and other devices mustn't take more than `drift` of the gateway's ports during the search.
+- Each request to a mirror is sent twice, so losing one, inside the home or outside, does no harm. If several are lost, the answers may not settle how a sequential gateway counts. The ports are taken to be in the order that the mirrors were asked, if that fits. If it doesn't, then of the two outer ports, the one that was answered later is taken to be the newer. A wrong guess can cost the direct path.
 - Between two sequential gateways, a probe that's lost inside the home takes no port, which puts the two searches out of step. That can cost the direct path too.
+- A sequential gateway keeps using its old ports until they have been idle for its timeout, and they no longer show where it has got to. So a new call from a socket that was just used may be relayed, or find no path in its first attempt. To avoid that, bind new ports for each call.
 
-## Late ticks
-A late `tick` never sends a burst, so a coarse timer slows the search. If a relay is named, an end then stops its direct probes early where it would otherwise miss its peer there, and that can cost a direct path.
+### Using the relay
+- To meet at the relay, each end needs a budget of at least one probe and a `peer_timeout` of a few round trips. If a mirror is silent, an end's `reply_timeout` also has to fit within its peer's `meeting_timeout`.
+- An end that waits at the relay may be quiet for as long as its `keepalive`, `pace` or `retry`. So each of those has to be shorter than its gateway's idle timeout and the relay's `seat_timeout`.
+- The relay's `seat_timeout` also has to be longer than a minute, with room for late ticks and for lost pings to be repeated. If it isn't, an idle path can read as connected and drop payloads.
+- A request for the relay doesn't reach the peer if the meeting server is down. Nor does it once the search has outlasted a gateway's idle timeout or the meeting server's `seat_timeout`, since nothing keeps the way to that server open after the swap. The ends then meet at the relay only when the peer's own search is over.
+- After a request, a long `direct_timeout` slows the recovery from lost probes, since an end spreads its budget over the time that's left. If the first probes of the relay are lost, the next come 250 ms later with a `direct_timeout` of 30 s, but 6 s later with one of an hour.
+- A request doesn't skip the wait for a silent mirror, which is `reply_timeout`.
+- A request can't be taken back. If the relay doesn't work, the attempt ends with `no_path` at the usual time, and the ends don't go back to searching.
 
-Each tick's lateness has to be less than both ends' `peer_timeout`, with a few round trips to spare. It doesn't add up from tick to tick, so with the default of 15 s, ticks that are each 14 s late still get the ends relayed. A tick is also too late if it lets the gateway close: `pace`, `retry` and `keepalive` each have to be shorter than its idle timeout by more than the lateness.
+### Late ticks
+- A late `tick` never sends a burst, so a coarse timer slows the search. If a relay is named, an end then stops its direct probes early where it would otherwise miss its peer there, and that can cost a direct path.
+- Each tick's lateness has to be less than both ends' `peer_timeout`, with a few round trips to spare. It doesn't add up from tick to tick, so with the default of 15 s, ticks that are each 14 s late still get the ends relayed.
+- A tick is also too late if it lets the gateway close. So `pace`, `retry` and `keepalive` each have to be shorter than the gateway's idle timeout by more than the lateness.
 
-## Skipping to the relay
-Either end may call `ask_for_relay()` at any time. It writes nothing itself, so ask `wake_at()` again afterward, or just `tick`. That end sends no more direct probes in the call, and its peer drops its own as soon as it hears. Both go to the relay, without waiting for their rounds, the pause between them or `direct_timeout`. A silent mirror still delays an end's offer by `reply_timeout`.
-
-| When an end asks | What happens |
-|-|-|
-| Before it has sent its offer | Neither end sends a direct probe. On the default simulated network, both are relayed within a second of the start. |
-| During the search | The direct probes that are already out still get their `reply_timeout` (1.5 s from the last one). If one is answered, the path is direct after all, since the relay is never chosen over a verified direct path. |
-| While it's connected | It keeps its path. Once that's lost, each later attempt skips the search. |
-| Again, or after the call has ended | Nothing changes. |
-| With no relay in its `Servers` | The call to `ask_for_relay` fails with `NoRelay`, and the end carries on unchanged. |
-
-The request travels in the end's offer, through the meeting server, and isn't a probe. If it never arrives, the ends still meet at the relay once the peer's own search is over. That happens if the meeting server is down, or if the search has already outlasted a gateway's idle timeout, since nothing keeps the way to that server open after the swap. If the relay doesn't work, the attempt ends with `no_path` at the usual time, and the ends don't go back to searching.
-
-## Reconnecting and hanging up
-With `reconnect_timeout` on, a call is a series of attempts. Where an end would fail with `path_lost` or `no_path`, it reports `reconnecting` with that reason, and gathers, swaps and probes afresh. Sending is refused meanwhile. It waits that long for the peer's offer, lets an attempt that has the offer run to its end, and then fails with the same reason. Both ends need the option on, though their values needn't match. `path.attempt` counts from 1, so it tells you that the path has changed. Each attempt has the whole probe budget, and `probes_sent()` is the current attempt's.
-
-`hang_up` fails this end with `hung_up`. If it was connected, it writes three goodbyes, and the peer fails with `peer_hung_up` on the first to arrive. Otherwise, or if all three are lost, the peer finds out by its timeouts.
-
-These limits apply:
-- Each attempt has new seats at the servers, so seats from before the loss don't delay it. But a server never gives away a held seat, so an end whose address changes again while it's reconnecting may have to wait out `seat_timeout` (2 minutes). A sleep that outlasts the gateway's idle timeout changes the address too. Make `reconnect_timeout` longer than `seat_timeout` to ride that out.
-- A sequential gateway keeps using its old ports until those have been idle for its timeout, and they no longer show where it has got to. So even if it's quiet, an attempt that comes that soon after the last may be relayed, where the first was direct. If the relay is named but down, every attempt may fail.
-- With no relay named, an end behind a sequential gateway waits for those ports to go. Its first attempt to reconnect begins at once. After each one that finds no path, it rests and sends nothing: for 30 s, and then twice as long each time. So the call may not come back until a rest is about as long as the longer of the gateways' idle timeouts, which takes about 1 minute from the loss if that's 30 s, 5 minutes if it's 2 minutes, and 18 minutes if it's 5. Give both ends a `reconnect_timeout` that allows for this. If something else was in the way, the call also waits for the rest to end.
-- A late packet from an attempt that you've left still counts if it reaches a peer who's in that attempt. So a late pong or choice can put off the next attempt, by up to one `keepalive` and one `peer_timeout`. A late offer doesn't hold that peer back, since it leaves the attempt as soon as it hears that you have. But the probes that the offer sets off can move a sequential gateway on.
-- A new call from a socket that was just used meets the same old ports, so it may be relayed, or find no path in its first attempt. To avoid that, bind new ports for each call.
-
-To try these in the simulator, call `network.restart_gateway(side)` or `network.cut_off(side, length)`.
+### Changing address and reconnecting
+- A server never gives away a held seat. So an end whose address changes while it's waiting for its peer may have to wait out `seat_timeout`. A restart of the gateway changes the address, and so does a sleep that outlasts the gateway's idle timeout.
+  - That applies while it waits for the first attempt too, and the default `meeting_timeout` of 2 minutes doesn't outlast it, so both ends fail with `peer_never_came`. Make `meeting_timeout` longer to ride that out.
+  - Each later attempt has new seats, so seats from before a loss don't delay it. To ride out a second change of address, make `reconnect_timeout` longer than `seat_timeout`.
+- `reconnect_timeout` has to allow for the peer's `keepalive` and `peer_timeout`, since the peer may take that long to notice the loss. Otherwise an end can fail while its peer still reports the old path.
+- An attempt that comes within a sequential gateway's idle timeout of the last one meets its old ports, even if the gateway is quiet. So it may be relayed where the first was direct. If the relay is named but down, every attempt may fail.
+- With no relay named, an end behind a sequential gateway waits for those ports to go. Its first attempt to reconnect begins at once. After each one that finds no path, it rests and sends nothing, for 30 s and then twice as long each time. So the call may not come back until a rest is about as long as the longer of the gateways' idle timeouts. That takes about 1 minute from the loss if the timeout is 30 s, 5 minutes if it's 2 minutes, and 18 minutes if it's 5. Give both ends a `reconnect_timeout` that allows for this. If something else was in the way, the call also waits for the rest to end.
+- A late packet from an attempt that you've left still counts if it reaches a peer who's in that attempt, as when a server passes it on. So a late pong, choice or acceptance can put off the next attempt, by up to one `keepalive` and one `peer_timeout`. A late offer doesn't hold that peer back, since it leaves the attempt as soon as it hears that you have. But the probes that the offer sets off can move a sequential gateway on.
 
 ## What's proved
 The proofs run real Sessions through any calls that their owners could make (proved.stet). That the ends connect at all is only tested.
@@ -139,16 +204,14 @@ No packet makes a Server panic, and it never holds more than `max_rooms`.
 **Where the proofs stop**
 - They end at the Outbox, and go by the times that you pass in. So drain it after every call, or probes may leave in a burst, or after you've asked for the relay. That `drain` hands over each packet just once is only tested.
 - They don't show that a tag is hard to forge, or that two attempts have different rooms. Those rest on SipHash, and on a secret that's new for each call. That each packet is written with its attempt's room is only tested.
-- A mirror's answer has no tag. A stranger who sees your packets can forge one, and so misdirect the peer's probes and force the call onto the relay.
 
 ## What's only tested
-- That the ends do connect, and directly where the table says so. tests/punching.tests tries generated gateways, and tests/mismatch.tests tries the relay with different options at the two ends, and how soon it connects. Both also take mirrors down, and tests/lost_requests.tests loses requests to them, inside the home and outside. tests/late_ticks.tests tries generated options with late timers.
-- That a call comes back, and how soon, and that an attempt with the offer runs to its end. tests/reconnecting.tests and tests/catching_up.tests have the cases, and tests/faults.tests tries generated restarts, cuts, sleeps and replays. tests/resting.tests tries generated gateways and faults with no relay, and tests/stragglers.tests has old packets reach the servers late.
-- How soon a request for the relay connects the ends, that they connect if it's lost, and that an end drops its probes only on a request. tests/skipping.tests has the cases, tests/mismatch.tests and tests/faults.tests try generated options and faults, and tests/attacks.tests tries forged requests.
-- That `wake_at` is never too late, the order of probes, the port prediction, that both ends report the same keepalive (tests/idling.tests), and how long an end waits before it fails with `no_path` or `peer_never_came`.
-- That replays never change the moment at which a lost path is reported to an owner who ticks at `wake_at`, and that a slow path stays up. tests/keepalive.tests tries both with generated waits, answers and replays, and compares each ping's time with a model.
-- The format of an offer, how the room and the keys are derived, and the refusal of packets from an old session.
-- The servers' forwarding and seats, and the simulator.
+- **The ends connect,** and do so directly where the table says. tests/punching.tests tries generated gateways, and tests/mismatch.tests tries the relay with different options at the two ends, and checks how soon it connects. Both also take mirrors down, and tests/lost_requests.tests loses requests to them, inside the home and outside. tests/late_ticks.tests tries generated options with late timers.
+- **A call comes back in time,** and an attempt that has the offer runs to its end. tests/reconnecting.tests and tests/catching_up.tests have the cases, and tests/faults.tests tries generated restarts, cuts, sleeps and replays. tests/resting.tests tries generated gateways and faults with no relay, and tests/stragglers.tests has old packets reach the servers late.
+- **A request for the relay connects the ends quickly.** They still connect if it's lost, and an end drops its probes only on a request. tests/skipping.tests has the cases, tests/mismatch.tests and tests/faults.tests try generated options and faults, and tests/attacks.tests tries forged requests.
+- **A slow path stays up, and a dead one is reported on time.** Replays never change the moment at which the loss is reported to an owner who ticks at `wake_at`. tests/keepalive.tests tries both with generated waits, answers and replays, and compares each ping's time with a model. tests/idling.tests checks that both ends report the same keepalive.
+- **The timing is right.** `wake_at` is never too late, and an end waits as long as it should before it fails with `no_path` or `peer_never_came`. tests/limits.tests shows several of the limits above at work.
+- **The smaller parts work.** These are the order of probes, the port prediction, the format of an offer, how the room and the keys are derived, the refusal of packets from an old session, the servers' forwarding and seats, and the simulator.
 
 tests/rules.tests also checks the rules of agreement, the budget, the pace and the wait for replies on whole generated calls, from their recorded traffic and without the package's decoders. tests/holding.tests does the same for holds.
 

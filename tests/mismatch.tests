@@ -90,7 +90,7 @@ data Levels {
   keepalive: Level,
 }
 
-// These stay within what NOTES.md asks of each end: a probe to spend, no pause as long as the
+// These stay within what README.md asks of each end: a probe to spend, no pause as long as the
 // gateway's idle timeout of 30s, and a `peer_timeout` of a few round trips.
 fn Levels.options(self) -> Options {
   Options {
