@@ -3,8 +3,8 @@
 import ../gateway { Behavior }
 import ../holepunch { Options, Side }
 import ../network { Scenario, servers }
-import ./homes { scattered }
-import ./packets { kind_of }
+import ./homes { hopeless, scattered }
+import ./packets { Kind, kind_of }
 import ./trouble { Fault, first_wanted, suffer }
 import ./wire { Fate, Mishap, Wire, reconnects }
 
@@ -62,6 +62,31 @@ test "ends whose offers both come late stop knocking once they connect" {
   already_sent = wire.sent.size
   wire.run_for(1m)
   expect wire.sent[already_sent..].all(sent => sent.route.remote == servers.relay)
+}
+
+test "knocks keep time with the greetings, and go on at that beat after a late offer" {
+  var wire = Wire(hopeless, [reconnects; 2], chooser: each(Side.all))
+  wire.run_with(1m, got => kind_of(got.bytes) is not :offer)
+  own = wire.sent.filter(sent => sent.side is :customer)
+  for i, sent in own {
+    if kind_of(sent.bytes) is :knock {
+      expect kind_of(own[i - 1].bytes) is :hello and own[i - 1].at == sent.at
+    }
+  }
+
+  // The offer comes just as the next knock is due.
+  offer = copy (wire.stopped.last_where(got => got.side is :customer) else panic("one was stopped"))
+  last_knock = own.last_where(sent => kind_of(sent.bytes) is :knock) else panic("it has knocked")
+  wire.is_asleep = [true, true]
+  wire.run_for(last_knock.at + 250ms - wire.now())
+  already_sent = wire.sent.size
+  wire.hand_over(offer)
+  expect wire.sent[already_sent..].map(sent => kind_of(sent.bytes)) == [Kind.knock, :probe]
+
+  wire.is_asleep[1] = false
+  wire.run_for(600ms)
+  knocks = wire.sent[already_sent..].filter(sent => kind_of(sent.bytes) is :knock)
+  expect knocks.map(knock => knock.at - last_knock.at) == [250ms, 500ms, 750ms]
 }
 
 type Seconds = u8 where it <= 70
