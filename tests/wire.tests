@@ -51,11 +51,11 @@ pub fn Wire.new(
   Wire.adjusted(scenario, (edit setup) => {
     setup.options = options[Int(setup.side)]
     if chooser is some(side) { setup.ticket = ticket_of(setup.side, side) }
-
     if not has_relay { setup.servers.relay = none }
   })
 }
 
+// The end with the higher ticket makes the final choice.
 pub fn ticket_of(side: Side, chooser: Side) -> u64 {
   if side == chooser { 1 } else { 0 }
 }
